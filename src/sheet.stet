@@ -1,0 +1,114 @@
+// The shape that all four input files share: a CSV with a column or two that say what each row is
+// about, and then a column for each size.
+import csv
+import system
+import unicode
+import ./sales { Count }
+
+// Something in a file that its author has to mend.
+pub data Problem { file: Text, line: Size? = none, message: Text }
+
+pub Problem is Shown {
+  fn text(self) -> LogLine {
+    place = if @line is some(line) { "{@file}, line {line}" } else { "{@file}" }
+    system.unquoted_line("{place}: {@message}")
+  }
+}
+
+// `keys` has the leading cells, and `cells` has one for each size.
+pub data Row { file: Text, line: Size, keys: List<Text>, cells: List<Text> }
+
+pub data Sheet { file: Text, sizes: List<Text>, rows: List<Row> }
+
+// Reads a file whose header begins with `key_names`.
+pub fn parse(file: Str, text: Str, key_names: [Str]) -> Sheet {
+  var reader = csv.reader(text, csv.guess_separator(text))
+  header = next_cells(file, edit reader) else fail Problem { file, message: "it's empty" }
+  sizes = sizes_in(header, key_names) catch BadHeader(bad) {
+    fail Problem { file, line: reader.line, message: bad.message }
+  }
+
+  var rows = List<Row>()
+  while next_cells(file, edit reader) is some(cells) {
+    if cells.size != header.size {
+      message = "expected {header.size} cells, but found {cells.size}"
+      fail Problem { file, line: reader.line, message }
+    }
+
+    keys = copy cells[..key_names.size]
+    rows.push(Row { file, line: reader.line, keys, cells: copy cells[key_names.size..] })
+  }
+
+  Sheet { file, sizes, rows }
+}
+
+// Skips rows of empty cells, which spreadsheets often leave at the end.
+fn next_cells(file: Str, edit reader: csv.Reader) -> List<Text>? {
+  loop {
+    has_row = reader.next() catch e {
+      fail Problem { file, line: e.line, message: "{e.kind.message()}" }
+    }
+
+    if not has_row { return none }
+    cells: List<Text> = reader.row.map(cell => copy unicode.trim(cell))
+    if cells.any(cell => not cell.is_empty()) { return cells }
+  }
+}
+
+type BadHeader { message: Text }
+
+fn sizes_in(header: [Text], key_names: [Str]) -> List<Text> {
+  has_keys = header.size > key_names.size
+    and every at in 0..key_names.size { header[at].equals_no_case_ascii(key_names[at]) }
+  if not has_keys {
+    fail BadHeader { message: "the header has to be {key_names.join(", ")} and then the sizes" }
+  }
+
+  sizes = header[key_names.size..]
+  var seen = Set<Text>()
+  for size in sizes {
+    if not is_name(size) { fail BadHeader { message: "a size's name {name_rule}" } }
+    if not seen.add(unicode.name_key(size)) {
+      fail BadHeader { message: "size {size} is listed twice" }
+    }
+  }
+
+  copy sizes
+}
+
+const name_rule = "can't be blank or have control characters"
+
+fn is_name(text: Str) -> Bool {
+  not text.is_empty() and not text.chars.any(char => char.is_unsafe_to_print())
+}
+
+// A file with its sizes in another order would put numbers under the wrong size.
+pub fn Sheet.check_sizes(self, first: Sheet) {
+  if @sizes.map(unicode.name_key) != first.sizes.map(unicode.name_key) {
+    message = "the sizes have to be {first.sizes.join(", ")}, as in {first.file}"
+    fail Problem { file: @file, message }
+  }
+}
+
+// Maps the `unicode.name_key` of each row's first cell to the row's position.
+pub fn Sheet.index(self) -> Map<Text, Size> {
+  var positions = Map<Text, Size>()
+  for at, row in @rows {
+    name = row.keys[0]
+    if not is_name(name) { fail row.problem("a name {name_rule}") }
+    key = unicode.name_key(name)
+    if positions.has(key) { fail row.problem("{name} is listed twice") }
+    positions[key] = at
+  }
+
+  positions
+}
+
+pub fn Row.problem(self, message: Str) -> Problem { Problem { file: @file, line: @line, message } }
+
+pub fn Row.count(self, cell: Str) -> Count {
+  if cell.to_int() is some(number) and Count.of(number) is some(count) { return count }
+  fail @problem("expected a whole number from 0 to 1,000,000, but found \"{cell}\"")
+}
+
+pub fn Row.counts(self) -> List<Count> { @cells.map(cell => @count(cell)) }
