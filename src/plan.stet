@@ -1,0 +1,131 @@
+// Where everything is going. Only this module can move stock, so its claims cover the whole
+// program.
+import ./chain { Chain }
+import ./sales { Count }
+
+pub type Plan {
+  pub readonly chain: Frozen<Chain>,
+  // `given[item][shop]` is how many of that pack or loose piece go to that shop.
+  pub readonly given: List<List<Size>>,
+  // `left[item]` is how many stay in the warehouse.
+  pub readonly left: List<Size>,
+  // `stock[size][shop]` is how many pieces the shop has once the plan has been carried out.
+  pub readonly stock: List<List<Size>>,
+}
+  claim @given.size == @chain.items.size and @left.size == @chain.items.size
+  claim @stock.size == @chain.sizes.size
+  claim every item in 0..@given.size { @given[item].size == @chain.shops.size }
+  claim every size in 0..@stock.size { @stock[size].size == @chain.shops.size }
+
+  // **Whole packs.** Each pack or loose piece that was delivered is in the warehouse or goes to one
+  // shop.
+  claim every item in 0..@chain.items.size {
+    @left[item] + @given[item].sum() == @chain.items[item].delivered
+  }
+
+  // **Honest stock.** A shop ends up with what it had, and all of each pack that it's given.
+  claim every size in 0..@chain.sizes.size {
+    every shop in 0..@chain.shops.size {
+      @stock[size][shop] == opening(@chain, shop, size) + pieces_given(@chain, @given, shop, size)
+    }
+  }
+
+  // **Same totals.** No piece of any size appears or vanishes.
+  claim every size in 0..@chain.sizes.size {
+    pieces_left(@chain, @left, size) + @stock[size].sum() == opening_total(@chain, size)
+  }
+
+spec fn opening(facts: Chain, shop: Int, size: Int) -> Int { facts.shops[shop].shelves[size].stock }
+
+spec fn opening_total(facts: Chain, size: Int) -> Int {
+  range_list(0, facts.items.size)
+      .sum(item => facts.items[item].delivered * facts.items[item].mix[size])
+    + facts.shops.sum(shop => shop.shelves[size].stock)
+}
+
+spec fn pieces_given(facts: Chain, given: [List<Size>], shop: Int, size: Int) -> Int {
+  range_list(0, facts.items.size).sum(item => given[item][shop] * facts.items[item].mix[size])
+}
+
+spec fn pieces_left(facts: Chain, left: [Size], size: Int) -> Int {
+  range_list(0, facts.items.size).sum(item => left[item] * facts.items[item].mix[size])
+}
+
+pub type Refusal = not_in_warehouse | not_given
+
+// Starts with the whole delivery in the warehouse.
+pub fn Plan.new(take facts: Chain) -> Plan {
+  claim result.chain.value == facts
+
+  given = List.filled(facts.items.size, List<Size>.filled(facts.shops.size, 0))
+  left: List<Size> = facts.items.map(item => Size(item.delivered))
+  stock = List.filled_by(facts.sizes.size, size => {
+    facts.shops.map(shop => Size(shop.shelves[size].stock))
+  })
+
+  Plan { chain: Frozen.of(facts), given, left, stock }
+}
+
+// Gives a shop more of an item from the warehouse, or takes some back if `count` is negative.
+pub fn Plan.give(edit self, shop: Size, item: Size, count: Int) {
+  require shop < @chain.shops.size and item < @chain.items.size
+
+  claim @chain == old @chain
+  claim succeeds == (-(old @given)[item][shop] <= count <= (old @left)[item])
+  claim if fails { self == old self }
+  claim if succeeds {
+    @given == (old @given).with_item_at(
+      item,
+      (old @given)[item].with_item_at(shop, (old @given)[item][shop] + count),
+    )
+  }
+
+  if count > @left[item] { fail Refusal.not_in_warehouse }
+  if count < -@given[item][shop] { fail Refusal.not_given }
+
+  @left[item] -= count
+  @given[item][shop] += count
+  add_pieces(edit @stock, shop, @chain.items[item].mix, count)
+
+  prove every size in 0..@chain.sizes.size {
+    every other in 0..@chain.shops.size {
+      pieces_given(@chain, @given, other, size)
+        == pieces_given(@chain, old @given, other, size)
+          + if other == shop { count * @chain.items[item].mix[size] } else { 0 }
+    }
+  } by {
+    sum_differs_at(
+      range_list(0, @chain.items.size),
+      item,
+      each => @given[each][other] * @chain.items[each].mix[size],
+      each => (old @given)[each][other] * @chain.items[each].mix[size],
+    )
+  }
+
+  prove every size in 0..@chain.sizes.size {
+    pieces_left(@chain, @left, size)
+      == pieces_left(@chain, old @left, size) - count * @chain.items[item].mix[size]
+  } by {
+    sum_differs_at(
+      range_list(0, @chain.items.size),
+      item,
+      each => @left[each] * @chain.items[each].mix[size],
+      each => (old @left)[each] * @chain.items[each].mix[size],
+    )
+  }
+}
+
+fn add_pieces(edit stock: List<List<Size>>, shop: Size, mix: [Count], count: Int) {
+  proved require stock.size == mix.size and every row in stock { shop < row.size }
+
+  claim stock.size == (old stock).size
+  claim every size in 0..stock.size {
+    stock[size] == (old stock)[size].with_item_at(shop, (old stock)[size][shop] + count * mix[size])
+  }
+
+  claim every size in 0..stock.size {
+    stock[size].sum() == (old stock)[size].sum() + count * mix[size]
+  }
+
+  for size, pieces in mix { stock[size][shop] += count * pieces }
+}
