@@ -3,6 +3,9 @@
 import ./chain { Chain }
 import ./sales { Count }
 
+// Pieces of one size that one shop sends to another.
+pub data Transfer { from: Size, to: Size, size: Size, pieces: Size } where from != to and pieces > 0
+
 pub type Plan {
   pub readonly chain: Frozen<Chain>,
   // `given[item][shop]` is how many of that pack or loose piece go to that shop.
@@ -11,11 +14,19 @@ pub type Plan {
   pub readonly left: List<Size>,
   // `stock[size][shop]` is how many pieces the shop has once the plan has been carried out.
   pub readonly stock: List<List<Size>>,
+  pub readonly transfers: List<Transfer>,
+  // `sent[size][shop]` is the total of the shop's transfers to others.
+  sent: List<List<Size>>,
 }
   claim @given.size == @chain.items.size and @left.size == @chain.items.size
-  claim @stock.size == @chain.sizes.size
+  claim @stock.size == @chain.sizes.size and @sent.size == @chain.sizes.size
   claim every item in 0..@given.size { @given[item].size == @chain.shops.size }
   claim every size in 0..@stock.size { @stock[size].size == @chain.shops.size }
+  claim every size in 0..@sent.size { @sent[size].size == @chain.shops.size }
+  claim every transfer in @transfers { is_within(transfer, @chain) }
+  claim every size in 0..@chain.sizes.size {
+    every shop in 0..@chain.shops.size { @sent[size][shop] == pieces_sent(@transfers, shop, size) }
+  }
 
   // **Whole packs.** Each pack or loose piece that was delivered is in the warehouse or goes to one
   // shop.
@@ -23,10 +34,15 @@ pub type Plan {
     @left[item] + @given[item].sum() == @chain.items[item].delivered
   }
 
-  // **Honest stock.** A shop ends up with what it had, and all of each pack that it's given.
+  // **Honest stock.** A shop ends up with what it had, all of each pack that it's given, and
+  // its transfers.
   claim every size in 0..@chain.sizes.size {
     every shop in 0..@chain.shops.size {
-      @stock[size][shop] == opening(@chain, shop, size) + pieces_given(@chain, @given, shop, size)
+      @stock[size][shop]
+        == opening(@chain, shop, size)
+          + pieces_given(@chain, @given, shop, size)
+          + pieces_received(@transfers, shop, size)
+          - pieces_sent(@transfers, shop, size)
     }
   }
 
@@ -34,6 +50,22 @@ pub type Plan {
   claim every size in 0..@chain.sizes.size {
     pieces_left(@chain, @left, size) + @stock[size].sum() == opening_total(@chain, size)
   }
+
+  // **Full display.** A shop that sends a size keeps its minimum display of it, even if nothing
+  // that it's waiting for ever arrives.
+  claim every size in 0..@chain.sizes.size {
+    every shop in 0..@chain.shops.size {
+      pieces_sent(@transfers, shop, size) == 0
+        or opening(@chain, shop, size) - pieces_sent(@transfers, shop, size)
+          >= @chain.shops[shop].shelves[size].minimum_display
+    }
+  }
+
+fn is_within(transfer: Transfer, facts: Chain) -> Bool {
+  transfer.from < facts.shops.size
+    and transfer.to < facts.shops.size
+    and transfer.size < facts.sizes.size
+}
 
 spec fn opening(facts: Chain, shop: Int, size: Int) -> Int { facts.shops[shop].shelves[size].stock }
 
@@ -51,7 +83,15 @@ spec fn pieces_left(facts: Chain, left: [Size], size: Int) -> Int {
   range_list(0, facts.items.size).sum(item => left[item] * facts.items[item].mix[size])
 }
 
-pub type Refusal = not_in_warehouse | not_given
+spec fn pieces_sent(transfers: [Transfer], shop: Int, size: Int) -> Int {
+  transfers.sum(each => if each.from == shop and each.size == size { each.pieces } else { 0 })
+}
+
+spec fn pieces_received(transfers: [Transfer], shop: Int, size: Int) -> Int {
+  transfers.sum(each => if each.to == shop and each.size == size { each.pieces } else { 0 })
+}
+
+pub type Refusal = not_in_warehouse | not_given | below_display | not_planned
 
 // Starts with the whole delivery in the warehouse.
 pub fn Plan.new(take facts: Chain) -> Plan {
@@ -63,14 +103,15 @@ pub fn Plan.new(take facts: Chain) -> Plan {
     facts.shops.map(shop => Size(shop.shelves[size].stock))
   })
 
-  Plan { chain: Frozen.of(facts), given, left, stock }
+  sent = List.filled(facts.sizes.size, List<Size>.filled(facts.shops.size, 0))
+  Plan { chain: Frozen.of(facts), given, left, stock, transfers: [], sent }
 }
 
 // Gives a shop more of an item from the warehouse, or takes some back if `count` is negative.
 pub fn Plan.give(edit self, shop: Size, item: Size, count: Int) {
   require shop < @chain.shops.size and item < @chain.items.size
 
-  claim @chain == old @chain
+  claim @chain == old @chain and @transfers == old @transfers
   claim succeeds == (-(old @given)[item][shop] <= count <= (old @left)[item])
   claim if fails { self == old self }
   claim if succeeds {
@@ -128,4 +169,39 @@ fn add_pieces(edit stock: List<List<Size>>, shop: Size, mix: [Count], count: Int
   }
 
   for size, pieces in mix { stock[size][shop] += count * pieces }
+}
+
+// How many more pieces of a size the shop may send. Only what's on its shelves today counts,
+// because passing on part of a pack that it's about to get would split the pack.
+pub fn Plan.spare(self, shop: Size, size: Size) -> Size {
+  shelf = @chain.shelf(shop, size)
+  max(shelf.stock - @sent[size][shop] - shelf.minimum_display, 0)
+}
+
+pub fn Plan.send(edit self, transfer: Transfer) {
+  require is_within(transfer, @chain)
+
+  claim @chain == old @chain and @given == old @given
+  claim succeeds == (transfer.pieces <= (old self).spare(transfer.from, transfer.size))
+  claim if fails { self == old self } else { @transfers == old @transfers + [transfer] }
+
+  if transfer.pieces > @spare(transfer.from, transfer.size) { fail Refusal.below_display }
+
+  @transfers.push(transfer)
+  @sent[transfer.size][transfer.from] += transfer.pieces
+  @stock[transfer.size][transfer.from] -= transfer.pieces
+  @stock[transfer.size][transfer.to] += transfer.pieces
+}
+
+pub fn Plan.cancel(edit self, transfer: Transfer) {
+  claim @chain == old @chain and @given == old @given
+  claim succeeds == (old @transfers).has(transfer)
+  claim if fails { self == old self }
+
+  at = @transfers.find_last_where(each => each == transfer) else fail Refusal.not_planned
+
+  @transfers.remove(at)
+  @sent[transfer.size][transfer.from] -= transfer.pieces
+  @stock[transfer.size][transfer.from] += transfer.pieces
+  @stock[transfer.size][transfer.to] -= transfer.pieces
 }

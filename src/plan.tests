@@ -25,3 +25,31 @@ test "a sealed pack isn't opened to supply a loose piece" {
   var current = Plan.new(small_chain())
   expect current.give(leeds, current.chain.loose_item(1), 1) fails :not_in_warehouse
 }
+
+fn mediums_to_leeds(pieces: Size) -> Transfer {
+  Transfer { from: york, to: leeds, size: 1, pieces }
+}
+
+test "a transfer moves pieces, and canceling it moves them back" {
+  var current = Plan.new(small_chain())
+  current.send(mediums_to_leeds(4))
+  expect current.stock[1] == [4, 8, 0]
+  expect current.cancel(mediums_to_leeds(3)) fails :not_planned
+  current.cancel(mediums_to_leeds(4))
+  expect current == Plan.new(small_chain())
+}
+
+test "transfers may add up to the minimum display, but not past it" {
+  var current = Plan.new(small_chain())
+  current.send(mediums_to_leeds(6))
+  expect current.send(mediums_to_leeds(5)) fails :below_display
+  current.send(mediums_to_leeds(4))
+  expect current.stock[1][york] == 2 and current.spare(york, 1) == 0
+}
+
+test "a shop can't pass on pieces from a pack or a transfer that hasn't arrived" {
+  var current = Plan.new(small_chain())
+  current.give(leeds, core, 3)
+  current.send(mediums_to_leeds(4))
+  expect current.send(Transfer { from: leeds, to: 2, size: 1, pieces: 1 }) fails :below_display
+}
