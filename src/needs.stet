@@ -1,0 +1,68 @@
+// How much of a size a shop ought to have, and how its planned stock compares with that.
+import ./plan { Plan }
+
+// The weeks that are left in the season.
+pub type Weeks = Int where 1 <= it <= 52
+
+// Stock that lasts less than this is running low.
+const safe_weeks = 2
+
+// The amounts that a shop is brought up to, the most urgent first.
+pub type Level =
+  | display  // its minimum display, and at least one of a middle size
+  | safe     // enough for the next two weeks as well
+  | season   // enough for the rest of the season as well
+
+pub type Status = missing | low | leftover | fine
+
+// One size in one shop.
+pub data Need {
+  stock: Size,
+  is_middle: Bool,
+  // Without a rate, all three levels are the display.
+  has_rate: Bool,
+  display: Size,
+  safe: Size,
+  season: Size,
+}
+
+pub fn need(current: Plan, weeks: Weeks, shop: Size, size: Size) -> Need {
+  shelf = current.chain.shelf(shop, size)
+  is_middle = 0 < size < current.chain.sizes.size - 1
+  display = max(Size(shelf.minimum_display), if is_middle { 1 } else { 0 })
+  (soon, in_season) = match shelf.rate {
+    some(rate) => (rate.pieces_for(min(safe_weeks, weeks)), rate.pieces_for(weeks))
+    none => (0, 0)
+  }
+
+  Need {
+    stock: current.stock[size][shop],
+    is_middle,
+    has_rate: shelf.rate is not none,
+    display,
+    safe: max(display, soon),
+    season: max(display, in_season),
+  }
+}
+
+// The pieces that are lacking for that level. It's negative if there are more than enough.
+pub fn Need.shortfall(self, level: Level) -> Int {
+  target = match level {
+    :display => @display
+    :safe => @safe
+    :season => @season
+  }
+
+  target - @stock
+}
+
+// The pieces that neither the display nor the rest of the season needs.
+pub fn Need.leftovers(self) -> Size {
+  if @has_rate { max(@stock - @season, 0) } else { 0 }
+}
+
+pub fn Need.status(self) -> Status {
+  if @is_middle and @stock == 0 { return :missing }
+  if @shortfall(:safe) > 0 { return :low }
+  if @leftovers() > 0 { :leftover } else { :fine }
+}
