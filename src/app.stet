@@ -1,9 +1,19 @@
 // The state of the interface, and what the user can do to it. It knows nothing of the screen or of
 // files.
 import ./needs { Weeks }
-import ./plan { Plan }
+import ./plan { Change, Plan }
+import ./wording
 
 const usual_season: Weeks = 8
+
+// This is enough for any count in a file.
+const max_digits = 7
+
+// The answer to the last key.
+pub type Notice = done(Text) | refused(Text)
+
+// The changes that one key made, which are undone together.
+type Step = Frozen<List<Change>>
 
 pub data App {
   plan: Plan,
@@ -11,14 +21,105 @@ pub data App {
   // The cursor's row and column.
   shop: Size = 0,
   item: Size = 0,
+  // The digits that have been typed into the cursor's cell, but not entered yet.
+  typed: Text = "",
+  notice: Notice? = none,
+  past: List<Step> = [],
+  undone: List<Step> = [],
+  is_finished: Bool = false,
+}
+
+pub type Action =
+  | type_digit(Char)
+  | delete_digit
+  | discard_digits
+  | enter
+  | move(rows: Int, columns: Int)
+  | first_column
+  | last_column
+  | add(Int)
+  | clear
+  | undo
+  | redo
+  | change_season(Int)
+  | quit
+
+pub fn App.act(edit self, action: Action) {
+  @notice = none
+
+  // As in a spreadsheet, a number is entered by moving on. If it's refused, the key does no more,
+  // so that the user sees why.
+  is_typing = action is :type_digit(_) | :delete_digit | :discard_digits
+  if not is_typing { @enter_number() }
+  if @notice is some(:refused(_)) { return }
+
+  match action {
+    :type_digit(digit) => if @typed.size < max_digits { @typed.push_char(digit) }
+    :delete_digit => _ = @typed.pop()
+    :discard_digits => @typed.clear()
+    :enter => {}
+    :move(rows, columns) => @move_cursor(rows, columns)
+    :first_column => @item = 0
+    :last_column => @item = @plan.chain.items.size - 1
+    :add(count) => @give(count)
+    :clear => @give(-@plan.given[@item][@shop])
+    :undo => @undo()
+    :redo => @redo()
+    :change_season(step) => if Weeks.of(@weeks + step) is some(weeks) { @weeks = weeks }
+    :quit => @is_finished = true
+  }
 }
 
 // The cursor stops at the edges of the grid.
-pub fn App.move_cursor(edit self, rows: Int, columns: Int) {
+fn App.move_cursor(edit self, rows: Int, columns: Int) {
   @shop = (@shop + rows).clamp(0, @plan.chain.shops.size - 1)
   @item = (@item + columns).clamp(0, @plan.chain.items.size - 1)
 }
 
-pub fn App.change_season(edit self, step: Int) {
-  if Weeks.of(@weeks + step) is some(weeks) { @weeks = weeks }
+fn App.enter_number(edit self) {
+  if @typed.is_empty() { return }
+  count = replace(edit @typed, "").to_int() else panic("only a few digits can be typed")
+  @give(count - @plan.given[@item][@shop])
 }
+
+// Changes the cursor's cell by `count`.
+fn App.give(edit self, count: Int) {
+  if count == 0 { return }
+  @plan.give(@shop, @item, count) catch _ {
+    message = if count > 0 {
+      wording.shortage(@plan, @item)
+    } else {
+      "{@plan.chain.shops[@shop].name} has none to give back."
+    }
+
+    @notice = :refused(message)
+    return
+  }
+
+  @remember([:give(@shop, @item, count)])
+}
+
+fn App.remember(edit self, take changes: List<Change>) {
+  @past.push(Frozen.of(changes))
+  @undone.clear()
+}
+
+fn App.undo(edit self) {
+  step = @past.pop() else return @refuse("There's nothing to undo.")
+  for change in reverse step.value { @apply(change.opposite()) }
+  @notice = :done("Undid {wording.changes(@plan.chain, step.value)}.")
+  @undone.push(step)
+}
+
+fn App.redo(edit self) {
+  step = @undone.pop() else return @refuse("There's nothing to redo.")
+  for change in step.value { @apply(change) }
+  @notice = :done("Redid {wording.changes(@plan.chain, step.value)}.")
+  @past.push(step)
+}
+
+fn App.apply(edit self, change: Change) {
+  @plan.apply(change) catch _ { panic("the change was worked out from this very plan") }
+}
+
+fn App.refuse(edit self, message: Str) { @notice = :refused(message) }

@@ -139,6 +139,10 @@ fn spaces(count: Int) -> Run { Run { text: " ".repeat(max(count, 0)) } }
 fn given_run(state: App, shop: Size, item: Size) -> Run {
   count = state.plan.given[item][shop]
   has_cursor = shop == state.shop and item == state.item
+  if has_cursor and not state.typed.is_empty() {
+    return Run { text: "{state.typed}_", style: Style { bold: true, reverse: true } }
+  }
+
   text = if count == 0 { " ·" } else { "{count}".pad_start(2) }
   style = if count == 0 {
     Style { dim: not has_cursor }

@@ -205,3 +205,22 @@ pub fn Plan.cancel(edit self, transfer: Transfer) {
   @stock[transfer.size][transfer.from] += transfer.pieces
   @stock[transfer.size][transfer.to] -= transfer.pieces
 }
+
+// One step of a plan, as a value that can be suggested, kept and undone.
+pub type Change = give(shop: Size, item: Size, count: Int) | send(Transfer) | cancel(Transfer)
+
+pub fn Plan.apply(edit self, change: Change) {
+  match change {
+    :give(shop, item, count) => @give(shop, item, count)
+    :send(transfer) => @send(transfer)
+    :cancel(transfer) => @cancel(transfer)
+  }
+}
+
+pub fn Change.opposite(self) -> Change {
+  match self {
+    :give(shop, item, count) => :give(shop, item, -count)
+    :send(transfer) => :cancel(transfer)
+    :cancel(transfer) => :send(transfer)
+  }
+}

@@ -1,7 +1,7 @@
 // What the screen shows around the grid, and what each key does.
 import extra/term_ui as ui
-import extra/tui { Run, Style }
-import ./app { App }
+import extra/tui { Key, Run, Style }
+import ./app { Action, App }
 import ./grid
 import ./needs { Status }
 import ./wording
@@ -15,12 +15,50 @@ pub fn show(edit state: App) {
   ui.canvas((edit frame) => grid.draw(edit frame, state))
   legend()
   ui.label(" {wording.cell(state.plan, state.weeks, state.shop, state.item)}")
-  ui.key_help()
+  notice_line(state)
+  ui.label(" 0-9 + - allocate   u undo   q quit", style: muted)
 
-  cursor_keys(edit state)
-  if ui.is_pressed(:char('<')) { state.change_season(-1) }
-  if ui.is_pressed(:char('>')) { state.change_season(1) }
-  if ui.is_pressed(:char('q'), help: "quit") { ui.quit() }
+  ui.on_event(event => {
+    :key(key, :plain) = event else return false
+    state.act(action_for(key) else return false)
+    true
+  })
+
+  if state.is_finished { ui.quit() }
+}
+
+fn action_for(key: Key) -> Action? {
+  match key {
+    :up | :char('k') => :move(-1, 0)
+    :down | :char('j') => :move(1, 0)
+    :left | :char('h') => :move(0, -1)
+    :right | :char('l') | :tab => :move(0, 1)
+    :page_up => :move(-page_of_shops, 0)
+    :page_down => :move(page_of_shops, 0)
+    :home => :first_column
+    :end => :last_column
+    :char(digit) if digit is '0'..='9' => :type_digit(digit)
+    :backspace => :delete_digit
+    :escape => :discard_digits
+    :enter => :enter
+    :char('+' | '=') => :add(1)
+    :char('-') => :add(-1)
+    :delete => :clear
+    :char('u') => :undo
+    :char('r') => :redo
+    :char('<') => :change_season(-1)
+    :char('>') => :change_season(1)
+    :char('q') => :quit
+    else => none
+  }
+}
+
+fn notice_line(state: App) {
+  match state.notice {
+    none => ui.label("")
+    some(:done(message)) => ui.label(" {message}", style: Style { color: :green })
+    some(:refused(message)) => ui.label(" {message}", style: Style { color: :red, bold: true })
+  }
 }
 
 fn title_bar(state: App) {
@@ -55,16 +93,4 @@ fn legend() {
     frame.put_row(0, 0, runs)
     frame.append("  " + "─".repeat(frame.columns), muted)
   })
-}
-
-fn cursor_keys(edit state: App) {
-  columns = state.plan.chain.items.size
-  if ui.is_pressed(:up) { state.move_cursor(-1, 0) }
-  if ui.is_pressed(:down) { state.move_cursor(1, 0) }
-  if ui.is_pressed(:left) { state.move_cursor(0, -1) }
-  if ui.is_pressed(:right) { state.move_cursor(0, 1) }
-  if ui.is_pressed(:page_up) { state.move_cursor(-page_of_shops, 0) }
-  if ui.is_pressed(:page_down) { state.move_cursor(page_of_shops, 0) }
-  if ui.is_pressed(:home) { state.move_cursor(0, -columns) }
-  if ui.is_pressed(:end) { state.move_cursor(0, columns) }
 }

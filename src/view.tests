@@ -5,6 +5,9 @@ import ./samples { small_chain }
 
 const down = "\x1b[B"
 const right = "\x1b[C"
+const delete = "\x1b[3~"
+const escape = "\x1b"
+const backspace = "\x7f"
 const end = "\x1b[F"
 
 fn small_app() -> App { App { plan: Plan.new(small_chain()) } }
@@ -15,9 +18,19 @@ fn render(edit session: ui.Session, edit state: App) -> Frame {
 
 fn frame_after(keys: Str, size: (Int, Int) = (80, 24)) -> Frame {
   var state = small_app(), session = ui.Session.new(size)
-  session.send_keys(keys)
+  session.send_keys(keys, uses_alt: false)
   render(edit session, edit state)
 }
+
+fn app_after(keys: Str) -> App {
+  var state = small_app(), session = ui.Session.new((80, 24))
+  session.send_keys(keys, uses_alt: false)
+  _ = render(edit session, edit state)
+  state
+}
+
+// Returns how many Core packs each shop is given.
+fn core_after(keys: Str) -> List<Size> { app_after(keys).plan.given[0] }
 
 fn screen_after(keys: Str, size: (Int, Int) = (80, 24)) -> Text { frame_after(keys, size).text() }
 
@@ -62,4 +75,40 @@ test "a small screen scrolls to the cursor" {
 
 test "a screen of any size can be drawn" (columns: u8, rows: u8, moves: Bool) {
   _ = frame_after(if moves { "{down}{end}" } else { "" }, (Int(columns), Int(rows)))
+}
+
+test "a typed number replaces the cell's, at Enter or when the cursor leaves" {
+  expect core_after("2") == [0, 0, 0] and screen_after("2").contains("2_")
+  expect core_after("2\r") == [2, 0, 0]
+  expect core_after("2\r1{down}2q") == [1, 2, 0]
+  expect screen_after("2\r").contains("5 5.0   4 2.0   4 4.0")
+}
+
+test "Backspace and Esc take back what's being typed" {
+  expect core_after("12{backspace}\r") == [1, 0, 0]
+  expect core_after("1\r2{escape}\r") == [1, 0, 0]
+  expect core_after("1\r2{backspace}{backspace}\r") == [1, 0, 0]
+}
+
+test "plus, minus and Delete change a cell" {
+  expect core_after("+++-") == [2, 0, 0]
+  expect core_after("++{delete}") == [0, 0, 0]
+  expect screen_after("-").contains("Leeds has none to give back.")
+}
+
+test "asking for more than the warehouse has changes nothing, and the cursor stays" {
+  state = app_after("2{down}2{down}")
+  expect state.plan.given[0] == [2, 0, 0] and state.shop == 1
+  expect state.notice == :refused("The warehouse has only 1 Core pack left.")
+  expect screen_after("lll+").contains("The warehouse has no loose M, and packs stay sealed.")
+  expect core_after("9".repeat(30) + "\r") == [0, 0, 0]
+}
+
+test "undo and redo go through the changes, until a new one is made" {
+  expect core_after("2{down}+u") == [2, 0, 0]
+  expect core_after("2{down}+uuu") == [0, 0, 0]
+  expect core_after("2{down}+uurrr") == [2, 1, 0]
+  expect core_after("++u{down}+r") == [1, 1, 0]
+  expect core_after("2\r2\ru") == [0, 0, 0]
+  expect screen_after("2\ru").contains("Undid 2 Core packs to Leeds.")
 }

@@ -1,7 +1,7 @@
 // Describes packs, sizes and moves in the allocator's words.
 import ./chain { Chain }
 import ./needs { Weeks }
-import ./plan { Plan }
+import ./plan { Change, Plan, Transfer }
 import ./sales { Rate }
 
 // Returns what's in a pack, as in "1 S, 2 M".
@@ -12,6 +12,48 @@ pub fn mix(facts: Chain, item: Size) -> Text {
   }
 
   parts.join(", ")
+}
+
+// Returns "2 Core packs" or "3 loose M".
+pub fn items(facts: Chain, item: Size, count: Size) -> Text {
+  name = facts.items[item].name
+  if facts.loose_size(item) is none {
+    count.with_noun("{name} pack", "{name} packs")
+  } else {
+    "{count} loose {name}"
+  }
+}
+
+// Says why no more of an item can be given.
+pub fn shortage(current: Plan, item: Size) -> Text {
+  (facts, left) = (current.chain, current.left[item])
+  name = facts.items[item].name
+  if left > 0 {
+    return "The warehouse has only {items(facts, item, left)} left."
+  }
+
+  if facts.loose_size(item) is none { return "The warehouse has no {name} packs left." }
+  "The warehouse has no loose {name}, and packs stay sealed."
+}
+
+pub fn changes(facts: Chain, steps: [Change]) -> Text {
+  if steps is [step] { change(facts, step) } else { "{steps.size} changes" }
+}
+
+pub fn change(facts: Chain, step: Change) -> Text {
+  match step {
+    :give(shop, item, count) => {
+      direction = if count < 0 { "back from" } else { "to" }
+      "{items(facts, item, count.abs())} {direction} {facts.shops[shop].name}"
+    }
+    :send(transfer) => route(facts, transfer)
+    :cancel(transfer) => "canceling {route(facts, transfer)}"
+  }
+}
+
+fn route(facts: Chain, transfer: Transfer) -> Text {
+  (sender, receiver) = (facts.shops[transfer.from].name, facts.shops[transfer.to].name)
+  "{transfer.pieces} {facts.sizes[transfer.size]} from {sender} to {receiver}"
 }
 
 // Explains one cell of the grid.
