@@ -2,12 +2,15 @@
 // files.
 import ./needs { Weeks }
 import ./plan { Change, Plan }
+import ./suggest
 import ./wording
 
 const usual_season: Weeks = 8
 
 // This is enough for any count in a file.
 const max_digits = 7
+
+const nothing_to_suggest = "There's nothing to suggest."
 
 // The answer to the last key.
 pub type Notice = done(Text) | refused(Text)
@@ -29,6 +32,9 @@ pub data App {
   is_finished: Bool = false,
 }
 
+// Which shops a suggestion is for.
+pub type Scope = any_shop | this_shop
+
 pub type Action =
   | type_digit(Char)
   | delete_digit
@@ -39,6 +45,8 @@ pub type Action =
   | last_column
   | add(Int)
   | clear
+  | accept(Scope)
+  | accept_all
   | undo
   | redo
   | change_season(Int)
@@ -63,6 +71,8 @@ pub fn App.act(edit self, action: Action) {
     :last_column => @item = @plan.chain.items.size - 1
     :add(count) => @give(count)
     :clear => @give(-@plan.given[@item][@shop])
+    :accept(scope) => @accept(scope)
+    :accept_all => @accept_all()
     :undo => @undo()
     :redo => @redo()
     :change_season(step) => if Weeks.of(@weeks + step) is some(weeks) { @weeks = weeks }
@@ -97,6 +107,39 @@ fn App.give(edit self, count: Int) {
   }
 
   @remember([:give(@shop, @item, count)])
+}
+
+pub fn App.suggestion(self, scope: Scope) -> Change? {
+  shops: List<Size> = match scope {
+    :any_shop => List.filled_by(@plan.chain.shops.size, shop => shop)
+    :this_shop => [@shop]
+  }
+
+  suggest.next(@plan, @weeks, shops)
+}
+
+// The cursor goes to the cell that changed, so that the user sees the effect.
+fn App.accept(edit self, scope: Scope) {
+  change = @suggestion(scope) else return @refuse(nothing_to_suggest)
+  @apply(change)
+  @remember([change])
+  @notice = :done("Planned {wording.change(@plan.chain, change)}.")
+  (@shop, @item) = match change {
+    :give(shop, item, _) => (shop, item)
+    :send(transfer) | :cancel(transfer) => (transfer.to, @plan.chain.loose_item(transfer.size))
+  }
+}
+
+fn App.accept_all(edit self) {
+  var changes = List<Change>()
+  while @suggestion(:any_shop) is some(change) {
+    @apply(change)
+    changes.push(change)
+  }
+
+  if changes.is_empty() { return @refuse(nothing_to_suggest) }
+  @notice = :done("Planned {wording.changes(@plan.chain, changes)}.")
+  @remember(changes)
 }
 
 fn App.remember(edit self, take changes: List<Change>) {

@@ -1,7 +1,8 @@
 // Chains for the other tests to use.
 import time { Date }
-import ./chain { Chain }
+import ./chain { Chain, Item, Shelf, Shop }
 import ./inputs { Files }
+import ./sales { Count, Rate }
 
 pub fn date(text: Str) -> Date { Date.parse(text) else panic("that's a date") }
 
@@ -29,3 +30,36 @@ pub fn small_files() -> Files {
 pub fn chain_of(files: Files) -> Chain { inputs.read_chain(files, date("2027-01-08")) }
 
 pub fn small_chain() -> Chain { chain_of(small_files()) }
+
+// One shop's sizes S, M and L. `weekly` is what it sells in a week, or none if that's unknown.
+pub data Branch { stock: [Count; 3], display: [Count; 3] = [1; 3], weekly: [Count?; 3] = [1; 3] }
+
+// Each pack is a mix and how many were delivered.
+pub fn chain_with(
+  branches: [Branch],
+  packs: [([Count; 3], Count)] = [],
+  loose: [Count; 3] = [0; 3],
+) -> Chain {
+  sizes: List<Text> = ["S", "M", "L"]
+  var items = List.filled_by(packs.size, at => {
+    Item { name: "Pack {at}", mix: copy packs[at].0[..], delivered: packs[at].1 }
+  })
+
+  for size, name in sizes {
+    mix = List<Count>.filled_by(3, other => if other == size { 1 } else { 0 })
+    items.push(Item { name, mix, delivered: loose[size] })
+  }
+
+  shops = List.filled_by(branches.size, at => {
+    branch = branches[at]
+    shelves = List.filled_by(3, size => Shelf {
+      stock: branch.stock[size],
+      minimum_display: branch.display[size],
+      rate: branch.weekly[size].map(sold => Rate { sold, days: 7 }),
+    })
+
+    Shop { name: "Shop {at}", shelves }
+  })
+
+  Chain { sizes, items, shops, sales_period: none }
+}

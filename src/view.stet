@@ -1,7 +1,7 @@
 // What the screen shows around the grid, and what each key does.
 import extra/term_ui as ui
 import extra/tui { Key, Run, Style }
-import ./app { Action, App }
+import ./app { Action, App, Scope }
 import ./grid
 import ./needs { Status }
 import ./wording
@@ -15,8 +15,10 @@ pub fn show(edit state: App) {
   ui.canvas((edit frame) => grid.draw(edit frame, state))
   legend()
   ui.label(" {wording.cell(state.plan, state.weeks, state.shop, state.item)}")
+  suggestion_line(state, :any_shop, "a", "Next")
+  suggestion_line(state, :this_shop, "s", "This shop")
   notice_line(state)
-  ui.label(" 0-9 + - allocate   u undo   q quit", style: muted)
+  ui.label(" 0-9 + - allocate   A accept all   u undo   q quit", style: muted)
 
   ui.on_event(event => {
     :key(key, :plain) = event else return false
@@ -44,6 +46,9 @@ fn action_for(key: Key) -> Action? {
     :char('+' | '=') => :add(1)
     :char('-') => :add(-1)
     :delete => :clear
+    :char('a') => :accept(:any_shop)
+    :char('s') => :accept(:this_shop)
+    :char('A') => :accept_all
     :char('u') => :undo
     :char('r') => :redo
     :char('<') => :change_season(-1)
@@ -51,6 +56,17 @@ fn action_for(key: Key) -> Action? {
     :char('q') => :quit
     else => none
   }
+}
+
+fn suggestion_line(state: App, scope: Scope, key: Str, title: Str) {
+  proposal = match state.suggestion(scope) {
+    some(change) => Run { text: wording.suggestion(state.plan, state.weeks, change) }
+    none => Run { text: "nothing to suggest", style: muted }
+  }
+
+  key_run = Run { text: " {key} ", style: Style { color: :green, bold: true } }
+  title_run = Run { text: "{title}:".pad_end(11), style: Style { bold: true } }
+  ui.styled_text([key_run, title_run, proposal], wraps: false)
 }
 
 fn notice_line(state: App) {

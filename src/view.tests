@@ -68,7 +68,8 @@ test "the season is from 1 to 52 weeks, and decides what's left over" {
 }
 
 test "a small screen scrolls to the cursor" {
-  text = screen_after("{down}{down}{end}", (32, 12))
+  // These are the grid's lines. The suggestions below them name other shops and packs.
+  text = screen_after("{down}{down}{end}", (32, 12)).lines()[1..6].join("\n")
   expect text.contains("Bath") and text.contains("3/3") and text.contains("‹")
   expect not text.contains("Leeds") and not text.contains("Core")
 }
@@ -111,4 +112,18 @@ test "undo and redo go through the changes, until a new one is made" {
   expect core_after("++u{down}+r") == [1, 1, 0]
   expect core_after("2\r2\ru") == [0, 0, 0]
   expect screen_after("2\ru").contains("Undid 2 Core packs to Leeds.")
+}
+
+test "a takes the next suggestion, and s takes the one for the cursor's shop" {
+  expect screen_after("jj").contains("Next:      1 Core pack to Leeds (fills 1 gap, 4 of 4 needed)")
+  expect screen_after("j").contains("This shop: nothing to suggest")
+  expect core_after("jja") == [1, 0, 0] and app_after("jja").shop == 0
+  expect app_after("jjs").plan.given[2] == [0, 0, 1]
+  expect screen_after("js").contains("There's nothing to suggest.")
+}
+
+test "A takes every suggestion, and one undo takes them all back" {
+  expect screen_after("A").contains("Next:      nothing to suggest")
+  expect app_after("Au").plan == small_app().plan
+  expect app_after("AAur").plan == app_after("A").plan
 }

@@ -3,6 +3,7 @@ import ./chain { Chain }
 import ./needs { Weeks }
 import ./plan { Change, Plan, Transfer }
 import ./sales { Rate }
+import ./suggest
 
 // Returns what's in a pack, as in "1 S, 2 M".
 pub fn mix(facts: Chain, item: Size) -> Text {
@@ -54,6 +55,36 @@ pub fn change(facts: Chain, step: Change) -> Text {
 fn route(facts: Chain, transfer: Transfer) -> Text {
   (sender, receiver) = (facts.shops[transfer.from].name, facts.shops[transfer.to].name)
   "{transfer.pieces} {facts.sizes[transfer.size]} from {sender} to {receiver}"
+}
+
+// Says what a suggestion is, and why it would help.
+pub fn suggestion(current: Plan, weeks: Weeks, step: Change) -> Text {
+  reason = match step {
+    :give(shop, item, _) => match current.chain.loose_size(item) {
+      some(size) => shelf_reason(current, weeks, shop, size)
+      none => pack_reason(current, weeks, shop, item)
+    }
+    :send(transfer) | :cancel(transfer) => shelf_reason(current, weeks, transfer.to, transfer.size)
+  }
+
+  "{change(current.chain, step)} ({reason})"
+}
+
+fn pack_reason(current: Plan, weeks: Weeks, shop: Size, item: Size) -> Text {
+  fit = suggest.fit(current, weeks, shop, item)
+  share = "{fit.needed} of {fit.needed + fit.unneeded} needed"
+  if fit.gaps_filled == 0 {
+    share
+  } else {
+    "fills {fit.gaps_filled.with_noun("gap", "gaps")}, {share}"
+  }
+}
+
+fn shelf_reason(current: Plan, weeks: Weeks, shop: Size, size: Size) -> Text {
+  need = needs.need(current, weeks, shop, size)
+  if need.status() is :missing { return "fills a gap" }
+  if need.shortfall(:display) > 0 { return "below its display" }
+  if need.shortfall(:safe) > 0 { "running low" } else { "needed this season" }
 }
 
 // Explains one cell of the grid.
