@@ -1,7 +1,7 @@
 // The state of the interface, and what the user can do to it. It knows nothing of the screen or of
 // files.
 import ./needs { Weeks }
-import ./plan { Change, Plan }
+import ./plan { Change, Plan, Transfer }
 import ./suggest
 import ./wording
 
@@ -47,6 +47,7 @@ pub type Action =
   | clear
   | accept(Scope)
   | accept_all
+  | cancel_transfers
   | undo
   | redo
   | change_season(Int)
@@ -73,6 +74,7 @@ pub fn App.act(edit self, action: Action) {
     :clear => @give(-@plan.given[@item][@shop])
     :accept(scope) => @accept(scope)
     :accept_all => @accept_all()
+    :cancel_transfers => @cancel_transfers()
     :undo => @undo()
     :redo => @redo()
     :change_season(step) => if Weeks.of(@weeks + step) is some(weeks) { @weeks = weeks }
@@ -139,6 +141,19 @@ fn App.accept_all(edit self) {
 
   if changes.is_empty() { return @refuse(nothing_to_suggest) }
   @notice = :done("Planned {wording.changes(@plan.chain, changes)}.")
+  @remember(changes)
+}
+
+pub fn App.transfers_at_cursor(self) -> List<Transfer> {
+  size = @plan.chain.loose_size(@item) else return []
+  @plan.transfers_at(@shop, size)
+}
+
+fn App.cancel_transfers(edit self) {
+  changes = @transfers_at_cursor().map(transfer => Change.cancel(transfer))
+  if changes.is_empty() { return @refuse("There's no transfer in this cell.") }
+  for change in changes { @apply(change) }
+  @notice = :done("Canceled {changes.size.with_noun("transfer", "transfers")}.")
   @remember(changes)
 }
 

@@ -15,6 +15,7 @@ const weeks_width = 5
 const divider = " │"
 const muted = Style { dim: true }
 const bold = Style { bold: true }
+pub const transfer_style = Style { color: :magenta, bold: true }
 
 // The marks tell them apart where there's no color.
 pub table status_mark(status: Status) -> Str {
@@ -127,8 +128,13 @@ fn item_column(state: App, shops: [Size], item: Size) -> Column {
   gap = spaces(1)
   var lines: List<List<Run>> = [[gap, heading, after_heading], [gap, left, after]]
   for shop in shops {
-    lines.push([gap, given_run(state, shop, item), after])
-    lines.push(if size is some(at) { [gap, stock_run(state, shop, at)] } else { [] })
+    given = given_run(state, shop, item)
+    if size is some(at) {
+      lines.push([gap, given, transfer_run(state, shop, at)])
+      lines.push([gap, stock_run(state, shop, at)])
+    } else {
+      lines.extend([[gap, given], []])
+    }
   }
 
   Column { lines }
@@ -151,6 +157,16 @@ fn given_run(state: App, shop: Size, item: Size) -> Run {
   }
 
   Run { text, style: Style { ..style, reverse: has_cursor } }
+}
+
+// Shows what the shop gains or loses by transfers, beside its loose pieces.
+fn transfer_run(state: App, shop: Size, size: Size) -> Run {
+  transfers = state.plan.transfers_at(shop, size)
+  if transfers.is_empty() { return spaces(weeks_width) }
+  gain =
+    transfers.sum(transfer => if transfer.to == shop { transfer.pieces } else { -transfer.pieces })
+  text = if gain < 0 { "→{-gain} " } else { "←{gain} " }
+  Run { text: unicode.pad_start(text, weeks_width), style: transfer_style }
 }
 
 fn stock_run(state: App, shop: Size, size: Size) -> Run {

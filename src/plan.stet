@@ -178,6 +178,11 @@ pub fn Plan.spare(self, shop: Size, size: Size) -> Size {
   max(shelf.stock - @sent[size][shop] - shelf.minimum_display, 0)
 }
 
+// Returns the transfers of one size into or out of one shop.
+pub fn Plan.transfers_at(self, shop: Size, size: Size) -> List<Transfer> {
+  @transfers.filter(each => each.size == size and (each.from == shop or each.to == shop))
+}
+
 pub fn Plan.send(edit self, transfer: Transfer) {
   require is_within(transfer, @chain)
 

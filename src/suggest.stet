@@ -1,16 +1,35 @@
 // Proposes the next useful change. Packs come first, since they're the hardest to place, and then
-// loose pieces fill in around them. Ties go to the earlier shop, and then to the earlier column.
+// loose pieces fill in around them. Transfers come last, for the gaps that the delivery can't fill.
+// Ties go to the earlier shop, and then to the earlier column.
 import ./needs { Level, Need, Weeks }
-import ./plan { Change, Plan }
+import ./plan { Change, Plan, Transfer }
 
 // Returns the most useful change for any of `shops`, or none if nothing would help them.
 pub fn next(current: Plan, weeks: Weeks, shops: [Size]) -> Change? {
+  // **Full display.** The sender keeps its minimum display, and the plan won't refuse the transfer.
+  claim if result is some(:send(transfer)) { is_safe(current, transfer) }
+
   if best_pack(current, weeks, shops) is some(change) { return change }
   for level in Level.all {
     if best_loose(current, weeks, shops, level) is some(change) { return change }
   }
 
+  // A transfer costs a van, so it only makes up a display or the next two weeks.
+  for level in [Level.display, :safe] {
+    if best_transfer(current, weeks, shops, level) is some(transfer) { return :send(transfer) }
+  }
+
   none
+}
+
+spec fn is_safe(current: Plan, transfer: Transfer) -> Bool {
+  shelf = current.chain.shops[transfer.from].shelves[transfer.size]
+  remaining = current.stock[transfer.size][transfer.from] - transfer.pieces
+  is_middle = 0 < transfer.size < current.chain.sizes.size - 1
+  transfer.pieces <= current.spare(transfer.from, transfer.size)
+    and remaining >= shelf.minimum_display
+    // Filling one gap never opens another, even in a shop that has no minimum display.
+    and (remaining > 0 or not is_middle)
 }
 
 // How well one more of a pack would suit a shop.
@@ -98,4 +117,39 @@ fn best_loose(current: Plan, weeks: Weeks, shops: [Size], level: Level) -> Chang
   in_warehouse = List.filled_by(facts.sizes.size, size => current.left[facts.loose_item(size)] > 0)
   (shop, size) = try neediest(current, weeks, shops, level, in_warehouse)
   :give(shop, facts.loose_item(size), 1)
+}
+
+// The pieces that a shop can send and still be at `level` itself. A size with no sales rate stays
+// where it is, because it may have been out of stock for selling so well.
+fn surplus(current: Plan, weeks: Weeks, shop: Size, size: Size, level: Level) -> Size {
+  need = needs.need(current, weeks, shop, size)
+  if need.has_rate {
+    min(max(-need.shortfall(level), 0), current.spare(shop, size))
+  } else {
+    0
+  }
+}
+
+// Prefers a shop that isn't running low, and then the one that would have the most left over.
+fn best_sender(current: Plan, weeks: Weeks, size: Size, level: Level) -> Size? {
+  var best: Size? = none, best_rank = (false, 0)
+  for shop in 0..current.chain.shops.size {
+    if surplus(current, weeks, shop, size, level) == 0 { continue }
+    need = needs.need(current, weeks, shop, size)
+    rank = (need.shortfall(:safe) < 0, -need.shortfall(:season))
+    if best is none or rank > best_rank { (best, best_rank) = (shop, rank) }
+  }
+
+  best
+}
+
+fn best_transfer(current: Plan, weeks: Weeks, shops: [Size], level: Level) -> Transfer? {
+  claim if result is some(transfer) { is_safe(current, transfer) }
+
+  senders =
+    List.filled_by(current.chain.sizes.size, size => best_sender(current, weeks, size, level))
+  (to, size) = try neediest(current, weeks, shops, level, senders.map(sender => sender is not none))
+  from = senders[size] else panic("only sizes that have a sender were considered")
+  shortfall = needs.need(current, weeks, to, size).shortfall(level)
+  Transfer { from, to, size, pieces: min(shortfall, surplus(current, weeks, from, size, level)) }
 }

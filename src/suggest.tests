@@ -1,4 +1,6 @@
+import arrays
 import ./chain { Chain }
+import ./sales { Count }
 import ./samples { Branch, chain_with }
 
 const season = 8
@@ -63,4 +65,90 @@ test "ties go to the earlier shop, unless another is asked about" {
     Plan.new(chain_with([Branch { stock: [1; 3] }, Branch { stock: [1; 3] }], [([1, 1, 1], 1)]))
   expect next(current, season, [0, 1]) == :give(0, 0, 1)
   expect next(current, season, [1]) == :give(1, 0, 1)
+}
+
+fn mediums(from: Size, to: Size, pieces: Size) -> Transfer {
+  Transfer { from, to, size: 1, pieces }
+}
+
+test "a gap is filled from the shop with the most left over" {
+  branches = [
+    Branch { stock: [2, 0, 2] },
+    Branch { stock: [2, 30, 2], weekly: [1, 9, 1] },
+    Branch { stock: [2, 12, 2] },
+  ]
+  expect after_all_suggestions(chain_with(branches)).transfers
+    == [mediums(2, 0, 1), mediums(2, 0, 1)]
+}
+
+test "the warehouse's loose pieces are used before a transfer" {
+  branches = [Branch { stock: [2, 0, 2] }, Branch { stock: [2, 12, 2] }]
+  expect first_suggestion(chain_with(branches, loose: [0, 1, 0])) == :give(0, 1, 1)
+}
+
+test "a sender keeps its minimum display, however great the need" {
+  needy = Branch { stock: [2, 0, 2], display: [1, 9, 1] }
+  sender = Branch { stock: [2, 5, 2], display: [1, 3, 1], weekly: [0; 3] }
+  expect after_all_suggestions(chain_with([needy, sender])).stock[1] == [2, 3]
+}
+
+test "a sender keeps its last piece of a middle size, even with no minimum display" {
+  sender = Branch { stock: [2, 1, 2], display: [0; 3], weekly: [0; 3] }
+  expect first_suggestion(chain_with([Branch { stock: [2, 0, 2] }, sender])) is none
+}
+
+test "a shop that's running low gives to fill a display, but not to top another up" {
+  branches = [Branch { stock: [2, 0, 2] }, Branch { stock: [2, 5, 2], weekly: [1, 4, 1] }]
+  expect after_all_suggestions(chain_with(branches)).stock[1] == [1, 4]
+}
+
+test "every gap is filled before any shop is topped up" {
+  branches = [
+    Branch { stock: [2, 0, 2], weekly: [1, 9, 1] },
+    Branch { stock: [2, 0, 2] },
+    Branch { stock: [2, 4, 2], weekly: [0; 3] },
+  ]
+  expect after_all_suggestions(chain_with(branches)).stock[1] == [2, 1, 1]
+}
+
+test "a size whose sales are unknown isn't sent away" {
+  sender = Branch { stock: [2, 12, 2], weekly: [1, none, 1] }
+  expect first_suggestion(chain_with([Branch { stock: [2, 0, 2] }, sender])) is none
+}
+
+type Few = Int where 0 <= it <= 6
+data SmallBranch { stock: [Few; 3], display: [Few; 3], weekly: [Few?; 3] }
+
+fn widened(counts: [Few; 3]) -> [Count; 3] { [counts[0], counts[1], counts[2]] }
+
+fn SmallBranch.branch(self) -> Branch {
+  Branch {
+    stock: [@stock[0] * 2, @stock[1] * 2, @stock[2] * 2],
+    display: widened(@display),
+    weekly: arrays.map(@weekly, sold => sold.map(count => Count(count))),
+  }
+}
+
+test "the suggestions come to an end, harm no shelf, and leave no gap that could be filled" (
+  shops: [SmallBranch; 4],
+  packs: [([Few; 3], Few); 2],
+  loose: [Few; 3],
+) {
+  mixes = packs.map(((mix, count)) => (widened(mix), Count(count)))
+  facts = chain_with(shops.map(shop => shop.branch()), mixes, widened(loose))
+  done = after_all_suggestions(facts)
+  for size in 0..3 {
+    for shop in 0..4 {
+      shelf = facts.shelf(shop, size)
+      expect done.stock[size][shop] >= min(shelf.stock, shelf.minimum_display)
+    }
+  }
+
+  if done.stock[1].has(0) {
+    expect done.left[facts.loose_item(1)] == 0
+    for shop in 0..4 {
+      is_kept = facts.shelf(shop, 1).rate is none or done.stock[1][shop] <= 1
+      expect is_kept or done.spare(shop, 1) == 0
+    }
+  }
 }

@@ -49,6 +49,7 @@ fn action_for(key: Key) -> Action? {
     :char('a') => :accept(:any_shop)
     :char('s') => :accept(:this_shop)
     :char('A') => :accept_all
+    :char('x') => :cancel_transfers
     :char('u') => :undo
     :char('r') => :redo
     :char('<') => :change_season(-1)
@@ -71,7 +72,12 @@ fn suggestion_line(state: App, scope: Scope, key: Str, title: Str) {
 
 fn notice_line(state: App) {
   match state.notice {
-    none => ui.label("")
+    none => {
+      routes =
+        state.transfers_at_cursor().map(transfer => wording.route(state.plan.chain, transfer))
+      hint = if routes.is_empty() { "" } else { " x cancels {routes.join(", ")}" }
+      ui.label(hint, style: grid.transfer_style)
+    }
     some(:done(message)) => ui.label(" {message}", style: Style { color: :green })
     some(:refused(message)) => ui.label(" {message}", style: Style { color: :red, bold: true })
   }

@@ -127,3 +127,13 @@ test "A takes every suggestion, and one undo takes them all back" {
   expect app_after("Au").plan == small_app().plan
   expect app_after("AAur").plan == app_after("A").plan
 }
+
+test "a transfer shows at both ends, and x cancels it from either" {
+  // York is given every pack, so the gap in Leeds can only be filled from York's shelves.
+  planned = "j3l1kssss"
+  expect screen_after(planned).contains("·  ←2") and screen_after(planned).contains("·  →2")
+  expect screen_after("{planned}j").contains("x cancels 2 M from York to Leeds")
+  expect app_after(planned + each("x", "jx")).plan.transfers.is_empty()
+  expect app_after("{planned}xu").plan == app_after(planned).plan
+  expect screen_after("x").contains("There's no transfer in this cell.")
+}

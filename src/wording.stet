@@ -52,7 +52,7 @@ pub fn change(facts: Chain, step: Change) -> Text {
   }
 }
 
-fn route(facts: Chain, transfer: Transfer) -> Text {
+pub fn route(facts: Chain, transfer: Transfer) -> Text {
   (sender, receiver) = (facts.shops[transfer.from].name, facts.shops[transfer.to].name)
   "{transfer.pieces} {facts.sizes[transfer.size]} from {sender} to {receiver}"
 }
