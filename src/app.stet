@@ -5,8 +5,6 @@ import ./plan { Change, Plan, Transfer }
 import ./suggest
 import ./wording
 
-const usual_season: Weeks = 8
-
 // This is enough for any count in a file.
 const max_digits = 7
 
@@ -20,13 +18,15 @@ type Step = Frozen<List<Change>>
 
 pub data App {
   plan: Plan,
-  weeks: Weeks = usual_season,
+  weeks: Weeks,
   // The cursor's row and column.
   shop: Size = 0,
   item: Size = 0,
   // The digits that have been typed into the cursor's cell, but not entered yet.
   typed: Text = "",
   notice: Notice? = none,
+  // Why the plan on the screen isn't on the disk.
+  save_failure: Text? = none,
   past: List<Step> = [],
   undone: List<Step> = [],
   is_finished: Bool = false,

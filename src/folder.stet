@@ -3,8 +3,31 @@ import io
 import time
 import ./chain { Chain }
 import ./inputs { Files }
+import ./needs { Weeks }
+import ./plan { Plan }
+import ./saved
+import ./sheet { Problem }
 
-pub fn read_chain(folder: Path) -> Chain {
+const usual_season: Weeks = 8
+
+// Keeps a second copy of the program out, since the two would overwrite each other's plans.
+pub fn lock(folder: Path) -> io.Lock {
+  io.lock("{folder}/", 0s) catch io.Error { reason: :busy, .. } {
+    fail Problem { file: "plan.json", message: "another sizerun has it open" }
+  }
+}
+
+// Carries on from the saved plan, if there is one.
+pub fn load(folder: Path) -> (Plan, Weeks) {
+  facts = read_chain(folder)
+  bytes = io.read("{folder}/plan.json") catch io.Error { reason: :missing, .. } {
+    return (Plan.new(facts), usual_season)
+  }
+
+  saved.decode(facts, bytes)
+}
+
+fn read_chain(folder: Path) -> Chain {
   files = Files {
     delivery: io.read_text("{folder}/delivery.csv"),
     stock: io.read_text("{folder}/stock.csv"),
@@ -13,4 +36,8 @@ pub fn read_chain(folder: Path) -> Chain {
   }
 
   inputs.read_chain(files, time.date(Clock.now()))
+}
+
+pub fn save(folder: Path, current: Plan, weeks: Weeks) {
+  io.save("{folder}/plan.json", saved.encode(current, weeks))
 }

@@ -1,6 +1,7 @@
 // sizerun FOLDER
 //
-// Divides a delivery of sealed packs and loose pieces among shops, on a full-screen grid.
+// Divides a delivery of sealed packs and loose pieces among shops, on a full-screen grid. The plan
+// is saved in FOLDER as it changes.
 import cli
 import io
 import screen_io { ScreenIo }
@@ -8,7 +9,9 @@ import terminal
 import extra/term_ui as ui
 import ./app { App }
 import ./folder
+import ./needs { Weeks }
 import ./plan { Plan }
+import ./saved
 import ./view
 
 // Divides a delivery among shops. FOLDER has delivery.csv, stock.csv, display.csv and sales.csv.
@@ -18,18 +21,41 @@ Options is cli.Cli { folder as "FOLDER" }
 
 // How long the program has to finish after a signal such as SIGTERM.
 const time_to_stop = 5s
+const save_interval = 250ms
 
-// Esc discards a number, so it has to arrive by itself even if the next key follows at once.
-fn screen_options() -> ui.Options { ui.Options { uses_mouse: false, uses_alt: false } }
+// `on_disk` is what this run last saved.
+type State { app: App, on_disk: Frozen<(Plan, Weeks)>? = none }
+
+fn State.is_saved(self) -> Bool {
+  @on_disk is some(last) and last.value.0 == @app.plan and last.value.1 == @app.weeks
+}
+
+fn State.save(edit self, path: Path) {
+  if @is_saved() { return }
+
+  // A save that fails may still have replaced the file.
+  @on_disk = none
+  folder.save(path, @app.plan, @app.weeks)
+  @on_disk = Frozen.of((@app.plan, @app.weeks))
+}
+
+// Work goes on after a failure, and the save is tried again.
+fn autosave(path: Path, edit state: State) {
+  if not state.is_saved() and ui.every("save", save_interval) {
+    state.app.save_failure = none
+    state.save(path) catch e { state.app.save_failure = "{e}" }
+  }
+}
 
 // Takes over the terminal, runs the view until it ends, and then puts the terminal back.
-fn run_on_screen(edit state: App) -> ui.Ending {
+fn run_on_screen(path: Path, edit state: State) -> ui.Ending {
   (ending, received) = terminal.full_screen(time_to_stop, screen => with ScreenIo = screen.io() {
-    ui.run(
-      edit state,
-      screen_options(),
-      (edit draft, edit provider) => with ui.View = edit provider { view.show(edit draft) },
-    )
+    // Esc discards a number, so it has to arrive by itself even if the next key follows at once.
+    options = ui.Options { uses_mouse: false, uses_alt: false }
+    ui.run(edit state, options, (edit draft, edit provider) => with ui.View = edit provider {
+      view.show(edit draft.app)
+      autosave(path, edit draft)
+    })
   })
 
   // If a signal stopped the program, it exits by that signal once main has returned.
@@ -39,10 +65,18 @@ fn run_on_screen(edit state: App) -> ui.Ending {
 
 fn main() -> u8 {
   options = cli.read<Options>("sizerun") catch e { return cli.report(e) }
-  facts = folder.read_chain(options.folder.path()) catch e { return io.report(1, "sizerun: {e}") }
-  var state = App { plan: Plan.new(facts) }
-  ending = run_on_screen(edit state) catch e {
+  path = options.folder.path()
+  _lock = folder.lock(path) catch e { return io.report(1, "sizerun: {e}") }
+  (current, weeks) = folder.load(path) catch e { return io.report(1, "sizerun: {e}") }
+
+  var state = State { app: App { plan: current, weeks } }
+  ending = run_on_screen(path, edit state) catch e {
     return io.report(1, "sizerun: can't use the terminal: {e}")
+  }
+
+  state.save(path) catch e {
+    Console.print(saved.encode(state.app.plan, state.app.weeks))
+    return io.report(1, "sizerun: can't save, so the text for plan.json is printed above: {e}")
   }
 
   match ending {

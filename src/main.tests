@@ -1,20 +1,19 @@
 // These tests run the real main on a simulated machine.
+import tasks
 import extra/tui
 import server/scenarios {
-  CommandResult, HostProcess, becomes_true, run_command, start_command, write_file,
+  CommandResult, HostProcess, becomes_true, run_command, start_command, write_file, read_file,
+  main_host,
 }
 import ./samples { small_files }
 
 fn with_delivery(scene: fn()) {
   inputs = small_files()
-
-  // The machine's clock may start before the sample's December.
-  daily = inputs.sales.replace("2026-", "2019-")
   files: [(Str, [u8])] = [
     ("d/delivery.csv", inputs.delivery),
     ("d/stock.csv", inputs.stock),
     ("d/display.csv", inputs.display),
-    ("d/sales.csv", daily),
+    ("d/sales.csv", inputs.sales),
   ]
   scenarios.run(main, autostart: false, files: files, scene)
 }
@@ -61,5 +60,76 @@ test "it says so if there's no terminal" with scenarios {
   with_delivery(() => {
     ended = run_command("d")
     expect ended.exit_code == 1 and ended.stderr.contains("can't use the terminal")
+  })
+}
+
+const two_core_packs = `"packs":[{"shop":"Leeds","pack":"Core","count":2}]`
+
+fn saved_plan() -> Text { read_file("d/plan.json") else "no file" }
+
+test "the plan is kept however the program is asked to stop, and the next run carries on"
+    with scenarios {
+  way = each("q", "\x03", "term", "hup")
+  with_delivery(() => {
+    first = start()
+    press(first, ">2\r", "5 5.0")
+    match way {
+      "term" => first.signal(:term)
+      "hup" => first.signal(:hup)
+      else => first.type_text(way)
+    }
+
+    _ = first.wait_for_exit(10s)
+    expect saved_plan().contains(two_core_packs)
+    second = start()
+    expect screen_of(second).contains("5 5.0") and screen_of(second).contains("9 weeks")
+  })
+}
+
+test "a change survives a power cut a moment later" with scenarios {
+  with_delivery(() => {
+    process = start()
+    press(process, "++", "5 5.0")
+    _ = tasks.sleep(1s)
+    main_host().power_loss()
+    expect saved_plan().contains(two_core_packs)
+  })
+}
+
+test "a second copy is kept out until the first ends" with scenarios {
+  with_delivery(() => {
+    first = start()
+    expect run_command("d")
+      == CommandResult { exit_code: 1, stderr: "sizerun: plan.json: another sizerun has it open\n" }
+    first.type_text("++q")
+    expect first.wait_for_exit(1s) == 0 and screen_of(start()).contains("5 5.0")
+  })
+}
+
+test "a plan that can't be read is left alone" with scenarios {
+  with_delivery(() => {
+    write_file("d/plan.json", "shopping list")
+    expect start_command("d", has_terminal: true).wait_for_exit(1s) == 1
+    expect saved_plan() == "shopping list"
+  })
+}
+
+test "a full disk is reported until a save works" with scenarios {
+  with_delivery(() => {
+    process = start()
+    main_host().edit_disk(disk => disk.free_bytes = 0)
+    press(process, "++", "Not saved")
+    main_host().edit_disk(disk => disk.free_bytes = 1_000_000)
+    press(process, "", "q quit")
+    expect saved_plan().contains(two_core_packs)
+  })
+}
+
+test "a plan that can't be saved is printed at the end" with scenarios {
+  with_delivery(() => {
+    process = start()
+    main_host().edit_disk(disk => disk.free_bytes = 0)
+    process.type_text("++q")
+    expect process.wait_for_exit(1s) == 1 and process.terminal_output().contains(two_core_packs)
   })
 }

@@ -8,6 +8,7 @@ import ./wording
 
 const page_of_shops = 10
 const muted = Style { dim: true }
+const warning = Style { color: :red, bold: true }
 
 // This runs again after every key or timer, so change the state only inside a handler.
 pub fn show(edit state: App) {
@@ -18,7 +19,7 @@ pub fn show(edit state: App) {
   suggestion_line(state, :any_shop, "a", "Next")
   suggestion_line(state, :this_shop, "s", "This shop")
   notice_line(state)
-  ui.label(" 0-9 + - allocate   A accept all   u undo   q quit", style: muted)
+  last_line(state, "0-9 + - allocate   A accept all   u undo   q quit")
 
   ui.on_event(event => {
     :key(key, :plain) = event else return false
@@ -79,7 +80,14 @@ fn notice_line(state: App) {
       ui.label(hint, style: grid.transfer_style)
     }
     some(:done(message)) => ui.label(" {message}", style: Style { color: :green })
-    some(:refused(message)) => ui.label(" {message}", style: Style { color: :red, bold: true })
+    some(:refused(message)) => ui.label(" {message}", style: warning)
+  }
+}
+
+fn last_line(state: App, keys: Str) {
+  match state.save_failure {
+    some(reason) => ui.label(" Not saved: {reason}", style: warning)
+    none => ui.label(" {keys}", style: muted)
   }
 }
 

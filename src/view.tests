@@ -10,7 +10,7 @@ const escape = "\x1b"
 const backspace = "\x7f"
 const end = "\x1b[F"
 
-fn small_app() -> App { App { plan: Plan.new(small_chain()) } }
+fn small_app() -> App { App { plan: Plan.new(small_chain()), weeks: 8 } }
 
 fn render(edit session: ui.Session, edit state: App) -> Frame {
   session.render((edit provider) => with ui.View = edit provider { show(edit state) })

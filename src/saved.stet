@@ -1,0 +1,101 @@
+// A plan as it's kept in plan.json. It's by name, so rows may be added to the input files or
+// reordered. It's read by making its moves again, so an edited file can't break the plan's rules.
+import json { Json }
+import unicode
+import ./chain { Chain }
+import ./needs { Weeks }
+import ./plan { Plan, Transfer }
+import ./sheet { Problem }
+import ./wording
+
+type Positive = Size where it > 0
+
+data SavedPacks { shop: Text, pack: Text, count: Positive }
+data SavedLoose { shop: Text, size: Text, pieces: Positive }
+data SavedTransfer { from: Text, to: Text, size: Text, pieces: Positive }
+
+data Saved {
+  season_weeks: Weeks,
+  packs: List<SavedPacks>,
+  loose: List<SavedLoose>,
+  transfers: List<SavedTransfer>,
+}
+
+Saved is Json { is_saved = true }
+
+pub fn encode(current: Plan, weeks: Weeks) -> Text {
+  facts = current.chain
+  var record = Saved { season_weeks: weeks, packs: [], loose: [], transfers: [] }
+  for at, shop in facts.shops {
+    for column, item in facts.items {
+      count = Positive.of(current.given[column][at]) else continue
+      if facts.loose_size(column) is none {
+        record.packs.push(SavedPacks { shop: shop.name, pack: item.name, count })
+      } else {
+        record.loose.push(SavedLoose { shop: shop.name, size: item.name, pieces: count })
+      }
+    }
+  }
+
+  record.transfers = current.transfers.map(transfer => SavedTransfer {
+    from: facts.shops[transfer.from].name,
+    to: facts.shops[transfer.to].name,
+    size: facts.sizes[transfer.size],
+    pieces: transfer.pieces,
+  })
+
+  json.encode(record) + "\n"
+}
+
+// Fails if any part of the plan no longer fits the input files, and never drops that part.
+pub fn decode(take facts: Chain, bytes: [u8]) -> (Plan, Weeks) {
+  record = json.decode_saved<Saved>(bytes) catch e { fail problem("{e}") }
+  shops = Names.new("shop", facts.shops.map(shop => shop.name))
+  packs = Names.new("pack", facts.items[..facts.pack_kinds()].map(item => item.name))
+  sizes = Names.new("size", facts.sizes)
+
+  var current = Plan.new(facts)
+  for line in record.packs {
+    give(edit current, shops.find(line.shop), packs.find(line.pack), line.count)
+  }
+
+  for line in record.loose {
+    item = current.chain.loose_item(sizes.find(line.size))
+    give(edit current, shops.find(line.shop), item, line.pieces)
+  }
+
+  for line in record.transfers {
+    (from, to) = (shops.find(line.from), shops.find(line.to))
+    if from == to { fail problem("{line.from} sends to itself") }
+    transfer = Transfer { from, to, size: sizes.find(line.size), pieces: line.pieces }
+    current.send(transfer) catch _ {
+      route = wording.route(current.chain, transfer)
+      fail problem("{route} would take the sender below its minimum display")
+    }
+  }
+
+  (current, record.season_weeks)
+}
+
+fn give(edit current: Plan, shop: Size, item: Size, count: Positive) {
+  current.give(shop, item, count) catch _ {
+    delivered = wording.items(current.chain, item, current.chain.items[item].delivered)
+    fail problem("it gives out more than the {delivered} in the delivery")
+  }
+}
+
+type Names { kind: Text, positions: Map<Text, Size> }
+
+fn Names.new(kind: Str, names: [Text]) -> Names {
+  var positions = Map<Text, Size>()
+  for at, name in names { positions[unicode.name_key(name)] = at }
+  Names { kind, positions }
+}
+
+fn Names.find(self, name: Str) -> Size {
+  @positions.get(unicode.name_key(name)) else fail problem("there's no {@kind} called {name}")
+}
+
+fn problem(reason: Str) -> Problem {
+  Problem { file: "plan.json", message: "{reason}. Mend it, or remove it to start again." }
+}

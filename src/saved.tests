@@ -1,0 +1,58 @@
+import ./inputs { Files }
+import ./samples { chain_of, small_chain, small_files }
+
+const written = `{"season_weeks":5,"packs":[{"shop":"Leeds","pack":"Core","count":2}],`
+  + `"loose":[{"shop":"Bath","size":"S","pieces":1}],`
+  + `"transfers":[{"from":"York","to":"Bath","size":"M","pieces":3}]}`
+  + "\n"
+
+fn complaint(text: Str) -> Text {
+  _ = decode(small_chain(), text) catch e {
+    return e.message.trim_suffix(". Mend it, or remove it to start again.")
+  }
+
+  "nothing"
+}
+
+test "a plan is written by name, and reads back the same" {
+  var current = Plan.new(small_chain())
+  current.give(0, 0, 2)
+  current.give(2, 2, 1)
+  current.send(Transfer { from: 1, to: 2, size: 1, pieces: 3 })
+  expect encode(current, 5) == written
+  expect decode(small_chain(), written) == (current, 5)
+}
+
+test "a plan follows its shops when the files are reordered" {
+  stock = "shop,S,M,L\nBATH,1,0,1\nLeeds,3,0,2\nYork,1,12,5\n"
+  (current, _) = decode(chain_of(Files { ..small_files(), stock }), written)
+  expect current.stock[1] == [3, 4, 9]
+}
+
+test "a plan that doesn't fit the files is refused" {
+  expect complaint(written.replace("Leeds", "Hull")) == "there's no shop called Hull"
+  expect complaint(written.replace("Core", "S")) == "there's no pack called S"
+  expect complaint(written.replace(`"M"`, `"XL"`)) == "there's no size called XL"
+  expect complaint(written.replace("York", "Bath")) == "Bath sends to itself"
+  expect complaint(written.replace(":2}", ":4}"))
+    == "it gives out more than the 3 Core packs in the delivery"
+  expect complaint(written.replace(":3}", ":11}"))
+    == "11 M from York to Bath would take the sender below its minimum display"
+}
+
+test "a damaged plan, or one with a field that a save would drop, is refused" {
+  damaged = each(
+    "",
+    "\{}",
+    written.replace(":2}", ":-1}"),
+    written.replace(":5,", ":0,"),
+    written.replace(":5,", `:5,"note":"urgent",`),
+  )
+  expect complaint(damaged) != "nothing"
+}
+
+test "no damage makes the reader panic" (position: u8, byte: u8) {
+  var bytes = copy written.bytes
+  bytes[position % bytes.size] = byte
+  _ = decode(small_chain(), bytes) catch _ { return }
+}
