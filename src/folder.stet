@@ -4,6 +4,7 @@ import time
 import ./chain { Chain }
 import ./inputs { Files }
 import ./needs { Weeks }
+import ./picking
 import ./plan { Plan }
 import ./saved
 import ./sheet { Problem }
@@ -38,6 +39,9 @@ fn read_chain(folder: Path) -> Chain {
   inputs.read_chain(files, time.date(Clock.now()))
 }
 
+// The lists are written with every save, so that nobody prints ones for an earlier plan. The plan
+// goes first, because the next run makes the lists again from it.
 pub fn save(folder: Path, current: Plan, weeks: Weeks) {
   io.save("{folder}/plan.json", saved.encode(current, weeks))
+  io.save("{folder}/picking-lists.txt", picking.lists(current))
 }

@@ -1,7 +1,7 @@
 // sizerun FOLDER
 //
 // Divides a delivery of sealed packs and loose pieces among shops, on a full-screen grid. The plan
-// is saved in FOLDER as it changes.
+// and its picking lists are saved in FOLDER as they change.
 import cli
 import io
 import screen_io { ScreenIo }
@@ -23,7 +23,8 @@ Options is cli.Cli { folder as "FOLDER" }
 const time_to_stop = 5s
 const save_interval = 250ms
 
-// `on_disk` is what this run last saved.
+// `on_disk` is what this run last saved. Every run saves at least once, since the input files may
+// have changed since the picking lists were written.
 type State { app: App, on_disk: Frozen<(Plan, Weeks)>? = none }
 
 fn State.is_saved(self) -> Bool {

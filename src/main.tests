@@ -133,3 +133,22 @@ test "a plan that can't be saved is printed at the end" with scenarios {
     expect process.wait_for_exit(1s) == 1 and process.terminal_output().contains(two_core_packs)
   })
 }
+
+test "the picking lists follow the plan, and input files that changed between runs" with scenarios {
+  with_delivery(() => {
+    first = start()
+    first.type_text("++q")
+    expect first.wait_for_exit(1s) == 0
+    expect (read_file("d/picking-lists.txt") else "").contains(
+      "2 Core packs, sealed (each has 1 S, 2 M"
+    )
+
+    write_file("d/delivery.csv", "pack,packs,S,M,L\nCore,3,1,5,1\n")
+    second = start()
+    second.type_text("q")
+    expect second.wait_for_exit(1s) == 0
+    expect (read_file("d/picking-lists.txt") else "").contains(
+      "2 Core packs, sealed (each has 1 S, 5 M"
+    )
+  })
+}
