@@ -1,6 +1,7 @@
 // The state of the interface, and what the user can do to it. It knows nothing of the screen or of
 // files.
 import ./needs { Weeks }
+import ./picking
 import ./plan { Change, Plan, Transfer }
 import ./suggest
 import ./wording
@@ -16,9 +17,13 @@ pub type Notice = done(Text) | refused(Text)
 // The changes that one key made, which are undone together.
 type Step = Frozen<List<Change>>
 
+// The lists can't change while they're open, so their lines are worked out once.
+pub type Page = grid | lists(Frozen<List<Text>>) | help
+
 pub data App {
   plan: Plan,
   weeks: Weeks,
+  page: Page = :grid,
   // The cursor's row and column.
   shop: Size = 0,
   item: Size = 0,
@@ -51,6 +56,9 @@ pub type Action =
   | undo
   | redo
   | change_season(Int)
+  | show_lists
+  | show_help
+  | show_grid
   | quit
 
 pub fn App.act(edit self, action: Action) {
@@ -78,6 +86,9 @@ pub fn App.act(edit self, action: Action) {
     :undo => @undo()
     :redo => @redo()
     :change_season(step) => if Weeks.of(@weeks + step) is some(weeks) { @weeks = weeks }
+    :show_lists => @page = :lists(Frozen.of(picking.lists(@plan).lines().map(line => copy line)))
+    :show_help => @page = :help
+    :show_grid => @page = :grid
     :quit => @is_finished = true
   }
 }

@@ -10,24 +10,52 @@ const page_of_shops = 10
 const muted = Style { dim: true }
 const warning = Style { color: :red, bold: true }
 
+const help_text: [u8] = embed "help.txt"
+const help_lines: List<Text> = help_text.utf8_lossy().lines().map(line => copy line)
+
 // This runs again after every key or timer, so change the state only inside a handler.
 pub fn show(edit state: App) {
   title_bar(state)
+  match copy state.page {
+    :grid => grid_page(edit state)
+    :lists(lines) =>
+      reading_page(edit state, "Picking lists, saved as picking-lists.txt", lines.value)
+    :help => reading_page(edit state, "Help", help_lines)
+  }
+
+  if state.is_finished { ui.quit() }
+}
+
+fn reading_page(edit state: App, title: Str, lines: [Text]) {
+  ui.panel(title, padding: (1, 0), () => {
+    ui.scroll_list(title, lines.size, at => {
+      ui.text(lines[at], style: Style { bold: not lines[at].starts_with(" ") })
+    })
+  })
+
+  last_line(state, "↑ ↓ scroll   Esc back   q quit")
+
+  if ui.is_pressed(:escape) or ui.is_pressed(:char('p')) or ui.is_pressed(:char('?')) {
+    state.act(:show_grid)
+  }
+
+  if ui.is_pressed(:char('q')) { state.act(:quit) }
+}
+
+fn grid_page(edit state: App) {
   ui.canvas((edit frame) => grid.draw(edit frame, state))
   legend()
   ui.label(" {wording.cell(state.plan, state.weeks, state.shop, state.item)}")
   suggestion_line(state, :any_shop, "a", "Next")
   suggestion_line(state, :this_shop, "s", "This shop")
   notice_line(state)
-  last_line(state, "0-9 + - allocate   A accept all   u undo   q quit")
+  last_line(state, "0-9 + - allocate   A accept all   u undo   p picking lists   ? help   q quit")
 
   ui.on_event(event => {
     :key(key, :plain) = event else return false
     state.act(action_for(key) else return false)
     true
   })
-
-  if state.is_finished { ui.quit() }
 }
 
 fn action_for(key: Key) -> Action? {
@@ -55,6 +83,8 @@ fn action_for(key: Key) -> Action? {
     :char('r') => :redo
     :char('<') => :change_season(-1)
     :char('>') => :change_season(1)
+    :char('p') => :show_lists
+    :char('?') => :show_help
     :char('q') => :quit
     else => none
   }

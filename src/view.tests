@@ -137,3 +137,16 @@ test "a transfer shows at both ends, and x cancels it from either" {
   expect app_after("{planned}xu").plan == app_after(planned).plan
   expect screen_after("x").contains("There's no transfer in this cell.")
 }
+
+test "p shows the picking lists, with a number that was still being typed" {
+  expect screen_after("2p").contains("[ ] 2 Core packs, sealed")
+  expect screen_after("2p{escape}+p").contains("[ ] 3 Core packs, sealed")
+  expect not screen_after("Ap", (80, 12)).contains("Total after")
+    and screen_after("Ap{end}", (80, 12)).contains("Total after")
+}
+
+test "the help fits the screen, and the grid's keys do nothing while it's open" {
+  expect help_lines.all(line => screen_after("?").contains(line))
+  expect core_after("?+a{escape}+") == [1, 0, 0]
+  expect app_after("?q").is_finished
+}

@@ -1,0 +1,20 @@
+Keys
+  arrows, h j k l   move, as do Tab, Home, End, Page Up and Page Down
+  0-9               type a number. Enter or a move enters it, Esc drops it
+  + -  Delete       one more, one fewer, none
+  a  s              accept the next suggestion, or the one for this shop
+  A                 accept suggestions until there are no more
+  x                 cancel the transfers in this cell
+  u  r              undo, redo
+  <  >              shorten or lengthen what's left of the season
+  p                 read the picking lists
+  q                 quit. The plan is saved as you go
+
+The grid
+  The Warehouse line has the packs and loose pieces that are left to give.
+  A shop's upper line has what it's given, and transfers in (←) or out (→).
+  Its lower line has each size's stock after that, and the weeks it lasts.
+  ∞ means that the size isn't selling, and ? that its sales are unknown.
+  !  a middle size has no pieces
+  -  it's below its minimum display, or will last less than two weeks
+  +  there's more than the display and the rest of the season need
