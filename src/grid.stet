@@ -165,8 +165,8 @@ fn transfer_run(state: App, shop: Size, size: Size) -> Run {
   if transfers.is_empty() { return spaces(weeks_width) }
   gain =
     transfers.sum(transfer => if transfer.to == shop { transfer.pieces } else { -transfer.pieces })
-  text = if gain < 0 { "→{-gain} " } else { "←{gain} " }
-  Run { text: unicode.pad_start(text, weeks_width), style: transfer_style }
+  text = if gain < 0 { " →{-gain}" } else { " ←{gain}" }
+  Run { text: unicode.pad_end(text, weeks_width), style: transfer_style }
 }
 
 fn stock_run(state: App, shop: Size, size: Size) -> Run {

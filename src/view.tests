@@ -57,7 +57,7 @@ test "missing middle sizes and likely leftovers change color" {
 test "the cell under the cursor is explained" {
   expect screen_after("").contains("Each Core pack holds 1 S, 2 M, 1 L.")
   expect screen_after(right.repeat(3))
-    .contains("M: 0 now, display 2. Sells 2.0 a week (7 days in stock). Season needs 16.")
+    .contains("M: 0 today, display 2. Sells 2.0 a week (7 days in stock). Season needs 16.")
   expect screen_after(right.repeat(3) + down.repeat(9)).contains("its sales are unknown")
 }
 
@@ -131,7 +131,7 @@ test "A takes every suggestion, and one undo takes them all back" {
 test "a transfer shows at both ends, and x cancels it from either" {
   // York is given every pack, so the gap in Leeds can only be filled from York's shelves.
   planned = "j3l1kssss"
-  expect screen_after(planned).contains("·  ←2") and screen_after(planned).contains("·  →2")
+  expect screen_after(planned).contains("· ←2") and screen_after(planned).contains("· →2")
   expect screen_after("{planned}j").contains("x cancels 2 M from York to Leeds")
   expect app_after(planned + each("x", "jx")).plan.transfers.is_empty()
   expect app_after("{planned}xu").plan == app_after(planned).plan

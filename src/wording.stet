@@ -94,7 +94,7 @@ pub fn cell(current: Plan, weeks: Weeks, shop: Size, item: Size) -> Text {
   size = facts.loose_size(item) else return "Each {name} pack holds {mix(facts, item)}."
 
   shelf = facts.shelf(shop, size)
-  today = "{name}: {shelf.stock} now, display {shelf.minimum_display}."
+  today = "{name}: {shelf.stock} today, display {shelf.minimum_display}."
   rate = shelf.rate else return "{today} No recent day in stock, so its sales are unknown."
   days = rate.days.with_noun("day", "days")
   season = needs.need(current, weeks, shop, size).season
