@@ -12,7 +12,10 @@ const max_name_width = 20
 
 // What follows a size's stock: a space, its weeks and a mark.
 const weeks_width = 5
-const divider = " │"
+
+// The line between the packs and the sizes, and a space before it.
+const divider_width = 2
+
 const muted = Style { dim: true }
 const bold = Style { bold: true }
 pub const transfer_style = Style { color: :magenta, bold: true }
@@ -48,19 +51,19 @@ pub fn draw(edit frame: Frame, state: App) {
 
   columns = List.filled_by(facts.items.size, item => item_column(state, shops, item))
   var x = names.width() + 1
-  first = first_column(columns, state.item, frame.columns - x - divider.char_count() - 1)
+  first = first_column(columns, state.item, frame.columns - x - divider_width - 1)
   if first > 0 { frame.put(x - 1, 1, "‹", bold) }
   for item in first..columns.size {
     column = columns[item]
     has_divider = item == facts.pack_kinds() and item > first
-    right_edge = x + column.width() + if has_divider { divider.char_count() } else { 0 }
+    right_edge = x + column.width() + if has_divider { divider_width } else { 0 }
     if right_edge >= frame.columns and item > state.item {
       return frame.put(frame.columns - 1, 1, "›", bold)
     }
 
     if has_divider {
-      for row in 0..=column.lines.size { frame.put(x, row, divider, muted) }
-      x += divider.char_count()
+      for row in 0..=column.lines.size { frame.put(x + 1, row, "│", muted) }
+      x += divider_width
     }
 
     if item == first or has_divider {

@@ -1,7 +1,8 @@
 // A Session runs the view with no terminal.
 import extra/tui { Frame }
 import ./plan { Plan }
-import ./samples { small_chain }
+import ./inputs { Files }
+import ./samples { Branch, chain_of, chain_with, small_chain, small_files }
 
 const down = "\x1b[B"
 const right = "\x1b[C"
@@ -149,4 +150,20 @@ test "the help fits the screen, and the grid's keys do nothing while it's open" 
   expect help_lines.all(line => screen_after("?").contains(line))
   expect core_after("?+a{escape}+") == [1, 0, 0]
   expect app_after("?q").is_finished
+}
+
+test "the largest counts are shown in full" {
+  most = 1_000_000
+  branch = Branch { stock: [1_000_000; 3], weekly: [1_000_000; 3] }
+  facts = chain_with([branch], [([1_000_000; 3], 1_000_000)])
+  var state = App { plan: Plan.new(facts), weeks: 52 }, session = ui.Session.new((120, 24))
+  session.send_keys("a{most}\r")
+  expect render(edit session, edit state).text().contains(" 1000001000000 >99+")
+}
+
+test "one narrow column of packs has room for its title" {
+  delivery = "pack,packs,S,M,L\nA,1,1,1,1"
+  var state = App { plan: Plan.new(chain_of(Files { ..small_files(), delivery })), weeks: 8 }
+  var session = ui.Session.new((80, 24))
+  expect render(edit session, edit state).text().contains("Packs│")
 }
