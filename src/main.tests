@@ -65,7 +65,9 @@ test "it says so if there's no terminal" with scenarios {
 
 const two_core_packs = `"packs":[{"shop":"Leeds","pack":"Core","count":2}]`
 
-fn saved_plan() -> Text { read_file("d/plan.json") else "no file" }
+fn without_spaces(text: Str) -> Text { text.words().list().join("") }
+
+fn saved_plan() -> Text { without_spaces(read_file("d/plan.json") else "no file") }
 
 test "the plan is kept however the program is asked to stop, and the next run carries on"
     with scenarios {
@@ -110,7 +112,7 @@ test "a plan that can't be read is left alone" with scenarios {
   with_delivery(() => {
     write_file("d/plan.json", "shopping list")
     expect start_command("d", has_terminal: true).wait_for_exit(1s) == 1
-    expect saved_plan() == "shopping list"
+    expect read_file("d/plan.json") == "shopping list"
   })
 }
 
@@ -130,7 +132,8 @@ test "a plan that can't be saved is printed at the end" with scenarios {
     process = start()
     main_host().edit_disk(disk => disk.free_bytes = 0)
     process.type_text("++q")
-    expect process.wait_for_exit(1s) == 1 and process.terminal_output().contains(two_core_packs)
+    expect process.wait_for_exit(1s) == 1
+      and without_spaces(process.terminal_output()).contains(two_core_packs)
   })
 }
 

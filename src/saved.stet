@@ -44,7 +44,7 @@ pub fn encode(current: Plan, weeks: Weeks) -> Text {
     pieces: transfer.pieces,
   })
 
-  json.encode(record) + "\n"
+  json.pretty(json.encode(record)) + "\n"
 }
 
 // Fails if any part of the plan no longer fits the input files, and never drops that part.

@@ -4,7 +4,6 @@ import ./samples { chain_of, small_chain, small_files }
 const written = `{"season_weeks":5,"packs":[{"shop":"Leeds","pack":"Core","count":2}],`
   + `"loose":[{"shop":"Bath","size":"S","pieces":1}],`
   + `"transfers":[{"from":"York","to":"Bath","size":"M","pieces":3}]}`
-  + "\n"
 
 fn complaint(text: Str) -> Text {
   _ = decode(small_chain(), text) catch e {
@@ -19,8 +18,8 @@ test "a plan is written by name, and reads back the same" {
   current.give(0, 0, 2)
   current.give(2, 2, 1)
   current.send(Transfer { from: 1, to: 2, size: 1, pieces: 3 })
-  expect encode(current, 5) == written
-  expect decode(small_chain(), written) == (current, 5)
+  expect encode(current, 5) == json.pretty(written) + "\n"
+  expect decode(small_chain(), encode(current, 5)) == (current, 5)
 }
 
 test "a plan follows its shops when the files are reordered" {
