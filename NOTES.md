@@ -17,3 +17,25 @@
 5. Days when a size was out of stock don't count in its sales rate.
 6. The picking lists move exactly what the grid shows.
 7. I don't lose my plan by quitting, and a plan that can't be read is never overwritten.
+
+## Other rules
+- The season has 8 weeks left at first, and can be set from 1 to 52.
+- A shop needs its minimum display, and at least one of each middle size. It's running low below
+  that, or with less than two weeks' sales (one, in the season's last week). Likely leftovers are
+  pieces beyond both that display and the season's sales.
+- Weeks of stock are rounded down, and the pieces that a shop needs are rounded up.
+- Packs are suggested first, and only to a shop that needs more than half of the pieces. The pack
+  that fills the most missing middle sizes wins, and then the one that best suits the emptiest shelves.
+- Loose pieces are suggested next, one at a time, up to the season's need.
+- Transfers are suggested last, and can't be typed. They make up displays first, and may leave the
+  sender running low for that. Then they top shops up to two weeks, from shops that keep two weeks.
+- A size whose sales are unknown is only said to need its display.
+- Ties go to the shop that's earlier in stock.csv.
+- A day that has no row in sales.csv isn't counted, so a day when a shop was shut needs a row of
+  zeros. A date after tomorrow (UTC) is refused.
+- Counts in the files are whole numbers from 0 to 1,000,000. Names are matched without regard to case.
+- A number that the warehouse can't cover is refused whole, and the key that entered it does no more.
+- Undo covers this run's moves, but not the length of the season.
+- A saved plan that no longer fits the input files stops the program, with the reason.
+- Only one copy of the program can have a folder open.
+- If the last save fails, the plan is printed and the exit code is 1.
