@@ -1,4 +1,3 @@
-import arrays
 import ./chain { Chain }
 import ./sales { Count }
 import ./samples { Branch, chain_with }
@@ -125,7 +124,7 @@ fn SmallBranch.branch(self) -> Branch {
   Branch {
     stock: [@stock[0] * 2, @stock[1] * 2, @stock[2] * 2],
     display: widened(@display),
-    weekly: arrays.map(@weekly, sold => sold.map(count => Count(count))),
+    weekly: [@weekly[0], @weekly[1], @weekly[2]],
   }
 }
 
