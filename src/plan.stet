@@ -203,6 +203,13 @@ pub fn Plan.cancel(edit self, transfer: Transfer) {
   claim succeeds == (old @transfers).has(transfer)
   claim if fails { self == old self }
 
+  // One such transfer goes, and the others stay in their order.
+  claim if succeeds {
+    any at, each in old @transfers {
+      each == transfer and @transfers == (old @transfers).without(at)
+    }
+  }
+
   at = @transfers.find_last_where(each => each == transfer) else fail Refusal.not_planned
 
   @transfers.remove(at)
@@ -214,7 +221,53 @@ pub fn Plan.cancel(edit self, transfer: Transfer) {
 // One step of a plan, as a value that can be suggested, kept and undone.
 pub type Change = give(shop: Size, item: Size, count: Int) | send(Transfer) | cancel(Transfer)
 
+// How many more of an item a shop is given after the change.
+pub spec fn Change.adds_items(self, shop: Int, item: Int) -> Int {
+  if self is :give(to, what, count) and to == shop and what == item { count } else { 0 }
+}
+
+// How many more times a transfer is in the plan after the change.
+pub spec fn Change.adds_transfers(self, transfer: Transfer) -> Int {
+  match self {
+    :give(_, _, _) => 0
+    :send(sent) => if sent == transfer { 1 } else { 0 }
+    :cancel(canceled) => if canceled == transfer { -1 } else { 0 }
+  }
+}
+
+// The warehouse has it, the shop was given it, the sender can spare it, or it was planned.
+pub spec fn Plan.allows(self, change: Change) -> Bool {
+  match change {
+    :give(shop, item, count) => shop < @chain.shops.size
+      and item < @chain.items.size
+      and -@given[item][shop] <= count <= @left[item]
+    :send(transfer) => is_within(transfer, @chain)
+      and opening(@chain, transfer.from, transfer.size)
+          - pieces_sent(@transfers, transfer.from, transfer.size)
+          - transfer.pieces
+        >= @chain.shops[transfer.from].shelves[transfer.size].minimum_display
+    :cancel(transfer) => @transfers.has(transfer)
+  }
+}
+
+// The two plans differ by that change, and otherwise at most in the order of their transfers.
+pub spec fn leads_to(before: Plan, change: Change, after: Plan) -> Bool {
+  after.chain == before.chain
+    and every item in 0..before.chain.items.size {
+      every shop in 0..before.chain.shops.size {
+        after.given[item][shop] == before.given[item][shop] + change.adds_items(shop, item)
+      }
+    }
+    and every transfer: Transfer {
+      after.transfers.count_of(transfer)
+        == before.transfers.count_of(transfer) + change.adds_transfers(transfer)
+    }
+}
+
 pub fn Plan.apply(edit self, change: Change) {
+  claim succeeds == (old self).allows(change)
+  claim if fails { self == old self } else { leads_to(old self, change, self) }
+
   match change {
     :give(shop, item, count) => @give(shop, item, count)
     :send(transfer) => @send(transfer)
@@ -223,9 +276,39 @@ pub fn Plan.apply(edit self, change: Change) {
 }
 
 pub fn Change.opposite(self) -> Change {
+  claim every shop: Size {
+    every item: Size { result.adds_items(shop, item) == -@adds_items(shop, item) }
+  }
+
+  claim every transfer: Transfer {
+    result.adds_transfers(transfer) == -@adds_transfers(transfer)
+  }
+
   match self {
     :give(shop, item, count) => :give(shop, item, -count)
     :send(transfer) => :cancel(transfer)
     :cancel(transfer) => :send(transfer)
   }
+}
+
+// Undoing a canceled transfer puts it at the end of the list, so their order is left out.
+pub spec fn is_same(one: Plan, other: Plan) -> Bool {
+  one.chain == other.chain
+    and one.given == other.given
+    and one.left == other.left
+    and one.stock == other.stock
+    and is_permutation(one.transfers, other.transfers)
+}
+
+// **Undo.** A change's opposite is never refused straight after it, and puts everything back. This
+// is only here to be proved.
+pub fn opposite_undoes(current: Plan, change: Change) -> ProofOnly<Bool> {
+  proved require current.allows(change)
+
+  claim succeeds and result
+
+  var edited = copy current
+  edited.apply(change)
+  edited.apply(change.opposite())
+  proof_only(is_same(edited, current))
 }

@@ -53,3 +53,11 @@ test "a shop can't pass on pieces from a pack or a transfer that hasn't arrived"
   current.send(mediums_to_leeds(4))
   expect current.send(Transfer { from: leeds, to: 2, size: 1, pieces: 1 }) fails :below_display
 }
+
+test "canceling one of two equal transfers leaves the other, and the rest in their order" {
+  var current = Plan.new(small_chain())
+  for pieces in [1, 2, 1, 3] { current.apply(:send(mediums_to_leeds(pieces))) }
+  current.apply(:cancel(mediums_to_leeds(1)))
+  expect current.transfers.map(transfer => transfer.pieces) == [1, 2, 3]
+  expect current.stock[1] == [6, 6, 0]
+}
