@@ -26,7 +26,36 @@ pub data Need {
   season: Size,
 }
 
+spec fn is_middle_size(current: Plan, size: Int) -> Bool {
+  size != 0 and size != current.chain.sizes.size - 1
+}
+
+// The pieces that a shop lacks for its display and that many weeks of sales, or if it's negative,
+// the pieces that it has over. Claims use this, so it mustn't share any code with `need`.
+pub spec fn lacking(current: Plan, shop: Int, size: Int, weeks: Int) -> Int {
+  shelf = current.chain.shops[shop].shelves[size]
+  for_range = if is_middle_size(current, size) { 1 } else { 0 }
+  for_sales = if shelf.rate is some(rate) { (rate.sold * 7 * weeks).ceil_div(rate.days) } else { 0 }
+  max(max(shelf.minimum_display, for_range), for_sales) - current.stock[size][shop]
+}
+
+pub spec fn Level.weeks_covered(self, season: Int) -> Int {
+  match self {
+    :display => 0
+    :safe => min(season, 2)
+    :season => season
+  }
+}
+
 pub fn need(current: Plan, weeks: Weeks, shop: Size, size: Size) -> Need {
+  claim result.stock == current.stock[size][shop]
+  claim result.is_middle == is_middle_size(current, size)
+  claim result.has_rate == (current.chain.shops[shop].shelves[size].rate is not none)
+  claim result.display - result.stock == lacking(current, shop, size, 0)
+  claim result.safe - result.stock == lacking(current, shop, size, min(weeks, 2))
+  claim result.season - result.stock == lacking(current, shop, size, weeks)
+  claim result.display <= result.safe <= result.season
+
   shelf = current.chain.shelf(shop, size)
   is_middle = 0 < size < current.chain.sizes.size - 1
   display = max(Size(shelf.minimum_display), if is_middle { 1 } else { 0 })

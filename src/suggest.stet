@@ -1,13 +1,25 @@
 // Proposes the next useful change. Packs come first, since they're the hardest to place, and then
 // loose pieces fill in around them. Transfers come last, for the gaps that the delivery can't fill.
 // Ties go to the earlier shop, and then to the earlier column.
-import ./needs { Level, Need, Weeks }
+import ./needs { Level, Need, Weeks, lacking }
 import ./plan { Change, Plan, Transfer }
+import ./sales { Count }
 
 // Returns the most useful change for any of `shops`, or none if nothing would help them.
 pub fn next(current: Plan, weeks: Weeks, shops: [Size]) -> Change? {
-  // **Full display.** The sender keeps its minimum display, and the plan won't refuse the transfer.
+  require every shop in shops { shop < current.chain.shops.size }
+
+  // **In stock.** The plan won't refuse it, so a pack or a loose piece is in the warehouse.
+  claim if result is some(change) { current.allows(change) }
+
+  // **Needed.** It goes to one of `shops`, and that shop needs it.
+  claim if result is some(change) { is_useful(current, weeks, shops, change) }
+
+  // **Full display.** The sender keeps its minimum display.
   claim if result is some(:send(transfer)) { is_safe(current, transfer) }
+
+  // **Enough to sell.** The sender isn't left running low just to top another shop up.
+  claim if result is some(:send(transfer)) { spares_sender(current, weeks, transfer) }
 
   if best_pack(current, weeks, shops) is some(change) { return change }
   for level in Level.all {
@@ -32,6 +44,35 @@ spec fn is_safe(current: Plan, transfer: Transfer) -> Bool {
     and (remaining > 0 or not is_middle)
 }
 
+// A shop whose sales are unknown sends nothing, and one is only left running low to make up
+// another's display.
+spec fn spares_sender(current: Plan, weeks: Int, transfer: Transfer) -> Bool {
+  current.chain.shops[transfer.from].shelves[transfer.size].rate is not none
+    and (lacking(current, transfer.from, transfer.size, min(weeks, 2)) + transfer.pieces <= 0
+      or transfer.pieces <= lacking(current, transfer.to, transfer.size, 0))
+}
+
+spec fn is_useful(current: Plan, weeks: Int, shops: [Size], change: Change) -> Bool {
+  match change {
+    :give(shop, item, count) => shops.has(shop) and count == 1 and wants(current, weeks, shop, item)
+    :send(transfer) => shops.has(transfer.to)
+      and transfer.pieces <= lacking(current, transfer.to, transfer.size, min(weeks, 2))
+    :cancel(_) => false
+  }
+}
+
+// The shop lacks that loose piece for the season, or more than half of the pieces in that pack.
+spec fn wants(current: Plan, weeks: Int, shop: Int, item: Int) -> Bool {
+  loose_size = item - (current.chain.items.size - current.chain.sizes.size)
+  if loose_size >= 0 { return lacking(current, shop, loose_size, weeks) > 0 }
+  mix = current.chain.items[item].mix
+  2 * pieces_needed(current, weeks, shop, mix) > mix.sum()
+}
+
+spec fn pieces_needed(current: Plan, weeks: Int, shop: Int, mix: [Count]) -> Int {
+  range_list(0, mix.size).sum(size => min(mix[size], max(lacking(current, shop, size, weeks), 0)))
+}
+
 // How well one more of a pack would suit a shop.
 pub data Fit {
   // The missing middle sizes that it would bring back.
@@ -47,6 +88,11 @@ pub data Fit {
 const full_score = 1000
 
 pub fn fit(current: Plan, weeks: Weeks, shop: Size, item: Size) -> Fit {
+  require shop < current.chain.shops.size
+
+  claim result.needed == pieces_needed(current, weeks, shop, current.chain.items[item].mix)
+  claim result.needed + result.unneeded == current.chain.items[item].mix.sum()
+
   var total = Fit {}
   for size, pieces in current.chain.items[item].mix {
     if pieces == 0 { continue }
@@ -69,6 +115,12 @@ pub fn fit(current: Plan, weeks: Weeks, shop: Size, item: Size) -> Fit {
 
 // A pack is only useful to a shop that needs most of what's in it.
 fn best_pack(current: Plan, weeks: Weeks, shops: [Size]) -> Change? {
+  proved require every shop in shops { shop < current.chain.shops.size }
+
+  claim if result is some(change) {
+    change is :give(_, _, _) and current.allows(change) and is_useful(current, weeks, shops, change)
+  }
+
   var best: Change? = none, best_rank = (0, 0)
   for shop in shops {
     for item in 0..current.chain.pack_kinds() {
@@ -97,6 +149,13 @@ fn neediest(
   level: Level,
   is_available: [Bool],
 ) -> (Size, Size)? {
+  claim if result is some((shop, size)) {
+    shops.has(shop)
+      and size < is_available.size
+      and is_available[size]
+      and lacking(current, shop, size, level.weeks_covered(weeks)) > 0
+  }
+
   var best: (Size, Size)? = none, best_rank = (false, 0)
   for shop in shops {
     for size, can_supply in is_available {
