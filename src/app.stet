@@ -144,8 +144,12 @@ fn App.accept(edit self, scope: Scope) {
 }
 
 fn App.accept_all(edit self) {
+  claim terminates
+
   var changes = List<Change>()
   while @suggestion(:any_shop) is some(change) {
+    decreases @plan.unmoved()
+
     @apply(change)
     changes.push(change)
   }

@@ -91,6 +91,17 @@ spec fn pieces_received(transfers: [Transfer], shop: Int, size: Int) -> Int {
   transfers.sum(each => if each.to == shop and each.size == size { each.pieces } else { 0 })
 }
 
+// What's still in the warehouse, and what the shops had at first and haven't sent anywhere.
+pub spec fn Plan.unmoved(self) -> Int {
+  claim result >= 0
+
+  @left.sum() + range_list(0, @chain.sizes.size).sum(size => unsent(@chain, @sent, size))
+}
+
+spec fn unsent(facts: Chain, sent: [List<Size>], size: Int) -> Int {
+  facts.shops.sum(shop => shop.shelves[size].stock) - sent[size].sum()
+}
+
 pub type Refusal = not_in_warehouse | not_given | below_display | not_planned
 
 // Starts with the whole delivery in the warehouse.
@@ -114,6 +125,7 @@ pub fn Plan.give(edit self, shop: Size, item: Size, count: Int) {
   claim @chain == old @chain and @transfers == old @transfers
   claim succeeds == (-(old @given)[item][shop] <= count <= (old @left)[item])
   claim if fails { self == old self }
+  claim if succeeds { @unmoved() == (old self).unmoved() - count }
   claim if succeeds {
     @given == (old @given).with_item_at(
       item,
@@ -174,6 +186,13 @@ fn add_pieces(edit stock: List<List<Size>>, shop: Size, mix: [Count], count: Int
 // How many more pieces of a size the shop may send. Only what's on its shelves today counts,
 // because passing on part of a pack that it's about to get would split the pack.
 pub fn Plan.spare(self, shop: Size, size: Size) -> Size {
+  claim result == max(
+    opening(@chain, shop, size)
+      - pieces_sent(@transfers, shop, size)
+      - @chain.shops[shop].shelves[size].minimum_display,
+    0,
+  )
+
   shelf = @chain.shelf(shop, size)
   max(shelf.stock - @sent[size][shop] - shelf.minimum_display, 0)
 }
@@ -189,6 +208,7 @@ pub fn Plan.send(edit self, transfer: Transfer) {
   claim @chain == old @chain and @given == old @given
   claim succeeds == (transfer.pieces <= (old self).spare(transfer.from, transfer.size))
   claim if fails { self == old self } else { @transfers == old @transfers + [transfer] }
+  claim if succeeds { @unmoved() == (old self).unmoved() - transfer.pieces }
 
   if transfer.pieces > @spare(transfer.from, transfer.size) { fail Refusal.below_display }
 
@@ -196,6 +216,13 @@ pub fn Plan.send(edit self, transfer: Transfer) {
   @sent[transfer.size][transfer.from] += transfer.pieces
   @stock[transfer.size][transfer.from] -= transfer.pieces
   @stock[transfer.size][transfer.to] += transfer.pieces
+
+  proof sum_differs_at(
+    range_list(0, @chain.sizes.size),
+    transfer.size,
+    size => unsent(@chain, @sent, size),
+    size => unsent(@chain, old @sent, size),
+  )
 }
 
 pub fn Plan.cancel(edit self, transfer: Transfer) {

@@ -21,6 +21,19 @@ pub fn next(current: Plan, weeks: Weeks, shops: [Size]) -> Change? {
   // **Enough to sell.** The sender isn't left running low just to top another shop up.
   claim if result is some(:send(transfer)) { spares_sender(current, weeks, transfer) }
 
+  // **Nothing missed.** It only gives up when no pack, loose piece or transfer would help.
+  claim if result is none {
+    every shop in shops {
+      every item in 0..current.chain.items.size {
+        current.left[item] == 0 or not wants(current, weeks, shop, item)
+      }
+    }
+  }
+
+  claim if result is none {
+    no_transfer_helps(current, shops, 0) and no_transfer_helps(current, shops, min(weeks, 2))
+  }
+
   if best_pack(current, weeks, shops) is some(change) { return change }
   for level in Level.all {
     if best_loose(current, weeks, shops, level) is some(change) { return change }
@@ -73,6 +86,22 @@ spec fn pieces_needed(current: Plan, weeks: Int, shop: Int, mix: [Count]) -> Int
   range_list(0, mix.size).sum(size => min(mix[size], max(lacking(current, shop, size, weeks), 0)))
 }
 
+// The shop could send a piece, and still have its display and that many weeks of sales.
+spec fn can_send(current: Plan, shop: Size, size: Size, weeks: Int) -> Bool {
+  current.chain.shops[shop].shelves[size].rate is not none
+    and current.spare(shop, size) > 0
+    and lacking(current, shop, size, weeks) < 0
+}
+
+spec fn no_transfer_helps(current: Plan, shops: [Size], weeks: Int) -> Bool {
+  every to in shops {
+    every size in 0..current.chain.sizes.size {
+      lacking(current, to, size, weeks) <= 0
+        or every from in 0..current.chain.shops.size { not can_send(current, from, size, weeks) }
+    }
+  }
+}
+
 // How well one more of a pack would suit a shop.
 pub data Fit {
   // The missing middle sizes that it would bring back.
@@ -121,6 +150,14 @@ fn best_pack(current: Plan, weeks: Weeks, shops: [Size]) -> Change? {
     change is :give(_, _, _) and current.allows(change) and is_useful(current, weeks, shops, change)
   }
 
+  claim if result is none {
+    every shop in shops {
+      every item in 0..current.chain.pack_kinds() {
+        current.left[item] == 0 or not wants(current, weeks, shop, item)
+      }
+    }
+  }
+
   var best: Change? = none, best_rank = (0, 0)
   for shop in shops {
     for item in 0..current.chain.pack_kinds() {
@@ -149,11 +186,22 @@ fn neediest(
   level: Level,
   is_available: [Bool],
 ) -> (Size, Size)? {
+  proved require every shop in shops { shop < current.chain.shops.size }
+  proved require is_available.size == current.chain.sizes.size
+
   claim if result is some((shop, size)) {
     shops.has(shop)
       and size < is_available.size
       and is_available[size]
       and lacking(current, shop, size, level.weeks_covered(weeks)) > 0
+  }
+
+  claim if result is none {
+    every shop in shops {
+      every size, can_supply in is_available {
+        not can_supply or lacking(current, shop, size, level.weeks_covered(weeks)) <= 0
+      }
+    }
   }
 
   var best: (Size, Size)? = none, best_rank = (false, 0)
@@ -172,6 +220,18 @@ fn neediest(
 
 // Loose pieces go one at a time, so that the first shop doesn't get them all.
 fn best_loose(current: Plan, weeks: Weeks, shops: [Size], level: Level) -> Change? {
+  proved require every shop in shops { shop < current.chain.shops.size }
+
+  claim if result is none {
+    every shop in shops {
+      every item in current.chain.pack_kinds()..current.chain.items.size {
+        current.left[item] == 0
+          or lacking(current, shop, item - current.chain.pack_kinds(), level.weeks_covered(weeks))
+            <= 0
+      }
+    }
+  }
+
   facts = current.chain
   in_warehouse = List.filled_by(facts.sizes.size, size => current.left[facts.loose_item(size)] > 0)
   (shop, size) = try neediest(current, weeks, shops, level, in_warehouse)
@@ -191,6 +251,12 @@ fn surplus(current: Plan, weeks: Weeks, shop: Size, size: Size, level: Level) ->
 
 // Prefers a shop that isn't running low, and then the one that would have the most left over.
 fn best_sender(current: Plan, weeks: Weeks, size: Size, level: Level) -> Size? {
+  claim if result is none {
+    every shop in 0..current.chain.shops.size {
+      not can_send(current, shop, size, level.weeks_covered(weeks))
+    }
+  }
+
   var best: Size? = none, best_rank = (false, 0)
   for shop in 0..current.chain.shops.size {
     if surplus(current, weeks, shop, size, level) == 0 { continue }
@@ -203,7 +269,13 @@ fn best_sender(current: Plan, weeks: Weeks, size: Size, level: Level) -> Size? {
 }
 
 fn best_transfer(current: Plan, weeks: Weeks, shops: [Size], level: Level) -> Transfer? {
+  proved require every shop in shops { shop < current.chain.shops.size }
+
   claim if result is some(transfer) { is_safe(current, transfer) }
+
+  claim if result is none {
+    no_transfer_helps(current, shops, level.weeks_covered(weeks))
+  }
 
   senders =
     List.filled_by(current.chain.sizes.size, size => best_sender(current, weeks, size, level))
