@@ -53,7 +53,8 @@ spec fn is_safe(current: Plan, transfer: Transfer) -> Bool {
   is_middle = 0 < transfer.size < current.chain.sizes.size - 1
   transfer.pieces <= current.spare(transfer.from, transfer.size)
     and remaining >= shelf.minimum_display
-    // Filling one gap never opens another, even in a shop that has no minimum display.
+    // Filling one gap doesn't open another, even in a shop that has no minimum display. Unlike
+    // `spare`, this counts what's on its way to the sender, which may be taken back later.
     and (remaining > 0 or not is_middle)
 }
 

@@ -96,6 +96,19 @@ test "a sender keeps its last piece of a middle size, even with no minimum displ
   expect first_suggestion(chain_with([Branch { stock: [2, 0, 2] }, sender])) is none
 }
 
+// NOTES.md asks the owner whether this is wanted.
+test "the last piece of a middle size may be one that's on its way" {
+  sender = Branch { stock: [2, 1, 2], display: [0; 3], weekly: [0; 3] }
+  var current = Plan.new(chain_with([Branch { stock: [2, 0, 2] }, sender], [([0, 1, 0], 1)]))
+  current.give(1, 0, 1)
+  expect next(current, season, [0]) == :send(mediums(1, 0, 1))
+  current.send(mediums(1, 0, 1))
+  expect current.stock[1] == [1, 1]
+
+  current.give(1, 0, -1)
+  expect needs.need(current, season, 1, 1).status() == :missing
+}
+
 test "a shop that's running low gives to fill a display, but not to top another up" {
   branches = [Branch { stock: [2, 0, 2] }, Branch { stock: [2, 5, 2], weekly: [1, 4, 1] }]
   expect after_all_suggestions(chain_with(branches)).stock[1] == [1, 4]
