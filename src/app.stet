@@ -133,6 +133,8 @@ pub fn App.suggestion(self, scope: Scope) -> Change? {
 
 // The cursor goes to the cell that changed, so that the user sees the effect.
 fn App.accept(edit self, scope: Scope) {
+  claim before App.apply(state, change) { state.plan.allows(change) }
+
   change = @suggestion(scope) else return @refuse(nothing_to_suggest)
   @apply(change)
   @remember([change])
@@ -144,6 +146,7 @@ fn App.accept(edit self, scope: Scope) {
 }
 
 fn App.accept_all(edit self) {
+  claim before App.apply(state, change) { state.plan.allows(change) }
   claim terminates
 
   var changes = List<Change>()

@@ -1,5 +1,5 @@
 // Random sessions, checked by someone who has only the input files' numbers and the printed lists.
-import ./samples { small_chain }
+import ./samples { chain_of, random_figures, small_chain }
 import ./saved
 
 // These are few and small, so that they often meet in the same cell.
@@ -100,4 +100,50 @@ test "undoing everything gives the plan at the start, and redoing it the one at 
   expect state.plan == Plan.new(small_chain())
   for _ in 0..steps { state.act(:redo) }
   expect picking.lists(state.plan) == picking.lists(last)
+}
+
+// What undo has to bring back. The order of the transfers isn't part of it.
+data Snapshot { given: List<List<Size>>, transfers: List<(Size, Size, Size, Size)> }
+
+fn snapshot(state: App) -> Snapshot {
+  transfers = state.plan.transfers.map(each => (each.from, each.to, each.size, each.pieces))
+  Snapshot { given: state.plan.given, transfers: transfers.sorted() }
+}
+
+// A typed number is entered at once here, so that each key makes one step at most.
+fn press_alongside(edit state: App, edit plans: List<Snapshot>, edit at: Size, press: Press) {
+  state.act(press.action)
+  state.act(:enter)
+  match press {
+    :undo => at = max(at - 1, 0)
+    :redo => at = min(at + 1, plans.size - 1)
+    else => if snapshot(state) != plans[at] {
+      plans.truncate(at + 1)
+      plans.push(snapshot(state))
+      at += 1
+    }
+  }
+
+  expect snapshot(state) == plans[at]
+}
+
+test "undo and redo agree with a list of copies of the plan" (seed: u64, presses: List<Press>) {
+  var state = App { plan: Plan.new(chain_of(random_figures(seed).files())), weeks: 8 }
+  var plans: List<Snapshot> = [snapshot(state)], at: Size = 0
+
+  // Each session starts with something to cancel, and ends by going all the way back and forward.
+  for press in [Press.the_rest] + presses {
+    press_alongside(edit state, edit plans, edit at, press)
+  }
+
+  for press in [Press.undo, :redo] {
+    for _ in 0..plans.size { press_alongside(edit state, edit plans, edit at, press) }
+  }
+}
+
+test "any chain's plan reads back as it was saved" (seed: u64, presses: List<Press>) {
+  facts = chain_of(random_figures(seed).files())
+  var state = App { plan: Plan.new(facts), weeks: 8 }
+  for press in [Press.the_rest] + presses { state.act(press.action) }
+  expect saved.decode(facts, saved.encode(state.plan, state.weeks)) == (state.plan, state.weeks)
 }

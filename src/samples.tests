@@ -1,4 +1,5 @@
 // Chains for the other tests to use.
+import random
 import time { Date }
 import ./chain { Chain, Item, Shelf, Shop }
 import ./inputs { Files }
@@ -63,3 +64,69 @@ pub fn chain_with(
 
   Chain { sizes, items, shops, sales_period: none }
 }
+
+// The numbers in a folder's files, for tests that check the program from outside. Each list of
+// numbers has one for each size.
+pub data Figures { sizes: List<Text>, packs: List<Pack>, loose: List<Int>, shops: List<Store> }
+pub data Pack { name: Text, delivered: Int, mix: List<Int> }
+
+// `sold` is for one day, and is none if the size was out of stock.
+pub data Store { name: Text, stock: List<Int>, display: List<Int>, sold: List<Int?> }
+
+const size_names: List<Text> = ["XS", "S", "M", "L", "XL"]
+const pack_names: List<Text> = ["Core", "Big", "Mini"]
+const shop_names: List<Text> = ["Leeds", "York", "St Ives", "Köln", "東京", "Bath"]
+
+// Returns 1 to 6 shops, 1 to 5 sizes and up to 3 kinds of pack. Stock is uneven and the delivery is
+// short, so that most chains need transfers.
+pub fn random_figures(seed: u64) -> Figures {
+  var rng = random.new(seed)
+  sizes = copy size_names[..1 + rng.below(5)]
+  var packs = List<Pack>(), shops = List<Store>()
+  for name in pack_names[..rng.below(4)] {
+    var mix = draw(edit rng, sizes.size, [0, 1, 2, 3])
+    mix[rng.below(sizes.size)] += 1
+    packs.push(Pack { name, delivered: rng.below(4), mix })
+  }
+
+  for name in shop_names[..1 + rng.below(6)] {
+    shops.push(Store {
+      name,
+      stock: draw(edit rng, sizes.size, [0, 0, 1, 2, 5, 16, 120]),
+      display: draw(edit rng, sizes.size, [0, 1, 1, 3]),
+      sold: draw(edit rng, sizes.size, [-1, 0, 0, 1, 1])
+        .map(sold => if sold < 0 { none } else { some(sold) }),
+    })
+  }
+
+  Figures { sizes, packs, loose: draw(edit rng, sizes.size, [0, 0, 1, 3, 12]), shops }
+}
+
+fn draw(edit rng: random.Rng, count: Size, choices: [Int]) -> List<Int> {
+  List.filled_by(count, _ => choices[rng.below(choices.size)])
+}
+
+pub fn Figures.files(self) -> Files {
+  sizes = @sizes.join(",")
+  var files = Files {
+    delivery: "pack,packs,{sizes}\nloose,,{cells(@loose)}\n",
+    stock: "shop,{sizes}\n",
+    display: "shop,{sizes}\n",
+    sales: "shop,date,{sizes}\n",
+  }
+
+  for pack in @packs {
+    files.delivery += "{pack.name},{pack.delivered},{cells(pack.mix)}\n"
+  }
+
+  for shop in @shops {
+    sold = shop.sold.map(day => if day is some(pieces) { "{pieces}" } else { "out" })
+    files.stock += "{shop.name},{cells(shop.stock)}\n"
+    files.display += "{shop.name},{cells(shop.display)}\n"
+    files.sales += "{shop.name},2026-12-01,{sold.join(",")}\n"
+  }
+
+  files
+}
+
+fn cells(numbers: [Int]) -> Text { numbers.map(number => "{number}").join(",") }
