@@ -1,6 +1,9 @@
 // Random sessions, checked by someone who has only the input files' numbers and the printed lists.
-import ./samples { chain_of, random_figures, small_chain }
+import extra/term_ui as ui
+import ./picker
+import ./samples { Figures, chain_of, random_figures, small_chain, small_figures }
 import ./saved
+import ./view
 
 // These are few and small, so that they often meet in the same cell.
 table Press | action: Action {
@@ -29,60 +32,48 @@ fn after(presses: [Press]) -> App {
   state
 }
 
-const sizes: List<Text> = ["S", "M", "L"]
-
-// Does what the lists say, and returns each size's stock in Leeds, York and Bath.
-fn carry_out(lists: Str) -> List<List<Int>> {
-  shops: List<Text> = ["Leeds", "York", "Bath"]
-  var stock: List<List<Int>> = [[3, 1, 1], [0, 12, 0], [2, 5, 1]]
-  display: List<List<Int>> = [[1, 1, 1], [2, 2, 1], [1, 1, 1]]
-  var warehouse = Map<Text, Int>.of_pairs([("Core", 3), ("Big", 1), ("S", 2), ("M", 0), ("L", 1)])
-
-  // Every van leaves before any arrives.
-  var arrivals = List<(Size, Size, Int)>(), from = 0, to = 0
-  for line in lists.lines() {
-    match line.words().list() {
-      ["From", "the", "warehouse", "to", shop] => to = position(shops, shop)
-      ["Transfer", "from", sender, "to", shop] =>
-        (from, to) = (position(shops, sender), position(shops, shop))
-      ["[", "]", count, "of", "size", name] => {
-        size = position(sizes, name)
-        stock[size][from] -= number(count)
-        expect stock[size][from] >= display[size][from]
-        arrivals.push((size, to, number(count)))
-      }
-      ["[", "]", count, "loose", name] => {
-        warehouse.get_or_insert(name, 0) -= number(count)
-        arrivals.push((position(sizes, name), to, number(count)))
-      }
-      ["[", "]", count, name, ..] => {
-        warehouse.get_or_insert(name, 0) -= number(count)
-        mix = if name == "Core" { [1, 2, 1] } else { [0, 1, 3] }
-        for size, pieces in mix { arrivals.push((size, to, number(count) * pieces)) }
-      }
-      [count, "loose", name] | [count, name, "pack" | "packs"] => {
-        warehouse.get_or_insert(name, 0) -= number(count)
-      }
-      else => {}
+test "carrying out the picking lists gives the plan's stock" (presses: List<Press>) {
+  current = after(presses).plan
+  cells = picker.carry_out(small_figures, picking.lists(current))
+  for size, name in small_figures.sizes {
+    for at, shop in small_figures.shops {
+      expect cells.at(shop.name, name).stock == Int(current.stock[size][at])
     }
   }
-
-  // Everything that was delivered has been picked or listed as staying, once.
-  expect warehouse.all((_, count) => count == 0)
-  for (size, shop, pieces) in arrivals { stock[size][shop] += pieces }
-  stock
 }
 
-fn position(names: [Text], name: Str) -> Size {
-  names.find_where(each => each == name) else panic("{name} isn't in the sample")
+fn screen_of(edit state: App, size: (Int, Int)) -> Text {
+  var session = ui.Session.new(size)
+  session.render((edit provider) => with ui.View = edit provider { view.show(edit state) }).text()
 }
 
-fn number(text: Str) -> Int { text.to_int() else panic("{text} isn't a number") }
+// Checks every number of packs and pieces in the grid, on a screen that has room for them all, and
+// on a small one that has to scroll.
+fn check_grid(figures: Figures, edit state: App) {
+  moved = picker.carry_out(figures, picking.lists(state.plan))
+  expect picker.read_grid(figures, screen_of(edit state, (120, 30))) == moved
 
-test "carrying out the picking lists gives the stock on the grid" (presses: List<Press>) {
-  current = after(presses).plan
-  expect carry_out(picking.lists(current))
-    == current.stock.map(row => row.map(pieces => Int(pieces)))
+  scrolled = picker.read_grid(figures, screen_of(edit state, (40, 14)))
+  for (row, column), cell in scrolled.by_place { expect cell == moved.at(row, column) }
+  facts = state.plan.chain
+  expect scrolled.by_place.has((facts.shops[state.shop].name, facts.items[state.item].name))
+}
+
+test "the picking lists move exactly what the grid draws" (seed: u64, presses: List<Press>) {
+  figures = random_figures(seed)
+  var state = App { plan: Plan.new(chain_of(figures.files())), weeks: 8 }
+  for press in presses { state.act(press.action) }
+  state.act(:enter)
+  check_grid(figures, edit state)
+  state.act(:accept_all)
+  check_grid(figures, edit state)
+}
+
+test "the grid draws the difference when a shop both sends and receives a size" {
+  var state = App { plan: Plan.new(small_chain()), weeks: 8 }
+  state.plan.send(Transfer { from: 1, to: 0, size: 2, pieces: each(1, 2) })
+  state.plan.send(Transfer { from: 0, to: 2, size: 2, pieces: 1 })
+  check_grid(small_figures, edit state)
 }
 
 test "any plan reads back as it was saved" (presses: List<Press>) {

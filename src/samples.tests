@@ -73,6 +73,21 @@ pub data Pack { name: Text, delivered: Int, mix: List<Int> }
 // `sold` is for one day, and is none if the size was out of stock.
 pub data Store { name: Text, stock: List<Int>, display: List<Int>, sold: List<Int?> }
 
+// The delivery, stock and displays of `small_files`, without its sales.
+pub const small_figures = Figures {
+  sizes: ["S", "M", "L"],
+  packs: [
+    Pack { name: "Core", delivered: 3, mix: [1, 2, 1] },
+    Pack { name: "Big", delivered: 1, mix: [0, 1, 3] },
+  ],
+  loose: [2, 0, 1],
+  shops: [
+    Store { name: "Leeds", stock: [3, 0, 2], display: [1, 2, 1], sold: [none, none, none] },
+    Store { name: "York", stock: [1, 12, 5], display: [1, 2, 1], sold: [none, none, none] },
+    Store { name: "Bath", stock: [1, 0, 1], display: [1, 1, 1], sold: [none, none, none] },
+  ],
+}
+
 const size_names: List<Text> = ["XS", "S", "M", "L", "XL"]
 const pack_names: List<Text> = ["Core", "Big", "Mini"]
 const shop_names: List<Text> = ["Leeds", "York", "St Ives", "Köln", "東京", "Bath"]
