@@ -1,3 +1,4 @@
+import random
 import ./sales { Rate }
 import ./samples { chain_of, date, small_chain, small_files }
 
@@ -40,6 +41,52 @@ test "a rate covers the last 28 days on which the size was in stock, in any orde
   expect loaded.shelf(0, 1).rate == Rate { sold: 3, days: 1 }
   expect loaded.shelf(0, 2).rate == Rate { sold: 0, days: 1 }
   expect loaded.shelf(2, 0).rate is none
+}
+
+// `age` is in days before 2027-01-09, and a size that was out of stock has none in `sold`.
+data SalesRow { shop: Size, age: Int, sold: List<Int?> }
+
+// Rows are in any order. Some files have few of them, and the latest may be weeks old.
+fn random_sales(seed: u64) -> List<SalesRow> {
+  var rng = random.new(seed), rows = List<SalesRow>()
+  (newest, one_in) = (rng.below(40), 1 + rng.below(20))
+  for shop in 0..3 {
+    for age in newest..newest + 35 {
+      if rng.below(one_in) > 0 { continue }
+      sold = List<Int?>.filled_by(3, _ => if rng.below(3) == 0 { none } else { rng.below(4) })
+      rows.push(SalesRow { shop, age, sold })
+    }
+  }
+
+  rng.shuffle(edit rows)
+  rows
+}
+
+fn SalesRow.line(self) -> Text {
+  shops: List<Text> = if @age % 2 == 0 {
+    ["Leeds", "York", "Bath"]
+  } else {
+    ["LEEDS", "york", " Bath"]
+  }
+
+  mark = if @age % 3 == 0 { "Out" } else { "out" }
+  day = date("2027-01-09").plus_days(-@age) else panic("that's a date")
+  cells = @sold.map(sold => if sold is some(pieces) { "{pieces}" } else { "{mark}" })
+  "{shops[@shop]},{day},{cells.join(",")}\n"
+}
+
+test "each shelf's rate comes from its own recent days in stock" (seed: u64) {
+  rows = random_sales(seed)
+  loaded = chain_of(with_sales(rows.map(row => row.line()).join("")))
+  newest = rows.map(row => row.age).min() else 0
+  for shop in 0..3 {
+    for size in 0..3 {
+      recent = rows.filter(row => row.shop == shop and row.age <= newest + 27)
+      sold = recent.filter_map(row => row.sold[size])
+      expect loaded.shelf(shop, size).rate
+        == if sold.is_empty() { none } else { Rate { sold: sold.sum(), days: sold.size } }
+    }
+  }
 }
 
 test "there needn't be any sales, packs or loose pieces" {
