@@ -1,22 +1,30 @@
 // Builds a Chain from the text of the four input files, and refuses any that don't agree.
 import time { Date }
-import unicode
-import ./chain { Chain, Item, Period, Shelf, Shop }
-import ./sales { Count, Day }
-import ./sheet { Problem, Row, Sheet }
-
-const recent_days = 28
+import ./chain { Chain, Item, Shelf, Shop }
+import ./sales { Count }
+import ./sales_sheet
+import ./sheet { Problem, Sheet }
 
 // The row of delivery.csv that lists pieces which aren't in a pack.
 const loose_row = "loose"
-
-// The cell of sales.csv for a day when the size was out of stock.
-const out_of_stock_mark = "out"
 
 pub data Files { delivery: Text, stock: Text, display: Text, sales: Text }
 
 // `today` is the date in UTC.
 pub fn read_chain(files: Files, today: Date) -> Chain {
+  // **Honest rates.** Each shelf's rate comes from its own cells of sales.csv.
+  claim if succeeds {
+    if sheet.parse("stock.csv", files.stock, ["shop"]) returns stock {
+      if sheet.parse("sales.csv", files.sales, ["shop", "date"]) returns daily {
+        result.shops.size == stock.rows.size and every at, shop in result.shops {
+          shop.name == stock.rows[at].keys[0] and every size, shelf in shop.shelves {
+            sales_sheet.is_rate_in(daily.rows, stock.rows[at].name_key, size, shelf.rate)
+          }
+        }
+      }
+    }
+  }
+
   delivery = sheet.parse("delivery.csv", files.delivery, ["pack", "packs"])
   stock = sheet.parse("stock.csv", files.stock, ["shop"])
   display = sheet.parse("display.csv", files.display, ["shop"])
@@ -32,28 +40,20 @@ pub fn read_chain(files: Files, today: Date) -> Chain {
   }
 
   minimums = read_minimums(display, stock, shop_positions)
-  shop_days = read_shop_days(daily, shop_positions, today)
-  sales_period = recent_period(shop_days)
-
-  var recent = List.filled(stock.rows.size, List<List<Day>>())
-  for day in shop_days {
-    if sales_period is some(period) and day.date >= period.first {
-      recent[day.shop].push(day.sizes)
-    }
-  }
+  recent = sales_sheet.read_rates(daily, stock, shop_positions, today)
 
   var shops = List<Shop>()
   for shop, row in stock.rows {
     var shelves = List<Shelf>()
     for size, pieces in row.counts() {
-      rate = sales.rate_of(recent[shop].map(sizes => sizes[size]))
+      rate = recent.rates[shop][size]
       shelves.push(Shelf { stock: pieces, minimum_display: minimums[shop][size], rate })
     }
 
     shops.push(Shop { name: row.keys[0], shelves })
   }
 
-  Chain { sizes: delivery.sizes, items, shops, sales_period }
+  Chain { sizes: delivery.sizes, items, shops, sales_period: recent.period }
 }
 
 fn read_items(delivery: Sheet) -> List<Item> {
@@ -79,11 +79,6 @@ fn read_items(delivery: Sheet) -> List<Item> {
   items
 }
 
-fn find_shop(shop_positions: Map<Text, Size>, row: Row) -> Size {
-  name = row.keys[0]
-  shop_positions.get(unicode.name_key(name)) else fail row.problem("{name} isn't in stock.csv")
-}
-
 // A missing row isn't taken as zeros, since a transfer could then empty that shop's display.
 fn read_minimums(
   display: Sheet,
@@ -91,44 +86,10 @@ fn read_minimums(
   shop_positions: Map<Text, Size>,
 ) -> List<List<Count>> {
   positions = display.index()
-  for row in display.rows { _ = find_shop(shop_positions, row) }
+  for row in display.rows { _ = row.find_shop(shop_positions) }
   stock.rows.map(row => {
-    name = row.keys[0]
-    at = positions.get(unicode.name_key(name))
-      else fail Problem { file: display.file, message: "{name} is missing" }
+    at = positions.get(row.name_key)
+      else fail Problem { file: display.file, message: "{row.keys[0]} is missing" }
     display.rows[at].counts()
   })
-}
-
-type ShopDay { shop: Size, date: Date, sizes: List<Day> }
-
-fn read_shop_days(daily: Sheet, shop_positions: Map<Text, Size>, today: Date) -> List<ShopDay> {
-  var seen = Set<(Size, Int)>(), shop_days = List<ShopDay>()
-  for row in daily.rows {
-    shop = find_shop(shop_positions, row)
-    date = Date.parse(row.keys[1])
-      else fail row.problem("expected a date such as 2027-01-31, but found \"{row.keys[1]}\"")
-
-    // One mistyped year would push every real sale out of the recent period. The extra day is for
-    // shops to the east of UTC.
-    if time.days_between(today, date) > 1 { fail row.problem("{date} is in the future") }
-    if not seen.add((shop, date.day_number())) {
-      fail row.problem("{row.keys[0]} is listed twice for {date}")
-    }
-
-    shop_days.push(ShopDay { shop, date, sizes: row.cells.map(cell => read_day(row, cell)) })
-  }
-
-  shop_days
-}
-
-fn read_day(row: Row, cell: Str) -> Day {
-  if cell.equals_no_case_ascii(out_of_stock_mark) { :out_of_stock } else { :sold(row.count(cell)) }
-}
-
-fn recent_period(shop_days: [ShopDay]) -> Period? {
-  dates = shop_days.map(day => day.date)
-  last = try dates.max()
-  first = try dates.filter(date => time.days_between(date, last) < recent_days).min()
-  Period { first, last }
 }

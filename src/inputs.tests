@@ -1,4 +1,5 @@
 import random
+import ./chain { Period }
 import ./sales { Rate }
 import ./samples { chain_of, date, small_chain, small_files }
 

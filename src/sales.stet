@@ -9,10 +9,19 @@ pub type Day = sold(Count) | out_of_stock
 // `sold` pieces were sold over `days` days on which the size was in stock.
 pub data Rate { sold: Size, days: Size } where days > 0
 
-spec fn pieces_sold(day: Day) -> Int {
+pub spec fn pieces_sold(day: Day) -> Int {
   match day {
     :sold(pieces) => pieces
     :out_of_stock => 0
+  }
+}
+
+pub spec fn is_rate_of(rate: Rate?, history: [Day]) -> Bool {
+  days = history.count(day => day is :sold(_))
+  if rate is some(known) {
+    known.days == days and known.sold == history.sum(pieces_sold)
+  } else {
+    days == 0
   }
 }
 

@@ -15,13 +15,20 @@ pub Problem is Shown {
   }
 }
 
-// `keys` has the leading cells, and `cells` has one for each size.
-pub data Row { file: Text, line: Size, keys: List<Text>, cells: List<Text> }
+// `keys` has the leading cells, and `cells` has one for each size. The first key is a name, and
+// rows that have the same `name_key` are about the same thing.
+pub data Row { file: Text, line: Size, name_key: Text, keys: List<Text>, cells: List<Text> }
 
 pub data Sheet { file: Text, sizes: List<Text>, rows: List<Row> }
 
 // Reads a file whose header begins with `key_names`.
 pub fn parse(file: Str, text: Str, key_names: [Str]) -> Sheet {
+  claim if succeeds {
+    every row in result.rows {
+      row.keys.size == key_names.size and row.cells.size == result.sizes.size
+    }
+  }
+
   var reader = csv.reader(text, csv.guess_separator(text))
   header = next_cells(file, edit reader) else fail Problem { file, message: "it's empty" }
   sizes = sizes_in(header, key_names) catch BadHeader(bad) {
@@ -36,7 +43,8 @@ pub fn parse(file: Str, text: Str, key_names: [Str]) -> Sheet {
     }
 
     keys = copy cells[..key_names.size]
-    rows.push(Row { file, line: reader.line, keys, cells: copy cells[key_names.size..] })
+    name_key = unicode.name_key(keys[0])
+    rows.push(Row { file, line: reader.line, name_key, keys, cells: copy cells[key_names.size..] })
   }
 
   Sheet { file, sizes, rows }
@@ -84,27 +92,46 @@ fn is_name(text: Str) -> Bool {
 
 // A file with its sizes in another order would put numbers under the wrong size.
 pub fn Sheet.check_sizes(self, first: Sheet) {
+  claim if succeeds { @sizes.size == first.sizes.size }
+
   if @sizes.map(unicode.name_key) != first.sizes.map(unicode.name_key) {
     message = "the sizes have to be {first.sizes.join(", ")}, as in {first.file}"
     fail Problem { file: @file, message }
   }
 }
 
-// Maps the `unicode.name_key` of each row's first cell to the row's position.
+pub spec fn Sheet.has_index(self, positions: Map<Text, Size>) -> Bool {
+  (every at, row in @rows { positions.get(row.name_key) == at })
+    and every key, at in positions { at < @rows.size and @rows[at].name_key == key }
+}
+
+// Maps each row's `name_key` to its position.
 pub fn Sheet.index(self) -> Map<Text, Size> {
+  claim if succeeds { @has_index(result) }
+
   var positions = Map<Text, Size>()
   for at, row in @rows {
     name = row.keys[0]
     if not is_name(name) { fail row.problem("a name {name_rule}") }
-    key = unicode.name_key(name)
-    if positions.has(key) { fail row.problem("{name} is listed twice") }
-    positions[key] = at
+    if positions.has(row.name_key) { fail row.problem("{name} is listed twice") }
+    positions[row.name_key] = at
   }
 
   positions
 }
 
 pub fn Row.problem(self, message: Str) -> Problem { Problem { file: @file, line: @line, message } }
+
+// `shop_positions` is the index of stock.csv.
+pub fn Row.find_shop(self, shop_positions: Map<Text, Size>) -> Size {
+  shop_positions.get(@name_key) else fail @problem("{@keys[0]} isn't in stock.csv")
+}
+
+// The number that's written under a size, or -1 if there's none.
+pub spec fn Row.number_at(self, size: Int) -> Int {
+  cell = @cells.get(size) else return -1
+  parsed_int(cell) else -1
+}
 
 pub fn Row.count(self, cell: Str) -> Count {
   if cell.to_int() is some(number) and Count.of(number) is some(count) { return count }
