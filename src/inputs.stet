@@ -25,6 +25,29 @@ pub fn read_chain(files: Files, today: Date) -> Chain {
     }
   }
 
+  // **Honest shelves.** Each shelf's stock and minimum display are its own cells of those files.
+  claim if succeeds {
+    if sheet.parse("stock.csv", files.stock, ["shop"]) returns stock {
+      if sheet.parse("display.csv", files.display, ["shop"]) returns display {
+        result.shops.size == stock.rows.size and every at, shop in result.shops {
+          every size, shelf in shop.shelves {
+            shelf.stock == stock.rows[at].number_at(size) and any row in display.rows {
+              row.name_key == stock.rows[at].name_key
+                and shelf.minimum_display == row.number_at(size)
+            }
+          }
+        }
+      }
+    }
+  }
+
+  // **Right size.** Those claims count columns, and a column is the same size in every file.
+  claim if succeeds {
+    sheet.parse("stock.csv", files.stock, ["shop"]).has_sizes(result.sizes)
+      and sheet.parse("display.csv", files.display, ["shop"]).has_sizes(result.sizes)
+      and sheet.parse("sales.csv", files.sales, ["shop", "date"]).has_sizes(result.sizes)
+  }
+
   delivery = sheet.parse("delivery.csv", files.delivery, ["pack", "packs"])
   stock = sheet.parse("stock.csv", files.stock, ["shop"])
   display = sheet.parse("display.csv", files.display, ["shop"])
@@ -85,11 +108,24 @@ fn read_minimums(
   stock: Sheet,
   shop_positions: Map<Text, Size>,
 ) -> List<List<Count>> {
+  claim if succeeds {
+    result.size == stock.rows.size and every shop, counts in result {
+      any row in display.rows {
+        row.name_key == stock.rows[shop].name_key
+          and counts.size == row.cells.size
+          and every size, count in counts { count == row.number_at(size) }
+      }
+    }
+  }
+
   positions = display.index()
   for row in display.rows { _ = row.find_shop(shop_positions) }
-  stock.rows.map(row => {
+  var minimums = List<List<Count>>()
+  for row in stock.rows {
     at = positions.get(row.name_key)
       else fail Problem { file: display.file, message: "{row.keys[0]} is missing" }
-    display.rows[at].counts()
-  })
+    minimums.push(display.rows[at].counts())
+  }
+
+  minimums
 }

@@ -29,6 +29,10 @@ pub fn parse(file: Str, text: Str, key_names: [Str]) -> Sheet {
     }
   }
 
+  claim if succeeds {
+    every row in result.rows { row.name_key == unicode.name_key(row.keys[0]) }
+  }
+
   var reader = csv.reader(text, csv.guess_separator(text))
   header = next_cells(file, edit reader) else fail Problem { file, message: "it's empty" }
   sizes = sizes_in(header, key_names) catch BadHeader(bad) {
@@ -90,9 +94,14 @@ fn is_name(text: Str) -> Bool {
   not text.is_empty() and not text.chars.any(char => char.is_unsafe_to_print())
 }
 
+pub spec fn Sheet.has_sizes(self, sizes: [Text]) -> Bool {
+  @sizes.size == sizes.size
+    and every at, size in @sizes { unicode.name_key(size) == unicode.name_key(sizes[at]) }
+}
+
 // A file with its sizes in another order would put numbers under the wrong size.
 pub fn Sheet.check_sizes(self, first: Sheet) {
-  claim if succeeds { @sizes.size == first.sizes.size }
+  claim if succeeds { @has_sizes(first.sizes) }
 
   if @sizes.map(unicode.name_key) != first.sizes.map(unicode.name_key) {
     message = "the sizes have to be {first.sizes.join(", ")}, as in {first.file}"
@@ -138,4 +147,12 @@ pub fn Row.count(self, cell: Str) -> Count {
   fail @problem("expected a whole number from 0 to 1,000,000, but found \"{cell}\"")
 }
 
-pub fn Row.counts(self) -> List<Count> { @cells.map(cell => @count(cell)) }
+pub fn Row.counts(self) -> List<Count> {
+  claim if succeeds {
+    result.size == @cells.size and every size, count in result { count == @number_at(size) }
+  }
+
+  var counts = List<Count>()
+  for cell in @cells { counts.push(@count(cell)) }
+  counts
+}
