@@ -20,6 +20,14 @@ pub fn lock(folder: Path) -> io.Lock {
 
 // Carries on from the saved plan, if there is one.
 pub fn load(folder: Path) -> (Plan, Weeks) {
+  // It only starts again if there's no such file, and never because the file can't be read.
+  claim if succeeds {
+    (last saved.decode returned loaded and loaded == result)
+      or io.read failed io.Error { reason: :missing, .. }
+  }
+
+  claim never uses files except [files.read]
+
   facts = read_chain(folder)
   bytes = io.read("{folder}/plan.json") catch io.Error { reason: :missing, .. } {
     return (Plan.new(facts), usual_season)
@@ -42,6 +50,9 @@ fn read_chain(folder: Path) -> Chain {
 // The lists are written with every save, so that nobody prints ones for an earlier plan. The plan
 // goes first, because the next run makes the lists again from it.
 pub fn save(folder: Path, current: Plan, weeks: Weeks) {
+  claim if succeeds { io.save.calls.size == 2 and io.save never failed }
+  claim never uses files except [io.save]
+
   io.save("{folder}/plan.json", saved.encode(current, weeks))
   io.save("{folder}/picking-lists.txt", picking.lists(current))
 }

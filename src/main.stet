@@ -32,6 +32,11 @@ fn State.is_saved(self) -> Bool {
 }
 
 fn State.save(edit self, path: Path) {
+  claim if succeeds { @is_saved() } else { @on_disk is none }
+  claim if succeeds and not (old self).is_saved() {
+    folder.save(path, @app.plan, @app.weeks) returned _
+  }
+
   if @is_saved() { return }
 
   // A save that fails may still have replaced the file.
@@ -65,6 +70,15 @@ fn run_on_screen(path: Path, edit state: State) -> ui.Ending {
 }
 
 fn main() -> u8 {
+  // **No overwriting.** Nothing is written until the folder is locked and its plan has been read.
+  claim before folder.save(_, _, _) { folder.lock returned _ and folder.load returned _ }
+  claim never uses files except [folder.lock, folder.load, folder.save]
+
+  // **No silent loss.** Once the screen has closed, either the plan is saved or the exit code is 1.
+  claim if succeeds and result != 1 {
+    after run_on_screen(_, _) returned _ { State.save returned _ }
+  }
+
   options = cli.read<Options>("sizerun") catch e { return cli.report(e) }
   path = options.folder.path()
   _lock = folder.lock(path) catch e { return io.report(1, "sizerun: {e}") }
