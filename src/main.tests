@@ -5,7 +5,8 @@ import server/scenarios {
   CommandResult, HostProcess, becomes_true, run_command, start_command, write_file, read_file,
   main_host,
 }
-import ./samples { small_files }
+import ./picker
+import ./samples { small_figures, small_files }
 
 fn with_delivery(scene: fn()) {
   inputs = small_files()
@@ -116,6 +117,28 @@ test "a plan that can't be read is left alone" with scenarios {
   })
 }
 
+test "a plan that no longer fits, or that the disk won't give, is left alone with its lists"
+    with scenarios {
+  is_denied = each(true, false)
+  with_delivery(() => {
+    first = start()
+    first.type_text("++q")
+    expect first.wait_for_exit(1s) == 0
+    before = [read_file("d/plan.json"), read_file("d/picking-lists.txt")]
+
+    if is_denied {
+      main_host().edit_disk(disk => disk.denied = ["d/plan.json"])
+    } else {
+      write_file("d/delivery.csv", "pack,packs,S,M,L\nCore,1,1,2,1\n")
+    }
+
+    second = start_command("d", has_terminal: true)
+    expect second.wait_for_exit(1s) == 1
+    main_host().edit_disk(disk => disk.denied = [])
+    expect [read_file("d/plan.json"), read_file("d/picking-lists.txt")] == before
+  })
+}
+
 test "a full disk is reported until a save works" with scenarios {
   with_delivery(() => {
     process = start()
@@ -153,5 +176,49 @@ test "the picking lists follow the plan, and input files that changed between ru
     expect (read_file("d/picking-lists.txt") else "").contains(
       "2 Core packs, sealed (each has 1 S, 5 M"
     )
+  })
+}
+
+fn check_printed_lists(process: HostProcess) {
+  lists = read_file("d/picking-lists.txt") else "no file"
+  expect picker.carry_out(small_figures, lists)
+    == picker.read_grid(small_figures, screen_of(process))
+}
+
+test "the saved lists move what's on the screen, and the input files stay as they were"
+    with scenarios {
+  with_delivery(() => {
+    process = start()
+    for keys in ["j3l1k", "A", "u", "ssss", "x", "u"] {
+      process.type_text(keys)
+      _ = tasks.sleep(1s)
+      check_printed_lists(process)
+    }
+
+    files = small_files()
+    expect read_file("d/delivery.csv") == files.delivery and read_file("d/stock.csv") == files.stock
+    expect read_file("d/display.csv") == files.display and read_file("d/sales.csv") == files.sales
+  })
+}
+
+test "whatever fails during a save, the next run has the old plan or the new, and lists to match"
+    with scenarios {
+  with_delivery(() => {
+    first = start()
+    first.type_text("+q")
+    expect first.wait_for_exit(1s) == 0
+
+    second = start()
+    exit_code = simulate(() => {
+      second.type_text("+q")
+      second.wait_for_exit(1m)
+    })
+
+    main_host().power_loss()
+    third = start()
+    _ = tasks.sleep(1s)
+    packs = picker.read_grid(small_figures, screen_of(third)).at("Leeds", "Core").given
+    expect packs == 2 or (packs == 1 and exit_code != 0)
+    check_printed_lists(third)
   })
 }
