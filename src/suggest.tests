@@ -1,6 +1,7 @@
 import ./chain { Chain }
 import ./sales { Count }
-import ./samples { Branch, chain_with }
+import ./inputs { Files }
+import ./samples { Branch, chain_of, chain_with }
 
 const season = 8
 
@@ -33,6 +34,18 @@ test "a pack that fills a missing middle size comes before a better fit" {
   expect first_suggestion(chain_with(branches, [([1, 2, 1], 1)])) == :give(1, 0, 1)
 }
 
+test "the pack that fills the most missing middle sizes wins" {
+  files = Files {
+    delivery: "pack,packs,XS,S,M,L\nCore,1,0,2,1,0",
+    stock: "shop,XS,S,M,L\nLeeds,0,0,1,0\nYork,0,0,0,0",
+    display: "shop,XS,S,M,L\nLeeds,0,9,9,0\nYork,0,1,1,0",
+    sales: "shop,date,XS,S,M,L",
+  }
+
+  // Leeds needs all of the pack, and York would have an S over.
+  expect first_suggestion(chain_of(files)) == :give(1, 0, 1)
+}
+
 test "a pack isn't suggested unless most of it is needed" {
   expect first_suggestion(chain_with([Branch { stock: [8, 0, 8] }], [([1, 2, 1], 1)])) is none
   expect first_suggestion(chain_with([Branch { stock: [8, 0, 7] }], [([1, 2, 1], 1)]))
@@ -59,6 +72,20 @@ test "loose pieces fill displays first, and stop at the season's need" {
   expect after_all_suggestions(chain_with(branches, loose: [100, 0, 0])).stock[0] == [72, 3]
 }
 
+test "loose pieces make up two weeks everywhere before any shop gets more" {
+  branches = [Branch { stock: [2, 9, 9] }, Branch { stock: [1, 9, 9] }]
+  expect after_all_suggestions(chain_with(branches, loose: [3, 0, 0])).stock[0] == [3, 3]
+}
+
+test "a loose piece goes to a missing middle size first, and then to the emptiest shelf" {
+  gap = [Branch { stock: [0, 0, 9] }]
+  expect first_suggestion(chain_with(gap, loose: [1, 1, 0])) == :give(0, 1, 1)
+
+  // The first shop lacks more pieces, but has half of what it needs, and the second a quarter.
+  branches = [Branch { stock: [36, 9, 9], weekly: [9, 1, 1] }, Branch { stock: [2, 9, 9] }]
+  expect first_suggestion(chain_with(branches, loose: [1, 0, 0])) == :give(1, 0, 1)
+}
+
 test "ties go to the earlier shop, unless another is asked about" {
   current =
     Plan.new(chain_with([Branch { stock: [1; 3] }, Branch { stock: [1; 3] }], [([1, 1, 1], 1)]))
@@ -78,6 +105,22 @@ test "a gap is filled from the shop with the most left over" {
   ]
   expect after_all_suggestions(chain_with(branches)).transfers
     == [mediums(2, 0, 1), mediums(2, 0, 1)]
+}
+
+test "a sender that has two weeks to spare comes before one that would have more left over" {
+  branches = [
+    Branch { stock: [2, 0, 2] },
+    Branch { stock: [2, 2, 2] },
+    Branch { stock: [2, 20, 2], weekly: [1, 9, 1] },
+  ]
+  expect first_suggestion(chain_with(branches)) == :send(mediums(2, 0, 1))
+}
+
+test "ties for a loose piece, or for either end of a transfer, go to the earlier shop" {
+  (empty, full) = (Branch { stock: [2, 0, 2] }, Branch { stock: [2, 12, 2] })
+  branches = [empty, empty, full, full]
+  expect first_suggestion(chain_with(branches, loose: [0, 1, 0])) == :give(0, 1, 1)
+  expect first_suggestion(chain_with(branches)) == :send(mediums(2, 0, 1))
 }
 
 test "the warehouse's loose pieces are used before a transfer" {
