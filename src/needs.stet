@@ -91,6 +91,12 @@ pub fn Need.leftovers(self) -> Size {
 }
 
 pub fn Need.status(self) -> Status {
+  claim (result is :missing) == (@is_middle and @stock == 0)
+  claim (result is :low) == (result is not :missing and @stock < @safe)
+
+  // Nothing that a shop needs is called a leftover, and nor is a size whose sales are unknown.
+  claim (result is :leftover) == (@has_rate and @stock > @season and @stock >= @safe)
+
   if @is_middle and @stock == 0 { return :missing }
   if @shortfall(:safe) > 0 { return :low }
   if @leftovers() > 0 { :leftover } else { :fine }

@@ -53,6 +53,7 @@ test "missing middle sizes and likely leftovers change color" {
   runs = frame_after("").runs().flat_map(row => copy row)
   expect runs.any(run => run.text == " 0 0.0!" and run.style.color == :red)
   expect runs.any(run => run.text == "12 12w+" and run.style.color == :cyan)
+  expect runs.any(run => run.text == " 1 1.0-" and run.style.color == :yellow)
 }
 
 test "the cell under the cursor is explained" {
@@ -121,6 +122,19 @@ test "a takes the next suggestion, and s takes the one for the cursor's shop" {
   expect core_after("jja") == [1, 0, 0] and app_after("jja").shop == 0
   expect app_after("jjs").plan.given[2] == [0, 0, 1]
   expect screen_after("js").contains("There's nothing to suggest.")
+}
+
+test "a suggested loose piece says why it's needed" {
+  (stock, reason) = each(
+    (0, "fills a gap"),
+    (1, "below its display"),
+    (5, "running low"),
+    (6, "needed this season"),
+  )
+  branch = Branch { stock: [9, stock, 9], display: [2; 3], weekly: [1, 3, 1] }
+  current = Plan.new(chain_with([branch], loose: [0, 1, 0]))
+  var state = App { plan: current, weeks: 8 }, session = ui.Session.new((80, 24))
+  expect render(edit session, edit state).text().contains("1 loose M to Shop 0 ({reason})")
 }
 
 test "A takes every suggestion, and one undo takes them all back" {
