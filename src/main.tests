@@ -89,6 +89,16 @@ test "the plan is kept however the program is asked to stop, and the next run ca
   })
 }
 
+test "a new length of season is saved, even if nothing else has changed" with scenarios {
+  with_delivery(() => {
+    process = start()
+    _ = tasks.sleep(1s)
+    expect saved_plan().contains(`"season_weeks":8`)
+    process.type_text(">q")
+    expect process.wait_for_exit(1s) == 0 and saved_plan().contains(`"season_weeks":9`)
+  })
+}
+
 test "a change survives a power cut a moment later" with scenarios {
   with_delivery(() => {
     process = start()

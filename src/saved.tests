@@ -28,6 +28,19 @@ test "a plan follows its shops when the files are reordered" {
   expect current.stock[1] == [3, 4, 9]
 }
 
+test "names are matched without regard to case, beyond ASCII too" {
+  files = small_files()
+  renamed = Files {
+    ..files,
+    stock: files.stock.replace("Leeds", "Örebro"),
+    display: files.display.replace("Leeds", "örebro"),
+    sales: files.sales.replace("Leeds", "ÖREBRO"),
+  }
+
+  (current, _) = decode(chain_of(renamed), written.replace("Leeds", "ÖreBro"))
+  expect current.given[0] == [2, 0, 0]
+}
+
 test "a plan that doesn't fit the files is refused" {
   expect complaint(written.replace("Leeds", "Hull")) == "there's no shop called Hull"
   expect complaint(written.replace("Core", "S")) == "there's no pack called S"
@@ -46,6 +59,8 @@ test "a damaged plan, or one with a field that a save would drop, is refused" {
     written.replace(":2}", ":-1}"),
     written.replace(":5,", ":0,"),
     written.replace(":5,", `:5,"note":"urgent",`),
+    written.replace(":5,", `:5,"packs":[],`),
+    written.replace(":2}", `:2,"note":"urgent"}`),
   )
   expect complaint(damaged) != "nothing"
 }
