@@ -194,6 +194,7 @@ fn App.redo(edit self) {
   @past.push(step)
 }
 
+// That this doesn't panic is proved for suggestions, and tested for undo, redo and canceling.
 fn App.apply(edit self, change: Change) {
   @plan.apply(change) catch _ { panic("the change was worked out from this very plan") }
 }

@@ -223,6 +223,10 @@ fn neediest(
 fn best_loose(current: Plan, weeks: Weeks, shops: [Size], level: Level) -> Change? {
   proved require every shop in shops { shop < current.chain.shops.size }
 
+  claim if result is some(change) {
+    change is :give(_, _, _) and current.allows(change) and is_useful(current, weeks, shops, change)
+  }
+
   claim if result is none {
     every shop in shops {
       every item in current.chain.pack_kinds()..current.chain.items.size {
@@ -273,6 +277,9 @@ fn best_transfer(current: Plan, weeks: Weeks, shops: [Size], level: Level) -> Tr
   proved require every shop in shops { shop < current.chain.shops.size }
 
   claim if result is some(transfer) { is_safe(current, transfer) }
+  claim if result is some(transfer) and level is not :season {
+    spares_sender(current, weeks, transfer) and is_useful(current, weeks, shops, :send(transfer))
+  }
 
   claim if result is none {
     no_transfer_helps(current, shops, level.weeks_covered(weeks))
