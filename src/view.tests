@@ -63,6 +63,26 @@ test "the cell under the cursor is explained" {
   expect screen_after(right.repeat(3) + down.repeat(9)).contains("its sales are unknown")
 }
 
+test "a weekly rate is rounded to the nearest tenth" {
+  sales = "shop,date,S,M,L\nLeeds,2026-12-01,2,0,0\nLeeds,2026-12-02,0,0,0\nLeeds,2026-12-03,0,0,0"
+  current = Plan.new(chain_of(Files { ..small_files(), sales }))
+  expect wording.cell(current, 8, 0, 2).contains("Sells 4.7 a week (3 days in stock).")
+}
+
+test "each key moves the cursor its own way, and others leave it" {
+  (key, shop, item) = each(
+    ("h", 1, 1),
+    ("k", 0, 2),
+    ("\t", 1, 3),
+    ("\x1b[H", 1, 0),   // Home
+    ("\x1b[5~", 0, 2),  // Page Up
+    ("\x1b[6~", 2, 2),  // Page Down
+    ("z", 1, 2),
+  )
+  state = app_after("jll{key}")
+  expect state.shop == shop and state.item == item
+}
+
 test "the season is from 1 to 52 weeks, and decides what's left over" {
   expect screen_after(">>>>").contains("12 12w ")
   expect screen_after("<".repeat(9)).contains(" 1 week of season")
