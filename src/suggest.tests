@@ -166,6 +166,16 @@ test "every gap is filled before any shop is topped up" {
   expect after_all_suggestions(chain_with(branches)).stock[1] == [2, 1, 1]
 }
 
+test "every gap is filled before any shop's display is made up" {
+  branches = [
+    Branch { stock: [2, 0, 2], display: [1, 3, 1] },
+    Branch { stock: [2, 0, 2] },
+    Branch { stock: [2, 0, 2] },
+    Branch { stock: [2, 4, 2], weekly: [0; 3] },
+  ]
+  expect after_all_suggestions(chain_with(branches)).stock[1] == [1, 1, 1, 1]
+}
+
 test "a size whose sales are unknown isn't sent away" {
   sender = Branch { stock: [2, 12, 2], weekly: [1, none, 1] }
   expect first_suggestion(chain_with([Branch { stock: [2, 0, 2] }, sender])) is none
