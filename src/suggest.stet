@@ -21,6 +21,10 @@ pub fn next(current: Plan, weeks: Weeks, shops: [Size]) -> Change? {
   // **Enough to sell.** The sender isn't left running low just to top another shop up.
   claim if result is some(:send(transfer)) { spares_sender(current, weeks, transfer) }
 
+  // **Gaps first.** No loose piece or transfer gives a shop its second piece of a middle size while
+  // another of `shops` has none.
+  claim if result is some(change) { puts_gaps_first(current, shops, change) }
+
   // **Nothing missed.** It only gives up when no pack, loose piece or transfer would help.
   claim if result is none {
     every shop in shops {
@@ -64,6 +68,27 @@ spec fn spares_sender(current: Plan, weeks: Int, transfer: Transfer) -> Bool {
   current.chain.shops[transfer.from].shelves[transfer.size].rate is not none
     and (lacking(current, transfer.from, transfer.size, min(weeks, 2)) + transfer.pieces <= 0
       or transfer.pieces <= lacking(current, transfer.to, transfer.size, 0))
+}
+
+spec fn puts_gaps_first(current: Plan, shops: [Size], change: Change) -> Bool {
+  match change {
+    :give(shop, item, count) => {
+      loose_size = item - (current.chain.items.size - current.chain.sizes.size)
+      passes_no_gap(current, shops, shop, loose_size, count)
+    }
+    :send(transfer) => passes_no_gap(current, shops, transfer.to, transfer.size, transfer.pieces)
+    :cancel(_) => true
+  }
+}
+
+spec fn passes_no_gap(current: Plan, shops: [Size], to: Int, size: Int, pieces: Int) -> Bool {
+  every other in shops {
+    if other != to and is_gap(current, other, size) { current.stock[size][to] + pieces == 1 }
+  }
+}
+
+spec fn is_gap(current: Plan, shop: Int, size: Int) -> Bool {
+  0 < size < current.chain.sizes.size - 1 and current.stock[size][shop] == 0
 }
 
 spec fn is_useful(current: Plan, weeks: Int, shops: [Size], change: Change) -> Bool {
@@ -179,6 +204,10 @@ fn urgency(need: Need) -> (Bool, Int) {
   (need.status() is :missing, need.shortfall(:season) * full_score / need.season)
 }
 
+spec fn has_no_gap(current: Plan, shop: Int, is_available: [Bool]) -> Bool {
+  every size, can_supply in is_available { not can_supply or not is_gap(current, shop, size) }
+}
+
 // Finds the most urgent shelf that's below `level`, among the sizes that `is_available`.
 fn neediest(
   current: Plan,
@@ -197,6 +226,10 @@ fn neediest(
       and lacking(current, shop, size, level.weeks_covered(weeks)) > 0
   }
 
+  claim if result is some((shop, size)) and not is_gap(current, shop, size) {
+    every other in shops { has_no_gap(current, other, is_available) }
+  }
+
   claim if result is none {
     every shop in shops {
       every size, can_supply in is_available {
@@ -206,8 +239,15 @@ fn neediest(
   }
 
   var best: (Size, Size)? = none, best_rank = (false, 0)
-  for shop in shops {
+  for at, shop in shops {
+    invariant best_rank.0 == (best is some(cell) and is_gap(current, cell.0, cell.1))
+    invariant best_rank.0 or every done in shops[..at] { has_no_gap(current, done, is_available) }
+
     for size, can_supply in is_available {
+      invariant best_rank.0 == (best is some(cell) and is_gap(current, cell.0, cell.1))
+      invariant best_rank.0 or every done in shops[..at] { has_no_gap(current, done, is_available) }
+      invariant best_rank.0 or has_no_gap(current, shop, is_available[..size])
+
       if not can_supply { continue }
       need = needs.need(current, weeks, shop, size)
       if need.shortfall(level) > 0 and (best is none or urgency(need) > best_rank) {
@@ -227,6 +267,7 @@ fn best_loose(current: Plan, weeks: Weeks, shops: [Size], level: Level) -> Chang
     change is :give(_, _, _) and current.allows(change) and is_useful(current, weeks, shops, change)
   }
 
+  claim if result is some(change) { puts_gaps_first(current, shops, change) }
   claim if result is none {
     every shop in shops {
       every item in current.chain.pack_kinds()..current.chain.items.size {
@@ -277,6 +318,7 @@ fn best_transfer(current: Plan, weeks: Weeks, shops: [Size], level: Level) -> Tr
   proved require every shop in shops { shop < current.chain.shops.size }
 
   claim if result is some(transfer) { is_safe(current, transfer) }
+  claim if result is some(transfer) { puts_gaps_first(current, shops, :send(transfer)) }
   claim if result is some(transfer) and level is not :season {
     spares_sender(current, weeks, transfer) and is_useful(current, weeks, shops, :send(transfer))
   }
