@@ -331,6 +331,11 @@ fn best_transfer(current: Plan, weeks: Weeks, shops: [Size], level: Level) -> Tr
     List.filled_by(current.chain.sizes.size, size => best_sender(current, weeks, size, level))
   (to, size) = try neediest(current, weeks, shops, level, senders.map(sender => sender is not none))
   from = senders[size] else panic("only sizes that have a sender were considered")
+
+  // A second piece might be the one that would fill another shop's gap.
+  is_missing_elsewhere =
+    shops.any(shop => shop != to and needs.need(current, weeks, shop, size).status() is :missing)
   shortfall = needs.need(current, weeks, to, size).shortfall(level)
-  Transfer { from, to, size, pieces: min(shortfall, surplus(current, weeks, from, size, level)) }
+  wanted = if is_missing_elsewhere { 1 } else { shortfall }
+  Transfer { from, to, size, pieces: min(wanted, surplus(current, weeks, from, size, level)) }
 }
