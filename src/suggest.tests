@@ -157,6 +157,16 @@ test "a shop that's running low gives to fill a display, but not to top another 
   expect after_all_suggestions(chain_with(branches)).stock[1] == [1, 4]
 }
 
+test "a sender isn't left running low while another shop has plenty" {
+  branches = [
+    Branch { stock: [2, 0, 2], display: [1, 2, 1] },
+    Branch { stock: [2, 3, 2] },
+    Branch { stock: [2, 30, 2], weekly: [1, 5, 1] },
+  ]
+  expect after_all_suggestions(chain_with(branches)).transfers
+    == [mediums(1, 0, 1), mediums(2, 0, 1)]
+}
+
 test "every gap is filled before any shop is topped up" {
   branches = [
     Branch { stock: [2, 0, 2], weekly: [1, 9, 1] },
