@@ -18,8 +18,10 @@ pub fn next(current: Plan, weeks: Weeks, shops: [Size]) -> Change? {
   // **Full display.** The sender keeps its minimum display.
   claim if result is some(:send(transfer)) { is_safe(current, transfer) }
 
-  // **Enough to sell.** The sender isn't left running low just to top another shop up.
+  // **Enough to sell.** The sender isn't left running low just to top another shop up, or while
+  // some other shop could send a piece without running low.
   claim if result is some(:send(transfer)) { spares_sender(current, weeks, transfer) }
+  claim if result is some(:send(transfer)) { runs_low_last(current, weeks, transfer) }
 
   // **Gaps first.** No loose piece or transfer gives a shop its second piece of a middle size while
   // another of `shops` has none.
@@ -68,6 +70,13 @@ spec fn spares_sender(current: Plan, weeks: Int, transfer: Transfer) -> Bool {
   current.chain.shops[transfer.from].shelves[transfer.size].rate is not none
     and (lacking(current, transfer.from, transfer.size, min(weeks, 2)) + transfer.pieces <= 0
       or transfer.pieces <= lacking(current, transfer.to, transfer.size, 0))
+}
+
+spec fn runs_low_last(current: Plan, weeks: Int, transfer: Transfer) -> Bool {
+  lacking(current, transfer.from, transfer.size, min(weeks, 2)) + transfer.pieces <= 0
+    or every other in 0..current.chain.shops.size {
+      other == transfer.from or not can_send(current, other, transfer.size, min(weeks, 2))
+    }
 }
 
 spec fn puts_gaps_first(current: Plan, shops: [Size], change: Change) -> Bool {
@@ -318,6 +327,7 @@ fn best_transfer(current: Plan, weeks: Weeks, shops: [Size], level: Level) -> Tr
   proved require every shop in shops { shop < current.chain.shops.size }
 
   claim if result is some(transfer) { is_safe(current, transfer) }
+  claim if result is some(transfer) { runs_low_last(current, weeks, transfer) }
   claim if result is some(transfer) { puts_gaps_first(current, shops, :send(transfer)) }
   claim if result is some(transfer) and level is not :season {
     spares_sender(current, weeks, transfer) and is_useful(current, weeks, shops, :send(transfer))
