@@ -32,7 +32,8 @@
   that fills the most missing middle sizes wins, and then the one that best suits the emptiest shelves.
 - Loose pieces are suggested next, one at a time, up to the season's need.
 - Transfers are suggested last, and can't be typed. They make up displays first, and may leave the
-  sender running low for that. Then they top shops up to two weeks, from shops that keep two weeks.
+  sender running low for that, but only if no shop has more than two weeks to send. Then they top
+  shops up to two weeks, from shops that keep two weeks.
 - No loose piece or transfer is suggested as a shop's second piece of a middle size while another
   shop has none. The suggestion for the cursor's shop (`s`) looks at that shop's needs alone.
 - If a shop both sends and receives a size, the grid's arrow shows the difference, and the picking

@@ -304,20 +304,29 @@ fn surplus(current: Plan, weeks: Weeks, shop: Size, size: Size, level: Level) ->
   }
 }
 
-// Prefers a shop that isn't running low, and then the one that would have the most left over.
-fn best_sender(current: Plan, weeks: Weeks, size: Size, level: Level) -> Size? {
+data Offer { from: Size, pieces: Size }
+
+// Of the shops that have a surplus, it picks the one that would have the most left over.
+fn best_offer(current: Plan, weeks: Weeks, size: Size, level: Level) -> Offer? {
+  claim if result is some(offer) {
+    offer.from < current.chain.shops.size
+      and can_send(current, offer.from, size, level.weeks_covered(weeks))
+      and offer.pieces <= current.spare(offer.from, size)
+      and lacking(current, offer.from, size, level.weeks_covered(weeks)) + offer.pieces <= 0
+  }
+
   claim if result is none {
     every shop in 0..current.chain.shops.size {
       not can_send(current, shop, size, level.weeks_covered(weeks))
     }
   }
 
-  var best: Size? = none, best_rank = (false, 0)
-  for shop in 0..current.chain.shops.size {
-    if surplus(current, weeks, shop, size, level) == 0 { continue }
-    need = needs.need(current, weeks, shop, size)
-    rank = (need.shortfall(:safe) < 0, -need.shortfall(:season))
-    if best is none or rank > best_rank { (best, best_rank) = (shop, rank) }
+  var best: Offer? = none, best_rank = 0
+  for from in 0..current.chain.shops.size {
+    pieces = surplus(current, weeks, from, size, level)
+    if pieces == 0 { continue }
+    rank = -needs.need(current, weeks, from, size).shortfall(:season)
+    if best is none or rank > best_rank { (best, best_rank) = (Offer { from, pieces }, rank) }
   }
 
   best
@@ -337,15 +346,18 @@ fn best_transfer(current: Plan, weeks: Weeks, shops: [Size], level: Level) -> Tr
     no_transfer_helps(current, shops, level.weeks_covered(weeks))
   }
 
-  senders =
-    List.filled_by(current.chain.sizes.size, size => best_sender(current, weeks, size, level))
-  (to, size) = try neediest(current, weeks, shops, level, senders.map(sender => sender is not none))
-  from = senders[size] else panic("only sizes that have a sender were considered")
+  // Every shop gives what it has beyond two weeks before any is left running low.
+  offers = List.filled_by(current.chain.sizes.size, size => {
+    best_offer(current, weeks, size, :safe) else best_offer(current, weeks, size, level)
+  })
+
+  (to, size) = try neediest(current, weeks, shops, level, offers.map(offer => offer is not none))
+  offer = offers[size] else panic("only sizes that are on offer were considered")
 
   // A second piece might be the one that would fill another shop's gap.
   is_missing_elsewhere =
     shops.any(shop => shop != to and needs.need(current, weeks, shop, size).status() is :missing)
   shortfall = needs.need(current, weeks, to, size).shortfall(level)
   wanted = if is_missing_elsewhere { 1 } else { shortfall }
-  Transfer { from, to, size, pieces: min(wanted, surplus(current, weeks, from, size, level)) }
+  Transfer { from: offer.from, to, size, pieces: min(wanted, offer.pieces) }
 }
