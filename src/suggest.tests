@@ -139,6 +139,14 @@ test "a sender keeps its last piece of a middle size, even with no minimum displ
   expect first_suggestion(chain_with([Branch { stock: [2, 0, 2] }, sender])) is none
 }
 
+test "a shop with a pack coming isn't told to send the only piece that it has of a middle size" {
+  (stock, weekly) = each((Count(0), Count(0)), (1, 1))
+  other = Branch { stock: [1, stock, 1], weekly: [0, weekly, 0] }
+  waiting = Branch { stock: [0, 1, 0], display: [1, 0, 1] }
+  done = after_all_suggestions(chain_with([other, waiting], [([2, 2, 2], 1)]))
+  expect done.given[0] == [0, 1] and done.transfers == []
+}
+
 // NOTES.md asks the owner whether this is wanted.
 test "the last piece of a middle size may be one that's on its way" {
   sender = Branch { stock: [2, 1, 2], display: [0; 3], weekly: [0; 3] }
