@@ -91,6 +91,11 @@ spec fn pieces_received(transfers: [Transfer], shop: Int, size: Int) -> Int {
   transfers.sum(each => if each.to == shop and each.size == size { each.pieces } else { 0 })
 }
 
+// What a shop has on its shelves once its transfers have left, and before anything arrives.
+pub spec fn Plan.kept(self, shop: Int, size: Int) -> Int {
+  opening(@chain, shop, size) - pieces_sent(@transfers, shop, size)
+}
+
 // What's still in the warehouse, and what the shops had at first and haven't sent anywhere.
 pub spec fn Plan.unmoved(self) -> Int {
   claim result >= 0

@@ -15,7 +15,8 @@ pub fn next(current: Plan, weeks: Weeks, shops: [Size]) -> Change? {
   // **Needed.** It goes to one of `shops`, and that shop needs it.
   claim if result is some(change) { is_useful(current, weeks, shops, change) }
 
-  // **Full display.** The sender keeps its minimum display.
+  // **Full display.** The sender keeps its minimum display and its middle sizes, even if nothing
+  // that it's waiting for ever arrives.
   claim if result is some(:send(transfer)) { is_safe(current, transfer) }
 
   // **Enough to sell.** The sender isn't left running low just to top another shop up, or while
@@ -55,13 +56,9 @@ pub fn next(current: Plan, weeks: Weeks, shops: [Size]) -> Change? {
 
 spec fn is_safe(current: Plan, transfer: Transfer) -> Bool {
   shelf = current.chain.shops[transfer.from].shelves[transfer.size]
-  remaining = current.stock[transfer.size][transfer.from] - transfer.pieces
+  remaining = current.kept(transfer.from, transfer.size) - transfer.pieces
   is_middle = 0 < transfer.size < current.chain.sizes.size - 1
-  transfer.pieces <= current.spare(transfer.from, transfer.size)
-    and remaining >= shelf.minimum_display
-    // Filling one gap doesn't open another, even in a shop that has no minimum display. Unlike
-    // `spare`, this counts what's on its way to the sender, which may be taken back later.
-    and (remaining > 0 or not is_middle)
+  remaining >= shelf.minimum_display and (remaining > 0 or not is_middle)
 }
 
 // A shop whose sales are unknown sends nothing, and one is only left running low to make up
