@@ -5,9 +5,9 @@
   split the pack. A transfer takes only what's on the sender's shelves today, and the minimum
   display has to be left there without counting anything that hasn't arrived.
 - **May a shop with no minimum display send its last piece of a middle size, if more is on its
-  way?** We assume so. A shop with one M, a minimum display of 0 and a pack coming is told to send
-  that M. It has none until the pack arrives, and if the pack is taken back, the transfer stays and
-  the grid shows a missing M. A minimum display of 1 prevents this.
+  way?** We assume not, since it would have a gap until the pack arrived, or for good if the pack
+  were taken back. The cost is that another shop's gap may stay open, though that piece could have
+  filled it.
 - **Which sizes are "middle" sizes?** We assume all but the smallest and the largest.
 - **How recent are "recent sales"?** We assume the 28 days up to the latest date in the sales file.
 - **What does a size sell if it was out of stock on all of those days?** We say that nobody knows,

@@ -118,10 +118,16 @@ spec fn pieces_needed(current: Plan, weeks: Int, shop: Int, mix: [Count]) -> Int
   range_list(0, mix.size).sum(size => min(mix[size], max(lacking(current, shop, size, weeks), 0)))
 }
 
+// What's left of today's stock, beyond the minimum display and the last piece of a middle size.
+spec fn sendable(current: Plan, shop: Int, size: Int) -> Int {
+  for_range = if 0 < size < current.chain.sizes.size - 1 { 1 } else { 0 }
+  current.kept(shop, size) - max(current.chain.shops[shop].shelves[size].minimum_display, for_range)
+}
+
 // The shop could send a piece, and still have its display and that many weeks of sales.
 spec fn can_send(current: Plan, shop: Size, size: Size, weeks: Int) -> Bool {
   current.chain.shops[shop].shelves[size].rate is not none
-    and current.spare(shop, size) > 0
+    and sendable(current, shop, size) > 0
     and lacking(current, shop, size, weeks) < 0
 }
 
@@ -294,11 +300,11 @@ fn best_loose(current: Plan, weeks: Weeks, shops: [Size], level: Level) -> Chang
 // where it is, because it may have been out of stock for selling so well.
 fn surplus(current: Plan, weeks: Weeks, shop: Size, size: Size, level: Level) -> Size {
   need = needs.need(current, weeks, shop, size)
-  if need.has_rate {
-    min(max(-need.shortfall(level), 0), current.spare(shop, size))
-  } else {
-    0
-  }
+  if not need.has_rate { return 0 }
+
+  // `spare` holds back the minimum display. If that's 0, one piece of a middle size stays as well.
+  last_piece = need.display - current.chain.shelf(shop, size).minimum_display
+  max(min(-need.shortfall(level), current.spare(shop, size) - last_piece), 0)
 }
 
 data Offer { from: Size, pieces: Size }
@@ -308,7 +314,7 @@ fn best_offer(current: Plan, weeks: Weeks, size: Size, level: Level) -> Offer? {
   claim if result is some(offer) {
     offer.from < current.chain.shops.size
       and can_send(current, offer.from, size, level.weeks_covered(weeks))
-      and offer.pieces <= current.spare(offer.from, size)
+      and offer.pieces <= sendable(current, offer.from, size)
       and lacking(current, offer.from, size, level.weeks_covered(weeks)) + offer.pieces <= 0
   }
 

@@ -147,17 +147,17 @@ test "a shop with a pack coming isn't told to send the only piece that it has of
   expect done.given[0] == [0, 1] and done.transfers == []
 }
 
-// NOTES.md asks the owner whether this is wanted.
-test "the last piece of a middle size may be one that's on its way" {
-  sender = Branch { stock: [2, 1, 2], display: [0; 3], weekly: [0; 3] }
-  var current = Plan.new(chain_with([Branch { stock: [2, 0, 2] }, sender], [([0, 1, 0], 1)]))
+test "taking back a sender's pack doesn't leave it without a middle size" {
+  needy = Branch { stock: [2, 0, 2], display: [1, 5, 1] }
+  sender = Branch { stock: [2, 3, 2], display: [0; 3], weekly: [0; 3] }
+  var current = Plan.new(chain_with([needy, sender], [([0, 1, 0], 1)]))
   current.give(1, 0, 1)
-  expect next(current, season, [0]) == :send(mediums(1, 0, 1))
-  current.send(mediums(1, 0, 1))
-  expect current.stock[1] == [1, 1]
+  expect next(current, season, [0]) == :send(mediums(1, 0, 2))
+  current.send(mediums(1, 0, 2))
+  expect next(current, season, [0]) is none
 
   current.give(1, 0, -1)
-  expect needs.need(current, season, 1, 1).status() == :missing
+  expect current.stock[1] == [2, 1]
 }
 
 test "a shop that's running low gives to fill a display, but not to top another up" {
@@ -230,7 +230,8 @@ test "the suggestions come to an end, harm no shelf, and leave no gap that could
   if done.stock[1].has(0) {
     expect done.left[facts.loose_item(1)] == 0
     for shop in 0..4 {
-      is_kept = facts.shelf(shop, 1).rate is none or done.stock[1][shop] <= 1
+      sent = done.transfers_at(shop, 1).filter(each => each.from == shop).sum(each => each.pieces)
+      is_kept = facts.shelf(shop, 1).rate is none or facts.shelf(shop, 1).stock - sent <= 1
       expect is_kept or done.spare(shop, 1) == 0
     }
   }
