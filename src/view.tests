@@ -201,3 +201,25 @@ test "one narrow column of packs has room for its title" {
   var session = ui.Session.new((80, 24))
   expect render(edit session, edit state).text().contains("Packs│")
 }
+
+fn renamed(files: Files, name: Str, new_name: Str) -> Files {
+  Files {
+    delivery: files.delivery.replace(name, new_name),
+    stock: files.stock.replace(name, new_name),
+    display: files.display.replace(name, new_name),
+    sales: files.sales.replace(name, new_name),
+  }
+}
+
+// Leaves out the lines below the grid, which name shops and packs too.
+fn grid_text(state: App, size: (Int, Int)) -> Text {
+  var shown = copy state, session = ui.Session.new(size)
+  render(edit session, edit shown).text().cut_text("─").0
+}
+
+test "shops whose long names begin alike can be told apart" {
+  upper = renamed(small_files(), "Leeds", "Manchester Trafford Centre Upper Mall")
+  files = renamed(upper, "York", "Manchester Trafford Centre Lower Mall")
+  text = grid_text(App { plan: Plan.new(chain_of(files)), weeks: 8 }, (each(80, 200), 24))
+  expect text.contains("Upper Mall") and text.contains("Lower Mall")
+}
