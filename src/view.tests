@@ -223,3 +223,10 @@ test "shops whose long names begin alike can be told apart" {
   text = grid_text(App { plan: Plan.new(chain_of(files)), weeks: 8 }, (each(80, 200), 24))
   expect text.contains("Upper Mall") and text.contains("Lower Mall")
 }
+
+test "a window that's wide enough shows any shop's, pack's or size's name whole" (length: u8) {
+  name = "Name" + "x".repeat(length)
+  files = renamed(small_files(), each("York", "Core", "M"), name)
+  state = App { plan: Plan.new(chain_of(files)), weeks: 8 }
+  expect grid_text(state, (max(4 * name.size, 80), 24)).contains(name)
+}
