@@ -230,3 +230,13 @@ test "a window that's wide enough shows any shop's, pack's or size's name whole"
   state = App { plan: Plan.new(chain_of(files)), weeks: 8 }
   expect grid_text(state, (max(4 * name.size, 80), 24)).contains(name)
 }
+
+test "no long name pushes the end of a number off a narrow screen" {
+  delivery = "pack,packs,S,M,L\nCore,1234,1,1,1\nloose,,0,1234,0"
+  (name, item) = each(("Core", Size(0)), ("M", 2), ("Leeds", 0))
+  files = renamed(Files { ..small_files(), delivery }, name, "Winter jacket assortment A")
+  var state = App { plan: Plan.new(chain_of(files)), weeks: 8, item }
+  state.plan.give(0, item, 123)
+  text = grid_text(state, (each(28, 20, 24, 32, 40), 14))
+  expect text.contains(" 1111") and text.contains(" 123")
+}
