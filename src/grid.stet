@@ -8,7 +8,6 @@ import ./sales { Rate }
 
 // The lines above the shops: the titles of the two halves, the columns' names and the warehouse.
 const heading_lines = 3
-const max_name_width = 20
 
 // What follows a size's stock: a space, its weeks and a mark.
 const weeks_width = 5
@@ -43,13 +42,15 @@ fn Column.width(self) -> Size { @lines.map(line => tui.row_width(line)).max() el
 pub fn draw(edit frame: Frame, state: App) {
   facts = state.plan.chain
   shops = shops_in_view(facts.shops.size, state.shop, max((frame.rows - heading_lines) / 2, 1))
-  names = name_column(state, shops, min(max_name_width, frame.columns / 4))
+  max_name_width = frame.columns / 4
+  names = name_column(state, shops, max_name_width)
   for row, line in names.lines { frame.put_row(1, row + 1, line) }
   if shops.size < facts.shops.size {
     frame.put(1, 0, "{state.shop + 1}/{facts.shops.size}", muted)
   }
 
-  columns = List.filled_by(facts.items.size, item => item_column(state, shops, item))
+  columns =
+    List.filled_by(facts.items.size, item => item_column(state, shops, item, max_name_width))
   var x = names.width() + 1
   first = first_column(columns, state.item, frame.columns - x - divider_width - 1)
   if first > 0 { frame.put(x - 1, 1, "‹", bold) }
@@ -103,17 +104,22 @@ fn name_column(state: App, shops: [Size], max_width: Size) -> Column {
     [Run { text: tui.truncate("Warehouse", max_width), style: bold }],
   ]
   for shop in shops {
-    text = tui.truncate(state.plan.chain.shops[shop].name, max_width)
-    lines.push([
-      Run { text, style: Style { bold: shop == state.shop, underline: shop == state.shop } },
-    ])
-    lines.push([])
+    style = Style { bold: shop == state.shop, underline: shop == state.shop }
+    for text in two_lines(state.plan.chain.shops[shop].name, max_width) {
+      lines.push([Run { text, style }])
+    }
   }
 
   Column { lines }
 }
 
-fn item_column(state: App, shops: [Size], item: Size) -> Column {
+// A chain's shops often differ only in how their names end, so a long name goes on below.
+fn two_lines(name: Str, max_width: Size) -> List<Text> {
+  end = tui.wrap([Run { text: name }], max_width)[0].sum(run => run.text.size)
+  [name[..end], name[end..]].map(part => tui.truncate(part.trim(), max_width))
+}
+
+fn item_column(state: App, shops: [Size], item: Size, max_name_width: Size) -> Column {
   facts = state.plan.chain
   size = facts.loose_size(item)
 
