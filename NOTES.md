@@ -47,5 +47,6 @@
 - A number that the warehouse can't cover is refused whole, and the key that entered it does no more.
 - Undo covers this run's moves, but not the length of the season.
 - A saved plan that no longer fits the input files stops the program, with the reason.
+- If picking-lists.txt is a symbolic link, the lists aren't saved, and the screen says so.
 - Only one copy of the program can have a folder open.
 - If the last save fails, the plan is printed and the exit code is 1.

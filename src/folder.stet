@@ -54,5 +54,8 @@ pub fn save(folder: Path, current: Plan, weeks: Weeks) {
   claim never uses files except [io.save]
 
   io.save("{folder}/plan.json", saved.encode(current, weeks))
-  io.save("{folder}/picking-lists.txt", picking.lists(current))
+
+  // This file is replaced unread, so it mustn't be a link to another. `inside` refuses one.
+  lists = folder.inside("picking-lists.txt") else panic("a folder that was loaded has a name")
+  io.save(lists, picking.lists(current))
 }
