@@ -116,6 +116,12 @@ test "a bad delivery is refused" {
     == "delivery.csv, line 3: A is listed twice"
 }
 
+test "a delivery that's too large to count is refused, though each of its cells is in range" {
+  rows = List.filled_by(1802, at => "Pack {at},1000000,0,1000000,0\n").join("")
+  expect complaint(with_delivery(rows))
+    == "delivery.csv: it adds up to more than 1,000,000,000,000,000 pieces"
+}
+
 test "every shop needs stock and a minimum display, with the same sizes" {
   files = small_files()
   expect complaint(Files { ..files, stock: "shop,S,M,L" }) == "stock.csv: it lists no shops"
