@@ -1,5 +1,6 @@
 // A Session runs the view with no terminal.
 import extra/tui { Frame }
+import ./picking
 import ./plan { Plan }
 import ./inputs { Files }
 import ./samples { Branch, chain_of, chain_with, small_chain, small_files }
@@ -193,6 +194,29 @@ test "the largest counts are shown in full" {
   var state = App { plan: Plan.new(facts), weeks: 52 }, session = ui.Session.new((120, 24))
   session.send_keys("a{most}\r")
   expect render(edit session, edit state).text().contains(" 1000001000000 >99+")
+}
+
+test "any delivery that's accepted can all go to the slowest seller, and be drawn and listed" {
+  kinds = each(1, 1000, 1001, 2000, 75_000)
+  packs = List.filled_by(kinds, at => "Pack {at},1000000,1000000\n").join("")
+  days = List.filled_by(27, at => "Leeds,2026-12-{(at + 1).zero_pad(2)},0\n").join("")
+  files = Files {
+    delivery: "pack,packs,M\n{packs}",
+    stock: "shop,M\nLeeds,1000000",
+    display: "shop,M\nLeeds,0",
+    sales: "shop,date,M\n{days}Leeds,2026-12-28,1",
+  }
+
+  facts = chain_of(files) catch _ {
+    expect kinds > 1000
+    return
+  }
+
+  var state = App { plan: Plan.new(facts), weeks: 52, item: kinds }
+  for item in 0..kinds { state.plan.give(0, item, 1_000_000) }
+  stock = kinds * 1_000_000_000_000 + 1_000_000
+  expect grid_text(state, (80, 24)).contains(" {stock} >99+")
+  expect picking.lists(state.plan).ends_with(" {stock}\n")
 }
 
 test "one narrow column of packs has room for its title" {
