@@ -42,7 +42,8 @@
 - Ties go to the shop that's earlier in stock.csv.
 - A day that has no row in sales.csv isn't counted, so a day when a shop was shut needs a row of
   zeros. A date after tomorrow (UTC) is refused.
-- Counts in the files are whole numbers from 0 to 1,000,000. Names are matched without regard to case.
+- Counts in the files are whole numbers from 0 to 1,000,000, and a delivery has at most 10^15 pieces
+  in all. Names are matched without regard to case.
 - A name in the grid gets up to a quarter of the window's width, and a shop's gets two such lines.
 - A number that the warehouse can't cover is refused whole, and the key that entered it does no more.
 - Undo covers this run's moves, but not the length of the season.

@@ -8,6 +8,10 @@ import ./sheet { Problem, Sheet }
 // The row of delivery.csv that lists pieces which aren't in a pack.
 const loose_row = "loose"
 
+// One shelf may get them all. At one sale in 28 days that's 40 times as many tenths of a week,
+// which still has to fit in a Size.
+const max_pieces = 1_000_000_000_000_000
+
 pub data Files { delivery: Text, stock: Text, display: Text, sales: Text }
 
 // `today` is the date in UTC.
@@ -97,6 +101,11 @@ fn read_items(delivery: Sheet) -> List<Item> {
     var mix = List<Count>.filled(delivery.sizes.size, 0)
     mix[size] = 1
     items.push(Item { name, mix, delivered: loose[size] })
+  }
+
+  if items.sum(item => i128(item.delivered) * item.mix.sum(pieces => Int(pieces))) > max_pieces {
+    message = "it adds up to more than {max_pieces.with_commas()} pieces"
+    fail Problem { file: delivery.file, message }
   }
 
   items

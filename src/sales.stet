@@ -1,6 +1,7 @@
 // How fast one size sells in one shop, and how long its stock will last.
 
-// A number of packs or pieces in a file. The limit keeps the arithmetic on them far from overflow.
+// A number of packs or pieces in a file. This limit, and inputs.stet's on a delivery's total, keep
+// the arithmetic on them from overflowing.
 pub type Count = Int where 0 <= it <= 1_000_000
 
 // What happened to one size in one shop on one day.
