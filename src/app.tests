@@ -1,7 +1,7 @@
 // Random sessions, checked by someone who has only the input files' numbers and the printed lists.
 import extra/term_ui as ui
 import ./picker
-import ./samples { Figures, chain_of, random_figures, small_chain, small_figures }
+import ./samples { Figures, Store, chain_of, random_figures, small_chain, small_figures }
 import ./saved
 import ./view
 
@@ -67,6 +67,51 @@ test "the picking lists move exactly what the grid draws" (seed: u64, presses: L
   check_grid(figures, edit state)
   state.act(:accept_all)
   check_grid(figures, edit state)
+}
+
+// What README.md and NOTES.md say that a shelf shows. `Store` has one day of sales.
+fn shelf_text(shop: Store, size: Size, stock: Int, season: Int) -> Text {
+  is_middle = size != 0 and size != shop.stock.size - 1
+  weekly = shop.sold[size].map(sold => 7 * sold)
+  mark = if is_middle and stock == 0 {
+    "!"
+  } else if stock < shop.display[size] or stock < (weekly else 0) * min(season, 2) {
+    "-"
+  } else if weekly is some(sold) and stock > max(shop.display[size], sold * season) {
+    if is_middle and stock == 1 { "" } else { "+" }
+  } else {
+    ""
+  }
+
+  weeks: Text = match weekly {
+    none => "?"
+    some(0) => if stock == 0 { "·" } else { "∞" }
+    some(sold) if stock >= 100 * sold => ">99"
+    some(sold) if stock >= 10 * sold => "{stock / sold}w"
+    some(sold) => "{stock / sold}.{stock % sold * 10 / sold}"
+  }
+
+  "{stock} {weeks}{mark}"
+}
+
+test "each shelf's weeks and mark follow from the files and the printed lists" (
+  seed: u64,
+  weeks: Weeks,
+  presses: List<Press>,
+) {
+  figures = random_figures(seed)
+  var state = App { plan: Plan.new(chain_of(figures.files())), weeks }
+  for press in presses { state.act(press.action) }
+  moved = picker.carry_out(figures, picking.lists(state.plan))
+  screen = screen_of(edit state, (120, 30)).replace("│", " ")
+  for at, shop in figures.shops {
+    shelves = List.filled_by(figures.sizes.size, size => {
+      stock = moved.at(shop.name, figures.sizes[size]).stock else panic("every size has a stock")
+      shelf_text(shop, size, stock, state.weeks)
+    })
+
+    expect screen.lines()[5 + 2 * at].words().list().join(" ") == shelves.join(" ")
+  }
 }
 
 test "the grid draws the difference when a shop both sends and receives a size" {
