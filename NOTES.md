@@ -12,6 +12,16 @@
 - **How recent are "recent sales"?** We assume the 28 days up to the latest date in the sales file.
 - **What does a size sell if it was out of stock on all of those days?** We say that nobody knows,
   and not that it sells nothing. It's never called a leftover, and is never sent to another shop.
+  But it's only said to need its display, so a new shop, or a size that sold out a month ago, is
+  offered almost nothing. The alternative is to estimate its rate from the other shops.
+- **Should a pack be sent to fill a gap, even if half of it or more would be left over?** We assume
+  not. So a shop that lacks only M may get no suggestion while packs with M stay in the warehouse.
+- **What if stock.csv is refreshed after the vans have gone?** We assume that it isn't. The saved
+  plan is added to whatever that file says, so it would be counted twice. The alternative is to
+  refuse a plan once its stock has changed, which would also refuse a small correction.
+- **How large is the chain?** We assume up to about 500 shops. `A` takes time in proportion to the
+  shops times the suggestions, and no key stops it. It took about 2 s for 500 shops with 12 sizes,
+  8 s for 1,000, and longer with many loose pieces.
 
 ## Rules that must always hold
 1. A sealed pack is never split. It's whole in the warehouse, or goes whole to one shop.
@@ -38,7 +48,6 @@
   shop has none. The suggestion for the cursor's shop (`s`) looks at that shop's needs alone.
 - If a shop both sends and receives a size, the grid's arrow shows the difference, and the picking
   lists have each journey.
-- A size whose sales are unknown is only said to need its display.
 - Ties go to the shop that's earlier in stock.csv.
 - A day that has no row in sales.csv isn't counted, so a day when a shop was shut needs a row of
   zeros. A date after tomorrow (UTC) is refused.
@@ -50,4 +59,9 @@
 - A saved plan that no longer fits the input files stops the program, with the reason.
 - If picking-lists.txt is a symbolic link, the lists aren't saved, and the screen says so.
 - Only one copy of the program can have a folder open.
-- If the last save fails, the plan is printed and the exit code is 1.
+- If the last save fails, the plan is printed. The exit code is 1, unless a signal stopped the
+  program, which then exits by that signal.
+- Ctrl-C or a signal drops a number that's still being typed. If `A` is still running 5 s after a
+  signal, the program ends without a last save.
+- The lists are saved after the plan, so a kill or a failed save can leave older ones until the next
+  run.

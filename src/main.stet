@@ -74,7 +74,7 @@ fn main() -> u8 {
   claim before folder.save(_, _, _) { folder.lock returned _ and folder.load returned _ }
   claim never uses files except [folder.lock, folder.load, folder.save]
 
-  // **No silent loss.** Once the screen has closed, either the plan is saved or the exit code is 1.
+  // **No silent loss.** Once the screen has closed, either the plan is saved or main returns 1.
   claim if succeeds and result != 1 {
     after run_on_screen(_, _) returned _ { State.save returned _ }
   }
