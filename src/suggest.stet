@@ -256,7 +256,10 @@ fn neediest(
     invariant best_rank.0 or every done in shops[..at] { has_no_gap(current, done, is_available) }
 
     for size, can_supply in is_available {
+      // The rank's first part says whether the best shelf so far is a gap.
       invariant best_rank.0 == (best is some(cell) and is_gap(current, cell.0, cell.1))
+
+      // If it isn't, no gap has been passed.
       invariant best_rank.0 or every done in shops[..at] { has_no_gap(current, done, is_available) }
       invariant best_rank.0 or has_no_gap(current, shop, is_available[..size])
 
