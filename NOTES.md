@@ -1,27 +1,9 @@
 # Notes
 
 ## Open questions
-- **May a shop pass on pieces from a pack that it's about to get?** We assume not, since that would
-  split the pack. A transfer takes only what's on the sender's shelves today, and the minimum
-  display has to be left there without counting anything that hasn't arrived.
-- **May a shop with no minimum display send its last piece of a middle size, if more is on its
-  way?** We assume not, since it would have a gap until the pack arrived, or for good if the pack
-  were taken back. The cost is that another shop's gap may stay open, though that piece could have
-  filled it.
-- **Which sizes are "middle" sizes?** We assume all but the smallest and the largest.
-- **How recent are "recent sales"?** We assume the 28 days up to the latest date in the sales file.
-- **What does a size sell if it was out of stock on all of those days?** We say that nobody knows,
-  and not that it sells nothing. It's never called a leftover, and is never sent to another shop.
-  But it's only said to need its display, so a new shop, or a size that sold out a month ago, is
-  offered almost nothing. The alternative is to estimate its rate from the other shops.
-- **Should a pack be sent to fill a gap, even if half of it or more would be left over?** We assume
-  not. So a shop that lacks only M may get no suggestion while packs with M stay in the warehouse.
 - **What if stock.csv is refreshed after the vans have gone?** We assume that it isn't. The saved
   plan is added to whatever that file says, so it would be counted twice. The alternative is to
   refuse a plan once its stock has changed, which would also refuse a small correction.
-- **How large is the chain?** We assume up to about 500 shops. `A` takes time in proportion to the
-  shops times the suggestions, and no key stops it. It took about 2 s for 500 shops with 12 sizes,
-  8 s for 1,000, and longer with many loose pieces.
 
 ## Rules that must always hold
 1. A sealed pack is never split. It's whole in the warehouse, or goes whole to one shop.
@@ -34,16 +16,24 @@
 
 ## Other rules
 - The season has 8 weeks left at first, and can be set from 1 to 52.
+- Middle sizes are all but the smallest and the largest.
+- Recent sales are those of the 28 days up to the latest date in sales.csv.
+- A size that was in stock on none of those days has an unknown rate, which is never estimated. It
+  only needs its display, is never called a leftover, and is never suggested for sending away.
 - A shop needs its minimum display, and at least one of each middle size. It's running low below
   that, or with less than two weeks' sales (one, in the season's last week). Likely leftovers are
   pieces beyond both that display and the season's sales.
 - Weeks of stock are rounded down, and the pieces that a shop needs are rounded up.
-- Packs are suggested first, and only to a shop that needs more than half of the pieces. The pack
-  that fills the most missing middle sizes wins, and then the one that best suits the emptiest shelves.
+- Packs are suggested first, and only to a shop that needs more than half of the pieces, even if
+  they would fill a gap. The pack that fills the most missing middle sizes wins, and then the one
+  that best suits the emptiest shelves.
 - Loose pieces are suggested next, one at a time, up to the season's need.
 - Transfers are suggested last, and can't be typed. They make up displays first, and may leave the
   sender running low for that, but only if no shop has more than two weeks to send. Then they top
   shops up to two weeks, from shops that keep two weeks.
+- A transfer takes only from what's on the sender's shelves today, and the minimum display has to be
+  left there without counting anything that hasn't arrived.
+- No suggestion takes a sender's last piece of a middle size, whatever is on its way.
 - No loose piece or transfer is suggested as a shop's second piece of a middle size while another
   shop has none. The suggestion for the cursor's shop (`s`) looks at that shop's needs alone.
 - If a shop both sends and receives a size, the grid's arrow shows the difference, and the picking
@@ -53,6 +43,8 @@
   zeros. A date after tomorrow (UTC) is refused.
 - Counts in the files are whole numbers from 0 to 1,000,000, and a delivery has at most 10^15 pieces
   in all. Names are matched without regard to case.
+- Chains have up to about 500 shops. A larger one isn't refused, but `A` takes time in proportion to
+  the shops times the suggestions, and no key stops it.
 - A name in the grid gets up to a quarter of the window's width, and a shop's gets two such lines.
 - A number that the warehouse can't cover is refused whole, and the key that entered it does no more.
 - Undo covers this run's moves, but not the length of the season.
