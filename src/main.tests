@@ -5,11 +5,11 @@ import server/scenarios {
   CommandResult, HostProcess, becomes_true, run_command, start_command, write_file, read_file,
   main_host,
 }
+import ./inputs { Files }
 import ./picker
 import ./samples { small_figures, small_files }
 
-fn with_delivery(scene: fn()) {
-  inputs = small_files()
+fn with_delivery(inputs: Files = small_files(), scene: fn()) {
   files: [(Str, [u8])] = [
     ("d/delivery.csv", inputs.delivery),
     ("d/stock.csv", inputs.stock),
@@ -31,8 +31,8 @@ fn press(process: HostProcess, keys: Str, expected: Str) {
   expect becomes_true(1s, () => screen_of(process).contains(expected))
 }
 
-fn start() -> HostProcess {
-  process = start_command("d", has_terminal: true)
+fn start(arguments: Str = "d") -> HostProcess {
+  process = start_command(arguments, has_terminal: true)
   press(process, "", "Warehouse")
   process
 }
@@ -230,5 +230,82 @@ test "whatever fails during a save, the next run has the old plan or the new, an
     packs = picker.read_grid(small_figures, screen_of(third)).at("Leeds", "Core").given
     expect packs == 2 or (packs == 1 and exit_code != 0)
     check_printed_lists(third)
+  })
+}
+
+const three_shops = Files {
+  delivery: "pack,packs,S,M,L\nCore,1,1,0,1\n",
+  stock: "shop,S,M,L\nAsh,0,0,0\nBirch,1,4,1\nCedar,1,1,1\n",
+  display: "shop,S,M,L\nAsh,1,1,1\nBirch,1,1,1\nCedar,1,1,1\n",
+  sales: "shop,date,S,M,L\nAsh,2027-01-03,0,0,0\nBirch,2027-01-03,0,0,0\nCedar,2027-01-03,0,0,0\n",
+}
+
+const pack_and_transfer = `"packs":[{"shop":"Ash","pack":"Core","count":1}],"loose":[],`
+  + `"transfers":[{"from":"Birch","to":"Ash","size":"M","pieces":1}]`
+
+fn quit(process: HostProcess) {
+  process.type_text("q")
+  expect process.wait_for_exit(1s) == 0
+}
+
+// The scene starts once the pack has been planned for Ash, and 1 M from Birch to Ash.
+fn with_plan(scene: fn()) {
+  with_delivery(three_shops, () => {
+    process = start()
+    process.type_text("A")
+    quit(process)
+    expect saved_plan().contains(pack_and_transfer)
+    scene()
+  })
+}
+
+fn write_stock(ash: Str = "0,0,0", birch: Str = "1,4,1") {
+  write_file("d/stock.csv", "shop,S,M,L\nAsh,{ash}\nBirch,{birch}\nCedar,1,1,1\n")
+}
+
+fn every_file() -> Map<Text, List<u8>> {
+  var files = Map<Text, List<u8>>()
+  main_host().edit_disk(disk => files = disk.files)
+  files
+}
+
+// Expects the start to be refused with no file changed, and returns the message.
+fn refusal(arguments: Str = "d") -> Text {
+  before = every_file()
+  process = start_command(arguments, has_terminal: true)
+  expect process.wait_for_exit(1s) == 1
+  expect every_file() == before and not process.terminal_output().contains("Warehouse")
+  process.terminal_output() + process.stderr()
+}
+
+test "a plan isn't counted again once its goods have moved" with scenarios {
+  with_plan(() => {
+    write_stock(ash: "1,1,1", birch: "1,3,1")
+    for _ in 0..2 {
+      expect refusal().trim()
+        == "sizerun: stock.csv: Ash's S was 0 and is now 1. Use --keep-plan if the goods haven't "
+          + "moved yet. Otherwise bring delivery.csv up to date and remove plan.json."
+    }
+  })
+}
+
+test "other shops' stock, the order of rows, the case of names and new sales don't stop a plan"
+    with scenarios {
+  with_plan(() => {
+    write_file("d/stock.csv", "shop,S,M,L\nCedar,1,2,1\nASH,0,0,0\nBirch,1,4,1\n")
+    new_day = ["Ash", "Birch", "Cedar"].map(shop => "{shop},2027-01-04,0,0,0\n").join("")
+    write_file("d/sales.csv", three_shops.sales + new_day)
+    quit(start())
+    expect saved_plan().contains(pack_and_transfer.replace("Ash", "ASH"))
+  })
+}
+
+test "a plan that remembers no stock opens, and remembers from then on" with scenarios {
+  with_delivery(three_shops, () => {
+    write_file("d/plan.json", `{"season_weeks":8,` + pack_and_transfer + "}")
+    write_stock(birch: "2,4,1")
+    quit(start())
+    write_stock(birch: "3,4,1")
+    expect refusal().contains("Birch's S was 2 and is now 3")
   })
 }
