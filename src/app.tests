@@ -1,4 +1,5 @@
 // Random sessions, checked by someone who has only the input files' numbers and the printed lists.
+import random
 import extra/term_ui as ui
 import ./picker
 import ./samples { Figures, Store, chain_of, random_figures, small_chain, small_figures }
@@ -182,4 +183,75 @@ test "any chain's plan reads back as it was saved" (seed: u64, presses: List<Pre
   var state = App { plan: Plan.new(facts), weeks: 8 }
   for press in [Press.the_rest] + presses { state.act(press.action) }
   expect saved.decode(facts, saved.encode(state.plan, state.weeks)) == (state.plan, state.weeks)
+}
+
+// The same chain later on, with its rows shuffled, its names in another case, a few counts changed
+// and perhaps a new size.
+fn refreshed(figures: Figures, seed: u64) -> Figures {
+  var rng = random.new(seed), later = copy figures
+  rng.shuffle(edit later.shops)
+  later.sizes = later.sizes.map(size => size.lower_ascii())
+  if rng.below(2) == 0 {
+    at = rng.below(later.sizes.size + 1)
+    later.sizes.insert(at, "New")
+    later.loose.insert(at, 0)
+    for edit pack in later.packs { pack.mix.insert(at, 0) }
+    for edit shop in later.shops {
+      shop.stock.insert(at, 0)
+      shop.display.insert(at, 1)
+      shop.sold.insert(at, none)
+    }
+  }
+
+  for edit shop in later.shops {
+    shop.name = shop.name.upper_ascii()
+    for edit count in shop.stock {
+      if rng.below(4) == 0 { count = rng.below(count + 3) }
+    }
+  }
+
+  later
+}
+
+// The first count that differs, among the shops that the lists move anything to or from.
+fn first_change(figures: Figures, lists: Str, later: Figures) -> Text? {
+  moved = picker.carry_out(figures, lists)
+  for shop in later.shops {
+    before = figures.shops.first_where(each => each.name.equals_no_case_ascii(shop.name))
+      else panic("no shop is added")
+    is_in_plan = moved.by_place.any((place, cell) => {
+      place.0 == before.name and (cell.given > 0 or cell.gain is not none)
+    })
+
+    if not is_in_plan { continue }
+    for at, size in later.sizes {
+      was = figures.sizes.find(size.upper_ascii()).map(column => before.stock[column]) else 0
+      if was != shop.stock[at] {
+        return "{shop.name}'s {size} was {was} and is now {shop.stock[at]}."
+      }
+    }
+  }
+
+  none
+}
+
+test "a saved plan is refused just when a count of one of its shops has changed" (
+  seed: u64,
+  later_seed: u64,
+  presses: List<Press>,
+) {
+  figures = random_figures(seed)
+  var state = App { plan: Plan.new(chain_of(figures.files())), weeks: 8 }
+  for press in presses { state.act(press.action) }
+  text = saved.encode(state.plan, state.weeks)
+
+  later = refreshed(figures, later_seed)
+  facts = chain_of(later.files())
+  change = first_change(figures, picking.lists(state.plan), later)
+  _ = saved.decode(facts, text) catch e {
+    expect change is some(words) and e.message.starts_with(words)
+    return
+  }
+
+  expect change is none
 }
