@@ -1,9 +1,8 @@
 # Notes
 
 ## Open questions
-- **What if stock.csv is refreshed after the vans have gone?** We assume that it isn't. The saved
-  plan is added to whatever that file says, so it would be counted twice. The alternative is to
-  refuse a plan once its stock has changed, which would also refuse a small correction.
+- **What if a size is removed from the files while a plan remembers it?** We assume that it's now 0,
+  just as an added one was 0. So the start is refused if a shop in the plan had any.
 
 ## Rules that must always hold
 1. A sealed pack is never split. It's whole in the warehouse, or goes whole to one shop.
@@ -13,6 +12,8 @@
 5. Days when a size was out of stock don't count in its sales rate.
 6. The picking lists move exactly what the grid shows.
 7. I don't lose my plan by quitting, and a plan that can't be read is never overwritten.
+8. A plan that remembers its stock never opens on different stock for its shops unless I ask.
+9. A refused start leaves every file as it was.
 
 ## Other rules
 - The season has 8 weeks left at first, and can be set from 1 to 52.
@@ -48,7 +49,14 @@
 - A name in the grid gets up to a quarter of the window's width, and a shop's gets two such lines.
 - A number that the warehouse can't cover is refused whole, and the key that entered it does no more.
 - Undo covers this run's moves, but not the length of the season.
-- A saved plan that no longer fits the input files stops the program, with the reason.
+- A saved plan that no longer fits the input files stops the program, with the reason. If its stock
+  has changed too, that's reported first.
+- The message about changed stock gives the first difference, in stock.csv's order and spelling. A
+  size that has been added was 0. One that has been removed is now 0, and comes last in its row.
+- Other shops' stock, the order of rows, the case of names and the other three files don't count as
+  changed stock. Nor does the stock of a shop whose lines were taken out of plan.json by hand.
+- Stock that plan.json doesn't remember isn't compared, and is remembered from then on. That goes for
+  a file from an older version, and for a shop that was put in the plan by hand.
 - If picking-lists.txt is a symbolic link, the lists aren't saved, and the screen says so.
 - Only one copy of the program can have a folder open.
 - If the last save fails, the plan is printed. The exit code is 1, unless a signal stopped the

@@ -275,7 +275,7 @@ fn refusal(arguments: Str = "d") -> Text {
   process = start_command(arguments, has_terminal: true)
   expect process.wait_for_exit(1s) == 1
   expect every_file() == before and not process.terminal_output().contains("Warehouse")
-  process.terminal_output() + process.stderr()
+  process.stderr()
 }
 
 test "a plan isn't counted again once its goods have moved" with scenarios {

@@ -6,6 +6,7 @@ import ./chain { Chain }
 import ./needs { Weeks }
 import ./plan { Plan, Transfer }
 import ./sheet { Problem }
+import ./stocktake { Difference, Stocktake }
 import ./wording
 
 type Positive = Size where it > 0
@@ -19,9 +20,24 @@ data Saved {
   packs: List<SavedPacks>,
   loose: List<SavedLoose>,
   transfers: List<SavedTransfer>,
+  // What each shop in the plan had when it was saved. Older files don't have this.
+  stock: List<Stocktake> = [],
 }
 
 Saved is Json { is_saved = true }
+
+// The `name_key` of each shop that's given anything, or sends or receives a transfer.
+fn Saved.shop_keys(self) -> Set<Text> {
+  var keys = Set<Text>()
+  for line in @packs { keys.add(unicode.name_key(line.shop)) }
+  for line in @loose { keys.add(unicode.name_key(line.shop)) }
+  for line in @transfers {
+    keys.add(unicode.name_key(line.from))
+    keys.add(unicode.name_key(line.to))
+  }
+
+  keys
+}
 
 pub fn encode(current: Plan, weeks: Weeks) -> Text {
   facts = current.chain
@@ -44,12 +60,23 @@ pub fn encode(current: Plan, weeks: Weeks) -> Text {
     pieces: transfer.pieces,
   })
 
+  in_plan = record.shop_keys()
+  for shop in facts.shops {
+    if in_plan.has(unicode.name_key(shop.name)) {
+      record.stock.push(Stocktake.new(facts.sizes, shop))
+    }
+  }
+
   json.pretty(json.encode(record)) + "\n"
 }
 
 // Fails if any part of the plan no longer fits the input files, and never drops that part.
 pub fn decode(take facts: Chain, bytes: [u8]) -> (Plan, Weeks) {
   record = json.decode_saved<Saved>(bytes) catch e { fail problem("{e}") }
+
+  // This comes first, since goods that have moved may be why the plan no longer fits.
+  check_stock(facts, record)
+
   shops = Names.new("shop", facts.shops.map(shop => shop.name))
   packs = Names.new("pack", facts.items[..facts.pack_kinds()].map(item => item.name))
   sizes = Names.new("size", facts.sizes)
@@ -75,6 +102,16 @@ pub fn decode(take facts: Chain, bytes: [u8]) -> (Plan, Weeks) {
   }
 
   (current, record.season_weeks)
+}
+
+fn check_stock(facts: Chain, record: Saved) {
+  // A shop may have been taken out of the plan by hand.
+  in_plan = record.shop_keys()
+  earlier = record.stock.filter(each => in_plan.has(unicode.name_key(each.shop)))
+  Difference { shop, size, was, now } = stocktake.first_difference(facts, earlier) else return
+  message = "{shop}'s {size} was {was} and is now {now}. Use --keep-plan if the goods haven't "
+    + "moved yet. Otherwise bring delivery.csv up to date and remove plan.json."
+  fail Problem { file: "stock.csv", message }
 }
 
 fn give(edit current: Plan, shop: Size, item: Size, count: Positive) {

@@ -3,7 +3,10 @@ import ./samples { chain_of, small_chain, small_files }
 
 const written = `{"season_weeks":5,"packs":[{"shop":"Leeds","pack":"Core","count":2}],`
   + `"loose":[{"shop":"Bath","size":"S","pieces":1}],`
-  + `"transfers":[{"from":"York","to":"Bath","size":"M","pieces":3}]}`
+  + `"transfers":[{"from":"York","to":"Bath","size":"M","pieces":3}],`
+  + `"stock":[{"shop":"Leeds","counts":{"S":3,"M":0,"L":2}},`
+  + `{"shop":"York","counts":{"S":1,"M":12,"L":5}},`
+  + `{"shop":"Bath","counts":{"S":1,"M":0,"L":1}}]}`
 
 fn complaint(text: Str) -> Text {
   _ = decode(small_chain(), text) catch e {
@@ -44,23 +47,35 @@ test "names are matched without regard to case, beyond ASCII too" {
 test "a plan that doesn't fit the files is refused" {
   expect complaint(written.replace("Leeds", "Hull")) == "there's no shop called Hull"
   expect complaint(written.replace("Core", "S")) == "there's no pack called S"
-  expect complaint(written.replace(`"M"`, `"XL"`)) == "there's no size called XL"
-  expect complaint(written.replace("York", "Bath")) == "Bath sends to itself"
-  expect complaint(written.replace(":2}", ":4}"))
+  expect complaint(written.replace(`:"M"`, `:"XL"`)) == "there's no size called XL"
+  expect complaint(written.replace(`"from":"York"`, `"from":"Bath"`)) == "Bath sends to itself"
+  expect complaint(written.replace(`"count":2`, `"count":4`))
     == "it gives out more than the 3 Core packs in the delivery"
   expect complaint(written.replace(":3}", ":11}"))
     == "11 M from York to Bath would take the sender below its minimum display"
+}
+
+test "a size that has been removed is now 0" {
+  expect complaint(written.replace(`"L":5`, `"L":5,"XL":2`))
+    .starts_with("York's XL was 2 and is now 0.")
+  expect complaint(written.replace(`"L":5`, `"L":5,"XL":0`)) == "nothing"
+}
+
+test "the stock of a shop that was taken out of the plan by hand isn't compared" {
+  changed = written.replace(`"S":3`, `"S":4`)
+  expect complaint(changed).starts_with("Leeds's S was 4 and is now 3.")
+  expect complaint(changed.replace(`{"shop":"Leeds","pack":"Core","count":2}`, "")) == "nothing"
 }
 
 test "a damaged plan, or one with a field that a save would drop, is refused" {
   damaged = each(
     "",
     "\{}",
-    written.replace(":2}", ":-1}"),
+    written.replace(`"count":2`, `"count":-1`),
     written.replace(":5,", ":0,"),
     written.replace(":5,", `:5,"note":"urgent",`),
     written.replace(":5,", `:5,"packs":[],`),
-    written.replace(":2}", `:2,"note":"urgent"}`),
+    written.replace(`"count":2`, `"count":2,"note":"urgent"`),
   )
   expect complaint(damaged) != "nothing"
 }
