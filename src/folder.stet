@@ -19,7 +19,7 @@ pub fn lock(folder: Path) -> io.Lock {
 }
 
 // Carries on from the saved plan, if there is one.
-pub fn load(folder: Path) -> (Plan, Weeks) {
+pub fn load(folder: Path, keep_plan: Bool) -> (Plan, Weeks) {
   // It only starts again if there's no such file, and never because the file can't be read.
   claim if succeeds {
     (last saved.decode returned loaded and loaded == result)
@@ -33,7 +33,7 @@ pub fn load(folder: Path) -> (Plan, Weeks) {
     return (Plan.new(facts), usual_season)
   }
 
-  saved.decode(facts, bytes)
+  saved.decode(facts, bytes, keep_plan)
 }
 
 fn read_chain(folder: Path) -> Chain {

@@ -1,4 +1,4 @@
-// sizerun FOLDER
+// sizerun [--keep-plan] FOLDER
 //
 // Divides a delivery of sealed packs and loose pieces among shops, on a full-screen grid. The plan
 // and its picking lists are saved in FOLDER as they change.
@@ -15,7 +15,10 @@ import ./saved
 import ./view
 
 // Divides a delivery among shops. FOLDER has delivery.csv, stock.csv, display.csv and sales.csv.
-data Options { folder: cli.File }
+data Options {
+  folder: cli.File,
+  keep_plan: Bool,  // open the plan though its shops' stock has changed, if no goods have moved
+}
 
 Options is cli.Cli { folder as "FOLDER" }
 
@@ -82,7 +85,9 @@ fn main() -> u8 {
   options = cli.read<Options>("sizerun") catch e { return cli.report(e) }
   path = options.folder.path()
   _lock = folder.lock(path) catch e { return io.report(1, "sizerun: {e}") }
-  (current, weeks) = folder.load(path) catch e { return io.report(1, "sizerun: {e}") }
+  (current, weeks) = folder.load(path, options.keep_plan) catch e {
+    return io.report(1, "sizerun: {e}")
+  }
 
   var state = State { app: App { plan: current, weeks } }
   ending = run_on_screen(path, edit state) catch e {

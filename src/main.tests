@@ -309,3 +309,37 @@ test "a plan that remembers no stock opens, and remembers from then on" with sce
     expect refusal().contains("Birch's S was 2 and is now 3")
   })
 }
+
+test "--keep-plan opens a plan on corrected stock, which is then remembered" with scenarios {
+  with_plan(() => {
+    write_stock(birch: "2,4,1")
+    expect refusal().contains("Birch's S was 1 and is now 2")
+
+    process = start("--keep-plan d")
+    birch = screen_of(process).lines()[6..8].map(line => without_spaces(line))
+    expect birch == ["Birch·│··→1·", "│2∞+3∞+1∞"]
+    quit(process)
+    expect saved_plan().contains(pack_and_transfer)
+
+    quit(start())
+    write_stock(birch: "1,4,1")
+    expect refusal().contains("Birch's S was 2 and is now 1")
+  })
+}
+
+test "--keep-plan doesn't open a plan that no longer fits" with scenarios {
+  with_plan(() => {
+    write_stock(birch: "1,1,1")
+    expect refusal().contains("Birch's M was 4 and is now 1")
+    expect refusal("d --keep-plan")
+      .contains("1 M from Birch to Ash would take the sender below its minimum display")
+  })
+}
+
+test "--keep-plan does nothing if no count has changed" with scenarios {
+  with_plan(() => {
+    before = every_file()
+    quit(start("d --keep-plan"))
+    expect every_file() == before and before.has("d/plan.json")
+  })
+}

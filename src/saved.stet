@@ -70,12 +70,13 @@ pub fn encode(current: Plan, weeks: Weeks) -> Text {
   json.pretty(json.encode(record)) + "\n"
 }
 
-// Fails if any part of the plan no longer fits the input files, and never drops that part.
-pub fn decode(take facts: Chain, bytes: [u8]) -> (Plan, Weeks) {
+// Fails if any part of the plan no longer fits the input files, and never drops that part. Unless
+// `keep_plan` is set, it also fails if the stock of a shop in the plan has changed.
+pub fn decode(take facts: Chain, bytes: [u8], keep_plan: Bool = false) -> (Plan, Weeks) {
   record = json.decode_saved<Saved>(bytes) catch e { fail problem("{e}") }
 
   // This comes first, since goods that have moved may be why the plan no longer fits.
-  check_stock(facts, record)
+  if not keep_plan { check_stock(facts, record) }
 
   shops = Names.new("shop", facts.shops.map(shop => shop.name))
   packs = Names.new("pack", facts.items[..facts.pack_kinds()].map(item => item.name))
