@@ -343,3 +343,10 @@ test "--keep-plan does nothing if no count has changed" with scenarios {
     expect every_file() == before and before.has("d/plan.json")
   })
 }
+
+test "a folder that's written with a dot at the end opens as usual" with scenarios {
+  with_delivery(() => {
+    quit(start("d/."))
+    expect read_file("d/plan.json") is not none and read_file("d/picking-lists.txt") is not none
+  })
+}
