@@ -350,3 +350,16 @@ test "a folder that's written with a dot at the end opens as usual" with scenari
     expect read_file("d/plan.json") is not none and read_file("d/picking-lists.txt") is not none
   })
 }
+
+test "however a folder is written, it has the same plan, lists and lock" with scenarios {
+  path = each("", "./", "/here/./", "d/../") + "d" + each("", "/", "/.", "/./", "//.", "/./.")
+  with_delivery(() => {
+    write_file("d/plan.json", `{"season_weeks":8,"loose":[],"transfers":[],` + two_core_packs + "}")
+    process = start(path)
+    press(process, ">", "9 weeks")
+    expect run_command("d").stderr.contains("another sizerun has it open")
+    quit(process)
+    expect saved_plan().contains(`"season_weeks":9,` + two_core_packs)
+    expect (read_file("d/picking-lists.txt") else "").contains("2 Core packs, sealed")
+  })
+}
