@@ -22,6 +22,11 @@ data Options {
 
 Options is cli.Cli { folder as "FOLDER" }
 
+// A Path that ends in /. can't have names added to it, but one that was written with /./ can.
+fn Options.path(self) -> Path {
+  if @folder.text().ends_with("/.") { "{@folder.setting().join_path("")}" } else { @folder.path() }
+}
+
 // How long the program has to finish after a signal such as SIGTERM.
 const time_to_stop = 5s
 const save_interval = 250ms
@@ -83,7 +88,7 @@ fn main() -> u8 {
   }
 
   options = cli.read<Options>("sizerun") catch e { return cli.report(e) }
-  path = options.folder.path()
+  path = options.path()
   _lock = folder.lock(path) catch e { return io.report(1, "sizerun: {e}") }
   (current, weeks) = folder.load(path, options.keep_plan) catch e {
     return io.report(1, "sizerun: {e}")
