@@ -23,4 +23,11 @@ def check_refused(name, make):
     assert sorted(folder.iterdir()) == before and (folder / name).is_fifo()
 
 
-check_refused("plan.json", os.mkfifo)
+def link_to_pipe(path):
+    os.mkfifo(path.with_name("pipe"))
+    path.symlink_to("pipe")
+
+
+for name in ["delivery.csv", "stock.csv", "display.csv", "sales.csv", "plan.json"]:
+    check_refused(name, os.mkfifo)
+    check_refused(name, link_to_pipe)
