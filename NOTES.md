@@ -58,6 +58,7 @@
 - Stock that plan.json doesn't remember isn't compared, and is remembered from then on. That goes for
   a file from an older version, and for a shop that was put in the plan by hand.
 - If picking-lists.txt is a symbolic link, the lists aren't saved, and the screen says so.
+- If plan.json or an input file is a named pipe, the program names it and exits with 1.
 - Only one copy of the program can have a folder open.
 - If the last save fails, the plan is printed. The exit code is 1, unless a signal stopped the
   program, which then exits by that signal.

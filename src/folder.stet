@@ -1,4 +1,5 @@
 // The files of one delivery, which are all in one folder.
+import file_details
 import io
 import time
 import ./chain { Chain }
@@ -23,28 +24,35 @@ pub fn load(folder: Path, keep_plan: Bool) -> (Plan, Weeks) {
   // It only starts again if there's no such file, and never because the file can't be read.
   claim if succeeds {
     (last saved.decode returned loaded and loaded == result)
-      or io.read failed io.Error { reason: :missing, .. }
+      or file_details.open_regular_file failed io.Error { reason: :missing, .. }
   }
 
   claim never uses files except [files.read]
 
   facts = read_chain(folder)
-  bytes = io.read("{folder}/plan.json") catch io.Error { reason: :missing, .. } {
+  path: Path = "{folder}/plan.json"
+  file = file_details.open_regular_file(path) catch io.Error { reason: :missing, .. } {
     return (Plan.new(facts), usual_season)
   }
 
-  saved.decode(facts, bytes, keep_plan)
+  saved.decode(facts, file.read_all(), keep_plan)
 }
 
 fn read_chain(folder: Path) -> Chain {
   files = Files {
-    delivery: io.read_text("{folder}/delivery.csv"),
-    stock: io.read_text("{folder}/stock.csv"),
-    display: io.read_text("{folder}/display.csv"),
-    sales: io.read_text("{folder}/sales.csv"),
+    delivery: read_text("{folder}/delivery.csv"),
+    stock: read_text("{folder}/stock.csv"),
+    display: read_text("{folder}/display.csv"),
+    sales: read_text("{folder}/sales.csv"),
   }
 
   inputs.read_chain(files, time.date(Clock.now()))
+}
+
+// `io.read_text` would wait forever on a named pipe.
+fn read_text(path: Path) -> Text {
+  file = file_details.open_regular_file(path)
+  file.read_all().into_text() else fail file.error(:not_utf8)
 }
 
 // The lists are written with every save, so that nobody prints ones for an earlier plan. The plan
