@@ -264,3 +264,32 @@ test "no long name pushes the end of a number off a narrow screen" {
   text = grid_text(state, (each(28, 20, 24, 32, 40), 14))
   expect text.contains(" 1111") and text.contains(" 123")
 }
+
+const demo = embed "../demo/"
+const too_short = "Make the window at least 12 rows tall"
+
+fn demo_file(name: Str) -> Text {
+  file = demo.first_where(each => each.0 == name) else panic("the demo has no {name}")
+  file.1.utf8_lossy()
+}
+
+test "a window of 11 rows asks for more, and its keys change nothing" {
+  files = Files {
+    delivery: demo_file("delivery.csv"),
+    stock: demo_file("stock.csv"),
+    display: demo_file("display.csv"),
+    sales: demo_file("sales.csv"),
+  }
+
+  var state = App { plan: Plan.new(chain_of(files)), weeks: 8 }, session = ui.Session.new((80, 11))
+  session.send_keys("+A")
+  expect render(edit session, edit state).text().contains(too_short)
+
+  session.resize((80, 12))
+  text = render(edit session, edit state).text()
+  expect text.lines()[3..6].map(line => line.words().list().join(" ")) == [
+    "Warehouse 5 9 5 │ 2 2 0 0 2 1",
+    "High Street · · · │ · · · · · ·",
+    "│ 2 8.0 3 2.0 0 0.0! 4 1.2- 3 1.3- 2 2.6",
+  ]
+}
