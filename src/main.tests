@@ -363,3 +363,15 @@ test "however a folder is written, it has the same plan, lists and lock" with sc
     expect (read_file("d/picking-lists.txt") else "").contains("2 Core packs, sealed")
   })
 }
+
+test "q and Ctrl-C still work in a short window, and Ctrl-Z doesn't" with scenarios {
+  (key, code) = each(("q", 0), ("\x03", 130))
+  with_delivery(() => {
+    process = start()
+    press(process, "++", "5 5.0")
+    process.resize(80, 11)
+    press(process, "", "Make the window at least 12 rows tall")
+    process.type_text("+\x1a{key}")
+    expect process.wait_for_exit(1s) == code and saved_plan().contains(two_core_packs)
+  })
+}

@@ -293,3 +293,44 @@ test "a window of 11 rows asks for more, and its keys change nothing" {
     "│ 2 8.0 3 2.0 0 0.0! 4 1.2- 3 1.3- 2 2.6",
   ]
 }
+
+test "a window of any height shows both lines of the cursor's shop, or asks for more rows" {
+  rows = each(1..30)
+  text = screen_after("jj", (80, rows))
+  expect text.contains(too_short) == (rows < 12)
+  for part in ["Warehouse", " Bath         ·", "1 1.0-  0   ?!"] {
+    expect text.contains(part) == (rows >= 12)
+  }
+}
+
+test "a short window ignores other keys, and enlarging it brings back what was there" {
+  // These leave a notice, a number that's being typed, lists that are scrolled and the help.
+  keys = each("Aju", "j2", "Ap{down}{down}", "Ap{end}", "?{down}")
+  var state = small_app(), session = ui.Session.new((80, 12))
+  session.send_keys(keys)
+  (screen, before) = (render(edit session, edit state), copy state)
+
+  session.resize((80, each(0..12)))
+  for byte in 1..128 {
+    key = Char(u8(byte))
+    if key is not 'q' | '\x03' { session.send_keys("{key}", uses_alt: false) }
+  }
+
+  session.send_keys("{down}{right}{delete}{end}")
+  _ = render(edit session, edit state)
+  expect state == before and not session.has_quit()
+
+  session.resize((80, 12))
+  expect render(edit session, edit state).runs() == screen.runs()
+}
+
+test "q quits a short window, and enters a number that was being typed if it can" {
+  (typed, given) = each(("", 0), ("p", 0), ("2", 2), ("9", 0))
+  var state = small_app(), session = ui.Session.new((80, 24))
+  session.send_keys(typed)
+  _ = render(edit session, edit state)
+  session.resize((80, each(0..12)))
+  session.send_keys("q")
+  _ = render(edit session, edit state)
+  expect session.has_quit() and state.plan.given[0][0] == given
+}
