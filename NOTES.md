@@ -47,6 +47,9 @@
 - Chains have up to about 500 shops. A larger one isn't refused, but `A` takes time in proportion to
   the shops times the suggestions, and no key stops it.
 - A name in the grid gets up to a quarter of the window's width, and a shop's gets two such lines.
+- A window under 12 rows shows only "Make the window at least 12 rows tall", even if the lists or the
+  help were open, and ignores every key but `q` and Ctrl-C. There `q` quits even if a number that was
+  being typed is refused. Enlarging the window brings everything back as it was.
 - A number that the warehouse can't cover is refused whole, and the key that entered it does no more.
 - Undo covers this run's moves, but not the length of the season.
 - A saved plan that no longer fits the input files stops the program, with the reason. If its stock

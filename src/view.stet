@@ -6,6 +6,9 @@ import ./grid
 import ./needs { Status }
 import ./wording
 
+// The title, the grid's three headings, one shop's two lines and the six lines below the grid.
+const min_rows = 12
+
 const page_of_shops = 10
 const muted = Style { dim: true }
 const warning = Style { color: :red, bold: true }
@@ -15,6 +18,16 @@ const help_lines: List<Text> = help_text.utf8_lossy().lines().map(line => copy l
 
 // This runs again after every key or timer, so change the state only inside a handler.
 pub fn show(edit state: App) {
+  ui.with_size((_, rows) => {
+    // The page is covered and not left out, since a list that isn't drawn forgets its scrolling.
+    current_page(edit state)
+    if rows < min_rows { ask_for_rows(edit state) }
+  })
+
+  if state.is_finished { ui.quit() }
+}
+
+fn current_page(edit state: App) {
   title_bar(state)
   match copy state.page {
     :grid => grid_page(edit state)
@@ -22,8 +35,22 @@ pub fn show(edit state: App) {
       reading_page(edit state, "Picking lists, saved as picking-lists.txt", lines.value)
     :help => reading_page(edit state, "Help", help_lines)
   }
+}
 
-  if state.is_finished { ui.quit() }
+fn ask_for_rows(edit state: App) {
+  ui.overlay(:top_left, width: :fill, height: :fill, () => {
+    ui.text("Make the window at least {min_rows} rows tall")
+  })
+
+  ui.intercept_keys(event => {
+    if event is :key(:char('q'), :plain) {
+      // A number that's refused mustn't stop the quitting here, where nobody could see why.
+      state.act(:enter)
+      state.act(:quit)
+    }
+
+    event is not :key(:char('c'), :ctrl)
+  })
 }
 
 fn reading_page(edit state: App, title: Str, lines: [Text]) {
