@@ -14,6 +14,8 @@
 7. I don't lose my plan by quitting, and a plan that can't be read is never overwritten.
 8. A plan that remembers its stock never opens on different stock for its shops unless I ask.
 9. A refused start leaves every file as it was.
+10. No loose piece is suggested for a shelf that isn't running low while another shop is running low
+    in that size (`s` apart).
 
 ## Other rules
 - The season has 8 weeks left at first, and can be set from 1 to 52.
@@ -28,7 +30,8 @@
 - Packs are suggested first, and only to a shop that needs more than half of the pieces, even if
   they would fill a gap. The pack that fills the most missing middle sizes wins, and then the one
   that best suits the emptiest shelves.
-- Loose pieces are suggested next, one at a time, up to the season's need.
+- Loose pieces are suggested next, one at a time. They go first to shelves below their display, then
+  to those that are running low, and only then to the season's needs.
 - Transfers are suggested last, and can't be typed. They make up displays first, and may leave the
   sender running low for that, but only if no shop has more than two weeks to send. Then they top
   shops up to two weeks, from shops that keep two weeks.

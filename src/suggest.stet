@@ -28,6 +28,17 @@ pub fn next(current: Plan, weeks: Weeks, shops: [Size]) -> Change? {
   // another of `shops` has none.
   claim if result is some(change) { puts_gaps_first(current, shops, change) }
 
+  // **Most urgent first.** Loose pieces go to shelves below their display, then to those that are
+  // running low, and only then to the season's needs.
+  claim if result is some(change) {
+    puts_short_first(current, shops, change, 0)
+      and puts_short_first(current, shops, change, min(weeks, 2))
+  }
+
+  // **Nobody left low.** A shelf that isn't running low gets no loose piece while one of `shops` is
+  // running low in that size.
+  claim if result is some(change) { passes_no_low_shelf(current, weeks, shops, change) }
+
   // **Nothing missed.** It only gives up when no pack, loose piece or transfer would help.
   claim if result is none {
     every shop in shops {
@@ -97,6 +108,22 @@ spec fn is_gap(current: Plan, shop: Int, size: Int) -> Bool {
   0 < size < current.chain.sizes.size - 1 and current.stock[size][shop] == 0
 }
 
+// A loose piece goes to a shelf that's short of its display or that many weeks of sales, unless the
+// warehouse has none for any such shelf.
+spec fn puts_short_first(current: Plan, shops: [Size], change: Change, weeks: Int) -> Bool {
+  :give(to, item, _) = change else return true
+  size = item - (current.chain.items.size - current.chain.sizes.size)
+  size < 0 or lacking(current, to, size, weeks) > 0 or no_loose_helps(current, shops, weeks)
+}
+
+spec fn passes_no_low_shelf(current: Plan, weeks: Int, shops: [Size], change: Change) -> Bool {
+  :give(to, item, _) = change else return true
+  size = item - (current.chain.items.size - current.chain.sizes.size)
+  size < 0
+    or lacking(current, to, size, min(weeks, 2)) > 0
+    or every other in shops { lacking(current, other, size, min(weeks, 2)) <= 0 }
+}
+
 spec fn is_useful(current: Plan, weeks: Int, shops: [Size], change: Change) -> Bool {
   match change {
     :give(shop, item, count) => shops.has(shop) and count == 1 and wants(current, weeks, shop, item)
@@ -129,6 +156,15 @@ spec fn can_send(current: Plan, shop: Size, size: Size, weeks: Int) -> Bool {
   current.chain.shops[shop].shelves[size].rate is not none
     and sendable(current, shop, size) > 0
     and lacking(current, shop, size, weeks) < 0
+}
+
+spec fn no_loose_helps(current: Plan, shops: [Size], weeks: Int) -> Bool {
+  packs = current.chain.items.size - current.chain.sizes.size
+  every shop in shops {
+    every item in packs..current.chain.items.size {
+      current.left[item] == 0 or lacking(current, shop, item - packs, weeks) <= 0
+    }
+  }
 }
 
 spec fn no_transfer_helps(current: Plan, shops: [Size], weeks: Int) -> Bool {
@@ -283,15 +319,7 @@ fn best_loose(current: Plan, weeks: Weeks, shops: [Size], level: Level) -> Chang
   }
 
   claim if result is some(change) { puts_gaps_first(current, shops, change) }
-  claim if result is none {
-    every shop in shops {
-      every item in current.chain.pack_kinds()..current.chain.items.size {
-        current.left[item] == 0
-          or lacking(current, shop, item - current.chain.pack_kinds(), level.weeks_covered(weeks))
-            <= 0
-      }
-    }
-  }
+  claim if result is none { no_loose_helps(current, shops, level.weeks_covered(weeks)) }
 
   facts = current.chain
   in_warehouse = List.filled_by(facts.sizes.size, size => current.left[facts.loose_item(size)] > 0)

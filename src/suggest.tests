@@ -2,6 +2,7 @@ import ./chain { Chain }
 import ./sales { Count }
 import ./inputs { Files }
 import ./samples { Branch, chain_of, chain_with }
+import ./wording
 
 const season = 8
 
@@ -75,6 +76,24 @@ test "loose pieces fill displays first, and stop at the season's need" {
 test "loose pieces make up two weeks everywhere before any shop gets more" {
   branches = [Branch { stock: [2, 9, 9] }, Branch { stock: [1, 9, 9] }]
   expect after_all_suggestions(chain_with(branches, loose: [3, 0, 0])).stock[0] == [3, 3]
+}
+
+test "a loose piece goes to a shelf that's running low before one that lacks more of its season" {
+  var sales = "shop,date,S,M,L\n"
+  for day in 10..24 {
+    sales += "Ash,2026-12-{day},0,{if day == 10 { 1 } else { 0 }},0\nBirch,2026-12-{day},0,1,0\n"
+  }
+
+  files = Files {
+    delivery: "pack,packs,S,M,L\nloose,,0,1,0",
+    stock: "shop,S,M,L\nAsh,1,1,1\nBirch,1,13,1",
+    display: "shop,S,M,L\nAsh,1,1,1\nBirch,1,1,1",
+    sales,
+  }
+
+  current = Plan.new(chain_of(files))
+  expect next(current, 3, every_shop(current)).map(change => wording.suggestion(current, 3, change))
+    == "1 loose M to Birch (running low)"
 }
 
 test "a loose piece goes to a missing middle size first, and then to the emptiest shelf" {
