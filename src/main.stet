@@ -82,6 +82,11 @@ fn main() -> u8 {
   claim before folder.save(_, _, _) { folder.lock returned _ and folder.load returned _ }
   claim never uses files except [folder.lock, folder.load, folder.save]
 
+  // **Only if asked.** The saved plan's stock is checked unless the user gave --keep-plan.
+  claim before saved.decode(_, _, keep_plan) {
+    last cli.read<Options> returned given and keep_plan == given.keep_plan
+  }
+
   // **No silent loss.** Once the screen has closed, either the plan is saved or main returns 1.
   claim if succeeds and result != 1 {
     after run_on_screen(_, _) returned _ { State.save returned _ }

@@ -26,8 +26,24 @@ data Saved {
 
 Saved is Json { is_saved = true }
 
+spec fn Saved.has_shop(self, key: Text) -> Bool {
+  (any line in @packs { unicode.name_key(line.shop) == key })
+    or (any line in @loose { unicode.name_key(line.shop) == key })
+    or any line in @transfers {
+      unicode.name_key(line.from) == key or unicode.name_key(line.to) == key
+    }
+}
+
+spec fn Saved.has_same_stock(self, facts: Chain) -> Bool {
+  every each in @stock {
+    if @has_shop(unicode.name_key(each.shop)) { each.is_true_of(facts) }
+  }
+}
+
 // The `name_key` of each shop that's given anything, or sends or receives a transfer.
 fn Saved.shop_keys(self) -> Set<Text> {
+  claim every key: Text { result.has(key) == @has_shop(key) }
+
   var keys = Set<Text>()
   for line in @packs { keys.add(unicode.name_key(line.shop)) }
   for line in @loose { keys.add(unicode.name_key(line.shop)) }
@@ -73,6 +89,11 @@ pub fn encode(current: Plan, weeks: Weeks) -> Text {
 // Fails if any part of the plan no longer fits the input files, and never drops that part. Unless
 // `keep_plan` is set, it also fails if the stock of a shop in the plan has changed.
 pub fn decode(take facts: Chain, bytes: [u8], keep_plan: Bool = false) -> (Plan, Weeks) {
+  // **Same stock.** A plan never opens on other stock than it remembers, unless that's asked for.
+  claim if succeeds and not keep_plan {
+    if json.decode_saved<Saved>(bytes) returns written { written.has_same_stock(result.0.chain) }
+  }
+
   record = json.decode_saved<Saved>(bytes) catch e { fail problem("{e}") }
 
   // This comes first, since goods that have moved may be why the plan no longer fits.
@@ -106,6 +127,8 @@ pub fn decode(take facts: Chain, bytes: [u8], keep_plan: Bool = false) -> (Plan,
 }
 
 fn check_stock(facts: Chain, record: Saved) {
+  claim if succeeds { record.has_same_stock(facts) }
+
   // A shop may have been taken out of the plan by hand.
   in_plan = record.shop_keys()
   earlier = record.stock.filter(each => in_plan.has(unicode.name_key(each.shop)))
