@@ -30,6 +30,7 @@ PACKS_OF_EACH = 300
 mixes = {f"P{number}": counts(2) for number in range(8)}
 loose = counts(500)
 stock = {shop: counts(9) for shop in SHOPS}
+opening = {shop: stock[shop].copy() for shop in SHOPS}
 display = {shop: counts(2) for shop in SHOPS}
 days = [datetime.date(2024, 1, 1) + datetime.timedelta(day) for day in range(90)]
 packs = [[name, PACKS_OF_EACH, *mix] for name, mix in mixes.items()]
@@ -83,3 +84,14 @@ for line in plan["transfers"]:
 with open("picking-lists.txt") as file:
     before, after = [line.split()[2:] for line in file if line.startswith("Total ")]
 assert before == after
+
+# The last count that the plan remembers is the last to be compared.
+shop = plan["stock"][-1]["shop"]
+was = opening[shop][-1]
+opening[shop][-1] += 1
+write("stock.csv", ["shop"], [[shop, *opening[shop]] for shop in SHOPS])
+started = time.monotonic()
+ended = subprocess.run([os.environ["PROGRAM"], "./."], capture_output=True, text=True, timeout=60)
+print(f"{time.monotonic() - started:.2f} s to refuse changed stock")
+assert ended.returncode == 1, ended
+assert f"{shop}'s {SIZES[-1]} was {was} and is now {was + 1}" in ended.stderr, ended
