@@ -288,9 +288,6 @@ fn neediest(
 
   var best: (Size, Size)? = none, best_rank = (false, 0)
   for at, shop in shops {
-    invariant best_rank.0 == (best is some(cell) and is_gap(current, cell.0, cell.1))
-    invariant best_rank.0 or every done in shops[..at] { has_no_gap(current, done, is_available) }
-
     for size, can_supply in is_available {
       // The rank's first part says whether the best shelf so far is a gap.
       invariant best_rank.0 == (best is some(cell) and is_gap(current, cell.0, cell.1))
