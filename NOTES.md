@@ -1,14 +1,15 @@
 # Notes
 
 ## Open questions
-- **What if a size is removed from the files while a plan remembers it?** We assume that it's now 0,
-  just as an added one was 0. So the start is refused if a shop in the plan had any.
+- **Should a top-up go to a shop that I've just left low by typing a transfer?** We assume so, since
+  typed transfers count like any others. It may even come from the shop that I sent to, unless I bar
+  that route.
 
 ## Rules that must always hold
 1. A sealed pack is never split. It's whole in the warehouse, or goes whole to one shop.
 2. No jacket appears or vanishes. Each size's total across the warehouse and the shops stays the same.
 3. I can't give out more than was delivered.
-4. A suggested transfer never takes the sender below its minimum display.
+4. No transfer, typed or suggested, takes its sender below its minimum display.
 5. Days when a size was out of stock don't count in its sales rate.
 6. The picking lists move exactly what the grid shows.
 7. I don't lose my plan by quitting, and a plan that can't be read is never overwritten.
@@ -16,6 +17,8 @@
 9. A refused start leaves every file as it was.
 10. No loose piece is suggested for a shelf that isn't running low while another shop is running low
     in that size (`s` apart).
+11. Nothing is ever planned on a barred route.
+12. No suggestion starts a parcel below the minimum, except to make up a display.
 
 ## Other rules
 - The season has 8 weeks left at first, and can be set from 1 to 52.
@@ -32,9 +35,25 @@
   that best suits the emptiest shelves.
 - Loose pieces are suggested next, one at a time. They go first to shelves below their display, then
   to those that are running low, and only then to the season's needs.
-- Transfers are suggested last, and can't be typed. They make up displays first, and may leave the
-  sender running low for that, but only if no shop has more than two weeks to send. Then they top
-  shops up to two weeks, from shops that keep two weeks.
+- Transfers are suggested last. They make up displays first, a size at a time, and may leave the
+  sender running low for that, but only if no shop has more than two weeks to send. Among those
+  senders, one that already has a parcel to the shop wins, then the one with the largest top-up, and
+  then the one with the most of that size beyond the season's need.
+- After displays, each suggestion is a whole top-up. In each size, it has the lesser of what the
+  receiver lacks for two weeks and what the sender can give without running low. One that joins a
+  planned parcel wins, then the most pieces, the earlier receiver, the sender with the most stock less
+  season's need over the sizes sent, and the earlier sender. The cursor goes to its smallest size.
+- The minimum parcel is 1 at first, and can be set from 1 to 20. A smaller top-up is suggested only if
+  it joins a planned parcel. Changing the minimum leaves planned transfers alone.
+- Suggestions treat a barred sender as having nothing for that shop. So another may be left running
+  low for its display, and a gap that only barred senders could fill holds up no other transfer.
+- A typed transfer is limited only by bars and the sender's minimum display. One that's too large is
+  refused whole, with the most that could be typed, even if that's 0.
+- While sending, a digit is refused as soon as it's pressed in a pack's cell, on the sender's row or
+  on a barred route. `n` works in any column. Lifting a bar doesn't bring its parcel back.
+- A saved bar is dropped if either shop is gone. One from a shop to itself refuses the start, and so
+  does a saved transfer on a barred route. A bar alone doesn't make a shop's stock remembered.
+- A plan from an older version opens with minimum 1 and no bars.
 - A transfer takes only from what's on the sender's shelves today, and the minimum display has to be
   left there without counting anything that hasn't arrived.
 - No suggestion takes a sender's last piece of a middle size, whatever is on its way.
@@ -47,14 +66,14 @@
   zeros. A date after tomorrow (UTC) is refused.
 - Counts in the files are whole numbers from 0 to 1,000,000, and a delivery has at most 10^15 pieces
   in all. Names are matched without regard to case.
-- Chains have up to about 500 shops. A larger one isn't refused, but `A` takes time in proportion to
-  the shops times the suggestions, and no key stops it.
+- Chains have up to about 500 shops. With that many and 12 sizes, `A` takes under five seconds, and
+  other keys feel instant. A larger chain isn't refused, but no key stops `A`.
 - A name in the grid gets up to a quarter of the window's width, and a shop's gets two such lines.
 - A window under 12 rows shows only "Make the window at least 12 rows tall", even if the lists or the
   help were open, and ignores every key but `q` and Ctrl-C. There `q` quits even if a number that was
   being typed is refused. Enlarging the window brings everything back as it was.
 - A number that the warehouse can't cover is refused whole, and the key that entered it does no more.
-- Undo covers this run's moves, but not the length of the season.
+- Undo covers this run's moves and bars, but not the length of the season, the minimum parcel or `t`.
 - A saved plan that no longer fits the input files stops the program, with the reason. If its stock
   has changed too, that's reported first.
 - The message about changed stock gives the first difference, in stock.csv's order and spelling. A
