@@ -14,8 +14,8 @@ const nothing_to_suggest = "There's nothing to suggest."
 // The answer to the last key.
 pub type Notice = done(Text) | refused(Text)
 
-// The changes that one key made, which are undone together.
-type Step = Frozen<List<Change>>
+// The changes that one key made, which are undone together, and what to call them.
+data Step { changes: List<Change>, summary: Text }
 
 // The lists can't change while they're open, so their lines are worked out once.
 pub type Page = grid | lists(Frozen<List<Text>>) | help
@@ -32,8 +32,8 @@ pub data App {
   notice: Notice? = none,
   // Why the plan on the screen isn't on the disk.
   save_failure: Text? = none,
-  past: List<Step> = [],
-  undone: List<Step> = [],
+  past: List<Frozen<Step>> = [],
+  undone: List<Frozen<Step>> = [],
   is_finished: Bool = false,
 }
 
@@ -119,10 +119,11 @@ fn App.give(edit self, count: Int) {
     return
   }
 
-  @remember([:give(@shop, @item, count)])
+  change = Change.give(@shop, @item, count)
+  @remember([change], wording.change(@plan.chain, change))
 }
 
-pub fn App.suggestion(self, scope: Scope) -> Change? {
+pub fn App.suggestion(self, scope: Scope) -> List<Change> {
   shops: List<Size> = match scope {
     :any_shop => List.filled_by(@plan.chain.shops.size, shop => shop)
     :this_shop => [@shop]
@@ -135,11 +136,13 @@ pub fn App.suggestion(self, scope: Scope) -> Change? {
 fn App.accept(edit self, scope: Scope) {
   claim before App.apply(state, change) { state.plan.allows(change) }
 
-  change = @suggestion(scope) else return @refuse(nothing_to_suggest)
-  @apply(change)
-  @remember([change])
-  @notice = :done("Planned {wording.change(@plan.chain, change)}.")
-  (@shop, @item) = match change {
+  changes = @suggestion(scope)
+  if changes.is_empty() { return @refuse(nothing_to_suggest) }
+  for change in changes { @apply(change) }
+  summary = wording.changes(@plan.chain, changes)
+  @notice = :done("Planned {summary}.")
+  @remember(changes, summary)
+  (@shop, @item) = match changes[0] {
     :give(shop, item, _) => (shop, item)
     :send(transfer) | :cancel(transfer) => (transfer.to, @plan.chain.loose_item(transfer.size))
   }
@@ -149,17 +152,21 @@ fn App.accept_all(edit self) {
   claim before App.apply(state, change) { state.plan.allows(change) }
   claim terminates
 
-  var changes = List<Change>()
-  while @suggestion(:any_shop) is some(change) {
+  var accepted = List<Change>(), count = 0
+  loop {
     decreases @plan.unmoved()
 
-    @apply(change)
-    changes.push(change)
+    changes = @suggestion(:any_shop)
+    if changes.is_empty() { break }
+    for change in changes { @apply(change) }
+    accepted.append(changes)
+    count += 1
   }
 
-  if changes.is_empty() { return @refuse(nothing_to_suggest) }
-  @notice = :done("Planned {wording.changes(@plan.chain, changes)}.")
-  @remember(changes)
+  if count == 0 { return @refuse(nothing_to_suggest) }
+  summary = wording.changes(@plan.chain, accepted, count)
+  @notice = :done("Planned {summary}.")
+  @remember(accepted, summary)
 }
 
 pub fn App.transfers_at_cursor(self) -> List<Transfer> {
@@ -172,25 +179,25 @@ fn App.cancel_transfers(edit self) {
   if changes.is_empty() { return @refuse("There's no transfer in this cell.") }
   for change in changes { @apply(change) }
   @notice = :done("Canceled {changes.size.with_noun("transfer", "transfers")}.")
-  @remember(changes)
+  @remember(changes, wording.changes(@plan.chain, changes, changes.size))
 }
 
-fn App.remember(edit self, take changes: List<Change>) {
-  @past.push(Frozen.of(changes))
+fn App.remember(edit self, take changes: List<Change>, take summary: Text) {
+  @past.push(Frozen.of(Step { changes, summary }))
   @undone.clear()
 }
 
 fn App.undo(edit self) {
   step = @past.pop() else return @refuse("There's nothing to undo.")
-  for change in reverse step.value { @apply(change.opposite()) }
-  @notice = :done("Undid {wording.changes(@plan.chain, step.value)}.")
+  for change in reverse step.changes { @apply(change.opposite()) }
+  @notice = :done("Undid {step.summary}.")
   @undone.push(step)
 }
 
 fn App.redo(edit self) {
   step = @undone.pop() else return @refuse("There's nothing to redo.")
-  for change in step.value { @apply(change) }
-  @notice = :done("Redid {wording.changes(@plan.chain, step.value)}.")
+  for change in step.changes { @apply(change) }
+  @notice = :done("Redid {step.summary}.")
   @past.push(step)
 }
 

@@ -6,6 +6,11 @@ import ./sales { Count }
 // Pieces of one size that one shop sends to another.
 pub data Transfer { from: Size, to: Size, size: Size, pieces: Size } where from != to and pieces > 0
 
+// The way from one shop to another. All that goes by it is one parcel.
+pub data Route { from: Size, to: Size }
+
+pub fn Transfer.route(self) -> Route { Route { from: @from, to: @to } }
+
 pub type Plan {
   pub readonly chain: Frozen<Chain>,
   // `given[item][shop]` is how many of that pack or loose piece go to that shop.

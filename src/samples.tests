@@ -28,6 +28,22 @@ pub fn small_files() -> Files {
   }
 }
 
+// Over 14 days, Ash sold 2 S, 3 M and 2 L. Birch has only M to spare, and Cedar a little of each.
+pub fn parcel_files(ash: Str = "1,1,1", cedar_sold_m: Int = 0) -> Files {
+  var sales = "shop,date,S,M,L\nAsh,2026-12-10,2,3,2\nBirch,2026-12-10,0,0,0\n"
+    + "Cedar,2026-12-10,0,{cedar_sold_m},0\n"
+  for day in 11..24 {
+    for shop in ["Ash", "Birch", "Cedar"] { sales += "{shop},2026-12-{day},0,0,0\n" }
+  }
+
+  Files {
+    delivery: "pack,packs,S,M,L\n",
+    stock: "shop,S,M,L\nAsh,{ash}\nBirch,1,9,1\nCedar,2,3,2\n",
+    display: "shop,S,M,L\nAsh,1,1,1\nBirch,1,1,1\nCedar,1,1,1\n",
+    sales,
+  }
+}
+
 pub fn chain_of(files: Files) -> Chain { inputs.read_chain(files, date("2027-01-08")) }
 
 pub fn small_chain() -> Chain { chain_of(small_files()) }

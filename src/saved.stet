@@ -118,8 +118,8 @@ pub fn decode(take facts: Chain, bytes: [u8], keep_plan: Bool = false) -> (Plan,
     if from == to { fail problem("{line.from} sends to itself") }
     transfer = Transfer { from, to, size: sizes.find(line.size), pieces: line.pieces }
     current.send(transfer) catch _ {
-      route = wording.route(current.chain, transfer)
-      fail problem("{route} would take the sender below its minimum display")
+      journey = wording.journey(current.chain, transfer)
+      fail problem("{journey} would take the sender below its minimum display")
     }
   }
 

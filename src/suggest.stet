@@ -4,43 +4,50 @@
 import ./needs { Level, Need, Weeks, lacking }
 import ./plan { Change, Plan, Transfer }
 import ./sales { Count }
+import ./supply { Supply, can_send, sendable, surplus }
 
-// Returns the most useful change for any of `shops`, or none if nothing would help them.
-pub fn next(current: Plan, weeks: Weeks, shops: [Size]) -> Change? {
+// Returns the most useful step for any of `shops`, which is empty if nothing would help them. It's
+// one change, or a top-up's change for each of its sizes.
+pub fn next(current: Plan, weeks: Weeks, shops: [Size]) -> List<Change> {
   require every shop in shops { shop < current.chain.shops.size }
 
   // **In stock.** The plan won't refuse it, so a pack or a loose piece is in the warehouse.
-  claim if result is some(change) { current.allows(change) }
+  claim every change in result { current.allows(change) }
 
   // **Needed.** It goes to one of `shops`, and that shop needs it.
-  claim if result is some(change) { is_useful(current, weeks, shops, change) }
+  claim every change in result { is_useful(current, weeks, shops, change) }
 
   // **Full display.** The sender keeps its minimum display and its middle sizes, even if nothing
   // that it's waiting for ever arrives.
-  claim if result is some(:send(transfer)) { is_safe(current, transfer) }
+  claim every change in result {
+    if change is :send(transfer) { is_safe(current, transfer) }
+  }
 
   // **Enough to sell.** The sender isn't left running low just to top another shop up, or while
   // some other shop could send a piece without running low.
-  claim if result is some(:send(transfer)) { spares_sender(current, weeks, transfer) }
-  claim if result is some(:send(transfer)) { runs_low_last(current, weeks, transfer) }
+  claim every change in result {
+    if change is :send(transfer) {
+      spares_sender(current, weeks, transfer) and runs_low_last(current, weeks, transfer)
+    }
+  }
 
   // **Gaps first.** No loose piece or transfer gives a shop its second piece of a middle size while
   // another of `shops` has none.
-  claim if result is some(change) { puts_gaps_first(current, shops, change) }
+  claim every change in result { puts_gaps_first(current, shops, change) }
 
   // **Most urgent first.** Loose pieces go to shelves below their display, then to those that are
   // running low, and only then to the season's needs.
-  claim if result is some(change) {
+  claim every change in result {
     puts_short_first(current, shops, change, 0)
       and puts_short_first(current, shops, change, min(weeks, 2))
   }
 
   // **Nobody left low.** A shelf that isn't running low gets no loose piece while one of `shops` is
   // running low in that size.
-  claim if result is some(change) { passes_no_low_shelf(current, weeks, shops, change) }
+  claim every change in result { passes_no_low_shelf(current, weeks, shops, change) }
 
   // **Nothing missed.** It only gives up when no pack, loose piece or transfer would help.
-  claim if result is none {
+  claim if result.is_empty() {
     every shop in shops {
       every item in 0..current.chain.items.size {
         current.left[item] == 0 or not wants(current, weeks, shop, item)
@@ -48,21 +55,20 @@ pub fn next(current: Plan, weeks: Weeks, shops: [Size]) -> Change? {
     }
   }
 
-  claim if result is none {
+  claim if result.is_empty() {
     no_transfer_helps(current, shops, 0) and no_transfer_helps(current, shops, min(weeks, 2))
   }
 
-  if best_pack(current, weeks, shops) is some(change) { return change }
+  if best_pack(current, weeks, shops) is some(change) { return [change] }
   for level in Level.all {
-    if best_loose(current, weeks, shops, level) is some(change) { return change }
+    if best_loose(current, weeks, shops, level) is some(change) { return [change] }
   }
 
-  // A transfer costs a van, so it only makes up a display or the next two weeks.
-  for level in [Level.display, :safe] {
-    if best_transfer(current, weeks, shops, level) is some(transfer) { return :send(transfer) }
-  }
-
-  none
+  // A transfer costs a parcel, so it only makes up a display or the next two weeks.
+  if best_for_display(current, weeks, shops) is some(transfer) { return [:send(transfer)] }
+  stocks = Supply.new(current, weeks)
+  route = stocks.best_route(current, weeks, shops) else return []
+  stocks.top_up(route).map(transfer => Change.send(transfer))
 }
 
 spec fn is_safe(current: Plan, transfer: Transfer) -> Bool {
@@ -143,19 +149,6 @@ spec fn wants(current: Plan, weeks: Int, shop: Int, item: Int) -> Bool {
 
 spec fn pieces_needed(current: Plan, weeks: Int, shop: Int, mix: [Count]) -> Int {
   range_list(0, mix.size).sum(size => min(mix[size], max(lacking(current, shop, size, weeks), 0)))
-}
-
-// What's left of today's stock, beyond the minimum display and the last piece of a middle size.
-spec fn sendable(current: Plan, shop: Int, size: Int) -> Int {
-  for_range = if 0 < size < current.chain.sizes.size - 1 { 1 } else { 0 }
-  current.kept(shop, size) - max(current.chain.shops[shop].shelves[size].minimum_display, for_range)
-}
-
-// The shop could send a piece, and still have its display and that many weeks of sales.
-spec fn can_send(current: Plan, shop: Size, size: Size, weeks: Int) -> Bool {
-  current.chain.shops[shop].shelves[size].rate is not none
-    and sendable(current, shop, size) > 0
-    and lacking(current, shop, size, weeks) < 0
 }
 
 spec fn no_loose_helps(current: Plan, shops: [Size], weeks: Int) -> Bool {
@@ -324,17 +317,6 @@ fn best_loose(current: Plan, weeks: Weeks, shops: [Size], level: Level) -> Chang
   :give(shop, facts.loose_item(size), 1)
 }
 
-// The pieces that a shop can send and still be at `level` itself. A size with no sales rate stays
-// where it is, because it may have been out of stock for selling so well.
-fn surplus(current: Plan, weeks: Weeks, shop: Size, size: Size, level: Level) -> Size {
-  need = needs.need(current, weeks, shop, size)
-  if not need.has_rate { return 0 }
-
-  // `spare` holds back the minimum display. If that's 0, one piece of a middle size stays as well.
-  last_piece = need.display - current.chain.shelf(shop, size).minimum_display
-  max(min(-need.shortfall(level), current.spare(shop, size) - last_piece), 0)
-}
-
 data Offer { from: Size, pieces: Size }
 
 // Of the shops that have a surplus, it picks the one that would have the most left over.
@@ -363,32 +345,30 @@ fn best_offer(current: Plan, weeks: Weeks, size: Size, level: Level) -> Offer? {
   best
 }
 
-fn best_transfer(current: Plan, weeks: Weeks, shops: [Size], level: Level) -> Transfer? {
+fn best_for_display(current: Plan, weeks: Weeks, shops: [Size]) -> Transfer? {
   proved require every shop in shops { shop < current.chain.shops.size }
 
   claim if result is some(transfer) { is_safe(current, transfer) }
   claim if result is some(transfer) { runs_low_last(current, weeks, transfer) }
   claim if result is some(transfer) { puts_gaps_first(current, shops, :send(transfer)) }
-  claim if result is some(transfer) and level is not :season {
+  claim if result is some(transfer) {
     spares_sender(current, weeks, transfer) and is_useful(current, weeks, shops, :send(transfer))
   }
 
-  claim if result is none {
-    no_transfer_helps(current, shops, level.weeks_covered(weeks))
-  }
+  claim if result is none { no_transfer_helps(current, shops, 0) }
 
   // Every shop gives what it has beyond two weeks before any is left running low.
   offers = List.filled_by(current.chain.sizes.size, size => {
-    best_offer(current, weeks, size, :safe) else best_offer(current, weeks, size, level)
+    best_offer(current, weeks, size, :safe) else best_offer(current, weeks, size, :display)
   })
 
-  (to, size) = try neediest(current, weeks, shops, level, offers.map(offer => offer is not none))
+  (to, size) = try neediest(current, weeks, shops, :display, offers.map(offer => offer is not none))
   offer = offers[size] else panic("only sizes that are on offer were considered")
 
   // A second piece might be the one that would fill another shop's gap.
   is_missing_elsewhere =
     shops.any(shop => shop != to and needs.need(current, weeks, shop, size).status() is :missing)
-  shortfall = needs.need(current, weeks, to, size).shortfall(level)
+  shortfall = needs.need(current, weeks, to, size).shortfall(:display)
   wanted = if is_missing_elsewhere { 1 } else { shortfall }
   Transfer { from: offer.from, to, size, pieces: min(wanted, offer.pieces) }
 }

@@ -10,15 +10,18 @@ fn every_shop(current: Plan) -> List<Size> {
   List.filled_by(current.chain.shops.size, shop => shop)
 }
 
-fn first_suggestion(facts: Chain) -> Change? {
+fn first_suggestion(facts: Chain) -> List<Change> {
   current = Plan.new(facts)
   next(current, season, every_shop(current))
 }
 
 fn after_all_suggestions(facts: Chain) -> Plan {
   var current = Plan.new(facts)
-  while next(current, season, every_shop(current)) is some(change) { current.apply(change) }
-  current
+  loop {
+    changes = next(current, season, every_shop(current))
+    if changes.is_empty() { return current }
+    for change in changes { current.apply(change) }
+  }
 }
 
 test "each shop gets the pack that matches what it sells" {
@@ -32,7 +35,7 @@ test "each shop gets the pack that matches what it sells" {
 
 test "a pack that fills a missing middle size comes before a better fit" {
   branches = [Branch { stock: [1; 3], weekly: [9; 3] }, Branch { stock: [8, 0, 1] }]
-  expect first_suggestion(chain_with(branches, [([1, 2, 1], 1)])) == :give(1, 0, 1)
+  expect first_suggestion(chain_with(branches, [([1, 2, 1], 1)])) == [:give(1, 0, 1)]
 }
 
 test "the pack that fills the most missing middle sizes wins" {
@@ -44,13 +47,13 @@ test "the pack that fills the most missing middle sizes wins" {
   }
 
   // Leeds needs all of the pack, and York would have an S over.
-  expect first_suggestion(chain_of(files)) == :give(1, 0, 1)
+  expect first_suggestion(chain_of(files)) == [:give(1, 0, 1)]
 }
 
 test "a pack isn't suggested unless most of it is needed" {
-  expect first_suggestion(chain_with([Branch { stock: [8, 0, 8] }], [([1, 2, 1], 1)])) is none
+  expect first_suggestion(chain_with([Branch { stock: [8, 0, 8] }], [([1, 2, 1], 1)])) == []
   expect first_suggestion(chain_with([Branch { stock: [8, 0, 7] }], [([1, 2, 1], 1)]))
-    == :give(0, 0, 1)
+    == [:give(0, 0, 1)]
 }
 
 test "a short delivery is shared in proportion to sales" {
@@ -69,7 +72,7 @@ test "loose pieces fill displays first, and stop at the season's need" {
     Branch { stock: [1; 3], weekly: [9; 3] },
     Branch { stock: [2, 1, 1], display: [3, 1, 1], weekly: [0; 3] },
   ]
-  expect first_suggestion(chain_with(branches, loose: [1, 0, 0])) == :give(1, 0, 1)
+  expect first_suggestion(chain_with(branches, loose: [1, 0, 0])) == [:give(1, 0, 1)]
   expect after_all_suggestions(chain_with(branches, loose: [100, 0, 0])).stock[0] == [72, 3]
 }
 
@@ -92,24 +95,24 @@ test "a loose piece goes to a shelf that's running low before one that lacks mor
   }
 
   current = Plan.new(chain_of(files))
-  expect next(current, 3, every_shop(current)).map(change => wording.suggestion(current, 3, change))
+  expect wording.suggestion(current, 3, next(current, 3, every_shop(current)))
     == "1 loose M to Birch (running low)"
 }
 
 test "a loose piece goes to a missing middle size first, and then to the emptiest shelf" {
   gap = [Branch { stock: [0, 0, 9] }]
-  expect first_suggestion(chain_with(gap, loose: [1, 1, 0])) == :give(0, 1, 1)
+  expect first_suggestion(chain_with(gap, loose: [1, 1, 0])) == [:give(0, 1, 1)]
 
   // The first shop lacks more pieces, but has half of what it needs, and the second a quarter.
   branches = [Branch { stock: [36, 9, 9], weekly: [9, 1, 1] }, Branch { stock: [2, 9, 9] }]
-  expect first_suggestion(chain_with(branches, loose: [1, 0, 0])) == :give(1, 0, 1)
+  expect first_suggestion(chain_with(branches, loose: [1, 0, 0])) == [:give(1, 0, 1)]
 }
 
 test "ties go to the earlier shop, unless another is asked about" {
   current =
     Plan.new(chain_with([Branch { stock: [1; 3] }, Branch { stock: [1; 3] }], [([1, 1, 1], 1)]))
-  expect next(current, season, [0, 1]) == :give(0, 0, 1)
-  expect next(current, season, [1]) == :give(1, 0, 1)
+  expect next(current, season, [0, 1]) == [:give(0, 0, 1)]
+  expect next(current, season, [1]) == [:give(1, 0, 1)]
 }
 
 fn mediums(from: Size, to: Size, pieces: Size) -> Transfer {
@@ -132,19 +135,19 @@ test "a sender that has two weeks to spare comes before one that would have more
     Branch { stock: [2, 2, 2] },
     Branch { stock: [2, 20, 2], weekly: [1, 9, 1] },
   ]
-  expect first_suggestion(chain_with(branches)) == :send(mediums(2, 0, 1))
+  expect first_suggestion(chain_with(branches)) == [:send(mediums(2, 0, 1))]
 }
 
 test "ties for a loose piece, or for either end of a transfer, go to the earlier shop" {
   (empty, full) = (Branch { stock: [2, 0, 2] }, Branch { stock: [2, 12, 2] })
   branches = [empty, empty, full, full]
-  expect first_suggestion(chain_with(branches, loose: [0, 1, 0])) == :give(0, 1, 1)
-  expect first_suggestion(chain_with(branches)) == :send(mediums(2, 0, 1))
+  expect first_suggestion(chain_with(branches, loose: [0, 1, 0])) == [:give(0, 1, 1)]
+  expect first_suggestion(chain_with(branches)) == [:send(mediums(2, 0, 1))]
 }
 
 test "the warehouse's loose pieces are used before a transfer" {
   branches = [Branch { stock: [2, 0, 2] }, Branch { stock: [2, 12, 2] }]
-  expect first_suggestion(chain_with(branches, loose: [0, 1, 0])) == :give(0, 1, 1)
+  expect first_suggestion(chain_with(branches, loose: [0, 1, 0])) == [:give(0, 1, 1)]
 }
 
 test "a sender keeps its minimum display, however great the need" {
@@ -155,7 +158,7 @@ test "a sender keeps its minimum display, however great the need" {
 
 test "a sender keeps its last piece of a middle size, even with no minimum display" {
   sender = Branch { stock: [2, 1, 2], display: [0; 3], weekly: [0; 3] }
-  expect first_suggestion(chain_with([Branch { stock: [2, 0, 2] }, sender])) is none
+  expect first_suggestion(chain_with([Branch { stock: [2, 0, 2] }, sender])) == []
 }
 
 test "a shop with a pack coming isn't told to send the only piece that it has of a middle size" {
@@ -171,9 +174,9 @@ test "taking back a sender's pack doesn't leave it without a middle size" {
   sender = Branch { stock: [2, 3, 2], display: [0; 3], weekly: [0; 3] }
   var current = Plan.new(chain_with([needy, sender], [([0, 1, 0], 1)]))
   current.give(1, 0, 1)
-  expect next(current, season, [0]) == :send(mediums(1, 0, 2))
+  expect next(current, season, [0]) == [:send(mediums(1, 0, 2))]
   current.send(mediums(1, 0, 2))
-  expect next(current, season, [0]) is none
+  expect next(current, season, [0]) == []
 
   current.give(1, 0, -1)
   expect current.stock[1] == [2, 1]
@@ -215,7 +218,7 @@ test "every gap is filled before any shop's display is made up" {
 
 test "a size whose sales are unknown isn't sent away" {
   sender = Branch { stock: [2, 12, 2], weekly: [1, none, 1] }
-  expect first_suggestion(chain_with([Branch { stock: [2, 0, 2] }, sender])) is none
+  expect first_suggestion(chain_with([Branch { stock: [2, 0, 2] }, sender])) == []
 }
 
 type Few = Int where 0 <= it <= 6

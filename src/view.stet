@@ -119,8 +119,8 @@ fn action_for(key: Key) -> Action? {
 
 fn suggestion_line(state: App, scope: Scope, key: Str, title: Str) {
   proposal = match state.suggestion(scope) {
-    some(change) => Run { text: wording.suggestion(state.plan, state.weeks, change) }
-    none => Run { text: "nothing to suggest", style: muted }
+    [] => Run { text: "nothing to suggest", style: muted }
+    changes => Run { text: wording.suggestion(state.plan, state.weeks, changes) }
   }
 
   key_run = Run { text: " {key} ", style: Style { color: :green, bold: true } }
@@ -132,7 +132,7 @@ fn notice_line(state: App) {
   match state.notice {
     none => {
       routes =
-        state.transfers_at_cursor().map(transfer => wording.route(state.plan.chain, transfer))
+        state.transfers_at_cursor().map(transfer => wording.journey(state.plan.chain, transfer))
       hint = if routes.is_empty() { "" } else { " x cancels {routes.join(", ")}" }
       ui.label(hint, style: grid.transfer_style)
     }

@@ -3,7 +3,7 @@ import extra/tui { Frame }
 import ./picking
 import ./plan { Plan }
 import ./inputs { Files }
-import ./samples { Branch, chain_of, chain_with, small_chain, small_files }
+import ./samples { Branch, chain_of, chain_with, parcel_files, small_chain, small_files }
 
 const down = "\x1b[B"
 const right = "\x1b[C"
@@ -333,4 +333,45 @@ test "q quits a short window, and enters a number that was being typed if it can
   session.send_keys("q")
   _ = render(edit session, edit state)
   expect session.has_quit() and state.plan.given[0][0] == given
+}
+
+fn parcels_after(keys: Str, files: Files = parcel_files()) -> App {
+  var state = App { plan: Plan.new(chain_of(files)), weeks: 8 }, session = ui.Session.new((80, 24))
+  session.send_keys(keys, uses_alt: false)
+  _ = render(edit session, edit state)
+  state
+}
+
+fn App.screen(self, size: (Int, Int) = (80, 24)) -> Text {
+  var shown = copy self, session = ui.Session.new(size)
+  render(edit session, edit shown).text()
+}
+
+// It's on an ordinary screen, and on the smallest.
+fn App.shows(self, text: Str) -> Bool {
+  @screen().contains(text) and @screen((80, 12)).contains(text)
+}
+
+fn App.suggests(self, text: Str) -> Bool { @shows("Next:      {text}") }
+
+const cedars_top_up = "1 S, 2 M, 1 L from Cedar to Ash (running low)"
+
+test "a top-up is suggested, accepted and undone as one" {
+  expect parcels_after("").suggests(cedars_top_up)
+
+  key = each("a", "s", "A")
+  state = parcels_after(key)
+  expect state.shows("Planned 1 S, 2 M, 1 L from Cedar to Ash.")
+  expect state.plan.stock.map(row => row[0]) == [2, 3, 2] and state.suggests("nothing to suggest")
+  expect picking.lists(state.plan).starts_with(
+    "Transfer from Cedar to Ash\n  [ ] 1 of size S\n  [ ] 2 of size M\n  [ ] 1 of size L\n\nStaying"
+  )
+
+  undone = parcels_after("{key}u")
+  expect undone.plan == parcels_after("").plan
+  expect undone.shows("Undid 1 S, 2 M, 1 L from Cedar to Ash.")
+}
+
+test "s only suggests a top-up that the cursor's shop receives" {
+  expect parcels_after("jj").shows("This shop: nothing to suggest")
 }

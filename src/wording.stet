@@ -1,14 +1,25 @@
 // Describes packs, sizes and moves in the allocator's words.
 import ./chain { Chain }
 import ./needs { Weeks }
-import ./plan { Change, Plan, Transfer }
+import ./plan { Change, Plan, Route, Transfer }
 import ./sales { Rate }
 import ./suggest
 
 // Returns what's in a pack, as in "1 S, 2 M".
 pub fn mix(facts: Chain, item: Size) -> Text {
+  by_size(facts, facts.items[item].mix.map(pieces => Size(pieces)))
+}
+
+// Returns what the transfers add up to, as in "1 S, 2 M".
+fn contents(facts: Chain, transfers: [Transfer]) -> Text {
+  var counts = List<Size>.filled(facts.sizes.size, 0)
+  for transfer in transfers { counts[transfer.size] += transfer.pieces }
+  by_size(facts, counts)
+}
+
+fn by_size(facts: Chain, counts: [Size]) -> Text {
   var parts = List<Text>()
-  for size, pieces in facts.items[item].mix {
+  for size, pieces in counts {
     if pieces > 0 { parts.push("{pieces} {facts.sizes[size]}") }
   }
 
@@ -37,8 +48,16 @@ pub fn shortage(current: Plan, item: Size) -> Text {
   "The warehouse has no loose {name}, and packs stay sealed."
 }
 
-pub fn changes(facts: Chain, steps: [Change]) -> Text {
-  if steps is [step] { change(facts, step) } else { "{steps.size} changes" }
+// The user sees `steps` as `count` changes, since a whole top-up counts as one.
+pub fn changes(facts: Chain, steps: [Change], count: Int = 1) -> Text {
+  if count > 1 { return "{count} changes" }
+  if steps is [step] { return change(facts, step) }
+  transfers = steps.map(step => {
+    :send(transfer) = step else panic("only a top-up has several changes")
+    transfer
+  })
+
+  "{contents(facts, transfers)} from {route(facts, transfers[0].route())}"
 }
 
 pub fn change(facts: Chain, step: Change) -> Text {
@@ -47,19 +66,23 @@ pub fn change(facts: Chain, step: Change) -> Text {
       direction = if count < 0 { "back from" } else { "to" }
       "{items(facts, item, count.abs())} {direction} {facts.shops[shop].name}"
     }
-    :send(transfer) => route(facts, transfer)
-    :cancel(transfer) => "canceling {route(facts, transfer)}"
+    :send(transfer) => journey(facts, transfer)
+    :cancel(transfer) => "canceling {journey(facts, transfer)}"
   }
 }
 
-pub fn route(facts: Chain, transfer: Transfer) -> Text {
-  (sender, receiver) = (facts.shops[transfer.from].name, facts.shops[transfer.to].name)
-  "{transfer.pieces} {facts.sizes[transfer.size]} from {sender} to {receiver}"
+// Returns "2 M from Birch to Ash".
+pub fn journey(facts: Chain, transfer: Transfer) -> Text {
+  "{transfer.pieces} {facts.sizes[transfer.size]} from {route(facts, transfer.route())}"
+}
+
+pub fn route(facts: Chain, way: Route) -> Text {
+  "{facts.shops[way.from].name} to {facts.shops[way.to].name}"
 }
 
 // Says what a suggestion is, and why it would help.
-pub fn suggestion(current: Plan, weeks: Weeks, step: Change) -> Text {
-  reason = match step {
+pub fn suggestion(current: Plan, weeks: Weeks, steps: [Change]) -> Text {
+  reason = match steps[0] {
     :give(shop, item, _) => match current.chain.loose_size(item) {
       some(size) => shelf_reason(current, weeks, shop, size)
       none => pack_reason(current, weeks, shop, item)
@@ -67,7 +90,7 @@ pub fn suggestion(current: Plan, weeks: Weeks, step: Change) -> Text {
     :send(transfer) | :cancel(transfer) => shelf_reason(current, weeks, transfer.to, transfer.size)
   }
 
-  "{change(current.chain, step)} ({reason})"
+  "{changes(current.chain, steps)} ({reason})"
 }
 
 fn pack_reason(current: Plan, weeks: Weeks, shop: Size, item: Size) -> Text {
