@@ -212,6 +212,16 @@ pub fn Plan.transfers_at(self, shop: Size, size: Size) -> List<Transfer> {
   @transfers.filter(each => each.size == size and (each.from == shop or each.to == shop))
 }
 
+// Says of each shop whether it has a parcel planned for `to`.
+pub fn Plan.senders_to(self, to: Size) -> List<Bool> {
+  var is_sender = List.filled(@chain.shops.size, false)
+  for transfer in @transfers {
+    if transfer.to == to { is_sender[transfer.from] = true }
+  }
+
+  is_sender
+}
+
 pub fn Plan.send(edit self, transfer: Transfer) {
   require is_within(transfer, @chain)
 

@@ -2,7 +2,7 @@
 // loose pieces fill in around them. Transfers come last, for the gaps that the delivery can't fill.
 // Ties go to the earlier shop, and then to the earlier column.
 import ./needs { Level, Need, Weeks, lacking }
-import ./plan { Change, Plan, Transfer }
+import ./plan { Change, Plan, Route, Transfer }
 import ./sales { Count }
 import ./supply { Supply, can_send, sendable, surplus }
 
@@ -65,8 +65,8 @@ pub fn next(current: Plan, weeks: Weeks, shops: [Size]) -> List<Change> {
   }
 
   // A transfer costs a parcel, so it only makes up a display or the next two weeks.
-  if best_for_display(current, weeks, shops) is some(transfer) { return [:send(transfer)] }
   stocks = Supply.new(current, weeks)
+  if best_for_display(current, weeks, stocks, shops) is some(transfer) { return [:send(transfer)] }
   route = stocks.best_route(current, weeks, shops) else return []
   stocks.top_up(route).map(transfer => Change.send(transfer))
 }
@@ -319,8 +319,16 @@ fn best_loose(current: Plan, weeks: Weeks, shops: [Size], level: Level) -> Chang
 
 data Offer { from: Size, pieces: Size }
 
-// Of the shops that have a surplus, it picks the one that would have the most left over.
-fn best_offer(current: Plan, weeks: Weeks, size: Size, level: Level) -> Offer? {
+// Of the shops that have a surplus, it prefers one that has a parcel for `to` already, then the
+// largest top-up, and then the one that would have the most left over.
+fn best_offer(
+  current: Plan,
+  weeks: Weeks,
+  stocks: Supply,
+  to: Size,
+  size: Size,
+  level: Level,
+) -> Offer? {
   claim if result is some(offer) {
     offer.from < current.chain.shops.size
       and can_send(current, offer.from, size, level.weeks_covered(weeks))
@@ -334,18 +342,20 @@ fn best_offer(current: Plan, weeks: Weeks, size: Size, level: Level) -> Offer? {
     }
   }
 
-  var best: Offer? = none, best_rank = 0
+  has_parcel = current.senders_to(to)
+  var best: Offer? = none, best_rank = (false, 0, 0)
   for from in 0..current.chain.shops.size {
     pieces = surplus(current, weeks, from, size, level)
     if pieces == 0 { continue }
-    rank = -needs.need(current, weeks, from, size).shortfall(:season)
+    left_over = -needs.need(current, weeks, from, size).shortfall(:season)
+    rank = (has_parcel[from], Int(stocks.total(Route { from, to })), left_over)
     if best is none or rank > best_rank { (best, best_rank) = (Offer { from, pieces }, rank) }
   }
 
   best
 }
 
-fn best_for_display(current: Plan, weeks: Weeks, shops: [Size]) -> Transfer? {
+fn best_for_display(current: Plan, weeks: Weeks, stocks: Supply, shops: [Size]) -> Transfer? {
   proved require every shop in shops { shop < current.chain.shops.size }
 
   claim if result is some(transfer) { is_safe(current, transfer) }
@@ -357,13 +367,14 @@ fn best_for_display(current: Plan, weeks: Weeks, shops: [Size]) -> Transfer? {
 
   claim if result is none { no_transfer_helps(current, shops, 0) }
 
-  // Every shop gives what it has beyond two weeks before any is left running low.
-  offers = List.filled_by(current.chain.sizes.size, size => {
-    best_offer(current, weeks, size, :safe) else best_offer(current, weeks, size, :display)
-  })
+  senders = List.filled_by(current.chain.sizes.size, size => supply.senders(current, weeks, size))
+  (to, size) =
+    try neediest(current, weeks, shops, :display, senders.map(each => not each.is_empty()))
 
-  (to, size) = try neediest(current, weeks, shops, :display, offers.map(offer => offer is not none))
-  offer = offers[size] else panic("only sizes that are on offer were considered")
+  // Every shop gives what it has beyond two weeks before any is left running low.
+  offer = best_offer(current, weeks, stocks, to, size, :safe)
+    else best_offer(current, weeks, stocks, to, size, :display)
+    else panic("only shelves that have a sender were considered")
 
   // A second piece might be the one that would fill another shop's gap.
   is_missing_elsewhere =

@@ -1,6 +1,8 @@
+import random
 import ./chain { Chain }
 import ./sales { Count }
 import ./inputs { Files }
+import ./model { Model }
 import ./samples { Branch, chain_of, chain_with }
 import ./wording
 
@@ -188,12 +190,17 @@ test "a shop that's running low gives to fill a display, but not to top another 
 }
 
 test "a sender isn't left running low while another shop has plenty" {
-  branches = [
+  var branches = [
     Branch { stock: [2, 0, 2], display: [1, 2, 1] },
     Branch { stock: [2, 3, 2] },
     Branch { stock: [2, 30, 2], weekly: [1, 5, 1] },
   ]
-  expect after_all_suggestions(chain_with(branches)).transfers
+  expect after_all_suggestions(chain_with(branches)).transfers == [mediums(2, 0, 2)]
+
+  // With a top-up that's as large, the second shop is asked first.
+  branches[0].stock[0] = 1
+  branches[1].stock[0] = 3
+  expect after_all_suggestions(chain_with(branches)).transfers_at(0, 1)
     == [mediums(1, 0, 1), mediums(2, 0, 1)]
 }
 
@@ -256,5 +263,55 @@ test "the suggestions come to an end, harm no shelf, and leave no gap that could
       is_kept = facts.shelf(shop, 1).rate is none or facts.shelf(shop, 1).stock - sent <= 1
       expect is_kept or done.spare(shop, 1) == 0
     }
+  }
+}
+
+test "a display is made up by a shop that has a parcel on the way, unless that would run low" {
+  (stock, sender) = each((Count(3), Size(1)), (2, 2))
+  branches = [
+    Branch { stock: [1, 0, 1] },
+    Branch { stock: [3, stock, 2] },
+    Branch { stock: [9; 3] },
+  ]
+  var current = Plan.new(chain_with(branches))
+  current.send(Transfer { from: 1, to: 0, size: 0, pieces: 1 })
+  expect next(current, season, [0]) == [:send(mediums(sender, 0, 1))]
+}
+
+fn draw(edit rng: random.Rng, choices: [Count]) -> [Count; 3] {
+  var counts: [Count; 3] = [0; 3]
+  for edit count in counts { count = choices[rng.below(choices.size)] }
+  counts
+}
+
+// The numbers are few and small, so that there are many ties.
+fn random_chain(edit rng: random.Rng, shops: Size) -> Chain {
+  branches = List.filled_by(shops, _ => {
+    var weekly: [Count?; 3] = [none; 3]
+    for size, sold in draw(edit rng, [0, 1, 1, 2, 3]) {
+      if rng.below(12) > 0 { weekly[size] = sold }
+    }
+
+    stock = draw(edit rng, [0, 0, 1, 2, 3, 5, 7, 12])
+    Branch { stock, display: draw(edit rng, [0, 1, 1, 3]), weekly }
+  })
+
+  chain_with(branches, [([1, 2, 1], rng.below(3))], draw(edit rng, [0, 0, 2]))
+}
+
+test "each suggested transfer is the one that a plain model picks" (seed: u64) {
+  var rng = random.new(seed)
+  var current = Plan.new(random_chain(edit rng, 7))
+  weeks: Weeks = 1 + rng.below(4)
+  loop {
+    for shops in [every_shop(current), [rng.below(7)]] {
+      changes = next(current, weeks, shops)
+      if changes is [:give(_, _, _)] { continue }
+      expect changes == Model { current, season: weeks }.next(shops).map(each => Change.send(each))
+    }
+
+    changes = next(current, weeks, every_shop(current))
+    if changes.is_empty() { break }
+    for change in changes { current.apply(change) }
   }
 }

@@ -27,6 +27,16 @@ pub fn surplus(current: Plan, weeks: Weeks, shop: Size, size: Size, level: Level
   max(min(-need.shortfall(level), current.spare(shop, size) - last_piece), 0)
 }
 
+// The shops that could send a piece of that size, and keep their own display.
+pub fn senders(current: Plan, weeks: Weeks, size: Size) -> List<Size> {
+  var found = List<Size>()
+  for shop in 0..current.chain.shops.size {
+    if surplus(current, weeks, shop, size, :display) > 0 { found.push(shop) }
+  }
+
+  found
+}
+
 // What each shelf lacks for two weeks, and what it can send without running low, by size and shop.
 pub data Supply { lack: List<List<Size>>, surplus: List<List<Size>> }
 

@@ -375,3 +375,10 @@ test "a top-up is suggested, accepted and undone as one" {
 test "s only suggests a top-up that the cursor's shop receives" {
   expect parcels_after("jj").shows("This shop: nothing to suggest")
 }
+
+test "a gap is filled by the shop with the largest top-up, which then joins that parcel" {
+  files = parcel_files(ash: "1,0,1")
+  expect parcels_after("", files).suggests("1 M from Cedar to Ash (fills a gap)")
+  expect parcels_after("a", files).suggests("1 S, 1 M, 1 L from Cedar to Ash (running low)")
+  expect parcels_after("A", files).shows("Planned 3 changes.")
+}
