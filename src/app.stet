@@ -3,6 +3,7 @@
 import ./needs { Weeks }
 import ./picking
 import ./plan { Change, Plan, Transfer }
+import ./settings { Settings }
 import ./suggest
 import ./wording
 
@@ -22,7 +23,7 @@ pub type Page = grid | lists(Frozen<List<Text>>) | help
 
 pub data App {
   plan: Plan,
-  weeks: Weeks,
+  settings: Settings = Settings {},
   page: Page = :grid,
   // The cursor's row and column.
   shop: Size = 0,
@@ -85,7 +86,9 @@ pub fn App.act(edit self, action: Action) {
     :cancel_transfers => @cancel_transfers()
     :undo => @undo()
     :redo => @redo()
-    :change_season(step) => if Weeks.of(@weeks + step) is some(weeks) { @weeks = weeks }
+    :change_season(step) => if Weeks.of(@settings.weeks + step) is some(weeks) {
+      @settings.weeks = weeks
+    }
     :show_lists => @page = :lists(Frozen.of(picking.lists(@plan).lines().map(line => copy line)))
     :show_help => @page = :help
     :show_grid => @page = :grid
@@ -129,7 +132,7 @@ pub fn App.suggestion(self, scope: Scope) -> List<Change> {
     :this_shop => [@shop]
   }
 
-  suggest.next(@plan, @weeks, shops)
+  suggest.next(@plan, @settings.weeks, shops)
 }
 
 // The cursor goes to the cell that changed, so that the user sees the effect.

@@ -27,7 +27,7 @@ table Press | action: Action {
 }
 
 fn after(presses: [Press]) -> App {
-  var state = App { plan: Plan.new(small_chain()), weeks: 8 }
+  var state = App { plan: Plan.new(small_chain()) }
   for press in presses { state.act(press.action) }
   state.act(:enter)
   state
@@ -62,7 +62,7 @@ fn check_grid(figures: Figures, edit state: App) {
 
 test "the picking lists move exactly what the grid draws" (seed: u64, presses: List<Press>) {
   figures = random_figures(seed)
-  var state = App { plan: Plan.new(chain_of(figures.files())), weeks: 8 }
+  var state = App { plan: Plan.new(chain_of(figures.files())) }
   for press in presses { state.act(press.action) }
   state.act(:enter)
   check_grid(figures, edit state)
@@ -101,14 +101,14 @@ test "each shelf's weeks and mark follow from the files and the printed lists" (
   presses: List<Press>,
 ) {
   figures = random_figures(seed)
-  var state = App { plan: Plan.new(chain_of(figures.files())), weeks }
+  var state = App { plan: Plan.new(chain_of(figures.files())), settings: Settings { weeks } }
   for press in presses { state.act(press.action) }
   moved = picker.carry_out(figures, picking.lists(state.plan))
   screen = screen_of(edit state, (120, 30)).replace("│", " ")
   for at, shop in figures.shops {
     shelves = List.filled_by(figures.sizes.size, size => {
       stock = moved.at(shop.name, figures.sizes[size]).stock else panic("every size has a stock")
-      shelf_text(shop, size, stock, state.weeks)
+      shelf_text(shop, size, stock, state.settings.weeks)
     })
 
     expect screen.lines()[5 + 2 * at].words().list().join(" ") == shelves.join(" ")
@@ -116,7 +116,7 @@ test "each shelf's weeks and mark follow from the files and the printed lists" (
 }
 
 test "the grid draws the difference when a shop both sends and receives a size" {
-  var state = App { plan: Plan.new(small_chain()), weeks: 8 }
+  var state = App { plan: Plan.new(small_chain()) }
   state.plan.send(Transfer { from: 1, to: 0, size: 2, pieces: each(1, 2) })
   state.plan.send(Transfer { from: 0, to: 2, size: 2, pieces: 1 })
   check_grid(small_figures, edit state)
@@ -124,8 +124,8 @@ test "the grid draws the difference when a shop both sends and receives a size" 
 
 test "any plan reads back as it was saved" (presses: List<Press>) {
   state = after(presses)
-  expect saved.decode(small_chain(), saved.encode(state.plan, state.weeks))
-    == (state.plan, state.weeks)
+  expect saved.decode(small_chain(), saved.encode(state.plan, state.settings))
+    == (state.plan, state.settings)
 }
 
 test "undoing everything gives the plan at the start, and redoing it the one at the end" (
@@ -165,7 +165,7 @@ fn press_alongside(edit state: App, edit plans: List<Snapshot>, edit at: Size, p
 }
 
 test "undo and redo agree with a list of copies of the plan" (seed: u64, presses: List<Press>) {
-  var state = App { plan: Plan.new(chain_of(random_figures(seed).files())), weeks: 8 }
+  var state = App { plan: Plan.new(chain_of(random_figures(seed).files())) }
   var plans: List<Snapshot> = [snapshot(state)], at: Size = 0
 
   // Each session starts with something to cancel, and ends by going all the way back and forward.
@@ -180,9 +180,10 @@ test "undo and redo agree with a list of copies of the plan" (seed: u64, presses
 
 test "any chain's plan reads back as it was saved" (seed: u64, presses: List<Press>) {
   facts = chain_of(random_figures(seed).files())
-  var state = App { plan: Plan.new(facts), weeks: 8 }
+  var state = App { plan: Plan.new(facts) }
   for press in [Press.the_rest] + presses { state.act(press.action) }
-  expect saved.decode(facts, saved.encode(state.plan, state.weeks)) == (state.plan, state.weeks)
+  expect saved.decode(facts, saved.encode(state.plan, state.settings))
+    == (state.plan, state.settings)
 }
 
 // The same chain later on, with its rows shuffled, its names in another case, a few counts changed
@@ -241,9 +242,9 @@ test "a saved plan is refused just when a count of one of its shops has changed"
   presses: List<Press>,
 ) {
   figures = random_figures(seed)
-  var state = App { plan: Plan.new(chain_of(figures.files())), weeks: 8 }
+  var state = App { plan: Plan.new(chain_of(figures.files())) }
   for press in presses { state.act(press.action) }
-  text = saved.encode(state.plan, state.weeks)
+  text = saved.encode(state.plan, state.settings)
 
   later = refreshed(figures, later_seed)
   facts = chain_of(later.files())

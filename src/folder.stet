@@ -4,13 +4,11 @@ import io
 import time
 import ./chain { Chain }
 import ./inputs { Files }
-import ./needs { Weeks }
 import ./picking
 import ./plan { Plan }
 import ./saved
+import ./settings { Settings }
 import ./sheet { Problem }
-
-const usual_season: Weeks = 8
 
 // Keeps a second copy of the program out, since the two would overwrite each other's plans.
 pub fn lock(folder: Path) -> io.Lock {
@@ -20,7 +18,7 @@ pub fn lock(folder: Path) -> io.Lock {
 }
 
 // Carries on from the saved plan, if there is one.
-pub fn load(folder: Path, keep_plan: Bool) -> (Plan, Weeks) {
+pub fn load(folder: Path, keep_plan: Bool) -> (Plan, Settings) {
   // It only starts again if there's no such file, and never because the file can't be read.
   claim if succeeds {
     (last saved.decode returned loaded and loaded == result)
@@ -32,7 +30,7 @@ pub fn load(folder: Path, keep_plan: Bool) -> (Plan, Weeks) {
   facts = read_chain(folder)
   path: Path = "{folder}/plan.json"
   file = file_details.open_regular_file(path) catch io.Error { reason: :missing, .. } {
-    return (Plan.new(facts), usual_season)
+    return (Plan.new(facts), Settings {})
   }
 
   saved.decode(facts, file.read_all(), keep_plan)
@@ -57,11 +55,11 @@ fn read_text(path: Path) -> Text {
 
 // The lists are written with every save, so that nobody prints ones for an earlier plan. The plan
 // goes first, because the next run makes the lists again from it.
-pub fn save(folder: Path, current: Plan, weeks: Weeks) {
+pub fn save(folder: Path, current: Plan, settings: Settings) {
   claim if succeeds { io.save.calls.size == 2 and io.save never failed }
   claim never uses files except [io.save]
 
-  io.save("{folder}/plan.json", saved.encode(current, weeks))
+  io.save("{folder}/plan.json", saved.encode(current, settings))
 
   // This file is replaced unread, so it mustn't be a link to another. `inside` refuses one.
   lists = folder.inside("picking-lists.txt") else panic("a folder that was loaded has a name")

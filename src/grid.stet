@@ -179,7 +179,7 @@ fn transfer_run(state: App, shop: Size, size: Size) -> Run {
 }
 
 fn stock_run(state: App, shop: Size, size: Size) -> Run {
-  need = needs.need(state.plan, state.weeks, shop, size)
+  need = needs.need(state.plan, state.settings.weeks, shop, size)
   weeks = weeks_text(state.plan.chain.shelf(shop, size).rate, need.stock)
   status = need.status()
   text = "{"{need.stock}".pad_start(2)} {unicode.pad_start(weeks, 3)}{status_mark(status)}"

@@ -9,9 +9,9 @@ import terminal
 import extra/term_ui as ui
 import ./app { App }
 import ./folder
-import ./needs { Weeks }
 import ./plan { Plan }
 import ./saved
+import ./settings { Settings }
 import ./view
 
 // Divides a delivery among shops. FOLDER has delivery.csv, stock.csv, display.csv and sales.csv.
@@ -33,24 +33,24 @@ const save_interval = 250ms
 
 // `on_disk` is what this run last saved. Every run saves at least once, since the input files may
 // have changed since the picking lists were written.
-type State { app: App, on_disk: Frozen<(Plan, Weeks)>? = none }
+type State { app: App, on_disk: Frozen<(Plan, Settings)>? = none }
 
 fn State.is_saved(self) -> Bool {
-  @on_disk is some(last) and last.value.0 == @app.plan and last.value.1 == @app.weeks
+  @on_disk is some(last) and last.value.0 == @app.plan and last.value.1 == @app.settings
 }
 
 fn State.save(edit self, path: Path) {
   claim if succeeds { @is_saved() } else { @on_disk is none }
   claim if succeeds and not (old self).is_saved() {
-    folder.save(path, @app.plan, @app.weeks) returned _
+    folder.save(path, @app.plan, @app.settings) returned _
   }
 
   if @is_saved() { return }
 
   // A save that fails may still have replaced the file.
   @on_disk = none
-  folder.save(path, @app.plan, @app.weeks)
-  @on_disk = Frozen.of((@app.plan, @app.weeks))
+  folder.save(path, @app.plan, @app.settings)
+  @on_disk = Frozen.of((@app.plan, @app.settings))
 }
 
 // Work goes on after a failure, and the save is tried again.
@@ -95,17 +95,17 @@ fn main() -> u8 {
   options = cli.read<Options>("sizerun") catch e { return cli.report(e) }
   path = options.path()
   _lock = folder.lock(path) catch e { return io.report(1, "sizerun: {e}") }
-  (current, weeks) = folder.load(path, options.keep_plan) catch e {
+  (current, settings) = folder.load(path, options.keep_plan) catch e {
     return io.report(1, "sizerun: {e}")
   }
 
-  var state = State { app: App { plan: current, weeks } }
+  var state = State { app: App { plan: current, settings } }
   ending = run_on_screen(path, edit state) catch e {
     return io.report(1, "sizerun: can't use the terminal: {e}")
   }
 
   state.save(path) catch e {
-    Console.print(saved.encode(state.app.plan, state.app.weeks))
+    Console.print(saved.encode(state.app.plan, state.app.settings))
     return io.report(1, "sizerun: can't save, so the text for plan.json is printed above: {e}")
   }
 

@@ -5,6 +5,7 @@ import unicode
 import ./chain { Chain }
 import ./needs { Weeks }
 import ./plan { Plan, Transfer }
+import ./settings { Settings }
 import ./sheet { Problem }
 import ./stocktake { Difference, Stocktake }
 import ./wording
@@ -55,9 +56,9 @@ fn Saved.shop_keys(self) -> Set<Text> {
   keys
 }
 
-pub fn encode(current: Plan, weeks: Weeks) -> Text {
+pub fn encode(current: Plan, settings: Settings) -> Text {
   facts = current.chain
-  var record = Saved { season_weeks: weeks, packs: [], loose: [], transfers: [] }
+  var record = Saved { season_weeks: settings.weeks, packs: [], loose: [], transfers: [] }
   for at, shop in facts.shops {
     for column, item in facts.items {
       count = Positive.of(current.given[column][at]) else continue
@@ -88,7 +89,7 @@ pub fn encode(current: Plan, weeks: Weeks) -> Text {
 
 // Fails if any part of the plan no longer fits the input files, and never drops that part. Unless
 // `keep_plan` is set, it also fails if the stock of a shop in the plan has changed.
-pub fn decode(take facts: Chain, bytes: [u8], keep_plan: Bool = false) -> (Plan, Weeks) {
+pub fn decode(take facts: Chain, bytes: [u8], keep_plan: Bool = false) -> (Plan, Settings) {
   // **Same stock.** A plan never opens on other stock than it remembers, unless that's asked for.
   claim if succeeds and not keep_plan {
     if json.decode_saved<Saved>(bytes) returns written { written.has_same_stock(result.0.chain) }
@@ -123,7 +124,7 @@ pub fn decode(take facts: Chain, bytes: [u8], keep_plan: Bool = false) -> (Plan,
     }
   }
 
-  (current, record.season_weeks)
+  (current, Settings { weeks: record.season_weeks })
 }
 
 fn check_stock(facts: Chain, record: Saved) {

@@ -21,8 +21,9 @@ test "a plan is written by name, and reads back the same" {
   current.give(0, 0, 2)
   current.give(2, 2, 1)
   current.send(Transfer { from: 1, to: 2, size: 1, pieces: 3 })
-  expect encode(current, 5) == json.pretty(written) + "\n"
-  expect decode(small_chain(), encode(current, 5)) == (current, 5)
+  settings = Settings { weeks: 5 }
+  expect encode(current, settings) == json.pretty(written) + "\n"
+  expect decode(small_chain(), encode(current, settings)) == (current, settings)
 }
 
 test "a plan follows its shops when the files are reordered" {

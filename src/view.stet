@@ -72,7 +72,7 @@ fn reading_page(edit state: App, title: Str, lines: [Text]) {
 fn grid_page(edit state: App) {
   ui.canvas((edit frame) => grid.draw(edit frame, state))
   legend()
-  ui.label(" {wording.cell(state.plan, state.weeks, state.shop, state.item)}")
+  ui.label(" {wording.cell(state.plan, state.settings.weeks, state.shop, state.item)}")
   suggestion_line(state, :any_shop, "a", "Next")
   suggestion_line(state, :this_shop, "s", "This shop")
   notice_line(state)
@@ -120,7 +120,7 @@ fn action_for(key: Key) -> Action? {
 fn suggestion_line(state: App, scope: Scope, key: Str, title: Str) {
   proposal = match state.suggestion(scope) {
     [] => Run { text: "nothing to suggest", style: muted }
-    changes => Run { text: wording.suggestion(state.plan, state.weeks, changes) }
+    changes => Run { text: wording.suggestion(state.plan, state.settings.weeks, changes) }
   }
 
   key_run = Run { text: " {key} ", style: Style { color: :green, bold: true } }
@@ -158,7 +158,10 @@ fn title_bar(state: App) {
   ui.row(style: style, () => {
     ui.label(" Size run", style: Style { ..style, bold: true })
     ui.spacer()
-    ui.label("{sales}   {state.weeks.with_noun("week", "weeks")} of season left ", style: style)
+    ui.label(
+      "{sales}   {state.settings.weeks.with_noun("week", "weeks")} of season left ",
+      style: style,
+    )
   })
 }
 

@@ -4,6 +4,7 @@ import ./picking
 import ./plan { Plan }
 import ./inputs { Files }
 import ./samples { Branch, chain_of, chain_with, parcel_files, small_chain, small_files }
+import ./settings { Settings }
 
 const down = "\x1b[B"
 const right = "\x1b[C"
@@ -12,7 +13,7 @@ const escape = "\x1b"
 const backspace = "\x7f"
 const end = "\x1b[F"
 
-fn small_app() -> App { App { plan: Plan.new(small_chain()), weeks: 8 } }
+fn small_app() -> App { App { plan: Plan.new(small_chain()) } }
 
 fn render(edit session: ui.Session, edit state: App) -> Frame {
   session.render((edit provider) => with ui.View = edit provider { show(edit state) })
@@ -154,7 +155,7 @@ test "a suggested loose piece says why it's needed" {
   )
   branch = Branch { stock: [9, stock, 9], display: [2; 3], weekly: [1, 3, 1] }
   current = Plan.new(chain_with([branch], loose: [0, 1, 0]))
-  var state = App { plan: current, weeks: 8 }, session = ui.Session.new((80, 24))
+  var state = App { plan: current }, session = ui.Session.new((80, 24))
   expect render(edit session, edit state).text().contains("1 loose M to Shop 0 ({reason})")
 }
 
@@ -191,7 +192,8 @@ test "the largest counts are shown in full" {
   most = 1_000_000
   branch = Branch { stock: [1_000_000; 3], weekly: [1_000_000; 3] }
   facts = chain_with([branch], [([1_000_000; 3], 1_000_000)])
-  var state = App { plan: Plan.new(facts), weeks: 52 }, session = ui.Session.new((120, 24))
+  var state = App { plan: Plan.new(facts), settings: Settings { weeks: 52 } }
+  var session = ui.Session.new((120, 24))
   session.send_keys("a{most}\r")
   expect render(edit session, edit state).text().contains(" 1000001000000 >99+")
 }
@@ -212,7 +214,7 @@ test "any delivery that's accepted can all go to the slowest seller, and be draw
     return
   }
 
-  var state = App { plan: Plan.new(facts), weeks: 52, item: kinds }
+  var state = App { plan: Plan.new(facts), settings: Settings { weeks: 52 }, item: kinds }
   for item in 0..kinds { state.plan.give(0, item, 1_000_000) }
   stock = kinds * 1_000_000_000_000 + 1_000_000
   expect grid_text(state, (80, 24)).contains(" {stock} >99+")
@@ -221,7 +223,7 @@ test "any delivery that's accepted can all go to the slowest seller, and be draw
 
 test "one narrow column of packs has room for its title" {
   delivery = "pack,packs,S,M,L\nA,1,1,1,1"
-  var state = App { plan: Plan.new(chain_of(Files { ..small_files(), delivery })), weeks: 8 }
+  var state = App { plan: Plan.new(chain_of(Files { ..small_files(), delivery })) }
   var session = ui.Session.new((80, 24))
   expect render(edit session, edit state).text().contains("Packs│")
 }
@@ -244,14 +246,14 @@ fn grid_text(state: App, size: (Int, Int)) -> Text {
 test "shops whose long names begin alike can be told apart" {
   upper = renamed(small_files(), "Leeds", "Manchester Trafford Centre Upper Mall")
   files = renamed(upper, "York", "Manchester Trafford Centre Lower Mall")
-  text = grid_text(App { plan: Plan.new(chain_of(files)), weeks: 8 }, (each(80, 200), 24))
+  text = grid_text(App { plan: Plan.new(chain_of(files)) }, (each(80, 200), 24))
   expect text.contains("Upper Mall") and text.contains("Lower Mall")
 }
 
 test "a window that's wide enough shows any shop's, pack's or size's name whole" (length: u8) {
   name = "Name" + "x".repeat(length)
   files = renamed(small_files(), each("York", "Core", "M"), name)
-  state = App { plan: Plan.new(chain_of(files)), weeks: 8 }
+  state = App { plan: Plan.new(chain_of(files)) }
   expect grid_text(state, (max(4 * name.size, 80), 24)).contains(name)
 }
 
@@ -259,7 +261,7 @@ test "no long name pushes the end of a number off a narrow screen" {
   delivery = "pack,packs,S,M,L\nCore,1234,1,1,1\nloose,,0,1234,0"
   (name, item) = each(("Core", Size(0)), ("M", 2), ("Leeds", 0))
   files = renamed(Files { ..small_files(), delivery }, name, "Winter jacket assortment A")
-  var state = App { plan: Plan.new(chain_of(files)), weeks: 8, item }
+  var state = App { plan: Plan.new(chain_of(files)), item }
   state.plan.give(0, item, 123)
   text = grid_text(state, (each(28, 20, 24, 32, 40), 14))
   expect text.contains(" 1111") and text.contains(" 123")
@@ -281,7 +283,7 @@ test "a window of 11 rows asks for more, and its keys change nothing" {
     sales: demo_file("sales.csv"),
   }
 
-  var state = App { plan: Plan.new(chain_of(files)), weeks: 8 }, session = ui.Session.new((80, 11))
+  var state = App { plan: Plan.new(chain_of(files)) }, session = ui.Session.new((80, 11))
   session.send_keys("+A")
   expect render(edit session, edit state).text().contains(too_short)
 
@@ -336,7 +338,7 @@ test "q quits a short window, and enters a number that was being typed if it can
 }
 
 fn parcels_after(keys: Str, files: Files = parcel_files()) -> App {
-  var state = App { plan: Plan.new(chain_of(files)), weeks: 8 }, session = ui.Session.new((80, 24))
+  var state = App { plan: Plan.new(chain_of(files)) }, session = ui.Session.new((80, 24))
   session.send_keys(keys, uses_alt: false)
   _ = render(edit session, edit state)
   state
