@@ -3,7 +3,7 @@
 import ./needs { Weeks }
 import ./picking
 import ./plan { Change, Plan, Transfer }
-import ./settings { Settings }
+import ./settings { MinimumParcel, Settings }
 import ./suggest
 import ./wording
 
@@ -57,6 +57,7 @@ pub type Action =
   | undo
   | redo
   | change_season(Int)
+  | change_minimum(Int)
   | show_lists
   | show_help
   | show_grid
@@ -88,6 +89,9 @@ pub fn App.act(edit self, action: Action) {
     :redo => @redo()
     :change_season(step) => if Weeks.of(@settings.weeks + step) is some(weeks) {
       @settings.weeks = weeks
+    }
+    :change_minimum(step) => if MinimumParcel.of(@settings.minimum_parcel + step) is some(pieces) {
+      @settings.minimum_parcel = pieces
     }
     :show_lists => @page = :lists(Frozen.of(picking.lists(@plan).lines().map(line => copy line)))
     :show_help => @page = :help
@@ -132,7 +136,7 @@ pub fn App.suggestion(self, scope: Scope) -> List<Change> {
     :this_shop => [@shop]
   }
 
-  suggest.next(@plan, @settings.weeks, shops)
+  suggest.next(@plan, @settings, shops)
 }
 
 // The cursor goes to the cell that changed, so that the user sees the effect.

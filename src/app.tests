@@ -24,6 +24,7 @@ table Press | action: Action {
   undo      | :undo
   redo      | :redo
   shorter   | :change_season(-7)
+  fewer     | :change_minimum(3)
 }
 
 fn after(presses: [Press]) -> App {

@@ -2,11 +2,11 @@ Keys
   arrows, h j k l   move, as do Tab, Home, End, Page Up and Page Down
   0-9               type a number. Enter or a move enters it, Esc drops it
   + -  Delete       one more, one fewer, none
-  a  s              accept the next suggestion, or the one for this shop
-  A                 accept suggestions until there are no more
+  a  s  A           accept the next suggestion, this shop's, or every one
   x                 cancel the transfers in this cell
   u  r              undo, redo
   <  >              shorten or lengthen what's left of the season
+  [  ]              lower or raise the minimum parcel for a top-up
   p                 read the picking lists
   q                 quit. The plan is saved as you go
 

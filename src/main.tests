@@ -7,7 +7,7 @@ import server/scenarios {
 }
 import ./inputs { Files }
 import ./picker
-import ./samples { small_figures, small_files }
+import ./samples { parcel_files, small_figures, small_files }
 
 fn with_delivery(inputs: Files = small_files(), scene: fn()) {
   files: [(Str, [u8])] = [
@@ -373,5 +373,15 @@ test "q and Ctrl-C still work in a short window, and Ctrl-Z doesn't" with scenar
     press(process, "", "Make the window at least 12 rows tall")
     process.type_text("+\x1a{key}")
     expect process.wait_for_exit(1s) == code and saved_plan().contains(two_core_packs)
+  })
+}
+
+test "a new minimum parcel is saved, even if nothing else has changed" with scenarios {
+  with_delivery(parcel_files(), () => {
+    process = start()
+    _ = tasks.sleep(1s)
+    press(process, "]]]]", "nothing to suggest")
+    quit(process)
+    press(start(), "", "0 parcels, minimum 5")
   })
 }

@@ -2,7 +2,7 @@
 // and shares no code with the program.
 import ./plan { Plan, Transfer }
 
-pub data Model { current: read Plan, season: Int }
+pub data Model { current: read Plan, season: Int, minimum: Int }
 
 fn Model.shops(self) -> List<Size> { List.filled_by(@current.chain.shops.size, shop => shop) }
 fn Model.sizes(self) -> List<Size> { List.filled_by(@current.chain.sizes.size, size => size) }
@@ -71,7 +71,7 @@ fn Model.display_choices(self, shops: [Size], to: Size, size: Size) -> List<Choi
 fn Model.top_up_choice(self, from: Size, to: Size) -> Choice? {
   transfers = @top_up(from, to)
   pieces = transfers.sum(each => each.pieces)
-  if pieces == 0 { return none }
+  if pieces == 0 or (pieces < @minimum and not @has_parcel(from, to)) { return none }
   over = transfers.sum(each => -@lacks(from, each.size, @season))
   Choice { rank: [Int(@has_parcel(from, to)), pieces, -to, over, -from], transfers }
 }

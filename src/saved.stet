@@ -5,7 +5,7 @@ import unicode
 import ./chain { Chain }
 import ./needs { Weeks }
 import ./plan { Plan, Transfer }
-import ./settings { Settings }
+import ./settings { MinimumParcel, Settings }
 import ./sheet { Problem }
 import ./stocktake { Difference, Stocktake }
 import ./wording
@@ -21,8 +21,9 @@ data Saved {
   packs: List<SavedPacks>,
   loose: List<SavedLoose>,
   transfers: List<SavedTransfer>,
-  // What each shop in the plan had when it was saved. Older files don't have this.
+  // What each shop in the plan had when it was saved. Older files lack this and what follows.
   stock: List<Stocktake> = [],
+  minimum_parcel: MinimumParcel = 1,
 }
 
 Saved is Json { is_saved = true }
@@ -58,7 +59,14 @@ fn Saved.shop_keys(self) -> Set<Text> {
 
 pub fn encode(current: Plan, settings: Settings) -> Text {
   facts = current.chain
-  var record = Saved { season_weeks: settings.weeks, packs: [], loose: [], transfers: [] }
+  var record = Saved {
+    season_weeks: settings.weeks,
+    packs: [],
+    loose: [],
+    transfers: [],
+    minimum_parcel: settings.minimum_parcel,
+  }
+
   for at, shop in facts.shops {
     for column, item in facts.items {
       count = Positive.of(current.given[column][at]) else continue
@@ -124,7 +132,7 @@ pub fn decode(take facts: Chain, bytes: [u8], keep_plan: Bool = false) -> (Plan,
     }
   }
 
-  (current, Settings { weeks: record.season_weeks })
+  (current, Settings { weeks: record.season_weeks, minimum_parcel: record.minimum_parcel })
 }
 
 fn check_stock(facts: Chain, record: Saved) {

@@ -6,7 +6,7 @@ const written = `{"season_weeks":5,"packs":[{"shop":"Leeds","pack":"Core","count
   + `"transfers":[{"from":"York","to":"Bath","size":"M","pieces":3}],`
   + `"stock":[{"shop":"Leeds","counts":{"S":3,"M":0,"L":2}},`
   + `{"shop":"York","counts":{"S":1,"M":12,"L":5}},`
-  + `{"shop":"Bath","counts":{"S":1,"M":0,"L":1}}]}`
+  + `{"shop":"Bath","counts":{"S":1,"M":0,"L":1}}],"minimum_parcel":4}`
 
 fn complaint(text: Str) -> Text {
   _ = decode(small_chain(), text) catch e {
@@ -21,7 +21,7 @@ test "a plan is written by name, and reads back the same" {
   current.give(0, 0, 2)
   current.give(2, 2, 1)
   current.send(Transfer { from: 1, to: 2, size: 1, pieces: 3 })
-  settings = Settings { weeks: 5 }
+  settings = Settings { weeks: 5, minimum_parcel: 4 }
   expect encode(current, settings) == json.pretty(written) + "\n"
   expect decode(small_chain(), encode(current, settings)) == (current, settings)
 }
@@ -74,6 +74,8 @@ test "a damaged plan, or one with a field that a save would drop, is refused" {
     "\{}",
     written.replace(`"count":2`, `"count":-1`),
     written.replace(":5,", ":0,"),
+    written.replace(":4}", ":0}"),
+    written.replace(":4}", ":21}"),
     written.replace(":5,", `:5,"note":"urgent",`),
     written.replace(":5,", `:5,"packs":[],`),
     written.replace(`"count":2`, `"count":2,"note":"urgent"`),

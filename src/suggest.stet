@@ -4,18 +4,19 @@
 import ./needs { Level, Need, Weeks, lacking }
 import ./plan { Change, Plan, Route, Transfer }
 import ./sales { Count }
+import ./settings { Settings }
 import ./supply { Supply, can_send, sendable, surplus }
 
 // Returns the most useful step for any of `shops`, which is empty if nothing would help them. It's
 // one change, or a top-up's change for each of its sizes.
-pub fn next(current: Plan, weeks: Weeks, shops: [Size]) -> List<Change> {
+pub fn next(current: Plan, settings: Settings, shops: [Size]) -> List<Change> {
   require every shop in shops { shop < current.chain.shops.size }
 
   // **In stock.** The plan won't refuse it, so a pack or a loose piece is in the warehouse.
   claim every change in result { current.allows(change) }
 
   // **Needed.** It goes to one of `shops`, and that shop needs it.
-  claim every change in result { is_useful(current, weeks, shops, change) }
+  claim every change in result { is_useful(current, settings.weeks, shops, change) }
 
   // **Full display.** The sender keeps its minimum display and its middle sizes, even if nothing
   // that it's waiting for ever arrives.
@@ -27,7 +28,8 @@ pub fn next(current: Plan, weeks: Weeks, shops: [Size]) -> List<Change> {
   // some other shop could send a piece without running low.
   claim every change in result {
     if change is :send(transfer) {
-      spares_sender(current, weeks, transfer) and runs_low_last(current, weeks, transfer)
+      spares_sender(current, settings.weeks, transfer)
+        and runs_low_last(current, settings.weeks, transfer)
     }
   }
 
@@ -39,35 +41,39 @@ pub fn next(current: Plan, weeks: Weeks, shops: [Size]) -> List<Change> {
   // running low, and only then to the season's needs.
   claim every change in result {
     puts_short_first(current, shops, change, 0)
-      and puts_short_first(current, shops, change, min(weeks, 2))
+      and puts_short_first(current, shops, change, min(settings.weeks, 2))
   }
 
   // **Nobody left low.** A shelf that isn't running low gets no loose piece while one of `shops` is
   // running low in that size.
-  claim every change in result { passes_no_low_shelf(current, weeks, shops, change) }
+  claim every change in result { passes_no_low_shelf(current, settings.weeks, shops, change) }
 
   // **Nothing missed.** It only gives up when no pack, loose piece or transfer would help.
   claim if result.is_empty() {
     every shop in shops {
       every item in 0..current.chain.items.size {
-        current.left[item] == 0 or not wants(current, weeks, shop, item)
+        current.left[item] == 0 or not wants(current, settings.weeks, shop, item)
       }
     }
   }
 
-  claim if result.is_empty() {
-    no_transfer_helps(current, shops, 0) and no_transfer_helps(current, shops, min(weeks, 2))
+  claim if result.is_empty() { no_transfer_helps(current, shops, 0) }
+  claim if result.is_empty() and settings.minimum_parcel == 1 {
+    no_transfer_helps(current, shops, min(settings.weeks, 2))
   }
 
-  if best_pack(current, weeks, shops) is some(change) { return [change] }
+  if best_pack(current, settings.weeks, shops) is some(change) { return [change] }
   for level in Level.all {
-    if best_loose(current, weeks, shops, level) is some(change) { return [change] }
+    if best_loose(current, settings.weeks, shops, level) is some(change) { return [change] }
   }
 
   // A transfer costs a parcel, so it only makes up a display or the next two weeks.
-  stocks = Supply.new(current, weeks)
-  if best_for_display(current, weeks, stocks, shops) is some(transfer) { return [:send(transfer)] }
-  route = stocks.best_route(current, weeks, shops) else return []
+  stocks = Supply.new(current, settings.weeks)
+  if best_for_display(current, settings.weeks, stocks, shops) is some(transfer) {
+    return [:send(transfer)]
+  }
+
+  route = stocks.best_route(current, settings, shops) else return []
   stocks.top_up(route).map(transfer => Change.send(transfer))
 }
 

@@ -7,6 +7,7 @@ import ./samples { Branch, chain_of, chain_with }
 import ./wording
 
 const season = 8
+const usual = Settings { weeks: season }
 
 fn every_shop(current: Plan) -> List<Size> {
   List.filled_by(current.chain.shops.size, shop => shop)
@@ -14,13 +15,13 @@ fn every_shop(current: Plan) -> List<Size> {
 
 fn first_suggestion(facts: Chain) -> List<Change> {
   current = Plan.new(facts)
-  next(current, season, every_shop(current))
+  next(current, usual, every_shop(current))
 }
 
 fn after_all_suggestions(facts: Chain) -> Plan {
   var current = Plan.new(facts)
   loop {
-    changes = next(current, season, every_shop(current))
+    changes = next(current, usual, every_shop(current))
     if changes.is_empty() { return current }
     for change in changes { current.apply(change) }
   }
@@ -97,7 +98,7 @@ test "a loose piece goes to a shelf that's running low before one that lacks mor
   }
 
   current = Plan.new(chain_of(files))
-  expect wording.suggestion(current, 3, next(current, 3, every_shop(current)))
+  expect wording.suggestion(current, 3, next(current, Settings { weeks: 3 }, every_shop(current)))
     == "1 loose M to Birch (running low)"
 }
 
@@ -113,8 +114,8 @@ test "a loose piece goes to a missing middle size first, and then to the empties
 test "ties go to the earlier shop, unless another is asked about" {
   current =
     Plan.new(chain_with([Branch { stock: [1; 3] }, Branch { stock: [1; 3] }], [([1, 1, 1], 1)]))
-  expect next(current, season, [0, 1]) == [:give(0, 0, 1)]
-  expect next(current, season, [1]) == [:give(1, 0, 1)]
+  expect next(current, usual, [0, 1]) == [:give(0, 0, 1)]
+  expect next(current, usual, [1]) == [:give(1, 0, 1)]
 }
 
 fn mediums(from: Size, to: Size, pieces: Size) -> Transfer {
@@ -176,9 +177,9 @@ test "taking back a sender's pack doesn't leave it without a middle size" {
   sender = Branch { stock: [2, 3, 2], display: [0; 3], weekly: [0; 3] }
   var current = Plan.new(chain_with([needy, sender], [([0, 1, 0], 1)]))
   current.give(1, 0, 1)
-  expect next(current, season, [0]) == [:send(mediums(1, 0, 2))]
+  expect next(current, usual, [0]) == [:send(mediums(1, 0, 2))]
   current.send(mediums(1, 0, 2))
-  expect next(current, season, [0]) == []
+  expect next(current, usual, [0]) == []
 
   current.give(1, 0, -1)
   expect current.stock[1] == [2, 1]
@@ -275,7 +276,7 @@ test "a display is made up by a shop that has a parcel on the way, unless that w
   ]
   var current = Plan.new(chain_with(branches))
   current.send(Transfer { from: 1, to: 0, size: 0, pieces: 1 })
-  expect next(current, season, [0]) == [:send(mediums(sender, 0, 1))]
+  expect next(current, usual, [0]) == [:send(mediums(sender, 0, 1))]
 }
 
 fn draw(edit rng: random.Rng, choices: [Count]) -> [Count; 3] {
@@ -302,15 +303,16 @@ fn random_chain(edit rng: random.Rng, shops: Size) -> Chain {
 test "each suggested transfer is the one that a plain model picks" (seed: u64) {
   var rng = random.new(seed)
   var current = Plan.new(random_chain(edit rng, 7))
-  weeks: Weeks = 1 + rng.below(4)
+  settings = Settings { weeks: 1 + rng.below(4), minimum_parcel: 1 + rng.below(5) }
   loop {
     for shops in [every_shop(current), [rng.below(7)]] {
-      changes = next(current, weeks, shops)
+      changes = next(current, settings, shops)
       if changes is [:give(_, _, _)] { continue }
-      expect changes == Model { current, season: weeks }.next(shops).map(each => Change.send(each))
+      plain = Model { current, season: settings.weeks, minimum: settings.minimum_parcel }
+      expect changes == plain.next(shops).map(each => Change.send(each))
     }
 
-    changes = next(current, weeks, every_shop(current))
+    changes = next(current, settings, every_shop(current))
     if changes.is_empty() { break }
     for change in changes { current.apply(change) }
   }

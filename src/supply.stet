@@ -2,6 +2,7 @@
 // lesser of what the receiver lacks for two weeks and what the sender has beyond its own two weeks.
 import ./needs { Level, Weeks, lacking }
 import ./plan { Plan, Route, Transfer }
+import ./settings { Settings }
 
 // What's left of today's stock, beyond the minimum display and the last piece of a middle size.
 pub spec fn sendable(current: Plan, shop: Int, size: Int) -> Int {
@@ -76,19 +77,20 @@ pub fn Supply.top_up(self, route: Route) -> List<Transfer> {
 }
 
 // Returns the route of the best top-up for any of `shops`. One that joins a planned parcel costs
-// nothing more to send, so it comes first.
-pub fn Supply.best_route(self, current: Plan, weeks: Weeks, shops: [Size]) -> Route? {
+// nothing more to send, so it comes first, however small it is.
+pub fn Supply.best_route(self, current: Plan, settings: Settings, shops: [Size]) -> Route? {
   planned = current.transfers.map(each => each.route()).filter(route => shops.has(route.to))
   routes = shops.flat_map(to => routes_to(current, to))
-  @best_of(current, weeks, planned) else @best_of(current, weeks, routes)
+  @best_of(current, settings.weeks, planned, 1)
+    else @best_of(current, settings.weeks, routes, settings.minimum_parcel)
 }
 
 fn routes_to(current: Plan, to: Size) -> List<Route> {
   List.filled_by(current.chain.shops.size, from => Route { from, to })
 }
 
-fn Supply.best_of(self, current: Plan, weeks: Weeks, routes: [Route]) -> Route? {
-  routes.filter(route => @total(route) > 0).max_by(route => {
+fn Supply.best_of(self, current: Plan, weeks: Weeks, routes: [Route], minimum: Size) -> Route? {
+  routes.filter(route => @total(route) >= minimum).max_by(route => {
     left_over = @top_up(route).sum(each => {
       -needs.need(current, weeks, route.from, each.size).shortfall(:season)
     })

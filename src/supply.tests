@@ -5,7 +5,9 @@ fn best(branches: [Branch], planned: [Transfer] = []) -> (Size, Size)? {
   var current = Plan.new(chain_with(branches))
   for transfer in planned { current.send(transfer) }
   shops: List<Size> = List.filled_by(branches.size, shop => shop)
-  Supply.new(current, 8).best_route(current, 8, shops).map(route => (route.from, route.to))
+  Supply.new(current, 8)
+    .best_route(current, Settings {}, shops)
+    .map(route => (route.from, route.to))
 }
 
 test "a top-up has the lesser of what's lacking and what's spare, in each size" {

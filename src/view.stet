@@ -13,24 +13,28 @@ const page_of_shops = 10
 const muted = Style { dim: true }
 const warning = Style { color: :red, bold: true }
 
+const grid_keys: List<Text> = [
+  "0-9 + - allocate", "A accept all", "u undo", "p picking lists", "? help", "q quit",
+]
+
 const help_text: [u8] = embed "help.txt"
 const help_lines: List<Text> = help_text.utf8_lossy().lines().map(line => copy line)
 
 // This runs again after every key or timer, so change the state only inside a handler.
 pub fn show(edit state: App) {
-  ui.with_size((_, rows) => {
+  ui.with_size((columns, rows) => {
     // The page is covered and not left out, since a list that isn't drawn forgets its scrolling.
-    current_page(edit state)
+    current_page(edit state, columns)
     if rows < min_rows { ask_for_rows(edit state) }
   })
 
   if state.is_finished { ui.quit() }
 }
 
-fn current_page(edit state: App) {
+fn current_page(edit state: App, columns: Size) {
   title_bar(state)
   match copy state.page {
-    :grid => grid_page(edit state)
+    :grid => grid_page(edit state, columns)
     :lists(lines) =>
       reading_page(edit state, "Picking lists, saved as picking-lists.txt", lines.value)
     :help => reading_page(edit state, "Help", help_lines)
@@ -69,14 +73,14 @@ fn reading_page(edit state: App, title: Str, lines: [Text]) {
   if ui.is_pressed(:char('q')) { state.act(:quit) }
 }
 
-fn grid_page(edit state: App) {
+fn grid_page(edit state: App, columns: Size) {
   ui.canvas((edit frame) => grid.draw(edit frame, state))
   legend()
   ui.label(" {wording.cell(state.plan, state.settings.weeks, state.shop, state.item)}")
   suggestion_line(state, :any_shop, "a", "Next")
   suggestion_line(state, :this_shop, "s", "This shop")
   notice_line(state)
-  last_line(state, "0-9 + - allocate   A accept all   u undo   p picking lists   ? help   q quit")
+  last_line(state, parcels_and_keys(state, columns))
 
   ui.on_event(event => {
     :key(key, :plain) = event else return false
@@ -110,6 +114,8 @@ fn action_for(key: Key) -> Action? {
     :char('r') => :redo
     :char('<') => :change_season(-1)
     :char('>') => :change_season(1)
+    :char('[') => :change_minimum(-1)
+    :char(']') => :change_minimum(1)
     :char('p') => :show_lists
     :char('?') => :show_help
     :char('q') => :quit
@@ -141,6 +147,19 @@ fn notice_line(state: App) {
   }
 }
 
+fn parcels(state: App) -> Text {
+  count = state.plan.parcel_count()
+  noun = if count == 1 { "parcel" } else { "parcels" }
+  "{count} {noun}, minimum {state.settings.minimum_parcel}"
+}
+
+// The first keys are left out if there's no room for them.
+fn parcels_and_keys(state: App, columns: Size) -> Text {
+  var parts: List<Text> = [parcels(state)] + grid_keys
+  while parts.size > 1 and parts.join("   ").size >= columns { parts.remove(1) }
+  parts.join("   ")
+}
+
 fn last_line(state: App, keys: Str) {
   match state.save_failure {
     some(reason) => ui.label(" Not saved: {reason}", style: warning)
@@ -154,12 +173,14 @@ fn title_bar(state: App) {
     none => "No sales yet"
   }
 
+  // A failed save needs all of the last line, so the parcels move up here.
+  note = if state.save_failure is none { sales } else { parcels(state) }
   style = Style { reverse: true }
   ui.row(style: style, () => {
     ui.label(" Size run", style: Style { ..style, bold: true })
     ui.spacer()
     ui.label(
-      "{sales}   {state.settings.weeks.with_noun("week", "weeks")} of season left ",
+      "{note}   {state.settings.weeks.with_noun("week", "weeks")} of season left ",
       style: style,
     )
   })

@@ -384,3 +384,37 @@ test "a gap is filled by the shop with the largest top-up, which then joins that
   expect parcels_after("a", files).suggests("1 S, 1 M, 1 L from Cedar to Ash (running low)")
   expect parcels_after("A", files).shows("Planned 3 changes.")
 }
+
+test "the screen counts parcels, and not their lines" {
+  expect parcels_after("").shows(" 0 parcels, minimum 1 ")
+  expect parcels_after("a").shows(" 1 parcel, minimum 1 ")
+  expect parcels_after("A]]", parcel_files(ash: "1,0,1")).shows(" 2 parcels, minimum 3 ")
+}
+
+test "the parcels stay on the screen when a save has failed" {
+  reason = "x".repeat(68)
+  state = App { ..parcels_after("a"), save_failure: reason }
+  expect state.shows("1 parcel, minimum 1") and state.shows("Not saved: {reason}")
+}
+
+test "a top-up below the minimum doesn't start a parcel" {
+  expect parcels_after("]]]").suggests(cedars_top_up)
+  state = parcels_after("]]]]asA")
+  expect state.suggests("nothing to suggest") and state.shows("0 parcels, minimum 5")
+}
+
+test "the minimum holds up neither a display nor a top-up that joins a parcel" {
+  (files, up, back) = (parcel_files(ash: "1,0,1"), "]".repeat(20), "[".repeat(20))
+  expect parcels_after(up, files).shows("minimum 20")
+  expect parcels_after(up, files).suggests("1 M from Cedar to Ash (fills a gap)")
+  expect parcels_after("{up}a", files).suggests("1 S, 1 M, 1 L from Cedar to Ash (running low)")
+  expect parcels_after("{up}aa", files).suggests("nothing to suggest")
+  expect parcels_after("{up}aa{back}", files).shows("minimum 1 ")
+  expect parcels_after("{up}aa{back}", files).suggests("1 M from Birch to Ash (running low)")
+}
+
+test "the minimum leaves planned transfers alone, and isn't undone" {
+  expect parcels_after("a]]]]").plan == parcels_after("a").plan
+  expect parcels_after("a]]]]u").shows("0 parcels, minimum 5")
+  expect parcels_after("au]]]]r").shows("1 parcel, minimum 5")
+}
