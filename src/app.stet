@@ -2,7 +2,7 @@
 // files.
 import ./needs { Weeks }
 import ./picking
-import ./plan { Change, Plan, Transfer }
+import ./plan { Change, Plan, Route, Transfer }
 import ./settings { MinimumParcel, Settings }
 import ./suggest
 import ./wording
@@ -28,6 +28,8 @@ pub data App {
   // The cursor's row and column.
   shop: Size = 0,
   item: Size = 0,
+  // While there's a sender, typing sets what it sends to the cursor's shop.
+  sender: Size? = none,
   // The digits that have been typed into the cursor's cell, but not entered yet.
   typed: Text = "",
   notice: Notice? = none,
@@ -54,6 +56,7 @@ pub type Action =
   | accept(Scope)
   | accept_all
   | cancel_transfers
+  | toggle_sending
   | undo
   | redo
   | change_season(Int)
@@ -73,18 +76,19 @@ pub fn App.act(edit self, action: Action) {
   if @notice is some(:refused(_)) { return }
 
   match action {
-    :type_digit(digit) => if @typed.size < max_digits { @typed.push_char(digit) }
+    :type_digit(digit) => @type_digit(digit)
     :delete_digit => _ = @typed.pop()
     :discard_digits => @typed.clear()
     :enter => {}
     :move(rows, columns) => @move_cursor(rows, columns)
     :first_column => @item = 0
     :last_column => @item = @plan.chain.items.size - 1
-    :add(count) => @give(count)
-    :clear => @give(-@plan.given[@item][@shop])
+    :add(count) => @set_number(@number() + count)
+    :clear => @set_number(0)
     :accept(scope) => @accept(scope)
     :accept_all => @accept_all()
     :cancel_transfers => @cancel_transfers()
+    :toggle_sending => @sender = if @sender is none { @shop } else { none }
     :undo => @undo()
     :redo => @redo()
     :change_season(step) => if Weeks.of(@settings.weeks + step) is some(weeks) {
@@ -106,10 +110,72 @@ fn App.move_cursor(edit self, rows: Int, columns: Int) {
   @item = (@item + columns).clamp(0, @plan.chain.items.size - 1)
 }
 
+fn App.type_digit(edit self, digit: Char) {
+  if @typing_refusal() is some(reason) { return @refuse(reason) }
+  if @typed.size < max_digits { @typed.push_char(digit) }
+}
+
 fn App.enter_number(edit self) {
   if @typed.is_empty() { return }
   count = replace(edit @typed, "").to_int() else panic("only a few digits can be typed")
-  @give(count - @plan.given[@item][@shop])
+  @set_number(count)
+}
+
+// The route from the sender to the cursor's shop. There's none on the sender's own row.
+pub fn App.route(self) -> Route? {
+  from = try @sender
+  if from == @shop { none } else { Route { from, to: @shop } }
+}
+
+// Says why the cursor's cell takes no number, if it doesn't.
+fn App.typing_refusal(self) -> Text? {
+  if @sender is none { return none }
+  if @route() is none { return "Move to the shop that should get the parcel." }
+  if @plan.chain.loose_size(@item) is none { return "Shops can't send packs. Move to a size." }
+  none
+}
+
+// The transfers of the cursor's size that go by the route.
+fn App.transfers_on_route(self) -> List<Transfer> {
+  route = @route() else return []
+  @plan.parcel(route).filter(each => @plan.chain.loose_item(each.size) == @item)
+}
+
+// The number that typing in the cursor's cell replaces.
+fn App.number(self) -> Int {
+  if @sender is none { return @plan.given[@item][@shop] }
+  @transfers_on_route().sum(each => each.pieces)
+}
+
+fn App.set_number(edit self, count: Int) {
+  if @typing_refusal() is some(reason) { return @refuse(reason) }
+  if @route() is some(route) { @send(route, count) } else { @give(count - @number()) }
+}
+
+// Makes `pieces` the total of the cursor's size that goes by the route, as one transfer.
+fn App.send(edit self, route: Route, pieces: Int) {
+  Route { from, to } = route
+  size = @plan.chain.loose_size(@item) else panic("a pack's cell was refused")
+  (sender, size_name) = (@plan.chain.shops[from].name, @plan.chain.sizes[size])
+  planned = @number()
+  most = planned + @plan.spare(from, size)
+  if pieces > most {
+    return @refuse("{sender} can spare only {most} {size_name}.")
+  }
+
+  if pieces < 0 {
+    return @refuse("{sender} sends no {size_name} to this shop.")
+  }
+
+  if pieces == planned { return }
+
+  var changes = @transfers_on_route().map(transfer => Change.cancel(transfer))
+  if pieces > 0 { changes.push(:send(Transfer { from, to, size, pieces })) }
+  for change in changes { @apply(change) }
+
+  difference = Transfer { from, to, size, pieces: (pieces - planned).abs() }
+  effect: Change = if pieces > planned { :send(difference) } else { :cancel(difference) }
+  @remember(changes, wording.change(@plan.chain, effect))
 }
 
 // Changes the cursor's cell by `count`.
@@ -208,7 +274,8 @@ fn App.redo(edit self) {
   @past.push(step)
 }
 
-// That this doesn't panic is proved for suggestions, and tested for undo, redo and canceling.
+// That this doesn't panic is proved for suggestions, and tested for undo, redo, typing and
+// canceling.
 fn App.apply(edit self, change: Change) {
   @plan.apply(change) catch _ { panic("the change was worked out from this very plan") }
 }

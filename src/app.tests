@@ -21,6 +21,7 @@ table Press | action: Action {
   here      | :accept(:this_shop)
   the_rest  | :accept_all
   cancel    | :cancel_transfers
+  sending   | :toggle_sending
   undo      | :undo
   redo      | :redo
   shorter   | :change_season(-7)

@@ -3,12 +3,12 @@ Keys
   0-9               type a number. Enter or a move enters it, Esc drops it
   + -  Delete       one more, one fewer, none
   a  s  A           accept the next suggestion, this shop's, or every one
+  t                 start or stop sending from here. Type in another row
   x                 cancel the transfers in this cell
   u  r              undo, redo
   <  >              shorten or lengthen what's left of the season
   [  ]              lower or raise the minimum parcel for a top-up
-  p                 read the picking lists
-  q                 quit. The plan is saved as you go
+  p  q              picking lists, quit. The plan is saved as you go
 
 The grid
   The Warehouse line has the packs and loose pieces that are left to give.

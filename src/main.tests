@@ -385,3 +385,19 @@ test "a new minimum parcel is saved, even if nothing else has changed" with scen
     press(start(), "", "0 parcels, minimum 5")
   })
 }
+
+test "a plan from before parcels opens with minimum 1, and can be changed by hand" with scenarios {
+  earlier = `{"season_weeks":8,"packs":[],"loose":[],`
+    + `"transfers":[{"from":"Birch","to":"Ash","size":"M","pieces":2}],`
+    + `"stock":[{"shop":"Ash","counts":{"S":1,"M":1,"L":1}},`
+    + `{"shop":"Birch","counts":{"S":1,"M":9,"L":1}}]}`
+  with_delivery(parcel_files(), () => {
+    write_file("d/plan.json", earlier)
+    process = start()
+    press(process, "", "1 parcel, minimum 1")
+    press(process, "", "Next:      1 S, 1 L from Cedar to Ash (running low)")
+    press(process, "jtkl", "Birch to Ash: 2 M")
+    press(process, "\x1b[3~", "Birch to Ash: nothing")  // Delete
+    press(process, "", "0 parcels")
+  })
+}

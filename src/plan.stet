@@ -212,6 +212,10 @@ pub fn Plan.transfers_at(self, shop: Size, size: Size) -> List<Transfer> {
   @transfers.filter(each => each.size == size and (each.from == shop or each.to == shop))
 }
 
+pub fn Plan.parcel(self, route: Route) -> List<Transfer> {
+  @transfers.filter(each => each.route() == route)
+}
+
 pub fn Plan.parcel_count(self) -> Size { Set.of(@transfers.map(each => each.route())).size }
 
 // Says of each shop whether it has a parcel planned for `to`.

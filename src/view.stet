@@ -17,6 +17,8 @@ const grid_keys: List<Text> = [
   "0-9 + - allocate", "A accept all", "u undo", "p picking lists", "? help", "q quit",
 ]
 
+const sending_keys: List<Text> = ["0-9 + - send", "t stop sending", "? help", "q quit"]
+
 const help_text: [u8] = embed "help.txt"
 const help_lines: List<Text> = help_text.utf8_lossy().lines().map(line => copy line)
 
@@ -75,7 +77,7 @@ fn reading_page(edit state: App, title: Str, lines: [Text]) {
 
 fn grid_page(edit state: App, columns: Size) {
   ui.canvas((edit frame) => grid.draw(edit frame, state))
-  legend()
+  rule(if state.sender is some(from) { sending(state, from) } else { legend() })
   ui.label(" {wording.cell(state.plan, state.settings.weeks, state.shop, state.item)}")
   suggestion_line(state, :any_shop, "a", "Next")
   suggestion_line(state, :this_shop, "s", "This shop")
@@ -110,6 +112,7 @@ fn action_for(key: Key) -> Action? {
     :char('s') => :accept(:this_shop)
     :char('A') => :accept_all
     :char('x') => :cancel_transfers
+    :char('t') => :toggle_sending
     :char('u') => :undo
     :char('r') => :redo
     :char('<') => :change_season(-1)
@@ -155,7 +158,8 @@ fn parcels(state: App) -> Text {
 
 // The first keys are left out if there's no room for them.
 fn parcels_and_keys(state: App, columns: Size) -> Text {
-  var parts: List<Text> = [parcels(state)] + grid_keys
+  var parts: List<Text> = [parcels(state)]
+  parts.extend(if state.sender is none { grid_keys } else { sending_keys })
   while parts.size > 1 and parts.join("   ").size >= columns { parts.remove(1) }
   parts.join("   ")
 }
@@ -193,13 +197,28 @@ table status_meaning(status: Status) -> Str {
   :fine     => "fine"
 }
 
-fn legend() {
-  var runs: List<Run> = [Run { text: "─", style: muted }]
+fn legend() -> List<Run> {
+  var runs = List<Run>()
   for status in [Status.missing, :low, :leftover] {
     text = "{grid.status_mark(status)} {status_meaning(status)}"
     runs.extend([Run { text: "  " }, Run { text, style: grid.status_style(status) }])
   }
 
+  runs
+}
+
+fn sending(state: App, from: Size) -> List<Run> {
+  text = match state.route() {
+    some(route) => wording.parcel(state.plan, route)
+    none => "Sending from {state.plan.chain.shops[from].name}"
+  }
+
+  [Run { text: "  " }, Run { text, style: grid.transfer_style }]
+}
+
+// The line across the screen, below the grid.
+fn rule(caption: [Run]) {
+  runs = [Run { text: "─", style: muted }] + caption
   ui.canvas(height: :fixed(1), (edit frame) => {
     frame.put_row(0, 0, runs)
     frame.append("  " + "─".repeat(frame.columns), muted)

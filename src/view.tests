@@ -418,3 +418,65 @@ test "the minimum leaves planned transfers alone, and isn't undone" {
   expect parcels_after("a]]]]u").shows("0 parcels, minimum 5")
   expect parcels_after("au]]]]r").shows("1 parcel, minimum 5")
 }
+
+const birch_to_ash_m = "jtkl"
+const only_eight = "Birch can spare only 8 M"
+
+test "the screen shows the route from t until the next t" {
+  expect parcels_after("jt").shows("Sending from Birch")
+  expect parcels_after("jtk{escape}").shows("Birch to Ash: nothing")
+  expect parcels_after("jjta").shows("Cedar to Ash: 1 S, 2 M, 1 L")
+  expect parcels_after("atjj").shows("Ash to Cedar: nothing")
+  expect parcels_after("jtkt").screen() == parcels_after("").screen()
+}
+
+test "a typed transfer may take the sender down to its display, and no further" {
+  refused = parcels_after("{birch_to_ash_m}9j")
+  expect refused.shows(only_eight) and refused.shows("Birch to Ash: nothing")
+
+  one = "{birch_to_ash_m}9\r1\r"
+  expect parcels_after(one).shows("Birch to Ash: 1 M")
+  expect parcels_after(one).suggests("1 M from Birch to Ash (running low)")
+  expect parcels_after("{one}8\r").plan.stock[1] == [9, 1, 3]
+  expect parcels_after("{one}8\r+").shows(only_eight)
+  expect parcels_after("{one}8\r+-").shows("Birch to Ash: 7 M")
+  expect parcels_after("{one}8\r+-u").shows("Undid canceling 1 M from Birch to Ash.")
+  expect parcels_after("{one}8\r+-uu").shows("Birch to Ash: 1 M")
+}
+
+test "a typed number counts suggested pieces, and leaves other sizes and routes alone" {
+  files = parcel_files(ash: "1,0,1")
+  state = parcels_after("Ajjtkkl-", files)
+  expect state.shows("Cedar to Ash: 1 S, 1 M, 1 L") and state.plan.stock[1] == [2, 8, 2]
+  expect parcels_after("Ajjtkkl3\r", files).shows("Cedar can spare only 2 M")
+  expect parcels_after("Ajtjl8\r", files).shows("Birch can spare only 7 M")
+
+  // Typing what's there isn't a step.
+  expect parcels_after("Ajjtkkl2\ru", files).shows("0 parcels")
+}
+
+test "needs, unknown rates, last middle pieces and the minimum don't limit a typed transfer" {
+  files = Files {
+    ..parcel_files(),
+    display: "shop,S,M,L\nAsh,0,0,0\nBirch,0,0,0\nCedar,0,0,0",
+    sales: "shop,date,S,M,L",
+  }
+
+  expect parcels_after("]]]tjl+", files).plan.stock[1] == [0, 10, 3]
+}
+
+test "a shop can't send what it's only about to get" {
+  files = Files { ..parcel_files(), delivery: "pack,packs,S,M,L\nloose,,5,0,0" }
+  expect parcels_after("j5tk+", files).shows("Birch can spare only 0 S")
+  state = parcels_after("j5tk+tj-", files)
+  expect state.plan.left[0] == 1 and state.plan.transfers == []
+}
+
+test "while sending, typing is refused in a pack's cell and on the sender's row" {
+  state = app_after(each("+jtk", "+t", "ll+t") + each("1", "0", "+", "-", delete))
+  expect state.notice is some(:refused(_)) and state.typed == "" and state.past.size == 1
+}
+
+test "a route can't carry less than nothing" {
+  expect parcels_after("{birch_to_ash_m}-").shows("Birch sends no M to this shop.")
+}

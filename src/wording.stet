@@ -80,6 +80,13 @@ pub fn route(facts: Chain, way: Route) -> Text {
   "{facts.shops[way.from].name} to {facts.shops[way.to].name}"
 }
 
+// Says what goes by a route, as in "Birch to Ash: 1 S, 2 M".
+pub fn parcel(current: Plan, way: Route) -> Text {
+  transfers = current.parcel(way)
+  pieces = if transfers.is_empty() { "nothing" } else { contents(current.chain, transfers) }
+  "{route(current.chain, way)}: {pieces}"
+}
+
 // Says what a suggestion is, and why it would help.
 pub fn suggestion(current: Plan, weeks: Weeks, steps: [Change]) -> Text {
   reason = match steps[0] {
