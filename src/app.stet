@@ -218,6 +218,7 @@ fn App.accept(edit self, scope: Scope) {
   (@shop, @item) = match changes[0] {
     :give(shop, item, _) => (shop, item)
     :send(transfer) | :cancel(transfer) => (transfer.to, @plan.chain.loose_item(transfer.size))
+    :bar(_) | :lift(_) => panic("bars are never suggested")
   }
 }
 

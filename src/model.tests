@@ -1,6 +1,6 @@
 // A slow, plain version of the rules for suggesting transfers. It only reads the plan's numbers,
 // and shares no code with the program.
-import ./plan { Plan, Transfer }
+import ./plan { Plan, Route, Transfer }
 
 pub data Model { current: read Plan, season: Int, minimum: Int }
 
@@ -28,7 +28,7 @@ fn Model.lacks(self, shop: Size, size: Size, weeks: Int) -> Int {
 // What the sender can give, and still last that many weeks.
 fn Model.gives(self, from: Size, to: Size, size: Size, weeks: Int) -> Int {
   shelf = @current.chain.shops[from].shelves[size]
-  if from == to or shelf.rate is none { return 0 }
+  if from == to or shelf.rate is none or @current.bars.has(Route { from, to }) { return 0 }
   sent = @current.transfers.filter(each => each.from == from and each.size == size)
   today = shelf.stock - sent.sum(each => each.pieces) - @target(from, size, 0)
   max(min(today, -@lacks(from, size, weeks)), 0)
@@ -55,7 +55,10 @@ data Choice { rank: List<Int>, transfers: List<Transfer> }
 fn Model.display_choices(self, shops: [Size], to: Size, size: Size) -> List<Choice> {
   if @lacks(to, size, 0) <= 0 { return [] }
   kept = if @senders(to, size, @soon()).is_empty() { 0 } else { @soon() }
-  has_other_gap = shops.any(other => other != to and @is_gap(other, size))
+  has_other_gap = shops.any(other => {
+    other != to and @is_gap(other, size) and not @senders(other, size, 0).is_empty()
+  })
+
   wanted = if has_other_gap { 1 } else { @lacks(to, size, 0) }
   emptiness = @lacks(to, size, @season) * 1000 / @target(to, size, @season)
   shelf_rank: List<Int> = [Int(@is_gap(to, size)), emptiness, -to, -size]

@@ -20,6 +20,8 @@ pub type Plan {
   // `stock[size][shop]` is how many pieces the shop has once the plan has been carried out.
   pub readonly stock: List<List<Size>>,
   pub readonly transfers: List<Transfer>,
+  // The routes that nothing may go by.
+  pub readonly bars: Set<Route>,
   // `sent[size][shop]` is the total of the shop's transfers to others.
   sent: List<List<Size>>,
 }
@@ -66,6 +68,9 @@ pub type Plan {
     }
   }
 
+  // **Barred routes.** Nothing is planned on a route that's barred.
+  claim every transfer in @transfers { not @bars.has(transfer.route()) }
+
 fn is_within(transfer: Transfer, facts: Chain) -> Bool {
   transfer.from < facts.shops.size
     and transfer.to < facts.shops.size
@@ -101,6 +106,10 @@ pub spec fn Plan.kept(self, shop: Int, size: Int) -> Int {
   opening(@chain, shop, size) - pieces_sent(@transfers, shop, size)
 }
 
+pub spec fn Plan.has_parcel(self, route: Route) -> Bool {
+  any transfer in @transfers { transfer.from == route.from and transfer.to == route.to }
+}
+
 // What's still in the warehouse, and what the shops had at first and haven't sent anywhere.
 pub spec fn Plan.unmoved(self) -> Int {
   claim result >= 0
@@ -112,7 +121,14 @@ spec fn unsent(facts: Chain, sent: [List<Size>], size: Int) -> Int {
   facts.shops.sum(shop => shop.shelves[size].stock) - sent[size].sum()
 }
 
-pub type Refusal = not_in_warehouse | not_given | below_display | not_planned
+pub type Refusal =
+  | not_in_warehouse
+  | not_given
+  | below_display
+  | not_planned
+  | barred
+  | not_barred
+  | has_parcel
 
 // Starts with the whole delivery in the warehouse.
 pub fn Plan.new(take facts: Chain) -> Plan {
@@ -125,14 +141,14 @@ pub fn Plan.new(take facts: Chain) -> Plan {
   })
 
   sent = List.filled(facts.sizes.size, List<Size>.filled(facts.shops.size, 0))
-  Plan { chain: Frozen.of(facts), given, left, stock, transfers: [], sent }
+  Plan { chain: Frozen.of(facts), given, left, stock, transfers: [], bars: Set(), sent }
 }
 
 // Gives a shop more of an item from the warehouse, or takes some back if `count` is negative.
 pub fn Plan.give(edit self, shop: Size, item: Size, count: Int) {
   require shop < @chain.shops.size and item < @chain.items.size
 
-  claim @chain == old @chain and @transfers == old @transfers
+  claim @chain == old @chain and @transfers == old @transfers and identical(@bars, old @bars)
   claim succeeds == (-(old @given)[item][shop] <= count <= (old @left)[item])
   claim if fails { self == old self }
   claim if succeeds { @unmoved() == (old self).unmoved() - count }
@@ -232,10 +248,13 @@ pub fn Plan.send(edit self, transfer: Transfer) {
   require is_within(transfer, @chain)
 
   claim @chain == old @chain and @given == old @given
-  claim succeeds == (transfer.pieces <= (old self).spare(transfer.from, transfer.size))
+  claim succeeds
+    == (not @bars.has(transfer.route())
+      and transfer.pieces <= (old self).spare(transfer.from, transfer.size))
   claim if fails { self == old self } else { @transfers == old @transfers + [transfer] }
   claim if succeeds { @unmoved() == (old self).unmoved() - transfer.pieces }
 
+  if @bars.has(transfer.route()) { fail Refusal.barred }
   if transfer.pieces > @spare(transfer.from, transfer.size) { fail Refusal.below_display }
 
   @transfers.push(transfer)
@@ -271,8 +290,24 @@ pub fn Plan.cancel(edit self, transfer: Transfer) {
   @stock[transfer.size][transfer.to] -= transfer.pieces
 }
 
+// The route's parcel has to be canceled first.
+pub fn Plan.bar(edit self, route: Route) {
+  if @bars.has(route) { fail Refusal.barred }
+  if @transfers.any(each => each.route() == route) { fail Refusal.has_parcel }
+  @bars.add(route)
+}
+
+fn Plan.lift(edit self, route: Route) {
+  if not @bars.swap_remove(route) { fail Refusal.not_barred }
+}
+
 // One step of a plan, as a value that can be suggested, kept and undone.
-pub type Change = give(shop: Size, item: Size, count: Int) | send(Transfer) | cancel(Transfer)
+pub type Change =
+  | give(shop: Size, item: Size, count: Int)
+  | send(Transfer)
+  | cancel(Transfer)
+  | bar(Route)
+  | lift(Route)
 
 // How many more of an item a shop is given after the change.
 pub spec fn Change.adds_items(self, shop: Int, item: Int) -> Int {
@@ -282,24 +317,33 @@ pub spec fn Change.adds_items(self, shop: Int, item: Int) -> Int {
 // How many more times a transfer is in the plan after the change.
 pub spec fn Change.adds_transfers(self, transfer: Transfer) -> Int {
   match self {
-    :give(_, _, _) => 0
+    :give(_, _, _) | :bar(_) | :lift(_) => 0
     :send(sent) => if sent == transfer { 1 } else { 0 }
     :cancel(canceled) => if canceled == transfer { -1 } else { 0 }
   }
 }
 
-// The warehouse has it, the shop was given it, the sender can spare it, or it was planned.
+// How many more bars a route has after the change.
+pub spec fn Change.adds_bars(self, route: Route) -> Int {
+  if self == :bar(route) { 1 } else if self == :lift(route) { -1 } else { 0 }
+}
+
+// The warehouse has it, the shop was given it, the sender can spare it and isn't barred, or it was
+// planned. A route can be barred if it's open and empty.
 pub spec fn Plan.allows(self, change: Change) -> Bool {
   match change {
     :give(shop, item, count) => shop < @chain.shops.size
       and item < @chain.items.size
       and -@given[item][shop] <= count <= @left[item]
     :send(transfer) => is_within(transfer, @chain)
+      and not @bars.has(transfer.route())
       and opening(@chain, transfer.from, transfer.size)
           - pieces_sent(@transfers, transfer.from, transfer.size)
           - transfer.pieces
         >= @chain.shops[transfer.from].shelves[transfer.size].minimum_display
     :cancel(transfer) => @transfers.has(transfer)
+    :bar(route) => not @bars.has(route) and not @has_parcel(route)
+    :lift(route) => @bars.has(route)
   }
 }
 
@@ -315,6 +359,9 @@ pub spec fn leads_to(before: Plan, change: Change, after: Plan) -> Bool {
       after.transfers.count_of(transfer)
         == before.transfers.count_of(transfer) + change.adds_transfers(transfer)
     }
+    and every route: Route {
+      Int(after.bars.has(route)) == Int(before.bars.has(route)) + change.adds_bars(route)
+    }
 }
 
 pub fn Plan.apply(edit self, change: Change) {
@@ -325,6 +372,8 @@ pub fn Plan.apply(edit self, change: Change) {
     :give(shop, item, count) => @give(shop, item, count)
     :send(transfer) => @send(transfer)
     :cancel(transfer) => @cancel(transfer)
+    :bar(route) => @bar(route)
+    :lift(route) => @lift(route)
   }
 }
 
@@ -337,10 +386,14 @@ pub fn Change.opposite(self) -> Change {
     result.adds_transfers(transfer) == -@adds_transfers(transfer)
   }
 
+  claim every route: Route { result.adds_bars(route) == -@adds_bars(route) }
+
   match self {
     :give(shop, item, count) => :give(shop, item, -count)
     :send(transfer) => :cancel(transfer)
     :cancel(transfer) => :send(transfer)
+    :bar(route) => :lift(route)
+    :lift(route) => :bar(route)
   }
 }
 
@@ -350,6 +403,7 @@ pub spec fn is_same(one: Plan, other: Plan) -> Bool {
     and one.given == other.given
     and one.left == other.left
     and one.stock == other.stock
+    and (every route: Route { one.bars.has(route) == other.bars.has(route) })
     and is_permutation(one.transfers, other.transfers)
 }
 

@@ -61,3 +61,15 @@ test "canceling one of two equal transfers leaves the other, and the rest in the
   expect current.transfers.map(transfer => transfer.pieces) == [1, 2, 3]
   expect current.stock[1] == [6, 6, 0]
 }
+
+test "a bar stops transfers in its own direction, until it's lifted" {
+  var current = Plan.new(small_chain())
+  route = Route { from: york, to: leeds }
+  current.bar(route)
+  expect current.send(mediums_to_leeds(1)) fails :barred
+  current.send(Transfer { from: leeds, to: york, size: 0, pieces: 1 })
+
+  current.lift(route)
+  current.send(mediums_to_leeds(1))
+  expect current.bar(route) fails :has_parcel
+}

@@ -5,7 +5,7 @@ import ./needs { Level, Need, Weeks, lacking }
 import ./plan { Change, Plan, Route, Transfer }
 import ./sales { Count }
 import ./settings { Settings }
-import ./supply { Supply, can_send, sendable, surplus }
+import ./supply { Supply, can_send_by, has_sender, sendable, surplus }
 
 // Returns the most useful step for any of `shops`, which is empty if nothing would help them. It's
 // one change, or a top-up's change for each of its sizes.
@@ -25,7 +25,7 @@ pub fn next(current: Plan, settings: Settings, shops: [Size]) -> List<Change> {
   }
 
   // **Enough to sell.** The sender isn't left running low just to top another shop up, or while
-  // some other shop could send a piece without running low.
+  // some other shop that isn't barred could send a piece without running low.
   claim every change in result {
     if change is :send(transfer) {
       spares_sender(current, settings.weeks, transfer)
@@ -34,7 +34,7 @@ pub fn next(current: Plan, settings: Settings, shops: [Size]) -> List<Change> {
   }
 
   // **Gaps first.** No loose piece or transfer gives a shop its second piece of a middle size while
-  // another of `shops` has none.
+  // another of `shops` has none. A transfer may, if only barred senders could fill that gap.
   claim every change in result { puts_gaps_first(current, shops, change) }
 
   // **Most urgent first.** Loose pieces go to shelves below their display, then to those that are
@@ -95,7 +95,13 @@ spec fn spares_sender(current: Plan, weeks: Int, transfer: Transfer) -> Bool {
 spec fn runs_low_last(current: Plan, weeks: Int, transfer: Transfer) -> Bool {
   lacking(current, transfer.from, transfer.size, min(weeks, 2)) + transfer.pieces <= 0
     or every other in 0..current.chain.shops.size {
-      other == transfer.from or not can_send(current, other, transfer.size, min(weeks, 2))
+      other == transfer.from
+        or not can_send_by(
+          current,
+          Route { from: other, to: transfer.to },
+          transfer.size,
+          min(weeks, 2),
+        )
     }
 }
 
@@ -105,14 +111,23 @@ spec fn puts_gaps_first(current: Plan, shops: [Size], change: Change) -> Bool {
       loose_size = item - (current.chain.items.size - current.chain.sizes.size)
       passes_no_gap(current, shops, shop, loose_size, count)
     }
-    :send(transfer) => passes_no_gap(current, shops, transfer.to, transfer.size, transfer.pieces)
-    :cancel(_) => true
+    :send(transfer) => passes_no_open_gap(current, shops, transfer)
+    :cancel(_) | :bar(_) | :lift(_) => true
   }
 }
 
 spec fn passes_no_gap(current: Plan, shops: [Size], to: Int, size: Int, pieces: Int) -> Bool {
   every other in shops {
     if other != to and is_gap(current, other, size) { current.stock[size][to] + pieces == 1 }
+  }
+}
+
+spec fn passes_no_open_gap(current: Plan, shops: [Size], transfer: Transfer) -> Bool {
+  (to, size) = (transfer.to, transfer.size)
+  every other in shops {
+    if other != to and is_gap(current, other, size) and has_sender(current, other, size, 0) {
+      current.stock[size][to] + transfer.pieces == 1
+    }
   }
 }
 
@@ -141,7 +156,7 @@ spec fn is_useful(current: Plan, weeks: Int, shops: [Size], change: Change) -> B
     :give(shop, item, count) => shops.has(shop) and count == 1 and wants(current, weeks, shop, item)
     :send(transfer) => shops.has(transfer.to)
       and transfer.pieces <= lacking(current, transfer.to, transfer.size, min(weeks, 2))
-    :cancel(_) => false
+    :cancel(_) | :bar(_) | :lift(_) => false
   }
 }
 
@@ -169,8 +184,7 @@ spec fn no_loose_helps(current: Plan, shops: [Size], weeks: Int) -> Bool {
 spec fn no_transfer_helps(current: Plan, shops: [Size], weeks: Int) -> Bool {
   every to in shops {
     every size in 0..current.chain.sizes.size {
-      lacking(current, to, size, weeks) <= 0
-        or every from in 0..current.chain.shops.size { not can_send(current, from, size, weeks) }
+      lacking(current, to, size, weeks) <= 0 or not has_sender(current, to, size, weeks)
     }
   }
 }
@@ -251,25 +265,26 @@ fn urgency(need: Need) -> (Bool, Int) {
   (need.status() is :missing, need.shortfall(:season) * full_score / need.season)
 }
 
-spec fn has_no_gap(current: Plan, shop: Int, is_available: [Bool]) -> Bool {
-  every size, can_supply in is_available { not can_supply or not is_gap(current, shop, size) }
+spec fn has_no_gap(current: Plan, shop: Int, is_available: [List<Bool>]) -> Bool {
+  every size, can_supply in is_available { not can_supply[shop] or not is_gap(current, shop, size) }
 }
 
-// Finds the most urgent shelf that's below `level`, among the sizes that `is_available`.
+// Finds the most urgent shelf that's below `level`, among those where `is_available[size][shop]`.
 fn neediest(
   current: Plan,
   weeks: Weeks,
   shops: [Size],
   level: Level,
-  is_available: [Bool],
+  is_available: [List<Bool>],
 ) -> (Size, Size)? {
   proved require every shop in shops { shop < current.chain.shops.size }
   proved require is_available.size == current.chain.sizes.size
+  proved require every row in is_available { row.size == current.chain.shops.size }
 
   claim if result is some((shop, size)) {
     shops.has(shop)
       and size < is_available.size
-      and is_available[size]
+      and is_available[size][shop]
       and lacking(current, shop, size, level.weeks_covered(weeks)) > 0
   }
 
@@ -280,7 +295,7 @@ fn neediest(
   claim if result is none {
     every shop in shops {
       every size, can_supply in is_available {
-        not can_supply or lacking(current, shop, size, level.weeks_covered(weeks)) <= 0
+        not can_supply[shop] or lacking(current, shop, size, level.weeks_covered(weeks)) <= 0
       }
     }
   }
@@ -295,7 +310,7 @@ fn neediest(
       invariant best_rank.0 or every done in shops[..at] { has_no_gap(current, done, is_available) }
       invariant best_rank.0 or has_no_gap(current, shop, is_available[..size])
 
-      if not can_supply { continue }
+      if not can_supply[shop] { continue }
       need = needs.need(current, weeks, shop, size)
       if need.shortfall(level) > 0 and (best is none or urgency(need) > best_rank) {
         (best, best_rank) = ((shop, size), urgency(need))
@@ -318,7 +333,10 @@ fn best_loose(current: Plan, weeks: Weeks, shops: [Size], level: Level) -> Chang
   claim if result is none { no_loose_helps(current, shops, level.weeks_covered(weeks)) }
 
   facts = current.chain
-  in_warehouse = List.filled_by(facts.sizes.size, size => current.left[facts.loose_item(size)] > 0)
+  in_warehouse = List.filled_by(facts.sizes.size, size => {
+    List.filled(facts.shops.size, current.left[facts.loose_item(size)] > 0)
+  })
+
   (shop, size) = try neediest(current, weeks, shops, level, in_warehouse)
   :give(shop, facts.loose_item(size), 1)
 }
@@ -337,14 +355,14 @@ fn best_offer(
 ) -> Offer? {
   claim if result is some(offer) {
     offer.from < current.chain.shops.size
-      and can_send(current, offer.from, size, level.weeks_covered(weeks))
+      and can_send_by(current, Route { from: offer.from, to }, size, level.weeks_covered(weeks))
       and offer.pieces <= sendable(current, offer.from, size)
       and lacking(current, offer.from, size, level.weeks_covered(weeks)) + offer.pieces <= 0
   }
 
   claim if result is none {
-    every shop in 0..current.chain.shops.size {
-      not can_send(current, shop, size, level.weeks_covered(weeks))
+    every from in 0..current.chain.shops.size {
+      not can_send_by(current, Route { from, to }, size, level.weeks_covered(weeks))
     }
   }
 
@@ -352,7 +370,7 @@ fn best_offer(
   var best: Offer? = none, best_rank = (false, 0, 0)
   for from in 0..current.chain.shops.size {
     pieces = surplus(current, weeks, from, size, level)
-    if pieces == 0 { continue }
+    if pieces == 0 or current.bars.has(Route { from, to }) { continue }
     left_over = -needs.need(current, weeks, from, size).shortfall(:season)
     rank = (has_parcel[from], Int(stocks.total(Route { from, to })), left_over)
     if best is none or rank > best_rank { (best, best_rank) = (Offer { from, pieces }, rank) }
@@ -373,9 +391,9 @@ fn best_for_display(current: Plan, weeks: Weeks, stocks: Supply, shops: [Size]) 
 
   claim if result is none { no_transfer_helps(current, shops, 0) }
 
-  senders = List.filled_by(current.chain.sizes.size, size => supply.senders(current, weeks, size))
-  (to, size) =
-    try neediest(current, weeks, shops, :display, senders.map(each => not each.is_empty()))
+  can_receive =
+    List.filled_by(current.chain.sizes.size, size => supply.can_receive(current, weeks, size))
+  (to, size) = try neediest(current, weeks, shops, :display, can_receive)
 
   // Every shop gives what it has beyond two weeks before any is left running low.
   offer = best_offer(current, weeks, stocks, to, size, :safe)
@@ -383,8 +401,12 @@ fn best_for_display(current: Plan, weeks: Weeks, stocks: Supply, shops: [Size]) 
     else panic("only shelves that have a sender were considered")
 
   // A second piece might be the one that would fill another shop's gap.
-  is_missing_elsewhere =
-    shops.any(shop => shop != to and needs.need(current, weeks, shop, size).status() is :missing)
+  is_missing_elsewhere = shops.any(shop => {
+    shop != to
+      and can_receive[size][shop]
+      and needs.need(current, weeks, shop, size).status() is :missing
+  })
+
   shortfall = needs.need(current, weeks, to, size).shortfall(:display)
   wanted = if is_missing_elsewhere { 1 } else { shortfall }
   Transfer { from: offer.from, to, size, pieces: min(wanted, offer.pieces) }

@@ -279,6 +279,13 @@ test "a display is made up by a shop that has a parcel on the way, unless that w
   expect next(current, usual, [0]) == [:send(mediums(sender, 0, 1))]
 }
 
+test "a gap that only a barred sender could fill holds up no other transfer" {
+  empty = Branch { stock: [2, 0, 2], display: [1, 3, 1] }
+  var current = Plan.new(chain_with([empty, empty, Branch { stock: [2, 12, 2] }]))
+  current.bar(Route { from: 2, to: 0 })
+  expect next(current, usual, every_shop(current)) == [:send(mediums(2, 1, 3))]
+}
+
 fn draw(edit rng: random.Rng, choices: [Count]) -> [Count; 3] {
   var counts: [Count; 3] = [0; 3]
   for edit count in counts { count = choices[rng.below(choices.size)] }
@@ -304,6 +311,17 @@ test "each suggested transfer is the one that a plain model picks" (seed: u64) {
   var rng = random.new(seed)
   var current = Plan.new(random_chain(edit rng, 7))
   settings = Settings { weeks: 1 + rng.below(4), minimum_parcel: 1 + rng.below(5) }
+
+  // These are typed by hand, so some are refused.
+  for _ in 0..rng.below(60) {
+    (from, to) = (rng.below(7), rng.below(7))
+    if from == to { continue }
+    transfer = Transfer { from, to, size: rng.below(3), pieces: 1 + rng.below(3) }
+    current.apply(
+      if rng.below(4) == 0 { :send(transfer) } else { :bar(transfer.route()) }
+    ) catch _ {}
+  }
+
   loop {
     for shops in [every_shop(current), [rng.below(7)]] {
       changes = next(current, settings, shops)

@@ -17,6 +17,15 @@ pub spec fn can_send(current: Plan, shop: Size, size: Size, weeks: Int) -> Bool 
     and lacking(current, shop, size, weeks) < 0
 }
 
+// The same, by a route that isn't barred.
+pub spec fn can_send_by(current: Plan, route: Route, size: Size, weeks: Int) -> Bool {
+  can_send(current, route.from, size, weeks) and not current.bars.has(route)
+}
+
+pub spec fn has_sender(current: Plan, to: Size, size: Size, weeks: Int) -> Bool {
+  any from in 0..current.chain.shops.size { can_send_by(current, Route { from, to }, size, weeks) }
+}
+
 // The pieces that a shop can send and still be at `level` itself. A size with no sales rate stays
 // where it is, because it may have been out of stock for selling so well.
 pub fn surplus(current: Plan, weeks: Weeks, shop: Size, size: Size, level: Level) -> Size {
@@ -28,14 +37,16 @@ pub fn surplus(current: Plan, weeks: Weeks, shop: Size, size: Size, level: Level
   max(min(-need.shortfall(level), current.spare(shop, size) - last_piece), 0)
 }
 
-// The shops that could send a piece of that size, and keep their own display.
-pub fn senders(current: Plan, weeks: Weeks, size: Size) -> List<Size> {
-  var found = List<Size>()
+// Says of each shop whether any shop could send it a piece of that size, and keep its own display.
+pub fn can_receive(current: Plan, weeks: Weeks, size: Size) -> List<Bool> {
+  var senders = List<Size>()
   for shop in 0..current.chain.shops.size {
-    if surplus(current, weeks, shop, size, :display) > 0 { found.push(shop) }
+    if surplus(current, weeks, shop, size, :display) > 0 { senders.push(shop) }
   }
 
-  found
+  List.filled_by(current.chain.shops.size, to => {
+    senders.any(from => not current.bars.has(Route { from, to }))
+  })
 }
 
 // What each shelf lacks for two weeks, and what it can send without running low, by size and shop.
@@ -57,7 +68,7 @@ fn Supply.pieces(self, route: Route, size: Size) -> Size {
   min(@lack[size][route.to], @surplus[size][route.from])
 }
 
-// The pieces in the route's top-up.
+// The pieces in the route's top-up, if it isn't barred.
 pub fn Supply.total(self, route: Route) -> Size {
   var total: Size = 0
   for size in 0..@lack.size { total += @pieces(route, size) }
@@ -90,7 +101,7 @@ fn routes_to(current: Plan, to: Size) -> List<Route> {
 }
 
 fn Supply.best_of(self, current: Plan, weeks: Weeks, routes: [Route], minimum: Size) -> Route? {
-  routes.filter(route => @total(route) >= minimum).max_by(route => {
+  routes.filter(route => @total(route) >= minimum and not current.bars.has(route)).max_by(route => {
     left_over = @top_up(route).sum(each => {
       -needs.need(current, weeks, route.from, each.size).shortfall(:season)
     })

@@ -68,6 +68,8 @@ pub fn change(facts: Chain, step: Change) -> Text {
     }
     :send(transfer) => journey(facts, transfer)
     :cancel(transfer) => "canceling {journey(facts, transfer)}"
+    :bar(way) => "barring {route(facts, way)}"
+    :lift(way) => "lifting the bar on {route(facts, way)}"
   }
 }
 
@@ -95,6 +97,7 @@ pub fn suggestion(current: Plan, weeks: Weeks, steps: [Change]) -> Text {
       none => pack_reason(current, weeks, shop, item)
     }
     :send(transfer) | :cancel(transfer) => shelf_reason(current, weeks, transfer.to, transfer.size)
+    :bar(_) | :lift(_) => panic("bars are never suggested")
   }
 
   "{changes(current.chain, steps)} ({reason})"
