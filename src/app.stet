@@ -57,6 +57,7 @@ pub type Action =
   | accept_all
   | cancel_transfers
   | toggle_sending
+  | toggle_bar
   | undo
   | redo
   | change_season(Int)
@@ -89,6 +90,7 @@ pub fn App.act(edit self, action: Action) {
     :accept_all => @accept_all()
     :cancel_transfers => @cancel_transfers()
     :toggle_sending => @sender = if @sender is none { @shop } else { none }
+    :toggle_bar => @toggle_bar()
     :undo => @undo()
     :redo => @redo()
     :change_season(step) => if Weeks.of(@settings.weeks + step) is some(weeks) {
@@ -130,7 +132,8 @@ pub fn App.route(self) -> Route? {
 // Says why the cursor's cell takes no number, if it doesn't.
 fn App.typing_refusal(self) -> Text? {
   if @sender is none { return none }
-  if @route() is none { return "Move to the shop that should get the parcel." }
+  route = @route() else return "Move to the shop that should get the parcel."
+  if @plan.bars.has(route) { return "Nothing can go by this route until n lifts its bar." }
   if @plan.chain.loose_size(@item) is none { return "Shops can't send packs. Move to a size." }
   none
 }
@@ -256,6 +259,15 @@ fn App.cancel_transfers(edit self) {
   @remember(changes, wording.changes(@plan.chain, changes, changes.size))
 }
 
+fn App.toggle_bar(edit self) {
+  route =
+    @route() else return @refuse("To bar a route, press t on its sender, and n on its receiver.")
+  last: Change = if @plan.bars.has(route) { :lift(route) } else { :bar(route) }
+  changes = @plan.parcel(route).map(transfer => Change.cancel(transfer)) + [last]
+  for change in changes { @apply(change) }
+  @remember(changes, wording.change(@plan.chain, last))
+}
+
 fn App.remember(edit self, take changes: List<Change>, take summary: Text) {
   @past.push(Frozen.of(Step { changes, summary }))
   @undone.clear()
@@ -275,8 +287,7 @@ fn App.redo(edit self) {
   @past.push(step)
 }
 
-// That this doesn't panic is proved for suggestions, and tested for undo, redo, typing and
-// canceling.
+// That this doesn't panic is proved for suggestions, and tested for the other keys.
 fn App.apply(edit self, change: Change) {
   @plan.apply(change) catch _ { panic("the change was worked out from this very plan") }
 }

@@ -22,6 +22,7 @@ table Press | action: Action {
   the_rest  | :accept_all
   cancel    | :cancel_transfers
   sending   | :toggle_sending
+  bar       | :toggle_bar
   undo      | :undo
   redo      | :redo
   shorter   | :change_season(-7)
@@ -142,11 +143,15 @@ test "undoing everything gives the plan at the start, and redoing it the one at 
 }
 
 // What undo has to bring back. The order of the transfers isn't part of it.
-data Snapshot { given: List<List<Size>>, transfers: List<(Size, Size, Size, Size)> }
+data Snapshot {
+  given: List<List<Size>>,
+  transfers: List<(Size, Size, Size, Size)>,
+  bars: Set<Route>,
+}
 
 fn snapshot(state: App) -> Snapshot {
   transfers = state.plan.transfers.map(each => (each.from, each.to, each.size, each.pieces))
-  Snapshot { given: state.plan.given, transfers: transfers.sorted() }
+  Snapshot { given: state.plan.given, transfers: transfers.sorted(), bars: state.plan.bars }
 }
 
 // A typed number is entered at once here, so that each key makes one step at most.
@@ -178,6 +183,30 @@ test "undo and redo agree with a list of copies of the plan" (seed: u64, presses
   for press in [Press.undo, :redo] {
     for _ in 0..plans.size { press_alongside(edit state, edit plans, edit at, press) }
   }
+}
+
+// Random keys seldom reach a size on another row while sending, so this puts the cursor there.
+test "sessions that steer parcels can be undone, picked and saved" (seed: u64) {
+  figures = random_figures(seed)
+  facts = chain_of(figures.files())
+  var state = App { plan: Plan.new(facts) }, rng = random.new(seed)
+  var plans: List<Snapshot> = [snapshot(state)], at: Size = 0
+  for _ in 0..60 {
+    (state.sender, state.shop) = (rng.below(facts.shops.size), rng.below(facts.shops.size))
+    state.item = facts.loose_item(rng.below(facts.sizes.size))
+    press_alongside(edit state, edit plans, edit at, Press.all[rng.below(Press.all.size)])
+  }
+
+  check_grid(figures, edit state)
+  lists = picking.lists(state.plan)
+  for route in state.plan.bars {
+    (sender, receiver) = (figures.shops[route.from].name, figures.shops[route.to].name)
+    expect not lists.contains("Transfer from {sender} to {receiver}")
+  }
+
+  expect saved.decode(facts, saved.encode(state.plan, state.settings))
+    == (state.plan, state.settings)
+  for _ in 0..plans.size { press_alongside(edit state, edit plans, edit at, :undo) }
 }
 
 test "any chain's plan reads back as it was saved" (seed: u64, presses: List<Press>) {

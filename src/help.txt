@@ -4,12 +4,12 @@ Keys
   + -  Delete       one more, one fewer, none
   a  s  A           accept the next suggestion, this shop's, or every one
   t                 start or stop sending from here. Type in another row
+  n                 while sending, bar the route to here, or lift its bar
   x                 cancel the transfers in this cell
   u  r              undo, redo
   <  >              shorten or lengthen what's left of the season
   [  ]              lower or raise the minimum parcel for a top-up
   p  q              picking lists, quit. The plan is saved as you go
-
 The grid
   The Warehouse line has the packs and loose pieces that are left to give.
   A shop's upper line has what it's given, and transfers in (←) or out (→).

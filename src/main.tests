@@ -401,3 +401,22 @@ test "a plan from before parcels opens with minimum 1, and can be changed by han
     press(process, "", "0 parcels")
   })
 }
+
+test "a bar is saved without its shops' stock, and a transfer on it refuses the start"
+    with scenarios {
+  with_delivery(parcel_files(), () => {
+    first = start()
+    first.type_text("Ajjtkknur")
+    quit(first)
+
+    write_file("d/stock.csv", parcel_files().stock.replace("2,3,2", "2,4,2"))
+    second = start()
+    press(second, "", "Next:      2 M from Birch to Ash (running low)")
+    quit(second)
+
+    added = `"transfers":[{"from":"Cedar","to":"Ash","size":"S","pieces":1}]`
+    write_file("d/plan.json", saved_plan().replace(`"transfers":[]`, added))
+    expect refusal(each("d", "d --keep-plan"))
+      .contains("1 S from Cedar to Ash is on a barred route")
+  })
+}

@@ -4,7 +4,7 @@ import json { Json }
 import unicode
 import ./chain { Chain }
 import ./needs { Weeks }
-import ./plan { Plan, Transfer }
+import ./plan { Plan, Route, Transfer }
 import ./settings { MinimumParcel, Settings }
 import ./sheet { Problem }
 import ./stocktake { Difference, Stocktake }
@@ -15,6 +15,7 @@ type Positive = Size where it > 0
 data SavedPacks { shop: Text, pack: Text, count: Positive }
 data SavedLoose { shop: Text, size: Text, pieces: Positive }
 data SavedTransfer { from: Text, to: Text, size: Text, pieces: Positive }
+data SavedBar { from: Text, to: Text }
 
 data Saved {
   season_weeks: Weeks,
@@ -24,6 +25,7 @@ data Saved {
   // What each shop in the plan had when it was saved. Older files lack this and what follows.
   stock: List<Stocktake> = [],
   minimum_parcel: MinimumParcel = 1,
+  bars: List<SavedBar> = [],
 }
 
 Saved is Json { is_saved = true }
@@ -85,6 +87,11 @@ pub fn encode(current: Plan, settings: Settings) -> Text {
     pieces: transfer.pieces,
   })
 
+  for route in current.bars.keys().sorted_by(each => (each.from, each.to)) {
+    (from, to) = (facts.shops[route.from].name, facts.shops[route.to].name)
+    record.bars.push(SavedBar { from, to })
+  }
+
   in_plan = record.shop_keys()
   for shop in facts.shops {
     if in_plan.has(unicode.name_key(shop.name)) {
@@ -95,8 +102,9 @@ pub fn encode(current: Plan, settings: Settings) -> Text {
   json.pretty(json.encode(record)) + "\n"
 }
 
-// Fails if any part of the plan no longer fits the input files, and never drops that part. Unless
-// `keep_plan` is set, it also fails if the stock of a shop in the plan has changed.
+// Fails if any part of the plan no longer fits the input files, and drops nothing but the bars of
+// shops that are gone. Unless `keep_plan` is set, it also fails if the stock of a shop in the plan
+// has changed.
 pub fn decode(take facts: Chain, bytes: [u8], keep_plan: Bool = false) -> (Plan, Settings) {
   // **Same stock.** A plan never opens on other stock than it remembers, unless that's asked for.
   claim if succeeds and not keep_plan {
@@ -122,12 +130,21 @@ pub fn decode(take facts: Chain, bytes: [u8], keep_plan: Bool = false) -> (Plan,
     give(edit current, shops.find(line.shop), item, line.pieces)
   }
 
+  for line in record.bars {
+    (some(from), some(to)) = (shops.get(line.from), shops.get(line.to)) else continue
+    if from == to { fail problem("{line.from} is barred from sending to itself") }
+    current.bar(Route { from, to }) catch _ {
+      fail problem("{line.from} to {line.to} is barred twice")
+    }
+  }
+
   for line in record.transfers {
     (from, to) = (shops.find(line.from), shops.find(line.to))
     if from == to { fail problem("{line.from} sends to itself") }
     transfer = Transfer { from, to, size: sizes.find(line.size), pieces: line.pieces }
-    current.send(transfer) catch _ {
+    current.send(transfer) catch refusal {
       journey = wording.journey(current.chain, transfer)
+      if refusal is :barred { fail problem("{journey} is on a barred route") }
       fail problem("{journey} would take the sender below its minimum display")
     }
   }
@@ -162,8 +179,10 @@ fn Names.new(kind: Str, names: [Text]) -> Names {
   Names { kind, positions }
 }
 
+fn Names.get(self, name: Str) -> Size? { @positions.get(unicode.name_key(name)) }
+
 fn Names.find(self, name: Str) -> Size {
-  @positions.get(unicode.name_key(name)) else fail problem("there's no {@kind} called {name}")
+  @get(name) else fail problem("there's no {@kind} called {name}")
 }
 
 fn problem(reason: Str) -> Problem {

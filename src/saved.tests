@@ -6,7 +6,8 @@ const written = `{"season_weeks":5,"packs":[{"shop":"Leeds","pack":"Core","count
   + `"transfers":[{"from":"York","to":"Bath","size":"M","pieces":3}],`
   + `"stock":[{"shop":"Leeds","counts":{"S":3,"M":0,"L":2}},`
   + `{"shop":"York","counts":{"S":1,"M":12,"L":5}},`
-  + `{"shop":"Bath","counts":{"S":1,"M":0,"L":1}}],"minimum_parcel":4}`
+  + `{"shop":"Bath","counts":{"S":1,"M":0,"L":1}}],`
+  + `"minimum_parcel":4,"bars":[{"from":"Bath","to":"York"}]}`
 
 fn complaint(text: Str) -> Text {
   _ = decode(small_chain(), text) catch e {
@@ -21,6 +22,7 @@ test "a plan is written by name, and reads back the same" {
   current.give(0, 0, 2)
   current.give(2, 2, 1)
   current.send(Transfer { from: 1, to: 2, size: 1, pieces: 3 })
+  current.bar(Route { from: 2, to: 1 })
   settings = Settings { weeks: 5, minimum_parcel: 4 }
   expect encode(current, settings) == json.pretty(written) + "\n"
   expect decode(small_chain(), encode(current, settings)) == (current, settings)
@@ -56,6 +58,22 @@ test "a plan that doesn't fit the files is refused" {
     == "11 M from York to Bath would take the sender below its minimum display"
 }
 
+const bar = `{"from":"Bath","to":"York"}`
+
+test "a bar on a planned transfer is refused, and so is one that makes no sense" {
+  expect complaint(written.replace(bar, `{"from":"YORK","to":"bath"}`))
+    == "3 M from York to Bath is on a barred route"
+  expect complaint(written.replace(bar, `{"from":"York","to":"York"}`))
+    == "York is barred from sending to itself"
+  expect complaint(written.replace(bar, "{bar},{bar}")) == "Bath to York is barred twice"
+}
+
+test "a bar that names a shop that's gone is dropped" {
+  gone = bar.replace(each("Bath", "York"), "Hull")
+  expect decode(small_chain(), written.replace(bar, "{gone},{bar}"))
+    == decode(small_chain(), written)
+}
+
 test "a size that has been removed is now 0" {
   expect complaint(written.replace(`"L":5`, `"L":5,"XL":2`))
     .starts_with("York's XL was 2 and is now 0.")
@@ -74,8 +92,8 @@ test "a damaged plan, or one with a field that a save would drop, is refused" {
     "\{}",
     written.replace(`"count":2`, `"count":-1`),
     written.replace(":5,", ":0,"),
-    written.replace(":4}", ":0}"),
-    written.replace(":4}", ":21}"),
+    written.replace(":4,", ":0,"),
+    written.replace(":4,", ":21,"),
     written.replace(":5,", `:5,"note":"urgent",`),
     written.replace(":5,", `:5,"packs":[],`),
     written.replace(`"count":2`, `"count":2,"note":"urgent"`),

@@ -17,7 +17,7 @@ const grid_keys: List<Text> = [
   "0-9 + - allocate", "A accept all", "u undo", "p picking lists", "? help", "q quit",
 ]
 
-const sending_keys: List<Text> = ["0-9 + - send", "t stop sending", "? help", "q quit"]
+const sending_keys: List<Text> = ["0-9 + - send", "n bar", "t stop", "? help", "q quit"]
 
 const help_text: [u8] = embed "help.txt"
 const help_lines: List<Text> = help_text.utf8_lossy().lines().map(line => copy line)
@@ -113,6 +113,7 @@ fn action_for(key: Key) -> Action? {
     :char('A') => :accept_all
     :char('x') => :cancel_transfers
     :char('t') => :toggle_sending
+    :char('n') => :toggle_bar
     :char('u') => :undo
     :char('r') => :redo
     :char('<') => :change_season(-1)

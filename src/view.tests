@@ -480,3 +480,37 @@ test "while sending, typing is refused in a pack's cell and on the sender's row"
 test "a route can't carry less than nothing" {
   expect parcels_after("{birch_to_ash_m}-").shows("Birch sends no M to this shop.")
 }
+
+test "n bars a route and cancels its parcel, as one step" {
+  barring = "Ajjtkkn"
+  state = parcels_after(barring)
+  expect state.shows("Cedar to Ash: barred") and state.shows("0 parcels")
+  expect state.suggests("2 M from Birch to Ash (running low)")
+  expect parcels_after("{barring}ttjj").shows("Ash to Cedar: nothing")
+
+  typed = parcels_after(barring + each("+", "-", "1", delete))
+  expect typed.notice is some(:refused(_)) and typed.plan == state.plan
+
+  expect parcels_after("{barring}u").shows("Cedar to Ash: 1 S, 2 M, 1 L")
+  expect parcels_after("{barring}ur").plan == state.plan
+  expect parcels_after("{barring}n").shows("Cedar to Ash: nothing")
+  expect parcels_after("{barring}nu").plan == state.plan
+}
+
+test "n needs a route, but works in a pack's column" {
+  state = app_after(each("n", "tn", "tjtn"))
+  expect state.notice is some(:refused(_)) and state.plan == small_app().plan
+  expect app_after("tjn").shows("Leeds to York: barred")
+}
+
+test "with the usual sender barred, another is left running low to fill a gap" {
+  files = parcel_files(ash: "1,0,1", cedar_sold_m: 3)
+  expect parcels_after("", files).suggests("1 M from Birch to Ash (fills a gap)")
+  expect parcels_after("jtkn", files).suggests("1 M from Cedar to Ash (fills a gap)")
+}
+
+test "a gap stays if every sender is barred, and other shops are still topped up" {
+  files = parcel_files(ash: "1,0,1", cedar_sold_m: 5)
+  expect parcels_after("jtkntjjtkkn", files).suggests("2 M from Birch to Cedar (running low)")
+  expect parcels_after("jtkntjjtkknA", files).plan.stock[1] == [0, 7, 5]
+}

@@ -84,9 +84,11 @@ pub fn route(facts: Chain, way: Route) -> Text {
 
 // Says what goes by a route, as in "Birch to Ash: 1 S, 2 M".
 pub fn parcel(current: Plan, way: Route) -> Text {
+  name = route(current.chain, way)
+  if current.bars.has(way) { return "{name}: barred" }
   transfers = current.parcel(way)
   pieces = if transfers.is_empty() { "nothing" } else { contents(current.chain, transfers) }
-  "{route(current.chain, way)}: {pieces}"
+  "{name}: {pieces}"
 }
 
 // Says what a suggestion is, and why it would help.
