@@ -22,21 +22,24 @@ const sending_keys: List<Text> = ["0-9 + - send", "n bar", "t stop", "? help", "
 const help_text: [u8] = embed "help.txt"
 const help_lines: List<Text> = help_text.utf8_lossy().lines().map(line => copy line)
 
+// `spare_rows` are those that the grid can give up, and still show the cursor's shop.
+data Room { columns: Size, spare_rows: Size }
+
 // This runs again after every key or timer, so change the state only inside a handler.
 pub fn show(edit state: App) {
   ui.with_size((columns, rows) => {
     // The page is covered and not left out, since a list that isn't drawn forgets its scrolling.
-    current_page(edit state, columns)
+    current_page(edit state, columns, rows)
     if rows < min_rows { ask_for_rows(edit state) }
   })
 
   if state.is_finished { ui.quit() }
 }
 
-fn current_page(edit state: App, columns: Size) {
+fn current_page(edit state: App, columns: Size, rows: Size) {
   title_bar(state)
   match copy state.page {
-    :grid => grid_page(edit state, columns)
+    :grid => grid_page(edit state, columns, rows)
     :lists(lines) =>
       reading_page(edit state, "Picking lists, saved as picking-lists.txt", lines.value)
     :help => reading_page(edit state, "Help", help_lines)
@@ -75,14 +78,15 @@ fn reading_page(edit state: App, title: Str, lines: [Text]) {
   if ui.is_pressed(:char('q')) { state.act(:quit) }
 }
 
-fn grid_page(edit state: App, columns: Size) {
+fn grid_page(edit state: App, columns: Size, rows: Size) {
+  var room = Room { columns, spare_rows: max(rows - min_rows, 0) }
   ui.canvas((edit frame) => grid.draw(edit frame, state))
-  rule(if state.sender is some(from) { sending(state, from) } else { legend() })
+  if state.sender is some(from) { route_line(state, from, edit room) } else { legend() }
   ui.label(" {wording.cell(state.plan, state.settings.weeks, state.shop, state.item)}")
-  suggestion_line(state, :any_shop, "a", "Next")
-  suggestion_line(state, :this_shop, "s", "This shop")
+  suggestion_line(state, :any_shop, "a", "Next", edit room)
+  suggestion_line(state, :this_shop, "s", "This shop", edit room)
   notice_line(state)
-  last_line(state, parcels_and_keys(state, columns))
+  last_line(state, parcels_and_keys(state, room.columns))
 
   ui.on_event(event => {
     :key(key, :plain) = event else return false
@@ -127,15 +131,24 @@ fn action_for(key: Key) -> Action? {
   }
 }
 
-fn suggestion_line(state: App, scope: Scope, key: Str, title: Str) {
-  proposal = match state.suggestion(scope) {
+fn suggestion_line(state: App, scope: Scope, key: Str, title: Str, edit room: Room) {
+  changes = state.suggestion(scope)
+  proposal = match changes {
     [] => Run { text: "nothing to suggest", style: muted }
-    changes => Run { text: wording.suggestion(state.plan, state.settings.weeks, changes) }
+    else => Run { text: wording.suggestion(state.plan, state.settings.weeks, changes) }
   }
 
   key_run = Run { text: " {key} ", style: Style { color: :green, bold: true } }
   title_run = Run { text: "{title}:".pad_end(11), style: Style { bold: true } }
-  ui.styled_text([key_run, title_run, proposal], wraps: false)
+  runs: List<Run> = [key_run, title_run, proposal]
+  ui.styled_text(runs, wraps: changes.size > 1 and room.reserve(runs))
+}
+
+// A parcel of many sizes can be too long for one row. This takes the further rows that it needs, or
+// returns false if there aren't enough.
+fn Room.reserve(edit self, runs: [Run]) -> Bool {
+  @spare_rows = Size.of(@spare_rows - (tui.wrap(runs, @columns).size - 1)) else return false
+  true
 }
 
 fn notice_line(state: App) {
@@ -198,30 +211,34 @@ table status_meaning(status: Status) -> Str {
   :fine     => "fine"
 }
 
-fn legend() -> List<Run> {
-  var runs = List<Run>()
+fn legend() {
+  var runs: List<Run> = [Run { text: "─", style: muted }]
   for status in [Status.missing, :low, :leftover] {
     text = "{grid.status_mark(status)} {status_meaning(status)}"
     runs.extend([Run { text: "  " }, Run { text, style: grid.status_style(status) }])
   }
 
-  runs
+  ui.canvas(height: :fixed(1), (edit frame) => {
+    frame.put_row(0, 0, runs)
+    frame.append("  " + "─".repeat(frame.columns), muted)
+  })
 }
 
-fn sending(state: App, from: Size) -> List<Run> {
+// This takes the legend's place, since the smallest screen has no other row for it.
+fn route_line(state: App, from: Size, edit room: Room) {
   text = match state.route() {
     some(route) => wording.parcel(state.plan, route)
     none => "Sending from {state.plan.chain.shops[from].name}"
   }
 
-  [Run { text: "  " }, Run { text, style: grid.transfer_style }]
-}
+  var runs: List<Run> = [
+    Run { text: "─  ", style: muted },
+    Run { text, style: grid.transfer_style },
+  ]
+  rest = room.columns - tui.row_width(runs) - 2
+  if rest > 0 {
+    runs.push(Run { text: "  " + "─".repeat(rest), style: muted })
+  }
 
-// The line across the screen, below the grid.
-fn rule(caption: [Run]) {
-  runs = [Run { text: "─", style: muted }] + caption
-  ui.canvas(height: :fixed(1), (edit frame) => {
-    frame.put_row(0, 0, runs)
-    frame.append("  " + "─".repeat(frame.columns), muted)
-  })
+  ui.styled_text(runs, wraps: room.reserve(runs))
 }

@@ -514,3 +514,23 @@ test "a gap stays if every sender is barred, and other shops are still topped up
   expect parcels_after("jtkntjjtkkn", files).suggests("2 M from Birch to Cedar (running low)")
   expect parcels_after("jtkntjjtkknA", files).plan.stock[1] == [0, 7, 5]
 }
+
+test "a parcel of many sizes is shown whole, but never in place of the cursor's shop" {
+  sizes = List.filled_by(12, at => ",EU{34 + 2 * at}").join("")
+  (zeros, ones, nines) = (",0".repeat(12), ",1".repeat(12), ",9".repeat(12))
+  files = Files {
+    delivery: "pack,packs{sizes}",
+    stock: "shop{sizes}\nAsh{ones}\nBirch{nines}",
+    display: "shop{sizes}\nAsh{ones}\nBirch{ones}",
+    sales: "shop,date{sizes}\nAsh,2026-12-01{ones}\nBirch,2026-12-01{zeros}",
+  }
+
+  (suggested, sending) = (parcels_after("", files), parcels_after("jta", files))
+  expect suggested.screen().count("8 EU56 from Birch to Ash (running low)") == 2
+  expect sending.screen().cut_text("EU34: 1 today").0.contains("8 EU56")
+
+  (state, shelf) = each((suggested, "1 0.1-"), (sending, "9 1.2-"))
+  text = state.screen((80, each(12..16)))
+  expect text.lines()[4].starts_with(" Ash") and text.lines()[5].contains(shelf)
+  expect text.contains("This shop:") and text.contains("minimum 1")
+}
