@@ -5,7 +5,7 @@ import ./needs { Level, Need, Weeks, lacking }
 import ./plan { Change, Plan, Route, Transfer }
 import ./sales { Count }
 import ./settings { Settings }
-import ./supply { Supply, can_send_by, has_sender, sendable, surplus }
+import ./supply { can_send_by, has_sender, sendable, surplus }
 
 // Returns the most useful step for any of `shops`, which is empty if nothing would help them. It's
 // one change, or a top-up's change for each of its sizes.
@@ -68,13 +68,8 @@ pub fn next(current: Plan, settings: Settings, shops: [Size]) -> List<Change> {
   }
 
   // A transfer costs a parcel, so it only makes up a display or the next two weeks.
-  stocks = Supply.new(current, settings.weeks)
-  if best_for_display(current, settings.weeks, stocks, shops) is some(transfer) {
-    return [:send(transfer)]
-  }
-
-  route = stocks.best_route(current, settings, shops) else return []
-  stocks.top_up(route).map(transfer => Change.send(transfer))
+  if best_for_display(current, settings.weeks, shops) is some(transfer) { return [:send(transfer)] }
+  supply.best_top_up(current, settings, shops).map(transfer => Change.send(transfer))
 }
 
 spec fn is_safe(current: Plan, transfer: Transfer) -> Bool {
@@ -345,14 +340,7 @@ data Offer { from: Size, pieces: Size }
 
 // Of the shops that have a surplus, it prefers one that has a parcel for `to` already, then the
 // largest top-up, and then the one that would have the most left over.
-fn best_offer(
-  current: Plan,
-  weeks: Weeks,
-  stocks: Supply,
-  to: Size,
-  size: Size,
-  level: Level,
-) -> Offer? {
+fn best_offer(current: Plan, weeks: Weeks, to: Size, size: Size, level: Level) -> Offer? {
   claim if result is some(offer) {
     offer.from < current.chain.shops.size
       and can_send_by(current, Route { from: offer.from, to }, size, level.weeks_covered(weeks))
@@ -372,14 +360,15 @@ fn best_offer(
     pieces = surplus(current, weeks, from, size, level)
     if pieces == 0 or current.bars.has(Route { from, to }) { continue }
     left_over = -needs.need(current, weeks, from, size).shortfall(:season)
-    rank = (has_parcel[from], Int(stocks.total(Route { from, to })), left_over)
+    top_up = supply.top_up_total(current, weeks, Route { from, to })
+    rank = (has_parcel[from], Int(top_up), left_over)
     if best is none or rank > best_rank { (best, best_rank) = (Offer { from, pieces }, rank) }
   }
 
   best
 }
 
-fn best_for_display(current: Plan, weeks: Weeks, stocks: Supply, shops: [Size]) -> Transfer? {
+fn best_for_display(current: Plan, weeks: Weeks, shops: [Size]) -> Transfer? {
   proved require every shop in shops { shop < current.chain.shops.size }
 
   claim if result is some(transfer) { is_safe(current, transfer) }
@@ -396,8 +385,8 @@ fn best_for_display(current: Plan, weeks: Weeks, stocks: Supply, shops: [Size]) 
   (to, size) = try neediest(current, weeks, shops, :display, can_receive)
 
   // Every shop gives what it has beyond two weeks before any is left running low.
-  offer = best_offer(current, weeks, stocks, to, size, :safe)
-    else best_offer(current, weeks, stocks, to, size, :display)
+  offer = best_offer(current, weeks, to, size, :safe)
+    else best_offer(current, weeks, to, size, :display)
     else panic("only shelves that have a sender were considered")
 
   // A second piece might be the one that would fill another shop's gap.
