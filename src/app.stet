@@ -4,6 +4,7 @@ import ./needs { Weeks }
 import ./picking
 import ./plan { Change, Plan, Route, Transfer }
 import ./settings { MinimumParcel, Settings }
+import ./shortlist { Shortlist }
 import ./suggest
 import ./wording
 
@@ -199,13 +200,15 @@ fn App.give(edit self, count: Int) {
   @remember([change], wording.change(@plan.chain, change))
 }
 
-pub fn App.suggestion(self, scope: Scope) -> List<Change> {
-  shops: List<Size> = match scope {
+fn App.shops(self, scope: Scope) -> List<Size> {
+  match scope {
     :any_shop => List.filled_by(@plan.chain.shops.size, shop => shop)
     :this_shop => [@shop]
   }
+}
 
-  suggest.next(@plan, @settings, shops)
+pub fn App.suggestion(self, scope: Scope) -> List<Change> {
+  suggest.next(@plan, @settings, @shops(scope))
 }
 
 // The cursor goes to the cell that changed, so that the user sees the effect.
@@ -230,12 +233,18 @@ fn App.accept_all(edit self) {
   claim terminates
 
   var accepted = List<Change>(), count = 0
+  var best = Shortlist.new(@plan, @settings.weeks)
   loop {
     decreases @plan.unmoved()
 
-    changes = @suggestion(:any_shop)
+    changes: List<Change> = match best.next(@plan) {
+      some(change) => [change]
+      none => suggest.from_shops(@plan, @settings, @shops(:any_shop))
+    }
+
     if changes.is_empty() { break }
     for change in changes { @apply(change) }
+    best.update(@plan, changes[0])
     accepted.append(changes)
     count += 1
   }

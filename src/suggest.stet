@@ -62,12 +62,25 @@ pub fn next(current: Plan, settings: Settings, shops: [Size]) -> List<Change> {
     no_transfer_helps(current, shops, min(settings.weeks, 2))
   }
 
-  if best_pack(current, settings.weeks, shops) is some(change) { return [change] }
+  if from_warehouse(current, settings.weeks, shops) is some(change) { return [change] }
+  from_shops(current, settings, shops)
+}
+
+pub fn from_warehouse(current: Plan, weeks: Weeks, shops: [Size]) -> Change? {
+  require every shop in shops { shop < current.chain.shops.size }
+
+  if best_pack(current, weeks, shops) is some(change) { return change }
   for level in Level.all {
-    if best_loose(current, settings.weeks, shops, level) is some(change) { return [change] }
+    if best_loose(current, weeks, shops, level) is some(change) { return change }
   }
 
-  // A transfer costs a parcel, so it only makes up a display or the next two weeks.
+  none
+}
+
+// A transfer costs a parcel, so it only makes up a display or the next two weeks.
+pub fn from_shops(current: Plan, settings: Settings, shops: [Size]) -> List<Change> {
+  require every shop in shops { shop < current.chain.shops.size }
+
   if best_for_display(current, settings.weeks, shops) is some(transfer) { return [:send(transfer)] }
   supply.best_top_up(current, settings, shops).map(transfer => Change.send(transfer))
 }

@@ -1,4 +1,5 @@
 import random
+import ./app { App }
 import ./chain { Chain }
 import ./sales { Count }
 import ./inputs { Files }
@@ -293,7 +294,7 @@ fn draw(edit rng: random.Rng, choices: [Count]) -> [Count; 3] {
 }
 
 // The numbers are few and small, so that there are many ties.
-fn random_chain(edit rng: random.Rng, shops: Size) -> Chain {
+fn random_chain(edit rng: random.Rng, shops: Size, most: Count = 2) -> Chain {
   branches = List.filled_by(shops, _ => {
     var weekly: [Count?; 3] = [none; 3]
     for size, sold in draw(edit rng, [0, 1, 1, 2, 3]) {
@@ -304,7 +305,8 @@ fn random_chain(edit rng: random.Rng, shops: Size) -> Chain {
     Branch { stock, display: draw(edit rng, [0, 1, 1, 3]), weekly }
   })
 
-  chain_with(branches, [([1, 2, 1], rng.below(3))], draw(edit rng, [0, 0, 2]))
+  packs: List<([Count; 3], Count)> = [([1, 2, 1], rng.below(3)), ([9, 9, 9], rng.below(most + 1))]
+  chain_with(branches, packs, draw(edit rng, [0, 0, most]))
 }
 
 test "each suggested transfer is the one that a plain model picks" (seed: u64) {
@@ -334,4 +336,22 @@ test "each suggested transfer is the one that a plain model picks" (seed: u64) {
     if changes.is_empty() { break }
     for change in changes { current.apply(change) }
   }
+}
+
+// There are enough shops for a shortlist of three.
+test "A plans just what a would, time after time" (seed: u64) {
+  var rng = random.new(seed)
+  facts = random_chain(edit rng, 45, most: 40)
+  var state = App { plan: Plan.new(facts), settings: usual }
+  state.act(:accept_all)
+  expect state.plan == after_all_suggestions(facts)
+}
+
+test "A gives a sender the pack that its transfer has made room for" {
+  var branches = List.filled(45, Branch { stock: [1; 3], weekly: [0; 3] })
+  branches[0] = Branch { stock: [1, 9, 9] }
+  branches[44] = Branch { stock: [8, 7, 9] }
+  var state = App { plan: Plan.new(chain_with(branches, [([1, 1, 1], 1)])), settings: usual }
+  state.act(:accept_all)
+  expect state.plan.transfers.size == 1 and state.plan.given[0][44] == 1
 }
