@@ -217,7 +217,7 @@ fn App.accept(edit self, scope: Scope) {
 
   changes = @suggestion(scope)
   if changes.is_empty() { return @refuse(nothing_to_suggest) }
-  for change in changes { @apply(change) }
+  @apply_suggestion(changes)
   summary = wording.changes(@plan.chain, changes)
   @notice = :done("Planned {summary}.")
   @remember(changes, summary)
@@ -243,7 +243,7 @@ fn App.accept_all(edit self) {
     }
 
     if changes.is_empty() { break }
-    for change in changes { @apply(change) }
+    @apply_suggestion(changes)
     best.update(@plan, changes[0])
     accepted.append(changes)
     count += 1
@@ -253,6 +253,23 @@ fn App.accept_all(edit self) {
   summary = wording.changes(@plan.chain, accepted, count)
   @notice = :done("Planned {summary}.")
   @remember(accepted, summary)
+}
+
+fn App.apply_suggestion(edit self, changes: [Change]) {
+  proved require suggest.is_one_step(changes)
+  proved require every change in changes {
+    @plan.allows(change) and change is :give(_, _, 1) | :send(_)
+  }
+
+  claim before App.apply(state, change) { state.plan.allows(change) }
+  claim @plan.unmoved() <= (old self).plan.unmoved() - changes.size
+
+  for at, change in changes {
+    invariant every later in at..changes.size { @plan.allows(changes[later]) }
+    invariant @plan.unmoved() <= (old self).plan.unmoved() - at
+
+    @apply(change)
+  }
 }
 
 pub fn App.transfers_at_cursor(self) -> List<Transfer> {

@@ -247,7 +247,7 @@ pub fn Plan.senders_to(self, to: Size) -> List<Bool> {
 pub fn Plan.send(edit self, transfer: Transfer) {
   require is_within(transfer, @chain)
 
-  claim @chain == old @chain and @given == old @given
+  claim @chain == old @chain and @given == old @given and identical(@bars, old @bars)
   claim succeeds
     == (not @bars.has(transfer.route())
       and transfer.pieces <= (old self).spare(transfer.from, transfer.size))
@@ -271,7 +271,7 @@ pub fn Plan.send(edit self, transfer: Transfer) {
 }
 
 pub fn Plan.cancel(edit self, transfer: Transfer) {
-  claim @chain == old @chain and @given == old @given
+  claim @chain == old @chain and @given == old @given and identical(@bars, old @bars)
   claim succeeds == (old @transfers).has(transfer)
   claim if fails { self == old self }
 

@@ -5,7 +5,7 @@ import ./needs { Level, Need, Weeks, lacking }
 import ./plan { Change, Plan, Route, Transfer }
 import ./sales { Count }
 import ./settings { Settings }
-import ./supply { can_send_by, has_sender, sendable, surplus }
+import ./supply { can_send_by, has_sender, no_top_up_helps, sendable, surplus }
 
 // Returns the most useful step for any of `shops`, which is empty if nothing would help them. It's
 // one change, or a top-up's change for each of its sizes.
@@ -48,26 +48,40 @@ pub fn next(current: Plan, settings: Settings, shops: [Size]) -> List<Change> {
   // running low in that size.
   claim every change in result { passes_no_low_shelf(current, settings.weeks, shops, change) }
 
-  // **Nothing missed.** It only gives up when no pack, loose piece or transfer would help.
-  claim if result.is_empty() {
-    every shop in shops {
-      every item in 0..current.chain.items.size {
-        current.left[item] == 0 or not wants(current, settings.weeks, shop, item)
-      }
-    }
-  }
+  // **One parcel.** Several changes go by one route and differ in size, so none affects another.
+  claim is_one_step(result)
 
+  // **Whole top-ups.** A transfer makes up a display, or is part of a whole top-up.
+  // **No small parcels.** Only a display starts a parcel that's below the minimum.
+  claim is_whole_parcel(current, settings, result)
+
+  // **Nothing missed.** It only gives up when no pack, loose piece or transfer would help.
+  claim if result.is_empty() { no_item_helps(current, settings.weeks, shops) }
   claim if result.is_empty() { no_transfer_helps(current, shops, 0) }
+  claim if result.is_empty() { no_top_up_helps(current, settings, shops) }
   claim if result.is_empty() and settings.minimum_parcel == 1 {
     no_transfer_helps(current, shops, min(settings.weeks, 2))
   }
 
   if from_warehouse(current, settings.weeks, shops) is some(change) { return [change] }
+  proof any_piece_is_a_top_up(current, settings, shops)
   from_shops(current, settings, shops)
 }
 
 pub fn from_warehouse(current: Plan, weeks: Weeks, shops: [Size]) -> Change? {
   require every shop in shops { shop < current.chain.shops.size }
+
+  claim if result is some(change) {
+    change is :give(_, _, _) and current.allows(change) and is_useful(current, weeks, shops, change)
+  }
+
+  claim if result is some(change) { puts_gaps_first(current, shops, change) }
+  claim if result is some(change) {
+    puts_short_first(current, shops, change, 0)
+      and puts_short_first(current, shops, change, min(weeks, 2))
+  }
+
+  claim if result is none { no_item_helps(current, weeks, shops) }
 
   if best_pack(current, weeks, shops) is some(change) { return change }
   for level in Level.all {
@@ -81,8 +95,46 @@ pub fn from_warehouse(current: Plan, weeks: Weeks, shops: [Size]) -> Change? {
 pub fn from_shops(current: Plan, settings: Settings, shops: [Size]) -> List<Change> {
   require every shop in shops { shop < current.chain.shops.size }
 
+  claim is_one_step(result) and is_whole_parcel(current, settings, result)
+  claim every change in result {
+    change is :send(transfer) and is_sound(current, settings.weeks, shops, transfer)
+  }
+
+  claim if result.is_empty() {
+    no_transfer_helps(current, shops, 0) and no_top_up_helps(current, settings, shops)
+  }
+
   if best_for_display(current, settings.weeks, shops) is some(transfer) { return [:send(transfer)] }
   supply.best_top_up(current, settings, shops).map(transfer => Change.send(transfer))
+}
+
+pub spec fn is_one_step(changes: [Change]) -> Bool {
+  every at in 0..changes.size {
+    every earlier in 0..at {
+      changes[earlier] is :send(one)
+        and changes[at] is :send(other)
+        and one.route() == other.route()
+        and one.size < other.size
+    }
+  }
+}
+
+spec fn is_whole_parcel(current: Plan, settings: Settings, changes: [Change]) -> Bool {
+  some(:send(first)) = changes.first() else return true
+  if changes.size == 1 and first.pieces <= lacking(current, first.to, first.size, 0) { return true }
+  pieces = changes.sum(change => if change is :send(transfer) { transfer.pieces } else { 0 })
+  pieces == supply.top_up_size(current, settings.weeks, first.route())
+    and (pieces >= settings.minimum_parcel or current.has_parcel(first.route()))
+}
+
+// All that `next` claims of each transfer.
+spec fn is_sound(current: Plan, weeks: Int, shops: [Size], transfer: Transfer) -> Bool {
+  current.allows(:send(transfer))
+    and is_useful(current, weeks, shops, :send(transfer))
+    and is_safe(current, transfer)
+    and spares_sender(current, weeks, transfer)
+    and runs_low_last(current, weeks, transfer)
+    and passes_no_open_gap(current, shops, transfer)
 }
 
 spec fn is_safe(current: Plan, transfer: Transfer) -> Bool {
@@ -180,6 +232,14 @@ spec fn pieces_needed(current: Plan, weeks: Int, shop: Int, mix: [Count]) -> Int
   range_list(0, mix.size).sum(size => min(mix[size], max(lacking(current, shop, size, weeks), 0)))
 }
 
+spec fn no_item_helps(current: Plan, weeks: Int, shops: [Size]) -> Bool {
+  every shop in shops {
+    every item in 0..current.chain.items.size {
+      current.left[item] == 0 or not wants(current, weeks, shop, item)
+    }
+  }
+}
+
 spec fn no_loose_helps(current: Plan, shops: [Size], weeks: Int) -> Bool {
   packs = current.chain.items.size - current.chain.sizes.size
   every shop in shops {
@@ -194,6 +254,27 @@ spec fn no_transfer_helps(current: Plan, shops: [Size], weeks: Int) -> Bool {
     every size in 0..current.chain.sizes.size {
       lacking(current, to, size, weeks) <= 0 or not has_sender(current, to, size, weeks)
     }
+  }
+}
+
+proof fn any_piece_is_a_top_up(current: Plan, settings: Settings, shops: [Size]) {
+  require every shop in shops { shop < current.chain.shops.size }
+
+  claim if settings.minimum_parcel == 1 and no_top_up_helps(current, settings, shops) {
+    no_transfer_helps(current, shops, min(settings.weeks, 2))
+  }
+
+  prove every to in shops {
+    every size in 0..current.chain.sizes.size {
+      every from in 0..current.chain.shops.size {
+        if can_send_by(current, Route { from, to }, size, min(settings.weeks, 2))
+            and lacking(current, to, size, min(settings.weeks, 2)) > 0 {
+          supply.top_up_size(current, settings.weeks, Route { from, to }) > 0
+        }
+      }
+    }
+  } by {
+    supply.top_up_has_each_size(current, settings.weeks, Route { from, to }, size)
   }
 }
 
@@ -384,11 +465,9 @@ fn best_offer(current: Plan, weeks: Weeks, to: Size, size: Size, level: Level) -
 fn best_for_display(current: Plan, weeks: Weeks, shops: [Size]) -> Transfer? {
   proved require every shop in shops { shop < current.chain.shops.size }
 
-  claim if result is some(transfer) { is_safe(current, transfer) }
-  claim if result is some(transfer) { runs_low_last(current, weeks, transfer) }
-  claim if result is some(transfer) { puts_gaps_first(current, shops, :send(transfer)) }
+  claim if result is some(transfer) { is_sound(current, weeks, shops, transfer) }
   claim if result is some(transfer) {
-    spares_sender(current, weeks, transfer) and is_useful(current, weeks, shops, :send(transfer))
+    transfer.pieces <= lacking(current, transfer.to, transfer.size, 0)
   }
 
   claim if result is none { no_transfer_helps(current, shops, 0) }

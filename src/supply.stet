@@ -26,9 +26,62 @@ pub spec fn has_sender(current: Plan, to: Size, size: Size, weeks: Int) -> Bool 
   any from in 0..current.chain.shops.size { can_send_by(current, Route { from, to }, size, weeks) }
 }
 
+// What a shop can give, and still have its display and that many weeks of sales.
+spec fn givable(current: Plan, shop: Int, size: Int, weeks: Int) -> Int {
+  if current.chain.shops[shop].shelves[size].rate is none { return 0 }
+  max(min(-lacking(current, shop, size, weeks), sendable(current, shop, size)), 0)
+}
+
+pub spec fn top_up_pieces(current: Plan, weeks: Int, route: Route, size: Int) -> Int {
+  wanted = max(lacking(current, route.to, size, min(weeks, 2)), 0)
+  min(wanted, givable(current, route.from, size, min(weeks, 2)))
+}
+
+pub spec fn top_up_size(current: Plan, weeks: Int, route: Route) -> Int {
+  range_list(0, current.chain.sizes.size).sum(size => top_up_pieces(current, weeks, route, size))
+}
+
+pub proof fn top_up_has_each_size(current: Plan, weeks: Weeks, route: Route, size: Size) {
+  require route.from < current.chain.shops.size and route.to < current.chain.shops.size
+  require size < current.chain.sizes.size
+
+  claim top_up_size(current, weeks, route) >= top_up_pieces(current, weeks, route, size)
+}
+
+// The route is open, and its top-up reaches the minimum or joins a parcel.
+pub spec fn is_worth_sending(current: Plan, settings: Settings, route: Route) -> Bool {
+  least = if current.has_parcel(route) { 1 } else { settings.minimum_parcel }
+  not current.bars.has(route) and top_up_size(current, settings.weeks, route) >= least
+}
+
+pub spec fn no_top_up_helps(current: Plan, settings: Settings, shops: [Size]) -> Bool {
+  every to in shops {
+    every from in 0..current.chain.shops.size {
+      not is_worth_sending(current, settings, Route { from, to })
+    }
+  }
+}
+
+// The transfers are the route's whole top-up, with one for each size in it.
+pub spec fn is_top_up(current: Plan, weeks: Int, route: Route, transfers: [Transfer]) -> Bool {
+  transfers.sum(each => each.pieces) == top_up_size(current, weeks, route)
+    and every at, each in transfers {
+      each.route() == route
+        and each.size < current.chain.sizes.size
+        and each.pieces == top_up_pieces(current, weeks, route, each.size)
+        and every earlier in 0..at { transfers[earlier].size < each.size }
+    }
+}
+
+spec fn is_within(current: Plan, route: Route) -> Bool {
+  route.from < current.chain.shops.size and route.to < current.chain.shops.size
+}
+
 // The pieces that a shop can send and still be at `level` itself. A size with no sales rate stays
 // where it is, because it may have been out of stock for selling so well.
 pub fn surplus(current: Plan, weeks: Weeks, shop: Size, size: Size, level: Level) -> Size {
+  claim result == givable(current, shop, size, level.weeks_covered(weeks))
+
   spare = current.spare(shop, size)
   if spare == 0 { return 0 }
   need = needs.need(current, weeks, shop, size)
@@ -41,13 +94,25 @@ pub fn surplus(current: Plan, weeks: Weeks, shop: Size, size: Size, level: Level
 
 // Says of each shop whether any shop could send it a piece of that size, and keep its own display.
 pub fn can_receive(current: Plan, weeks: Weeks, size: Size) -> List<Bool> {
+  claim result.size == current.chain.shops.size
+  claim every to, is_reached in result { is_reached == has_sender(current, to, size, 0) }
+
   var is_reached = List.filled(current.chain.shops.size, false)
   for from in 0..current.chain.shops.size {
-    if surplus(current, weeks, from, size, :display) == 0 { continue }
-    for to in 0..is_reached.size {
-      if not is_reached[to] and not current.bars.has(Route { from, to }) { is_reached[to] = true }
+    invariant every to in 0..is_reached.size {
+      not is_reached[to] or has_sender(current, to, size, 0)
     }
 
+    invariant every to in 0..is_reached.size {
+      is_reached[to]
+        or every done in 0..from { not can_send_by(current, Route { from: done, to }, size, 0) }
+    }
+
+    if surplus(current, weeks, from, size, :display) == 0 { continue }
+    is_reached = List.filled_by(
+      is_reached.size,
+      to => is_reached[to] or not current.bars.has(Route { from, to }),
+    )
     if not is_reached.has(false) { break }
   }
 
@@ -61,6 +126,10 @@ fn shortage(current: Plan, weeks: Weeks, shop: Size, size: Size) -> Size {
 
 // The pieces in the route's top-up, if it isn't barred.
 pub fn top_up_total(current: Plan, weeks: Weeks, route: Route) -> Size {
+  require route.from < current.chain.shops.size and route.to < current.chain.shops.size
+
+  claim result == top_up_size(current, weeks, route)
+
   var total: Size = 0
   for size in 0..current.chain.sizes.size {
     extra = surplus(current, weeks, route.from, size, :safe)
@@ -74,37 +143,74 @@ pub fn top_up_total(current: Plan, weeks: Weeks, route: Route) -> Size {
 
 // Returns the best top-up for any of `shops`, which is empty if none is worth sending.
 pub fn best_top_up(current: Plan, settings: Settings, shops: [Size]) -> List<Transfer> {
-  supply = Supply.new(current, settings.weeks)
-  route = supply.best_route(current, settings, shops) else return []
-  supply.top_up(route)
+  proved require every shop in shops { shop < current.chain.shops.size }
+
+  claim if result.is_empty() { no_top_up_helps(current, settings, shops) }
+  claim if result.first() is some(first) {
+    is_within(current, first.route())
+      and shops.has(first.to)
+      and is_worth_sending(current, settings, first.route())
+      and is_top_up(current, settings.weeks, first.route(), result)
+  }
+
+  supply = Supply.new(current, settings)
+  supply.top_up(supply.best_route(shops) else return [])
 }
 
-// The search for a top-up reads each shelf hundreds of times, so these are worked out first.
+// The search for a top-up reads each shelf hundreds of times, so they're all worked out first.
 type Supply {
-  // What each shelf lacks for two weeks, and what it can send without running low, by size and
-  // shop.
+  plan: read Plan,
+  settings: Settings,
+  // What each shelf lacks for two weeks, and can send without running low, by size and shop.
   lack: List<List<Size>>,
   extra: List<List<Size>>,
   // The shops that have any extra, by size.
   senders: List<List<Size>>,
 }
+  claim @lack.size == @plan.chain.sizes.size
+    and @extra.size == @lack.size
+    and @senders.size == @lack.size
+  claim every size in 0..@lack.size {
+    @lack[size].size == @plan.chain.shops.size and @extra[size].size == @plan.chain.shops.size
+  }
 
-fn Supply.new(current: Plan, weeks: Weeks) -> Supply {
+  claim every size in 0..@lack.size {
+    every shop in 0..@plan.chain.shops.size {
+      @lack[size][shop] == max(lacking(@plan, shop, size, min(@settings.weeks, 2)), 0)
+        and @extra[size][shop] == givable(@plan, shop, size, min(@settings.weeks, 2))
+    }
+  }
+
+  claim every size in 0..@lack.size { lists_shops_with_any(@senders[size], @extra[size]) }
+
+fn Supply.new(current: Plan, settings: Settings) -> Supply {
+  claim identical(result.plan, current) and result.settings == settings
+
   (sizes, shops) = (current.chain.sizes.size, current.chain.shops.size)
   lack = List.filled_by(sizes, size => {
-    List.filled_by(shops, shop => shortage(current, weeks, shop, size))
+    List.filled_by(shops, shop => shortage(current, settings.weeks, shop, size))
   })
 
   extra = List.filled_by(sizes, size => {
-    List.filled_by(shops, shop => surplus(current, weeks, shop, size, :safe))
+    List.filled_by(shops, shop => surplus(current, settings.weeks, shop, size, :safe))
   })
 
-  Supply { lack, extra, senders: extra.map(row => shops_with_any(row)) }
+  Supply { plan: current, settings, lack, extra, senders: extra.map(row => shops_with_any(row)) }
+}
+
+spec fn lists_shops_with_any(shops: [Size], counts: [Size]) -> Bool {
+  every shop in 0..counts.size { shops.count_of(shop) == min(counts[shop], 1) }
 }
 
 fn shops_with_any(counts: [Size]) -> List<Size> {
+  claim lists_shops_with_any(result, counts)
+
   var shops = List<Size>()
   for shop, count in counts {
+    invariant every other in 0..counts.size {
+      shops.count_of(other) == if other < shop { min(counts[other], 1) } else { 0 }
+    }
+
     if count > 0 { shops.push(shop) }
   }
 
@@ -112,18 +218,37 @@ fn shops_with_any(counts: [Size]) -> List<Size> {
 }
 
 fn Supply.pieces(self, route: Route, size: Size) -> Size {
+  claim result == top_up_pieces(@plan, @settings.weeks, route, size)
+
   min(@lack[size][route.to], @extra[size][route.from])
 }
 
 fn Supply.total(self, route: Route) -> Size {
+  proved require is_within(@plan, route)
+
+  claim result == top_up_size(@plan, @settings.weeks, route)
+
   var total: Size = 0
   for size in 0..@lack.size { total += @pieces(route, size) }
   total
 }
 
 fn Supply.top_up(self, route: Route) -> List<Transfer> {
+  proved require is_within(@plan, route)
+
+  claim is_top_up(@plan, @settings.weeks, route, result)
+
   var transfers = List<Transfer>()
   for size in 0..@lack.size {
+    invariant transfers.sum(each => each.pieces)
+      == range_list(0, size).sum(done => top_up_pieces(@plan, @settings.weeks, route, done))
+    invariant every at, each in transfers {
+      each.route() == route
+        and each.size < size
+        and each.pieces == top_up_pieces(@plan, @settings.weeks, route, each.size)
+        and every earlier in 0..at { transfers[earlier].size < each.size }
+    }
+
     pieces = @pieces(route, size)
     if pieces > 0 {
       transfers.push(Transfer { from: route.from, to: route.to, size, pieces })
@@ -133,28 +258,71 @@ fn Supply.top_up(self, route: Route) -> List<Transfer> {
   transfers
 }
 
-// Returns the route of the best top-up for any of `shops`. One that joins a planned parcel costs
-// nothing more to send, so it comes first, however small it is.
-fn Supply.best_route(self, current: Plan, settings: Settings, shops: [Size]) -> Route? {
-  var joining = List<Route>()
-  for transfer in current.transfers {
-    route = transfer.route()
-    if @total(route) > 0 and shops.has(route.to) { joining.push(route) }
+// The pieces in the route's top-up, or 0 if it's barred.
+spec fn Supply.offered(self, route: Route) -> Int {
+  if @plan.bars.has(route) { 0 } else { top_up_size(@plan, @settings.weeks, route) }
+}
+
+// A top-up that joins a planned parcel costs nothing more to send, so it comes first, however small
+// it is.
+fn Supply.best_route(self, shops: [Size]) -> Route? {
+  proved require every shop in shops { shop < @plan.chain.shops.size }
+
+  claim if result is none { no_top_up_helps(@plan, @settings, shops) }
+  claim if result is some(route) {
+    is_within(@plan, route) and shops.has(route.to) and is_worth_sending(@plan, @settings, route)
   }
 
-  if @best_of(current, settings.weeks, joining, 1) is some(route) { return route }
-  to = (try @largest(current, shops)).to
-  routes = List.filled_by(current.chain.shops.size, from => Route { from, to })
-  @best_of(current, settings.weeks, routes, settings.minimum_parcel)
+  if @best_of(@joining(shops), 1) is some(route) { return route }
+  largest = try @largest(shops)
+  routes = List.filled_by(@plan.chain.shops.size, from => Route { from, to: largest.to })
+  prove routes[largest.from] == largest
+  @best_of(routes, @settings.minimum_parcel)
+}
+
+// The routes of the parcels for `shops` that a top-up could join. Some are repeated.
+fn Supply.joining(self, shops: [Size]) -> List<Route> {
+  claim every route in result {
+    is_within(@plan, route) and shops.has(route.to) and @plan.has_parcel(route)
+  }
+
+  claim every each in @plan.transfers {
+    if shops.has(each.to) and @offered(each.route()) > 0 { result.has(each.route()) }
+  }
+
+  var routes = List<Route>()
+  for transfer in @plan.transfers {
+    route = transfer.route()
+    if @total(route) > 0 and shops.has(route.to) { routes.push(route) }
+  }
+
+  routes
 }
 
 // Returns the first route whose top-up is as large as any. There's one for every pair of shops,
 // which is too many for `best_of` to rank.
-fn Supply.largest(self, current: Plan, shops: [Size]) -> Route? {
+fn Supply.largest(self, shops: [Size]) -> Route? {
+  proved require every shop in shops { shop < @plan.chain.shops.size }
+
+  claim if result is some(route) { is_within(@plan, route) and shops.has(route.to) }
+  claim every to in shops {
+    every from in 0..@plan.chain.shops.size {
+      @offered(Route { from, to }) <= if result is some(route) { @offered(route) } else { 0 }
+    }
+  }
+
   var best: Route? = none, most = 0
-  for to in shops {
+  for at, to in shops {
     for from, total in @totals_to(to) {
-      if total > most and not current.bars.has(Route { from, to }) {
+      invariant most >= 0 and most == if best is some(route) { @offered(route) } else { 0 }
+      invariant every done in 0..from { @offered(Route { from: done, to }) <= most }
+      invariant every done in shops[..at] {
+        every other in 0..@plan.chain.shops.size {
+          @offered(Route { from: other, to: done }) <= most
+        }
+      }
+
+      if total > most and not @plan.bars.has(Route { from, to }) {
         (best, most) = (Route { from, to }, total)
       }
     }
@@ -165,24 +333,60 @@ fn Supply.largest(self, current: Plan, shops: [Size]) -> Route? {
 
 // Returns `total` for every sender at once, visiting only the shelves that add to it.
 fn Supply.totals_to(self, to: Size) -> List<Int> {
-  var totals = List.filled(@lack[0].size, 0)
-  for size, senders in @senders {
+  proved require to < @plan.chain.shops.size
+
+  claim result.size == @plan.chain.shops.size
+  claim every from, total in result {
+    total == top_up_size(@plan, @settings.weeks, Route { from, to })
+  }
+
+  var totals = List.filled(@plan.chain.shops.size, 0)
+  for size in 0..@lack.size {
+    invariant totals.size == @plan.chain.shops.size
+    invariant every from, total in totals {
+      total == range_list(0, size)
+        .sum(done => top_up_pieces(@plan, @settings.weeks, Route { from, to }, done))
+    }
+
     lack = @lack[size][to]
-    if lack == 0 { continue }
-    extra = @extra[size]
-    for from in senders { totals[from] += min(lack, extra[from]) }
+    if lack > 0 { add_size(edit totals, lack, @extra[size], @senders[size]) }
   }
 
   totals
 }
 
-fn Supply.best_of(self, current: Plan, weeks: Weeks, routes: [Route], minimum: Size) -> Route? {
+fn add_size(edit totals: List<Int>, lack: Size, extra: [Size], senders: [Size]) {
+  proved require totals.size == extra.size and lists_shops_with_any(senders, extra)
+
+  claim totals.size == extra.size
+  claim every shop in 0..extra.size { totals[shop] == (old totals)[shop] + min(lack, extra[shop]) }
+
+  for at, from in senders {
+    invariant every shop in 0..extra.size {
+      totals[shop] == (old totals)[shop] + senders[..at].count_of(shop) * min(lack, extra[shop])
+    }
+
+    totals[from] += min(lack, extra[from])
+  }
+}
+
+// Ranks the top-ups of at least `minimum` pieces.
+fn Supply.best_of(self, routes: [Route], minimum: Size) -> Route? {
+  proved require minimum > 0 and every route in routes { is_within(@plan, route) }
+
+  claim if result is some(route) { routes.has(route) and @offered(route) >= minimum }
+  claim if result is none {
+    every route in routes { @offered(route) < minimum }
+  }
+
   var best: Route? = none, best_rank = (0, 0, 0, 0)
   for route in routes {
+    invariant best is not none or best_rank.0 == 0
+
     total = @total(route)
-    if total < minimum or total < best_rank.0 or current.bars.has(route) { continue }
+    if total < minimum or total < best_rank.0 or @plan.bars.has(route) { continue }
     left_over = @top_up(route).sum(each => {
-      -needs.need(current, weeks, route.from, each.size).shortfall(:season)
+      -needs.need(@plan, @settings.weeks, route.from, each.size).shortfall(:season)
     })
 
     rank = (Int(total), -route.to, left_over, -route.from)

@@ -5,9 +5,7 @@ fn best(branches: [Branch], planned: [Transfer] = []) -> (Size, Size)? {
   var current = Plan.new(chain_with(branches))
   for transfer in planned { current.send(transfer) }
   shops: List<Size> = List.filled_by(branches.size, shop => shop)
-  Supply.new(current, 8)
-    .best_route(current, Settings {}, shops)
-    .map(route => (route.from, route.to))
+  Supply.new(current, Settings {}).best_route(shops).map(route => (route.from, route.to))
 }
 
 test "a top-up has the lesser of what's lacking and what's spare, in each size" {
@@ -15,7 +13,8 @@ test "a top-up has the lesser of what's lacking and what's spare, in each size" 
     Branch { stock: [1; 3], weekly: [3; 3] },
     Branch { stock: [4, 30, 30], weekly: [1, none, 1] },
   ]
-  top_up = Supply.new(Plan.new(chain_with(branches)), 8).top_up(Route { from: 1, to: 0 })
+  current = Plan.new(chain_with(branches))
+  top_up = Supply.new(current, Settings {}).top_up(Route { from: 1, to: 0 })
   expect top_up.map(each => (each.size, each.pieces)) == [(0, 2), (2, 5)]
 }
 
