@@ -94,28 +94,26 @@ pub fn surplus(current: Plan, weeks: Weeks, shop: Size, size: Size, level: Level
 
 // Says of each shop whether any shop could send it a piece of that size, and keep its own display.
 pub fn can_receive(current: Plan, weeks: Weeks, size: Size) -> List<Bool> {
+  require size < current.chain.sizes.size
+
   claim result.size == current.chain.shops.size
   claim every to, is_reached in result { is_reached == has_sender(current, to, size, 0) }
 
-  var is_reached = List.filled(current.chain.shops.size, false)
-  for from in 0..current.chain.shops.size {
-    invariant every to in 0..is_reached.size {
-      not is_reached[to] or has_sender(current, to, size, 0)
-    }
-
-    invariant every to in 0..is_reached.size {
-      is_reached[to]
-        or every done in 0..from { not can_send_by(current, Route { from: done, to }, size, 0) }
+  shops = current.chain.shops.size
+  var unreached = List<Size>.filled_by(shops, to => to)
+  for from in 0..shops {
+    invariant every to in 0..shops { unreached.has(to) or has_sender(current, to, size, 0) }
+    invariant every to in unreached {
+      every done in 0..from { not can_send_by(current, Route { from: done, to }, size, 0) }
     }
 
     if surplus(current, weeks, from, size, :display) == 0 { continue }
-    is_reached = List.filled_by(
-      is_reached.size,
-      to => is_reached[to] or not current.bars.has(Route { from, to }),
-    )
-    if not is_reached.has(false) { break }
+    unreached.retain(to => current.bars.has(Route { from, to }))
+    if unreached.is_empty() { break }
   }
 
+  var is_reached = List.filled(shops, true)
+  for to in unreached { is_reached[to] = false }
   is_reached
 }
 

@@ -45,7 +45,7 @@ def accept_all(folder):
     return os.times().children_user - before
 
 
-def check(name, stock, display, packs=0, loose=0):
+def check(name, stock, display, packs=0, loose=0, bars=()):
     folder = pathlib.Path(name)
     folder.mkdir()
     delivery = [[f"P{number}", packs, *counts([0, 1, 2])] for number in range(8)]
@@ -54,6 +54,8 @@ def check(name, stock, display, packs=0, loose=0):
     write(folder / "display.csv", ["shop"], [[shop, *counts(display)] for shop in SHOPS])
     sales = [[shop, f"2024-01-{day}", *counts([0, 0, 1])] for shop in SHOPS for day in range(10, 24)]
     write(folder / "sales.csv", ["shop", "date"], sales)
+    empty = {"season_weeks": 8, "packs": [], "loose": [], "transfers": []}
+    (folder / "plan.json").write_text(json.dumps({**empty, "bars": bars}))
 
     seconds = accept_all(folder)
     print(f"{seconds:.2f} s for {name}")
@@ -65,3 +67,6 @@ def check(name, stock, display, packs=0, loose=0):
 check("top-ups", stock=range(1, 10), display=[1])
 check("displays", stock=[0, 2, 6, 12], display=[1, 2, 3])
 check("large-delivery", stock=range(10), display=[1], packs=2000, loose=3000)
+
+cut_off = [{"from": shop, "to": SHOPS[0]} for shop in SHOPS[1:]]
+check("bars", stock=[0, 2, 6, 12], display=[1, 2, 3], bars=cut_off)
