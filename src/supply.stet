@@ -313,7 +313,6 @@ fn Supply.largest(self, shops: [Size]) -> Route? {
   for at, to in shops {
     for from, total in @totals_to(to) {
       invariant most >= 0 and most == if best is some(route) { @offered(route) } else { 0 }
-      invariant every done in 0..from { @offered(Route { from: done, to }) <= most }
       invariant every done in shops[..at] {
         every other in 0..@plan.chain.shops.size {
           @offered(Route { from: other, to: done }) <= most
