@@ -51,14 +51,15 @@
   refused whole, with the most that could be typed, even if that's 0.
 - While sending, a digit is refused as soon as it's pressed in a pack's cell, on the sender's row or
   on a barred route. `n` works in any column. Lifting a bar doesn't bring its parcel back.
-- A saved bar is dropped if either shop is gone. One from a shop to itself refuses the start, and so
-  does a saved transfer on a barred route. A bar alone doesn't make a shop's stock remembered.
+- A saved bar is dropped if either shop is gone. One that's repeated, or is from a shop to itself,
+  refuses the start, and so does a saved transfer on a barred route. A bar alone doesn't make a
+  shop's stock remembered.
 - A plan from an older version opens with minimum 1 and no bars.
 - A transfer takes only from what's on the sender's shelves today, and the minimum display has to be
   left there without counting anything that hasn't arrived.
 - No suggestion takes a sender's last piece of a middle size, whatever is on its way.
 - No loose piece or transfer is suggested as a shop's second piece of a middle size while another
-  shop has none. The suggestion for the cursor's shop (`s`) looks at that shop's needs alone.
+  shop has none, bars apart. The suggestion for the cursor's shop (`s`) looks at its needs alone.
 - If a shop both sends and receives a size, the grid's arrow shows the difference, and the picking
   lists have each journey.
 - Ties go to the shop that's earlier in stock.csv.
@@ -67,8 +68,13 @@
 - Counts in the files are whole numbers from 0 to 1,000,000, and a delivery has at most 10^15 pieces
   in all. Names are matched without regard to case.
 - Chains have up to about 500 shops. With that many and 12 sizes, `A` takes under five seconds, and
-  other keys feel instant. A larger chain isn't refused, but no key stops `A`.
+  other keys feel instant. A larger chain isn't refused. `A`'s time grows with the number of
+  suggestions, so several hundred thousand packs or loose pieces take longer, and no key stops it.
 - A name in the grid gets up to a quarter of the window's width, and a shop's gets two such lines.
+- While sending, the route takes the legend's place. A long route or top-up goes on to further rows
+  if the grid can spare them, and is otherwise cut short.
+- Key hints that don't fit beside the count of parcels are left out. While "Not saved" has that line,
+  the count takes the place of the sales dates.
 - A window under 12 rows shows only "Make the window at least 12 rows tall", even if the lists or the
   help were open, and ignores every key but `q` and Ctrl-C. There `q` quits even if a number that was
   being typed is refused. Enlarging the window brings everything back as it was.
