@@ -1,9 +1,9 @@
 # Notes
 
 ## Open questions
-- **Should a top-up go to a shop that I've just left low by typing a transfer?** We assume so, since
-  typed transfers count like any others. It may even come from the shop that I sent to, unless I bar
-  that route.
+- **Should `e` send leftovers that are still on their way to the sender?** We assume not. The grid's
+  stock counts them, but passing them on could split a pack or empty a display (rules 1 and 4). So `e`
+  adds no more than could be typed, and a shelf can keep its `+` though `e` finds nothing to send.
 
 ## Rules that must always hold
 1. A sealed pack is never split. It's whole in the warehouse, or goes whole to one shop.
@@ -19,6 +19,9 @@
     in that size (`s` apart).
 11. Nothing is ever planned on a barred route.
 12. No suggestion starts a parcel below the minimum, except to make up a display.
+13. In a size that it moves, `e` never leaves the sender short for the season, or the receiver with
+    leftovers.
+14. One `u` takes back just what one `e` added.
 
 ## Other rules
 - The season has 8 weeks left at first, and can be set from 1 to 52.
@@ -49,6 +52,11 @@
   low for its display, and a gap that only barred senders could fill holds up no other transfer.
 - A typed transfer is limited only by bars and the sender's minimum display. One that's too large is
   refused whole, with the most that could be typed, even if that's 0.
+- A shop that I've left low by typing may be suggested a top-up, even from the shop that it sent to.
+- In each size, `e` adds the lesser of the sender's likely leftovers and what the receiver lacks for
+  the season, whatever the minimum parcel. Like typing, it may take today's last piece of a middle
+  size whose minimum display is 0, but only if another is on its way.
+- A number that's still being typed when I press `e` is entered first, as its own step of undo.
 - While sending, a digit is refused as soon as it's pressed in a pack's cell, on the sender's row or
   on a barred route. `n` works in any column. Lifting a bar doesn't bring its parcel back.
 - A saved bar is dropped if either shop is gone. One that's repeated, or is from a shop to itself,
