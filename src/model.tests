@@ -1,5 +1,5 @@
-// A slow, plain version of the rules for suggesting transfers. It only reads the plan's numbers,
-// and shares no code with the program.
+// A slow, plain version of the rules for suggesting transfers and sending leftovers. It only reads
+// the plan's numbers, and shares no code with the program.
 import ./plan { Plan, Route, Transfer }
 
 pub data Model { current: read Plan, season: Int, minimum: Int }
@@ -88,4 +88,21 @@ pub fn Model.next(self, shops: [Size]) -> List<Transfer> {
 
   best = choices.max_by(choice => choice.rank) else return []
   best.transfers
+}
+
+// What `e` adds, a piece at a time.
+pub fn Model.leftovers(self, from: Size, to: Size) -> List<Transfer> {
+  @sizes().filter_map(size => {
+    shelf = @current.chain.shops[from].shelves[size]
+    sent = @current.transfers.filter(each => each.from == from and each.size == size)
+    var pieces = 0
+    while shelf.rate is not none
+        and @current.stock[size][from] - pieces > @target(from, size, @season)
+        and @current.stock[size][to] + pieces < @target(to, size, @season)
+        and shelf.stock - sent.sum(each => each.pieces) - pieces > shelf.minimum_display {
+      pieces += 1
+    }
+
+    if pieces > 0 { some(Transfer { from, to, size, pieces }) } else { none }
+  })
 }
