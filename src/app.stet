@@ -1,5 +1,6 @@
 // The state of the interface, and what the user can do to it. It knows nothing of the screen or of
 // files.
+import ./leftovers
 import ./needs { Weeks }
 import ./picking
 import ./plan { Change, Plan, Route, Transfer }
@@ -12,6 +13,8 @@ import ./wording
 const max_digits = 7
 
 const nothing_to_suggest = "There's nothing to suggest."
+const no_receiver = "Move to the shop that should get the parcel."
+const route_barred = "Nothing can go by this route until n lifts its bar."
 
 // The answer to the last key.
 pub type Notice = done(Text) | refused(Text)
@@ -58,6 +61,7 @@ pub type Action =
   | accept_all
   | cancel_transfers
   | toggle_sending
+  | send_leftovers
   | toggle_bar
   | undo
   | redo
@@ -91,6 +95,7 @@ pub fn App.act(edit self, action: Action) {
     :accept_all => @accept_all()
     :cancel_transfers => @cancel_transfers()
     :toggle_sending => @sender = if @sender is none { @shop } else { none }
+    :send_leftovers => @send_leftovers()
     :toggle_bar => @toggle_bar()
     :undo => @undo()
     :redo => @redo()
@@ -133,8 +138,8 @@ pub fn App.route(self) -> Route? {
 // Says why the cursor's cell takes no number, if it doesn't.
 fn App.typing_refusal(self) -> Text? {
   if @sender is none { return none }
-  route = @route() else return "Move to the shop that should get the parcel."
-  if @plan.bars.has(route) { return "Nothing can go by this route until n lifts its bar." }
+  route = @route() else return no_receiver
+  if @plan.bars.has(route) { return route_barred }
   if @plan.chain.loose_size(@item) is none { return "Shops can't send packs. Move to a size." }
   none
 }
@@ -180,6 +185,23 @@ fn App.send(edit self, route: Route, pieces: Int) {
   difference = Transfer { from, to, size, pieces: (pieces - planned).abs() }
   effect: Change = if pieces > planned { :send(difference) } else { :cancel(difference) }
   @remember(changes, wording.change(@plan.chain, effect))
+}
+
+fn App.send_leftovers(edit self) {
+  if @sender is none {
+    return @refuse("To send leftovers, press t on their sender, and e on their receiver.")
+  }
+
+  route = @route() else return @refuse(no_receiver)
+  if @plan.bars.has(route) { return @refuse(route_barred) }
+  transfers = leftovers.transfers(@plan, @settings.weeks, route)
+  if transfers.is_empty() { return @refuse(wording.no_leftovers(@plan.chain, route)) }
+
+  changes = transfers.map(transfer => Change.send(transfer))
+  for change in changes { @apply(change) }
+  summary = wording.changes(@plan.chain, changes)
+  @notice = :done("Planned {summary}.")
+  @remember(changes, summary)
 }
 
 // Changes the cursor's cell by `count`.

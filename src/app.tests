@@ -22,6 +22,7 @@ table Press | action: Action {
   the_rest  | :accept_all
   cancel    | :cancel_transfers
   sending   | :toggle_sending
+  leftovers | :send_leftovers
   bar       | :toggle_bar
   undo      | :undo
   redo      | :redo

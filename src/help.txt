@@ -4,9 +4,9 @@ Keys
   + -  Delete       one more, one fewer, none
   a  s  A           accept the next suggestion, this shop's, or every one
   t                 start or stop sending from here. Type in another row
+  e                 while sending, add the leftovers that this shop needs
   n                 while sending, bar the route to here, or lift its bar
-  x                 cancel the transfers in this cell
-  u  r              undo, redo
+  u  r  x           undo, redo, cancel the transfers in this cell
   <  >              shorten or lengthen what's left of the season
   [  ]              lower or raise the minimum parcel for a top-up
   p  q              picking lists, quit. The plan is saved as you go

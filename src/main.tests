@@ -420,3 +420,17 @@ test "a bar is saved without its shops' stock, and a transfer on it refuses the 
       .contains("1 S from Cedar to Ash is on a barred route")
   })
 }
+
+test "leftovers go whatever the minimum, and are saved and canceled like any transfer"
+    with scenarios {
+  with_delivery(parcel_files(), () => {
+    first = start()
+    press(first, "]".repeat(19) + "jtke", "Planned 8 M from Birch to Ash.")
+    quit(first)
+
+    second = start()
+    press(second, "", "1 parcel, minimum 20")
+    expect screen_of(second).lines()[5].contains(" 9 6.0 ")
+    press(second, "lx", "0 parcels")
+  })
+}

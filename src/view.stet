@@ -117,6 +117,7 @@ fn action_for(key: Key) -> Action? {
     :char('A') => :accept_all
     :char('x') => :cancel_transfers
     :char('t') => :toggle_sending
+    :char('e') => :send_leftovers
     :char('n') => :toggle_bar
     :char('u') => :undo
     :char('r') => :redo

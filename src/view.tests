@@ -534,3 +534,92 @@ test "a parcel of many sizes is shown whole, but never in place of the cursor's 
   expect text.lines()[4].starts_with(" Ash") and text.lines()[5].contains(shelf)
   expect text.contains("This shop:") and text.contains("minimum 1")
 }
+
+const send_birchs = "jtke"
+const send_cedars = "jjtkke"
+
+fn App.stock_of(self, shop: Size) -> List<Size> { @plan.stock.map(row => row[shop]) }
+
+test "e sends a shop's leftovers in every size, as one step" {
+  state = parcels_after(send_cedars)
+  expect state.shows("Planned 1 S, 2 M, 1 L from Cedar to Ash.")
+  expect state.shows("1 parcel, minimum 1")
+  expect state.stock_of(0) == [2, 3, 2] and state.stock_of(2) == [1, 1, 1]
+  expect parcels_after("{send_cedars}e").shows("Cedar has no leftovers to send to Ash.")
+  expect parcels_after("{send_cedars}eu").shows("Cedar to Ash: nothing")
+  expect parcels_after("{send_cedars}eur").plan == state.plan
+}
+
+test "e sends no more than the receiver lacks for the season" {
+  state = parcels_after("<<<<{send_birchs}")
+  expect state.shows("Planned 5 M from Birch to Ash.")
+  expect state.screen().lines()[7].contains(" 4   ∞+")
+
+  longer = parcels_after("<<<<{send_birchs}>e")
+  expect longer.shows("Planned 2 M from Birch to Ash.") and longer.shows("Birch to Ash: 7 M")
+}
+
+test "e adds to what was typed, and leaves the sender its own season" {
+  sales = parcel_files().sales.replace("Birch,2026-12-10,0,0", "Birch,2026-12-10,0,1")
+  (files, keys) = (Files { ..parcel_files(), sales }, birch_to_ash_m + each("2\re", "2e"))
+  state = parcels_after(keys, files)
+  expect state.shows("Planned 3 M from Birch to Ash.") and state.shows("Birch to Ash: 5 M")
+  expect state.screen().lines()[7].contains(" 4 8.0 ")
+  expect picking.lists(state.plan)
+    .starts_with("Transfer from Birch to Ash\n  [ ] 5 of size M\n\nStaying")
+  expect parcels_after("{keys}u", files).shows("Birch to Ash: 2 M")
+  expect parcels_after("{keys}4\r", files).shows("Birch to Ash: 4 M")
+}
+
+fn with_m_out(files: Files, shop: Str) -> Files {
+  rows = files.sales.lines().map(row => match row.split(',').list() {
+    [name, day, small, _, large] if name == shop => "{name},{day},{small},out,{large}"
+    else => copy row
+  })
+
+  Files { ..files, sales: rows.join("\n") }
+}
+
+test "where sales are unknown, e takes nothing, and brings only the display" {
+  expect parcels_after(send_cedars, with_m_out(parcel_files(), "Cedar"))
+    .shows("Planned 1 S, 1 L from Cedar to Ash.")
+  expect parcels_after(send_birchs, with_m_out(parcel_files(ash: "1,0,1"), "Ash"))
+    .shows("Planned 1 M from Birch to Ash.")
+}
+
+fn with_two_packs() -> Files {
+  Files { ..parcel_files(), delivery: "pack,packs,S,M,L\nCore,2,1,3,1" }
+}
+
+test "e counts the receiver's packs, works in their column and leaves the cursor there" {
+  state = parcels_after("2{send_birchs}", with_two_packs())
+  expect state.shows("Planned 5 M from Birch to Ash.") and state.stock_of(0) == [3, 12, 3]
+  expect state.shop == 0 and state.item == 0 and state.sender == 1
+}
+
+test "e doesn't pass on part of the sender's packs" {
+  state = parcels_after("j2tke", with_two_packs())
+  expect state.shows("Planned 8 M from Birch to Ash.") and state.stock_of(1) == [3, 7, 3]
+  expect parcels_after("j2tkee", with_two_packs()).shows("Birch has no leftovers to send to Ash.")
+}
+
+test "e says why it's refused" {
+  (keys, reason) = each(
+    ("e", "To send leftovers, press t on their sender, and e on their receiver."),
+    ("ejte", "Move to the shop that should get the parcel."),
+    ("ejtekne", "Nothing can go by this route until n lifts its bar."),
+    ("ejteknejje", "Birch has no leftovers to send to Cedar."),
+  )
+  expect parcels_after(keys).shows(reason) and parcels_after(keys).shows("0 parcels")
+}
+
+test "a refused e is no step of undo, and leaves what can be redone" {
+  expect parcels_after("ejteknejjeu").plan == parcels_after("").plan
+  expect parcels_after("ejteknejjeuu").shows("There's nothing to undo.")
+  expect parcels_after("ejteknejjeuer").shows("Redid barring Birch to Ash.")
+}
+
+test "e does nothing if the number that it enters is refused" {
+  state = parcels_after("{birch_to_ash_m}9e")
+  expect state.shows(only_eight) and state.shows("Birch to Ash: nothing")
+}

@@ -48,12 +48,16 @@ pub fn shortage(current: Plan, item: Size) -> Text {
   "The warehouse has no loose {name}, and packs stay sealed."
 }
 
+pub fn no_leftovers(facts: Chain, way: Route) -> Text {
+  "{facts.shops[way.from].name} has no leftovers to send to {facts.shops[way.to].name}."
+}
+
 // The user sees `steps` as `count` changes, since a whole top-up counts as one.
 pub fn changes(facts: Chain, steps: [Change], count: Int = 1) -> Text {
   if count > 1 { return "{count} changes" }
   if steps is [step] { return change(facts, step) }
   transfers = steps.map(step => {
-    :send(transfer) = step else panic("only a top-up has several changes")
+    :send(transfer) = step else panic("only transfers by one route count as one change")
     transfer
   })
 
