@@ -79,8 +79,8 @@
   other keys feel instant. A larger chain isn't refused. `A`'s time grows with the number of
   suggestions, so several hundred thousand packs or loose pieces take longer, and no key stops it.
 - A name in the grid gets up to a quarter of the window's width, and a shop's gets two such lines.
-- While sending, the route takes the legend's place. A long route or top-up goes on to further rows
-  if the grid can spare them, and is otherwise cut short.
+- While sending, the route takes the legend's place. A long route, top-up or list of what `e` added
+  goes on to further rows if the grid can spare them, and is otherwise cut short.
 - Key hints that don't fit beside the count of parcels are left out. While "Not saved" has that line,
   the count takes the place of the sales dates.
 - A window under 12 rows shows only "Make the window at least 12 rows tall", even if the lists or the

@@ -16,8 +16,8 @@ const nothing_to_suggest = "There's nothing to suggest."
 const no_receiver = "Move to the shop that should get the parcel."
 const route_barred = "Nothing can go by this route until n lifts its bar."
 
-// The answer to the last key.
-pub type Notice = done(Text) | refused(Text)
+// The answer to the last key. `added` lists pieces that no other line has shown, so it may wrap.
+pub type Notice = done(Text) | added(Text) | refused(Text)
 
 // The changes that one key made, which are undone together, and what to call them.
 data Step { changes: List<Change>, summary: Text }
@@ -200,7 +200,7 @@ fn App.send_leftovers(edit self) {
   changes = transfers.map(transfer => Change.send(transfer))
   for change in changes { @apply(change) }
   summary = wording.changes(@plan.chain, changes)
-  @notice = :done("Planned {summary}.")
+  @notice = :added("Planned {summary}.")
   @remember(changes, summary)
 }
 

@@ -11,6 +11,7 @@ const min_rows = 12
 
 const page_of_shops = 10
 const muted = Style { dim: true }
+const success = Style { color: :green }
 const warning = Style { color: :red, bold: true }
 
 const grid_keys: List<Text> = [
@@ -85,7 +86,7 @@ fn grid_page(edit state: App, columns: Size, rows: Size) {
   ui.label(" {wording.cell(state.plan, state.settings.weeks, state.shop, state.item)}")
   suggestion_line(state, :any_shop, "a", "Next", edit room)
   suggestion_line(state, :this_shop, "s", "This shop", edit room)
-  notice_line(state)
+  notice_line(state, edit room)
   last_line(state, parcels_and_keys(state, room.columns))
 
   ui.on_event(event => {
@@ -152,7 +153,7 @@ fn Room.reserve(edit self, runs: [Run]) -> Bool {
   true
 }
 
-fn notice_line(state: App) {
+fn notice_line(state: App, edit room: Room) {
   match state.notice {
     none => {
       routes =
@@ -160,7 +161,11 @@ fn notice_line(state: App) {
       hint = if routes.is_empty() { "" } else { " x cancels {routes.join(", ")}" }
       ui.label(hint, style: grid.transfer_style)
     }
-    some(:done(message)) => ui.label(" {message}", style: Style { color: :green })
+    some(:done(message)) => ui.label(" {message}", style: success)
+    some(:added(message)) => {
+      runs = [Run { text: " {message}", style: success }]
+      ui.styled_text(runs, wraps: room.reserve(runs))
+    }
     some(:refused(message)) => ui.label(" {message}", style: warning)
   }
 }

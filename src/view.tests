@@ -515,16 +515,19 @@ test "a gap stays if every sender is barred, and other shops are still topped up
   expect parcels_after("jtkntjjtkknA", files).plan.stock[1] == [0, 7, 5]
 }
 
-test "a parcel of many sizes is shown whole, but never in place of the cursor's shop" {
+fn twelve_sizes() -> Files {
   sizes = List.filled_by(12, at => ",EU{34 + 2 * at}").join("")
   (zeros, ones, nines) = (",0".repeat(12), ",1".repeat(12), ",9".repeat(12))
-  files = Files {
+  Files {
     delivery: "pack,packs{sizes}",
     stock: "shop{sizes}\nAsh{ones}\nBirch{nines}",
     display: "shop{sizes}\nAsh{ones}\nBirch{ones}",
     sales: "shop,date{sizes}\nAsh,2026-12-01{ones}\nBirch,2026-12-01{zeros}",
   }
+}
 
+test "a parcel of many sizes is shown whole, but never in place of the cursor's shop" {
+  files = twelve_sizes()
   (suggested, sending) = (parcels_after("", files), parcels_after("jta", files))
   expect suggested.screen().count("8 EU56 from Birch to Ash (running low)") == 2
   expect sending.screen().cut_text("EU34: 1 today").0.contains("8 EU56")
@@ -622,4 +625,14 @@ test "a refused e is no step of undo, and leaves what can be redone" {
 test "e does nothing if the number that it enters is refused" {
   state = parcels_after("{birch_to_ash_m}9e")
   expect state.shows(only_eight) and state.shows("Birch to Ash: nothing")
+}
+
+test "all that e added is shown, but never in place of the cursor's shop" {
+  state = parcels_after(send_birchs, twelve_sizes())
+  added = List.filled_by(12, at => "8 EU{34 + 2 * at}").join(", ")
+  expect state.screen().words().list().join(" ").contains("Planned {added} from Birch to Ash.")
+
+  text = state.screen((80, each(12..16)))
+  expect text.lines()[4].starts_with(" Ash") and text.lines()[5].contains("9 1.2-")
+  expect text.contains("Planned 8 EU34") and text.contains("minimum 1")
 }
