@@ -210,6 +210,43 @@ test "sessions that steer parcels can be undone, picked and saved" (seed: u64) {
   for _ in 0..plans.size { press_alongside(edit state, edit plans, edit at, :undo) }
 }
 
+fn season_need(shop: Store, size: Size, weeks: Int) -> Int {
+  is_middle = size != 0 and size != shop.stock.size - 1
+  max(max(shop.display[size], Int(is_middle)), 7 * weeks * (shop.sold[size] else 0))
+}
+
+test "e leaves no sender short and no receiver over, and u takes back just that" (
+  seed: u64,
+  presses: List<Press>,
+) {
+  figures = random_figures(seed)
+  var state = App { plan: Plan.new(chain_of(figures.files())) }, rng = random.new(seed)
+  for press in presses { state.act(press.action) }
+  state.act(:enter)
+  for _ in 0..10 {
+    (from, to) = (rng.below(figures.shops.size), rng.below(figures.shops.size))
+    (state.sender, state.shop) = (from, to)
+    before = copy state
+    state.act(:send_leftovers)
+    if state.notice is some(:refused(_)) {
+      expect state == App { ..before, notice: state.notice }
+      continue
+    }
+
+    for size, stock in state.plan.stock {
+      if stock == before.plan.stock[size] { continue }
+      expect stock[from] >= season_need(figures.shops[from], size, state.settings.weeks)
+      expect stock[to] <= season_need(figures.shops[to], size, state.settings.weeks)
+    }
+
+    state.act(:undo)
+    expect state.plan == before.plan
+    state.act(:redo)
+  }
+
+  check_grid(figures, edit state)
+}
+
 test "any chain's plan reads back as it was saved" (seed: u64, presses: List<Press>) {
   facts = chain_of(random_figures(seed).files())
   var state = App { plan: Plan.new(facts) }

@@ -61,6 +61,9 @@ def press(keys, expected):
 press(b"", b"Warehouse")
 press(b"A", b"changes")
 press(b"j" * 100 + b"p", b"Picking lists")
+
+# With three weeks left, some shelves are over and others short. 100 shops each send to the next.
+press(b"p" + b"<" * 5 + b"tjet" * 100 + b"?", b"Keys")
 os.write(keyboard, b"q")
 try:
     while os.read(keyboard, 65536):
@@ -72,6 +75,9 @@ assert program.wait() == 0
 with open("plan.json") as file:
     plan = json.load(file)
 assert plan["packs"] and plan["loose"] and plan["transfers"]
+onward = [line for line in plan["transfers"]
+          if SHOPS.index(line["to"]) == SHOPS.index(line["from"]) + 1]
+assert 50 < len(onward) < len(plan["transfers"]), len(onward)
 for name in mixes:
     assert sum(line["count"] for line in plan["packs"] if line["pack"] == name) <= PACKS_OF_EACH
 for size, delivered in zip(SIZES, loose):
