@@ -1,7 +1,7 @@
 // The state of the interface, and what the user can do to it. It knows nothing of the screen or of
 // files.
 import ./leftovers
-import ./needs { Weeks }
+import ./needs { Weeks, lacking }
 import ./picking
 import ./plan { Change, Plan, Route, Transfer }
 import ./settings { MinimumParcel, Settings }
@@ -187,7 +187,22 @@ fn App.send(edit self, route: Route, pieces: Int) {
   @remember(changes, wording.change(@plan.chain, effect))
 }
 
+// No shelf that lost pieces is short for the season, and none that gained any has more than that.
+spec fn suits_season(before: Plan, after: Plan, weeks: Int) -> Bool {
+  after.chain == before.chain and every size in 0..before.chain.sizes.size {
+    every shop in 0..before.chain.shops.size {
+      gain = after.stock[size][shop] - before.stock[size][shop]
+      lack = lacking(after, shop, size, weeks)
+      (if gain < 0 { lack <= 0 }) and (if gain > 0 { lack >= 0 })
+    }
+  }
+}
+
 fn App.send_leftovers(edit self) {
+  claim before App.apply(state, change) { state.plan.allows(change) }
+  claim suits_season(old @plan, @plan, @settings.weeks)
+  claim if @notice is some(:refused(_)) { identical(self, App { ..old self, notice: @notice }) }
+
   if @sender is none {
     return @refuse("To send leftovers, press t on their sender, and e on their receiver.")
   }
@@ -198,7 +213,18 @@ fn App.send_leftovers(edit self) {
   if transfers.is_empty() { return @refuse(wording.no_leftovers(@plan.chain, route)) }
 
   changes = transfers.map(transfer => Change.send(transfer))
-  for change in changes { @apply(change) }
+  for at, change in changes {
+    invariant @settings == old @settings and suits_season(old @plan, @plan, @settings.weeks)
+    invariant every later in at..changes.size { @plan.allows(changes[later]) }
+    invariant every later in at..changes.size {
+      each = transfers[later]
+      each.pieces <= -lacking(@plan, route.from, each.size, @settings.weeks)
+        and each.pieces <= lacking(@plan, route.to, each.size, @settings.weeks)
+    }
+
+    @apply(change)
+  }
+
   summary = wording.changes(@plan.chain, changes)
   @notice = :added("Planned {summary}.")
   @remember(changes, summary)

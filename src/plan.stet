@@ -244,6 +244,18 @@ pub fn Plan.senders_to(self, to: Size) -> List<Bool> {
   is_sender
 }
 
+// The pieces have left the sender's shelf for the receiver's, and every other shelf is as it was.
+pub spec fn has_moved(before: Plan, transfer: Transfer, after: Plan) -> Bool {
+  after.chain == before.chain and every size in 0..before.chain.sizes.size {
+    every shop in 0..before.chain.shops.size {
+      lost = if size == transfer.size and shop == transfer.from { transfer.pieces } else { 0 }
+      gained = if size == transfer.size and shop == transfer.to { transfer.pieces } else { 0 }
+      after.stock[size][shop] == before.stock[size][shop] + gained - lost
+        and after.kept(shop, size) == before.kept(shop, size) - lost
+    }
+  }
+}
+
 pub fn Plan.send(edit self, transfer: Transfer) {
   require is_within(transfer, @chain)
 
@@ -253,6 +265,7 @@ pub fn Plan.send(edit self, transfer: Transfer) {
       and transfer.pieces <= (old self).spare(transfer.from, transfer.size))
   claim if fails { self == old self } else { @transfers == old @transfers + [transfer] }
   claim if succeeds { @unmoved() == (old self).unmoved() - transfer.pieces }
+  claim if succeeds { has_moved(old self, transfer, self) }
 
   if @bars.has(transfer.route()) { fail Refusal.barred }
   if transfer.pieces > @spare(transfer.from, transfer.size) { fail Refusal.below_display }
@@ -367,6 +380,7 @@ pub spec fn leads_to(before: Plan, change: Change, after: Plan) -> Bool {
 pub fn Plan.apply(edit self, change: Change) {
   claim succeeds == (old self).allows(change)
   claim if fails { self == old self } else { leads_to(old self, change, self) }
+  claim if succeeds and change is :send(transfer) { has_moved(old self, transfer, self) }
 
   match change {
     :give(shop, item, count) => @give(shop, item, count)
