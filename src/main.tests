@@ -434,3 +434,72 @@ test "leftovers go whatever the minimum, and are saved and canceled like any tra
     press(second, "lx", "0 parcels")
   })
 }
+
+const demo = embed "../demo/"
+
+fn copy_demo() {
+  for (name, contents) in demo { write_file("d/{name}", contents) }
+}
+
+fn with_demo(scene: fn()) {
+  scenarios.run(main, autostart: false, () => {
+    copy_demo()
+    scene()
+  })
+}
+
+// Types the keys, and leaves time for a save.
+fn press_and_wait(process: HostProcess, keys: Str) {
+  process.type_text(keys)
+  _ = tasks.sleep(1s)
+}
+
+fn rename(from: Path, to: Path) { main_host().run_function(() => io.rename(from, to)) }
+
+// Expects the last save to fail, and returns the plan that's printed instead.
+fn quit_unsaved(process: HostProcess) -> Text {
+  process.type_text("q")
+  expect process.wait_for_exit(1s) == 1
+  output = process.terminal_output()
+  output[output.find_or_end('{')..output.find_last('}').map(at => at + 1) else output.size]
+}
+
+fn has_small_packs(text: Str, count: Int) -> Bool {
+  without_spaces(text)
+    .contains(`"packs":[{"shop":"HighStreet","pack":"Small","count":` + "{count}}]")
+}
+
+test "a copy that's left open writes nothing in the folder that takes its folder's name"
+    with scenarios {
+  is_planned = each(true, false)
+  with_demo(() => {
+    first = start()
+    press_and_wait(first, "+")
+    rename("d", "old")
+    copy_demo()
+    if is_planned {
+      second = start()
+      second.type_text("A")
+      quit(second)
+    }
+
+    before = every_file()
+    press(first, "+", "Not saved: the folder has been moved or replaced")
+    expect has_small_packs(quit_unsaved(first), 2)
+    expect every_file() == before and before.has("d/plan.json") == is_planned
+  })
+}
+
+test "saving resumes when the folder gets its name back" with scenarios {
+  with_demo(() => {
+    process = start()
+    press_and_wait(process, "+")
+    rename("d", "old")
+    press(process, "+", "Not saved: the folder has been moved or replaced")
+    rename("old", "d")
+    press(process, "", "q quit")
+    quit(process)
+    expect has_small_packs(saved_plan(), 2)
+    expect (read_file("d/picking-lists.txt") else "").contains("2 Small packs")
+  })
+}
