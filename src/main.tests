@@ -7,7 +7,8 @@ import server/scenarios {
 }
 import ./inputs { Files }
 import ./picker
-import ./samples { parcel_files, small_figures, small_files }
+import ./picking
+import ./samples { parcel_files, small_chain, small_figures, small_files }
 
 fn with_delivery(inputs: Files = small_files(), scene: fn()) {
   files: [(Str, [u8])] = [
@@ -501,5 +502,80 @@ test "saving resumes when the folder gets its name back" with scenarios {
     quit(process)
     expect has_small_packs(saved_plan(), 2)
     expect (read_file("d/picking-lists.txt") else "").contains("2 Small packs")
+  })
+}
+
+// What may happen while a copy is open. `next_delivery` has a second copy plan in a new folder.
+type Event = accept | undo | move_away | next_delivery | move_back
+
+// What someone who watches one copy and its folder knows.
+data Watcher { is_away: Bool = false, is_behind: Bool = false }
+
+fn Watcher.may_save(self) -> Bool { not @is_away }
+
+// Returns the keys to press, if the event is one.
+fn Watcher.bring_about(edit self, event: Event) -> Str {
+  match event {
+    :accept => return "a"
+    :undo => return "u"
+    :move_away | :next_delivery => if not @is_away {
+      rename("d", "old")
+      @is_away = true
+    }
+    :move_back => if @is_away {
+      main_host().run_function(() => io.remove_tree("d"))
+      rename("old", "d")
+      @is_away = false
+    }
+  }
+
+  if event is :next_delivery {
+    copy_demo()
+    second = start()
+    second.type_text("a")
+    quit(second)
+  }
+
+  ""
+}
+
+fn check_plan(text: Str, screen: Str) {
+  (current, _) = saved.decode(small_chain(), text)
+  expect picker.carry_out(small_figures, picking.lists(current))
+    == picker.read_grid(small_figures, screen)
+}
+
+test "a copy saves what's on its screen, or else says so and touches nothing" (events: [Event; 8])
+    with scenarios {
+  with_delivery(() => {
+    process = start()
+    press_and_wait(process, "a")
+    var watcher = Watcher {}
+    for event in events {
+      keys = watcher.bring_about(event)
+      (files, grid) = (every_file(), picker.read_grid(small_figures, screen_of(process)))
+      press_and_wait(process, keys)
+      screen = screen_of(process)
+      if picker.read_grid(small_figures, screen) != grid { watcher.is_behind = true }
+
+      if not watcher.may_save() {
+        expect every_file() == files
+      } else if watcher.is_behind {
+        check_plan(read_file("d/plan.json") else "", screen)
+        check_printed_lists(process)
+        watcher.is_behind = false
+      }
+
+      expect screen.contains("Not saved") == watcher.is_behind
+    }
+
+    (files, screen) = (every_file(), screen_of(process))
+    if watcher.may_save() {
+      quit(process)
+      check_plan(read_file("d/plan.json") else "", screen)
+    } else {
+      check_plan(quit_unsaved(process), screen)
+      expect every_file() == files
+    }
   })
 }
