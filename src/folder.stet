@@ -10,15 +10,29 @@ import ./saved
 import ./settings { Settings }
 import ./sheet { Problem }
 
+// The lock stays with the folder that was opened, wherever `path` comes to lead.
+pub type Folder { path: Path, lock: io.Lock }
+
+// Why a save could overwrite someone else's work. These fit in 80 columns after "Not saved".
+pub table Conflict | message: LogLine {
+  moved            | "the folder has been moved or replaced since it was opened"
+}
+
+pub Conflict is Shown {
+  fn text(self) -> LogLine { @message }
+}
+
 // Keeps a second copy of the program out, since the two would overwrite each other's plans.
-pub fn lock(folder: Path) -> io.Lock {
-  io.lock("{folder}/", 0s) catch io.Error { reason: :busy, .. } {
+pub fn lock(path: Path) -> Folder {
+  held = io.lock("{path}/", 0s) catch io.Error { reason: :busy, .. } {
     fail Problem { file: "plan.json", message: "another sizerun has it open" }
   }
+
+  Folder { path, lock: held }
 }
 
 // Carries on from the saved plan, if there is one.
-pub fn load(folder: Path, keep_plan: Bool) -> (Plan, Settings) {
+pub fn Folder.load(self, keep_plan: Bool) -> (Plan, Settings) {
   // It only starts again if there's no such file, and never because the file can't be read.
   claim if succeeds {
     (last saved.decode returned loaded and loaded == result)
@@ -27,8 +41,8 @@ pub fn load(folder: Path, keep_plan: Bool) -> (Plan, Settings) {
 
   claim never uses files except [files.read]
 
-  facts = read_chain(folder)
-  path: Path = "{folder}/plan.json"
+  facts = read_chain(@path)
+  path: Path = "{@path}/plan.json"
   file = file_details.open_regular_file(path) catch io.Error { reason: :missing, .. } {
     return (Plan.new(facts), Settings {})
   }
@@ -53,15 +67,26 @@ fn read_text(path: Path) -> Text {
   file.read_all().into_text() else fail file.error(:not_utf8)
 }
 
+// Fails unless the folder still has the name that it was opened by.
+pub fn Folder.check_name(self) {
+  opened = file_details.metadata_of(@lock.file)
+  named = io.stat(@path) else fail Conflict.moved
+  if (named.device, named.inode) != (opened.device, opened.inode) { fail Conflict.moved }
+}
+
 // The lists are written with every save, so that nobody prints ones for an earlier plan. The plan
 // goes first, because the next run makes the lists again from it.
-pub fn save(folder: Path, current: Plan, settings: Settings) {
+pub fn Folder.save(self, current: Plan, settings: Settings) {
   claim if succeeds { io.save.calls.size == 2 and io.save never failed }
-  claim never uses files except [io.save]
+  claim never uses files except [files.read, io.save]
 
-  io.save("{folder}/plan.json", saved.encode(current, settings))
+  text = saved.encode(current, settings)
+  @check_name()
+  io.save("{@path}/plan.json", text)
 
   // This file is replaced unread, so it mustn't be a link to another. `inside` refuses one.
-  lists = folder.inside("picking-lists.txt") else panic("a folder that was loaded has a name")
-  io.save(lists, picking.lists(current))
+  path = @path.inside("picking-lists.txt") else panic("a folder that was loaded has a name")
+  lists = picking.lists(current)
+  @check_name()
+  io.save(path, lists)
 }

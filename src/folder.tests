@@ -9,7 +9,7 @@ test "the picking lists aren't written through a link to another file"
   file_details.make_symlink(each("stock.csv", "plan.json"), "d/picking-lists.txt")
 
   current = Plan.new(small_chain())
-  expect save("d", current, Settings {}) fails io.Error { reason: :denied, .. }
+  expect lock("d").save(current, Settings {}) fails io.Error { reason: :denied, .. }
   expect io.read_text("d/stock.csv") == "the stock"
   expect io.read_text("d/plan.json") == saved.encode(current, Settings {})
 }

@@ -8,7 +8,7 @@ import screen_io { ScreenIo }
 import terminal
 import extra/term_ui as ui
 import ./app { App }
-import ./folder
+import ./folder { Folder }
 import ./plan { Plan }
 import ./saved
 import ./settings { Settings }
@@ -39,36 +39,42 @@ fn State.is_saved(self) -> Bool {
   @on_disk is some(last) and last.value.0 == @app.plan and last.value.1 == @app.settings
 }
 
-fn State.save(edit self, path: Path) {
+fn State.save(edit self, opened: Folder) {
   claim if succeeds { @is_saved() } else { @on_disk is none }
   claim if succeeds and not (old self).is_saved() {
-    folder.save(path, @app.plan, @app.settings) returned _
+    Folder.save(_, @app.plan, @app.settings) returned _
   }
 
   if @is_saved() { return }
 
   // A save that fails may still have replaced the file.
   @on_disk = none
-  folder.save(path, @app.plan, @app.settings)
+  opened.save(@app.plan, @app.settings)
   @on_disk = Frozen.of((@app.plan, @app.settings))
 }
 
+// The folder may have changed since the last save, even if the plan hasn't.
+fn State.save_last(edit self, opened: Folder) {
+  opened.check_name()
+  @save(opened)
+}
+
 // Work goes on after a failure, and the save is tried again.
-fn autosave(path: Path, edit state: State) {
+fn autosave(opened: Folder, edit state: State) {
   if not state.is_saved() and ui.every("save", save_interval) {
     state.app.save_failure = none
-    state.save(path) catch e { state.app.save_failure = "{e}" }
+    state.save(opened) catch e { state.app.save_failure = "{e}" }
   }
 }
 
 // Takes over the terminal, runs the view until it ends, and then puts the terminal back.
-fn run_on_screen(path: Path, edit state: State) -> ui.Ending {
+fn run_on_screen(opened: Folder, edit state: State) -> ui.Ending {
   (ending, received) = terminal.full_screen(time_to_stop, screen => with ScreenIo = screen.io() {
     // Esc discards a number, so it has to arrive by itself even if the next key follows at once.
     options = ui.Options { uses_mouse: false, uses_alt: false }
     ui.run(edit state, options, (edit draft, edit provider) => with ui.View = edit provider {
       view.show(edit draft.app)
-      autosave(path, edit draft)
+      autosave(opened, edit draft)
     })
   })
 
@@ -79,8 +85,8 @@ fn run_on_screen(path: Path, edit state: State) -> ui.Ending {
 
 fn main() -> u8 {
   // **No overwriting.** Nothing is written until the folder is locked and its plan has been read.
-  claim before folder.save(_, _, _) { folder.lock returned _ and folder.load returned _ }
-  claim never uses files except [folder.lock, folder.load, folder.save]
+  claim before Folder.save(_, _, _) { folder.lock returned _ and Folder.load returned _ }
+  claim never uses files except [folder.lock, Folder.load, Folder.check_name, Folder.save]
 
   // **Only if asked.** The saved plan's stock is checked unless the user gave --keep-plan.
   claim before saved.decode(_, _, keep_plan) {
@@ -93,18 +99,17 @@ fn main() -> u8 {
   }
 
   options = cli.read<Options>("sizerun") catch e { return cli.report(e) }
-  path = options.path()
-  _lock = folder.lock(path) catch e { return io.report(1, "sizerun: {e}") }
-  (current, settings) = folder.load(path, options.keep_plan) catch e {
+  opened = folder.lock(options.path()) catch e { return io.report(1, "sizerun: {e}") }
+  (current, settings) = opened.load(options.keep_plan) catch e {
     return io.report(1, "sizerun: {e}")
   }
 
   var state = State { app: App { plan: current, settings } }
-  ending = run_on_screen(path, edit state) catch e {
+  ending = run_on_screen(opened, edit state) catch e {
     return io.report(1, "sizerun: can't use the terminal: {e}")
   }
 
-  state.save(path) catch e {
+  state.save_last(opened) catch e {
     Console.print(saved.encode(state.app.plan, state.app.settings))
     return io.report(1, "sizerun: can't save, so the text for plan.json is printed above: {e}")
   }
