@@ -505,6 +505,72 @@ test "saving resumes when the folder gets its name back" with scenarios {
   })
 }
 
+const plan_changed = "Not saved: something else has changed plan.json. Move it away to save."
+
+// Opens the folder, and counts the packs that its lists then have.
+fn packs_on_opening() -> Int {
+  quit(start())
+  lines = (read_file("d/picking-lists.txt") else "").lines()
+  lines.filter(line => line.contains("sealed")).sum(line => line.words().get(2)?.to_int() else 0)
+}
+
+test "quitting keeps the plan, though plan.json was cut short or removed after the last save"
+    with scenarios {
+  is_cut = each(true, false)
+  with_demo(() => {
+    process = start()
+    press_and_wait(process, "A")
+    if is_cut {
+      stump: Text = (read_file("d/plan.json") else "")[..100]
+      write_file("d/plan.json", stump)
+      printed = quit_unsaved(process)
+      expect read_file("d/plan.json") == stump
+      write_file("d/plan.json", printed)
+    } else {
+      scenarios.remove_file("d/plan.json")
+      quit(process)
+    }
+
+    expect packs_on_opening() == 19
+  })
+}
+
+test "a backup that's put back is left alone, and saving resumes if it's removed" with scenarios {
+  is_removed = each(false, true)
+  with_demo(() => {
+    first = start()
+    first.type_text("A")
+    quit(first)
+    rename("d/plan.json", "backup")
+
+    process = start()
+    press_and_wait(process, "")
+    rename("backup", "d/plan.json")
+    before = every_file()
+    press(process, "+", plan_changed)
+    if is_removed {
+      scenarios.remove_file("d/plan.json")
+      press(process, "", "q quit")
+      expect has_small_packs(saved_plan(), 1)
+    } else {
+      expect has_small_packs(quit_unsaved(process), 1)
+      expect every_file() == before and packs_on_opening() == 19
+    }
+  })
+}
+
+test "a new plan.json with the same bytes doesn't stop a save" with scenarios {
+  with_demo(() => {
+    process = start()
+    press_and_wait(process, "+")
+    write_file("same", read_file("d/plan.json") else "")
+    rename("same", "d/plan.json")
+    press_and_wait(process, "+")
+    expect has_small_packs(saved_plan(), 2) and not process.terminal_output().contains("Not saved")
+    quit(process)
+  })
+}
+
 // What may happen while a copy is open. `next_delivery` has a second copy plan in a new folder.
 type Event = accept | undo | move_away | next_delivery | move_back
 
