@@ -69,7 +69,9 @@ const two_core_packs = `"packs":[{"shop":"Leeds","pack":"Core","count":2}]`
 
 fn without_spaces(text: Str) -> Text { text.words().list().join("") }
 
-fn saved_plan() -> Text { without_spaces(read_file("d/plan.json") else "no file") }
+fn plan_text() -> Text { read_file("d/plan.json") else "no file" }
+
+fn saved_plan() -> Text { without_spaces(plan_text()) }
 
 test "the plan is kept however the program is asked to stop, and the next run carries on"
     with scenarios {
@@ -521,7 +523,7 @@ test "quitting keeps the plan, though plan.json was cut short or removed after t
     process = start()
     press_and_wait(process, "A")
     if is_cut {
-      stump: Text = (read_file("d/plan.json") else "")[..100]
+      stump: Text = plan_text()[..100]
       write_file("d/plan.json", stump)
       printed = quit_unsaved(process)
       expect read_file("d/plan.json") == stump
@@ -563,7 +565,7 @@ test "a new plan.json with the same bytes doesn't stop a save" with scenarios {
   with_demo(() => {
     process = start()
     press_and_wait(process, "+")
-    write_file("same", read_file("d/plan.json") else "")
+    write_file("same", plan_text())
     rename("same", "d/plan.json")
     press_and_wait(process, "+")
     expect has_small_packs(saved_plan(), 2) and not process.terminal_output().contains("Not saved")
@@ -572,15 +574,30 @@ test "a new plan.json with the same bytes doesn't stop a save" with scenarios {
 }
 
 // What may happen while a copy is open. `next_delivery` has a second copy plan in a new folder.
-type Event = accept | undo | move_away | next_delivery | move_back
+type Event =
+  | accept
+  | undo
+  | move_away
+  | next_delivery
+  | move_back
+  | cut_plan
+  | remove_plan
+  | restore_first_save
+  | restore_last_save
 
 // What someone who watches one copy and its folder knows.
-data Watcher { is_away: Bool = false, is_behind: Bool = false }
+data Watcher { saves: List<Text>, is_away: Bool = false, is_behind: Bool = false }
 
-fn Watcher.may_save(self) -> Bool { not @is_away }
+fn Watcher.last_save(self) -> Text { @saves[@saves.size - 1] }
+
+fn Watcher.may_save(self) -> Bool {
+  found = read_file("d/plan.json")
+  not @is_away and (found is none or found == @last_save())
+}
 
 // Returns the keys to press, if the event is one.
 fn Watcher.bring_about(edit self, event: Event) -> Str {
+  path = if @is_away { "old/plan.json" } else { "d/plan.json" }
   match event {
     :accept => return "a"
     :undo => return "u"
@@ -593,6 +610,10 @@ fn Watcher.bring_about(edit self, event: Event) -> Str {
       rename("old", "d")
       @is_away = false
     }
+    :cut_plan => write_file(path, @last_save()[..100])
+    :remove_plan => if read_file(path) is not none { scenarios.remove_file(path) }
+    :restore_first_save => write_file(path, @saves[0])
+    :restore_last_save => write_file(path, @last_save())
   }
 
   if event is :next_delivery {
@@ -611,24 +632,26 @@ fn check_plan(text: Str, screen: Str) {
     == picker.read_grid(small_figures, screen)
 }
 
-test "a copy saves what's on its screen, or else says so and touches nothing" (events: [Event; 8])
+test "a copy saves what's on its screen, or else says so and touches nothing" (events: [Event; 12])
     with scenarios {
   with_delivery(() => {
     process = start()
     press_and_wait(process, "a")
-    var watcher = Watcher {}
+    var watcher = Watcher { saves: [plan_text()] }
     for event in events {
       keys = watcher.bring_about(event)
       (files, grid) = (every_file(), picker.read_grid(small_figures, screen_of(process)))
+      may_save = watcher.may_save()
       press_and_wait(process, keys)
       screen = screen_of(process)
       if picker.read_grid(small_figures, screen) != grid { watcher.is_behind = true }
 
-      if not watcher.may_save() {
+      if not may_save {
         expect every_file() == files
       } else if watcher.is_behind {
-        check_plan(read_file("d/plan.json") else "", screen)
+        check_plan(plan_text(), screen)
         check_printed_lists(process)
+        watcher.saves.push(plan_text())
         watcher.is_behind = false
       }
 
@@ -638,7 +661,7 @@ test "a copy saves what's on its screen, or else says so and touches nothing" (e
     (files, screen) = (every_file(), screen_of(process))
     if watcher.may_save() {
       quit(process)
-      check_plan(read_file("d/plan.json") else "", screen)
+      check_plan(plan_text(), screen)
     } else {
       check_plan(quit_unsaved(process), screen)
       expect every_file() == files
