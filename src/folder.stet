@@ -1,4 +1,5 @@
 // The files of one delivery, which are all in one folder.
+import file_changes { Snapshot }
 import file_details
 import io
 import time
@@ -13,9 +14,25 @@ import ./sheet { Problem }
 // The lock stays with the folder that was opened, wherever `path` comes to lead.
 pub type Folder { path: Path, lock: io.Lock }
 
+// The contents of plan.json that this copy may overwrite.
+pub type OwnPlan {
+  // What it last read or wrote there.
+  known: Frozen<List<u8>>? = none,
+  // What it last tried to write, since a write that fails may still have replaced the file.
+  tried: Frozen<List<u8>>? = none,
+}
+
+pub fn OwnPlan.new() -> OwnPlan { OwnPlan {} }
+
+fn OwnPlan.has(self, bytes: [u8]) -> Bool {
+  (@known is some(known) and known.value == bytes)
+    or (@tried is some(tried) and tried.value == bytes)
+}
+
 // Why a save could overwrite someone else's work. These fit in 80 columns after "Not saved".
 pub table Conflict | message: LogLine {
   moved            | "the folder has been moved or replaced since it was opened"
+  changed          | "something else has changed plan.json. Move it away to save."
 }
 
 pub Conflict is Shown {
@@ -32,7 +49,7 @@ pub fn lock(path: Path) -> Folder {
 }
 
 // Carries on from the saved plan, if there is one.
-pub fn Folder.load(self, keep_plan: Bool) -> (Plan, Settings) {
+pub fn Folder.load(self, edit own: OwnPlan, keep_plan: Bool) -> (Plan, Settings) {
   // It only starts again if there's no such file, and never because the file can't be read.
   claim if succeeds {
     (last saved.decode returned loaded and loaded == result)
@@ -42,12 +59,20 @@ pub fn Folder.load(self, keep_plan: Bool) -> (Plan, Settings) {
   claim never uses files except [files.read]
 
   facts = read_chain(@path)
-  path: Path = "{@path}/plan.json"
-  file = file_details.open_regular_file(path) catch io.Error { reason: :missing, .. } {
-    return (Plan.new(facts), Settings {})
+  bytes = @read_plan() else return (Plan.new(facts), Settings {})
+  own.known = Frozen.of(bytes)
+  saved.decode(facts, bytes, keep_plan)
+}
+
+fn Folder.plan_path(self) -> Path { "{@path}/plan.json" }
+
+// Returns none if there's no such file.
+fn Folder.read_plan(self) -> List<u8>? {
+  file = file_details.open_regular_file(@plan_path()) catch io.Error { reason: :missing, .. } {
+    return none
   }
 
-  saved.decode(facts, file.read_all(), keep_plan)
+  file.read_all()
 }
 
 fn read_chain(folder: Path) -> Chain {
@@ -68,21 +93,36 @@ fn read_text(path: Path) -> Text {
 }
 
 // Fails unless the folder still has the name that it was opened by.
-pub fn Folder.check_name(self) {
+fn Folder.check_name(self) {
   opened = file_details.metadata_of(@lock.file)
   named = io.stat(@path) else fail Conflict.moved
   if (named.device, named.inode) != (opened.device, opened.inode) { fail Conflict.moved }
 }
 
+// Returns what plan.json holds, if it exists. Fails unless both it and the folder are this copy's.
+pub fn Folder.read_own_plan(self, own: OwnPlan) -> List<u8>? {
+  @check_name()
+  found = try @read_plan()
+  if not own.has(found) { fail Conflict.changed }
+  found
+}
+
 // The lists are written with every save, so that nobody prints ones for an earlier plan. The plan
 // goes first, because the next run makes the lists again from it.
-pub fn Folder.save(self, current: Plan, settings: Settings) {
-  claim if succeeds { io.save.calls.size == 2 and io.save never failed }
-  claim never uses files except [files.read, io.save]
+pub fn Folder.save(self, edit own: OwnPlan, current: Plan, settings: Settings) {
+  claim if succeeds {
+    Snapshot.replace_if_unchanged.calls.size == 1 and Snapshot.replace_if_unchanged never failed
+  }
 
-  text = saved.encode(current, settings)
-  @check_name()
-  io.save("{@path}/plan.json", text)
+  claim if succeeds { io.save.calls.size == 1 and io.save never failed }
+  claim never uses files except [files.read, Snapshot.replace_if_unchanged, io.save]
+
+  found = Snapshot { bytes: @read_own_plan(own) }
+  if found.bytes is some(bytes) { own.known = Frozen.of(bytes) }
+  encoded = Frozen.of(saved.encode(current, settings).into_bytes())
+  own.tried = encoded
+  found.replace_if_unchanged(@plan_path(), encoded.value)
+  own.known = encoded
 
   // This file is replaced unread, so it mustn't be a link to another. `inside` refuses one.
   path = @path.inside("picking-lists.txt") else panic("a folder that was loaded has a name")

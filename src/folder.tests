@@ -2,14 +2,49 @@ import file_details
 import system { FakeDisk }
 import ./samples { small_chain }
 
-test "the picking lists aren't written through a link to another file"
-    with Fs, Disk, FileInfo, FileControl = FakeDisk.new() {
+with Fs, Disk, FileInfo, FileControl = FakeDisk.new()
+
+test "the picking lists aren't written through a link to another file" {
   io.make_folders("d")
   io.save("d/stock.csv", "the stock")
   file_details.make_symlink(each("stock.csv", "plan.json"), "d/picking-lists.txt")
 
   current = Plan.new(small_chain())
-  expect lock("d").save(current, Settings {}) fails io.Error { reason: :denied, .. }
+  opened = lock("d")
+  var own = OwnPlan.new()
+  expect opened.save(edit own, current, Settings {}) fails io.Error { reason: :denied, .. }
   expect io.read_text("d/stock.csv") == "the stock"
   expect io.read_text("d/plan.json") == saved.encode(current, Settings {})
+}
+
+test "a plan.json that's a link is saved through it, time after time" {
+  io.make_folders("d")
+  file_details.make_symlink("jackets.json", "d/plan.json")
+
+  current = Plan.new(small_chain())
+  opened = lock("d")
+  var own = OwnPlan.new()
+  for weeks in 1..=2 {
+    opened.save(edit own, current, Settings { weeks })
+    expect io.read_text("d/jackets.json") == saved.encode(current, Settings { weeks })
+  }
+}
+
+test "whatever two failed saves leave, it isn't taken for someone else's plan" {
+  io.make_folders("d")
+  current = Plan.new(small_chain())
+  opened = lock("d")
+  var own = OwnPlan.new()
+  opened.save(edit own, current, Settings {})
+
+  for weeks in 1..=2 {
+    before = Fs.changes_tried
+    Fs.failing_changes = [each(0..16)]
+    opened.save(edit own, current, Settings { weeks }) catch io.Error(_) {}
+    expect Fs.changes_tried - before < 16  // So each of a save's steps gets its turn to fail.
+  }
+
+  Fs.failing_changes = []
+  opened.save(edit own, current, Settings { weeks: 3 })
+  expect io.read_text("d/plan.json") == saved.encode(current, Settings { weeks: 3 })
 }

@@ -8,7 +8,7 @@ import screen_io { ScreenIo }
 import terminal
 import extra/term_ui as ui
 import ./app { App }
-import ./folder { Folder }
+import ./folder { Folder, OwnPlan }
 import ./plan { Plan }
 import ./saved
 import ./settings { Settings }
@@ -33,7 +33,7 @@ const save_interval = 250ms
 
 // `on_disk` is what this run last saved. Every run saves at least once, since the input files may
 // have changed since the picking lists were written.
-type State { app: App, on_disk: Frozen<(Plan, Settings)>? = none }
+type State { app: App, own_plan: OwnPlan, on_disk: Frozen<(Plan, Settings)>? = none }
 
 fn State.is_saved(self) -> Bool {
   @on_disk is some(last) and last.value.0 == @app.plan and last.value.1 == @app.settings
@@ -42,20 +42,20 @@ fn State.is_saved(self) -> Bool {
 fn State.save(edit self, opened: Folder) {
   claim if succeeds { @is_saved() } else { @on_disk is none }
   claim if succeeds and not (old self).is_saved() {
-    Folder.save(_, @app.plan, @app.settings) returned _
+    Folder.save(_, _, @app.plan, @app.settings) returned _
   }
 
   if @is_saved() { return }
 
   // A save that fails may still have replaced the file.
   @on_disk = none
-  opened.save(@app.plan, @app.settings)
+  opened.save(edit @own_plan, @app.plan, @app.settings)
   @on_disk = Frozen.of((@app.plan, @app.settings))
 }
 
 // The folder may have changed since the last save, even if the plan hasn't.
 fn State.save_last(edit self, opened: Folder) {
-  opened.check_name()
+  if opened.read_own_plan(@own_plan) is none { @on_disk = none }
   @save(opened)
 }
 
@@ -85,8 +85,8 @@ fn run_on_screen(opened: Folder, edit state: State) -> ui.Ending {
 
 fn main() -> u8 {
   // **No overwriting.** Nothing is written until the folder is locked and its plan has been read.
-  claim before Folder.save(_, _, _) { folder.lock returned _ and Folder.load returned _ }
-  claim never uses files except [folder.lock, Folder.load, Folder.check_name, Folder.save]
+  claim before Folder.save(_, _, _, _) { folder.lock returned _ and Folder.load returned _ }
+  claim never uses files except [folder.lock, Folder.load, Folder.read_own_plan, Folder.save]
 
   // **Only if asked.** The saved plan's stock is checked unless the user gave --keep-plan.
   claim before saved.decode(_, _, keep_plan) {
@@ -100,11 +100,12 @@ fn main() -> u8 {
 
   options = cli.read<Options>("sizerun") catch e { return cli.report(e) }
   opened = folder.lock(options.path()) catch e { return io.report(1, "sizerun: {e}") }
-  (current, settings) = opened.load(options.keep_plan) catch e {
+  var own_plan = OwnPlan.new()
+  (current, settings) = opened.load(edit own_plan, options.keep_plan) catch e {
     return io.report(1, "sizerun: {e}")
   }
 
-  var state = State { app: App { plan: current, settings } }
+  var state = State { app: App { plan: current, settings }, own_plan }
   ending = run_on_screen(opened, edit state) catch e {
     return io.report(1, "sizerun: can't use the terminal: {e}")
   }

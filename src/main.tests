@@ -668,3 +668,13 @@ test "a copy saves what's on its screen, or else says so and touches nothing" (e
     }
   })
 }
+
+test "a full disk doesn't spoil quitting if the plan is saved already" with scenarios {
+  with_delivery(() => {
+    process = start()
+    press_and_wait(process, "++")
+    main_host().edit_disk(disk => disk.free_bytes = 0)
+    quit(process)
+    expect saved_plan().contains(two_core_packs)
+  })
+}
