@@ -678,3 +678,30 @@ test "a full disk doesn't spoil quitting if the plan is saved already" with scen
     expect saved_plan().contains(two_core_packs)
   })
 }
+
+fn write_shops(files: Files, name: Str, new_name: Str) {
+  write_file("d/stock.csv", files.stock.replace(name, new_name))
+  write_file("d/display.csv", files.display.replace(name, new_name))
+  write_file("d/sales.csv", files.sales.replace(name, new_name))
+}
+
+test "a bar refuses the start until its shop has its name again" with scenarios {
+  (name, other, same) = each(("Cedar", "Cedar Mall", "CEDAR"), ("Işık", "IŞIK", "IŞıK"))
+  with_delivery(parcel_files(), () => {
+    files = Files { ..parcel_files(), stock: parcel_files().stock.replace("1,9,1", "1,1,1") }
+    write_shops(files, "Cedar", name)
+    first = start()
+    first.type_text("jjtkkn")
+    quit(first)
+
+    write_shops(files, "Cedar", other)
+    for arguments in ["d", "--keep-plan d"] {
+      expect refusal(arguments).contains("there's no shop called {name}.")
+    }
+
+    write_shops(files, "Cedar", same)
+    second = start()
+    press(second, "A", "There's nothing to suggest.")
+    press(second, "jjtkk", "{same} to Ash: barred")
+  })
+}
