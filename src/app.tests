@@ -325,3 +325,32 @@ test "a saved plan is refused just when a count of one of its shops has changed"
 
   expect change is none
 }
+
+fn bars_by_name(current: Plan) -> Set<Text> {
+  Set.of(current.bars.map(route => wording.route(current.chain, route).lower_ascii()))
+}
+
+test "a plan reopens with just its bars, and is refused if one of their shops is renamed or gone" (
+  seed: u64,
+) {
+  var figures = random_figures(seed), rng = random.new(seed)
+  var current = Plan.new(chain_of(figures.files()))
+  for _ in 0..4 {
+    route = Route { from: rng.below(figures.shops.size), to: rng.below(figures.shops.size) }
+    if route.from != route.to and not current.bars.has(route) { current.bar(route) }
+  }
+
+  lost = rng.below(figures.shops.size)
+  is_barred = current.bars.any(route => route.from == lost or route.to == lost)
+  figures.shops[lost].name += " Mall"
+  if figures.shops.size > 1 and rng.below(2) == 0 { figures.shops.remove(lost) }
+
+  later = chain_of(refreshed(figures, seed).files())
+  text = saved.encode(current, Settings {})
+  (reopened, _) = saved.decode(later, text, keep_plan: rng.below(2) == 0) catch e {
+    expect is_barred and e.message.starts_with("there's no shop called")
+    return
+  }
+
+  expect bars_by_name(reopened) == bars_by_name(current)
+}

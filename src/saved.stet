@@ -44,6 +44,16 @@ spec fn Saved.has_same_stock(self, facts: Chain) -> Bool {
   }
 }
 
+spec fn is_called(facts: Chain, shop: Size, name: Text) -> Bool {
+  shop < facts.shops.size and unicode.name_key(facts.shops[shop].name) == unicode.name_key(name)
+}
+
+spec fn SavedBar.holds_in(self, current: Plan) -> Bool {
+  any route in current.bars {
+    is_called(current.chain, route.from, @from) and is_called(current.chain, route.to, @to)
+  }
+}
+
 // The `name_key` of each shop that's given anything, or sends or receives a transfer.
 fn Saved.shop_keys(self) -> Set<Text> {
   claim every key: Text { result.has(key) == @has_shop(key) }
@@ -109,6 +119,13 @@ pub fn decode(take facts: Chain, bytes: [u8], keep_plan: Bool = false) -> (Plan,
   // **Same stock.** A plan never opens on other stock than it remembers, unless that's asked for.
   claim if succeeds and not keep_plan {
     if json.decode_saved<Saved>(bytes) returns written { written.has_same_stock(result.0.chain) }
+  }
+
+  // **Lasting bars.** A plan never opens without one of its bars.
+  claim if succeeds {
+    if json.decode_saved<Saved>(bytes) returns written {
+      every line in written.bars { line.holds_in(result.0) }
+    }
   }
 
   record = json.decode_saved<Saved>(bytes) catch e { fail problem("{e}") }
