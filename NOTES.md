@@ -22,6 +22,7 @@
 13. In a size that it moves, `e` never leaves the sender short for the season, or the receiver with
     leftovers.
 14. One `u` takes back just what one `e` added.
+15. A bar lasts until I take it away.
 
 ## Other rules
 - The season has 8 weeks left at first, and can be set from 1 to 52.
@@ -59,9 +60,8 @@
 - A number that's still being typed when I press `e` is entered first, as its own step of undo.
 - While sending, a digit is refused as soon as it's pressed in a pack's cell, on the sender's row or
   on a barred route. `n` works in any column. Lifting a bar doesn't bring its parcel back.
-- A saved bar is dropped if either shop is gone. One that's repeated, or is from a shop to itself,
-  refuses the start, and so does a saved transfer on a barred route. A bar alone doesn't make a
-  shop's stock remembered.
+- A saved bar that's repeated, or is from a shop to itself, refuses the start, and so does a saved
+  transfer on a barred route. A bar alone doesn't make a shop's stock remembered.
 - A plan from an older version opens with minimum 1 and no bars.
 - A transfer takes only from what's on the sender's shelves today, and the minimum display has to be
   left there without counting anything that hasn't arrived.

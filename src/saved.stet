@@ -112,9 +112,8 @@ pub fn encode(current: Plan, settings: Settings) -> Text {
   json.pretty(json.encode(record)) + "\n"
 }
 
-// Fails if any part of the plan no longer fits the input files, and drops nothing but the bars of
-// shops that are gone. Unless `keep_plan` is set, it also fails if the stock of a shop in the plan
-// has changed.
+// Fails if any part of the plan no longer fits the input files, and drops nothing. Unless
+// `keep_plan` is set, it also fails if the stock of a shop in the plan has changed.
 pub fn decode(take facts: Chain, bytes: [u8], keep_plan: Bool = false) -> (Plan, Settings) {
   // **Same stock.** A plan never opens on other stock than it remembers, unless that's asked for.
   claim if succeeds and not keep_plan {
@@ -148,7 +147,7 @@ pub fn decode(take facts: Chain, bytes: [u8], keep_plan: Bool = false) -> (Plan,
   }
 
   for line in record.bars {
-    (some(from), some(to)) = (shops.get(line.from), shops.get(line.to)) else continue
+    (from, to) = (shops.find(line.from), shops.find(line.to))
     if from == to { fail problem("{line.from} is barred from sending to itself") }
     current.bar(Route { from, to }) catch _ {
       fail problem("{line.from} to {line.to} is barred twice")
@@ -196,10 +195,8 @@ fn Names.new(kind: Str, names: [Text]) -> Names {
   Names { kind, positions }
 }
 
-fn Names.get(self, name: Str) -> Size? { @positions.get(unicode.name_key(name)) }
-
 fn Names.find(self, name: Str) -> Size {
-  @get(name) else fail problem("there's no {@kind} called {name}")
+  @positions.get(unicode.name_key(name)) else fail problem("there's no {@kind} called {name}")
 }
 
 fn problem(reason: Str) -> Problem {

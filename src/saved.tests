@@ -68,10 +68,9 @@ test "a bar on a planned transfer is refused, and so is one that makes no sense"
   expect complaint(written.replace(bar, "{bar},{bar}")) == "Bath to York is barred twice"
 }
 
-test "a bar that names a shop that's gone is dropped" {
+test "a bar that names a shop that's gone is refused" {
   gone = bar.replace(each("Bath", "York"), "Hull")
-  expect decode(small_chain(), written.replace(bar, "{gone},{bar}"))
-    == decode(small_chain(), written)
+  expect complaint(written.replace(bar, "{gone},{bar}")) == "there's no shop called Hull"
 }
 
 test "a size that has been removed is now 0" {
