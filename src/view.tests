@@ -540,6 +540,7 @@ test "a parcel of many sizes is shown whole, but never in place of the cursor's 
 
 const send_birchs = "jtke"
 const send_cedars = "jjtkke"
+const not_arrived = "Birch's leftovers for Ash haven't arrived yet."
 
 fn App.stock_of(self, shop: Size) -> List<Size> { @plan.stock.map(row => row[shop]) }
 
@@ -603,7 +604,15 @@ test "e counts the receiver's packs, works in their column and leaves the cursor
 test "e doesn't pass on part of the sender's packs" {
   state = parcels_after("j2tke", with_two_packs())
   expect state.shows("Planned 8 M from Birch to Ash.") and state.stock_of(1) == [3, 7, 3]
-  expect parcels_after("j2tkee", with_two_packs()).shows("Birch has no leftovers to send to Ash.")
+  expect parcels_after("j2tkee", with_two_packs()).shows(not_arrived)
+}
+
+test "e says so if the leftovers that this shop lacks are still on their way to the sender" {
+  files = Files { ..with_two_packs(), stock: parcel_files().stock.replace("1,9,1", "1,3,1") }
+  expect parcels_after("j2tke", files).shows("Planned 2 M from Birch to Ash.")
+  expect parcels_after("j2tkee", files).shows(not_arrived)
+  expect parcels_after("j2tkeejje", files).shows("Birch has no leftovers to send to Cedar.")
+  expect parcels_after("j2tkeejjeu", files).plan == parcels_after("j2t", files).plan
 }
 
 test "e says why it's refused" {
