@@ -203,6 +203,13 @@ fn App.send_leftovers(edit self) {
   claim suits_season(old @plan, @plan, @settings.weeks)
   claim if @notice is some(:refused(_)) { identical(self, App { ..old self, notice: @notice }) }
 
+  // **Agrees with the grid.** It never denies leftovers that the receiver lacks.
+  claim before wording.no_leftovers(facts, route) {
+    every size in 0..facts.sizes.size {
+      not leftovers.is_wanted(old @plan, (old @settings).weeks, route, size)
+    }
+  }
+
   if @sender is none {
     return @refuse("To send leftovers, press t on their sender, and e on their receiver.")
   }

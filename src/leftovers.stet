@@ -11,6 +11,13 @@ pub spec fn due(current: Plan, weeks: Int, route: Route, size: Int) -> Int {
   max(min(useful, current.kept(route.from, size) - shelf.minimum_display), 0)
 }
 
+// The sender has likely leftovers of a size that the receiver lacks for the season.
+pub spec fn is_wanted(current: Plan, weeks: Int, route: Route, size: Int) -> Bool {
+  current.chain.shops[route.from].shelves[size].rate is not none
+    and lacking(current, route.from, size, weeks) < 0
+    and lacking(current, route.to, size, weeks) > 0
+}
+
 // Returns what to add to the route's parcel, with at most one transfer for each size.
 pub fn transfers(current: Plan, weeks: Weeks, route: Route) -> List<Transfer> {
   require route.from < current.chain.shops.size and route.to < current.chain.shops.size
