@@ -1,9 +1,7 @@
 # Notes
 
 ## Open questions
-- **Should `e` send leftovers that are still on their way to the sender?** We assume not. The grid's
-  stock counts them, but passing them on could split a pack or empty a display (rules 1 and 4). So `e`
-  adds no more than could be typed, and a shelf can keep its `+` though `e` finds nothing to send.
+None.
 
 ## Rules that must always hold
 1. A sealed pack is never split. It's whole in the warehouse, or goes whole to one shop.
@@ -57,6 +55,8 @@
 - In each size, `e` adds the lesser of the sender's likely leftovers and what the receiver lacks for
   the season, whatever the minimum parcel. Like typing, it may take today's last piece of a middle
   size whose minimum display is 0, but only if another is on its way.
+- If `e` adds nothing though the sender has likely leftovers in a size that the receiver lacks for
+  the season, it says "Birch's leftovers for Ash haven't arrived yet."
 - A number that's still being typed when I press `e` is entered first, as its own step of undo.
 - While sending, a digit is refused as soon as it's pressed in a pack's cell, on the sender's row or
   on a barred route. `n` works in any column. Lifting a bar doesn't bring its parcel back.

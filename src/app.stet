@@ -210,14 +210,26 @@ fn App.send_leftovers(edit self) {
     }
   }
 
+  // It only says that they haven't arrived if that size is on its way to the sender.
+  claim before wording.not_arrived(facts, route) {
+    any size in 0..facts.sizes.size {
+      leftovers.is_wanted(old @plan, (old @settings).weeks, route, size)
+        and (old @plan).stock[size][route.from] > (old @plan).kept(route.from, size)
+    }
+  }
+
   if @sender is none {
     return @refuse("To send leftovers, press t on their sender, and e on their receiver.")
   }
 
   route = @route() else return @refuse(no_receiver)
   if @plan.bars.has(route) { return @refuse(route_barred) }
+  if not leftovers.are_wanted(@plan, @settings.weeks, route) {
+    return @refuse(wording.no_leftovers(@plan.chain, route))
+  }
+
   transfers = leftovers.transfers(@plan, @settings.weeks, route)
-  if transfers.is_empty() { return @refuse(wording.no_leftovers(@plan.chain, route)) }
+  if transfers.is_empty() { return @refuse(wording.not_arrived(@plan.chain, route)) }
 
   changes = transfers.map(transfer => Change.send(transfer))
   for at, change in changes {

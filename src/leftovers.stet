@@ -49,9 +49,22 @@ pub fn transfers(current: Plan, weeks: Weeks, route: Route) -> List<Transfer> {
 fn pieces_to_send(current: Plan, weeks: Weeks, route: Route, size: Size) -> Size {
   claim result == due(current, weeks, route, size)
 
-  left_over = needs.need(current, weeks, route.from, size).leftovers()
-  wanted = max(needs.need(current, weeks, route.to, size).shortfall(:season), 0)
-
   // Leftovers count what's still on its way to the sender, which it can't pass on.
-  min(min(left_over, wanted), current.spare(route.from, size))
+  min(pieces_wanted(current, weeks, route, size), current.spare(route.from, size))
+}
+
+// Whether the receiver lacks any of the sender's leftovers, even ones that can't be sent yet.
+pub fn are_wanted(current: Plan, weeks: Weeks, route: Route) -> Bool {
+  require route.from < current.chain.shops.size and route.to < current.chain.shops.size
+
+  for size in 0..current.chain.sizes.size {
+    if pieces_wanted(current, weeks, route, size) > 0 { return true }
+  }
+
+  false
+}
+
+fn pieces_wanted(current: Plan, weeks: Weeks, route: Route, size: Size) -> Size {
+  left_over = needs.need(current, weeks, route.from, size).leftovers()
+  min(left_over, max(needs.need(current, weeks, route.to, size).shortfall(:season), 0))
 }

@@ -52,6 +52,10 @@ pub fn no_leftovers(facts: Chain, way: Route) -> Text {
   "{facts.shops[way.from].name} has no leftovers to send to {facts.shops[way.to].name}."
 }
 
+pub fn not_arrived(facts: Chain, way: Route) -> Text {
+  "{facts.shops[way.from].name}'s leftovers for {facts.shops[way.to].name} haven't arrived yet."
+}
+
 // The user sees `steps` as `count` changes, since a whole top-up counts as one.
 pub fn changes(facts: Chain, steps: [Change], count: Int = 1) -> Text {
   if count > 1 { return "{count} changes" }
