@@ -6,6 +6,7 @@ import os
 import pathlib
 import pty
 import random
+import re
 import struct
 import subprocess
 import termios
@@ -26,7 +27,7 @@ def write(path, keys, rows):
 
 
 def accept_all(folder):
-    """Returns the processor time of the whole run, which other tests can't add to."""
+    """Returns the run's processor time, which other tests can't add to, and the words drawn."""
     keyboard, terminal = pty.openpty()
     fcntl.ioctl(terminal, termios.TIOCSWINSZ, struct.pack("4H", 24, 80, 0, 0))
     before = os.times().children_user
@@ -35,14 +36,18 @@ def accept_all(folder):
     screen = b""
     while b"Warehouse" not in screen:
         screen += os.read(keyboard, 65536)
-    os.write(keyboard, b"Aq")
+    os.write(keyboard, b"A")
+    while b"changes" not in screen:
+        screen += os.read(keyboard, 65536)
+    os.write(keyboard, b"q")
     try:
-        while os.read(keyboard, 65536):
-            pass
+        while more := os.read(keyboard, 65536):
+            screen += more
     except OSError:
         pass  # On Linux, this is how a read says that the program has closed the terminal.
     assert program.wait() == 0
-    return os.times().children_user - before
+    words = re.sub(r"(\x1b\[[^a-zA-Z]*.| )+", " ", screen.decode())
+    return os.times().children_user - before, words
 
 
 def check(name, stock, display, packs=0, loose=0, bars=()):
@@ -57,11 +62,33 @@ def check(name, stock, display, packs=0, loose=0, bars=()):
     empty = {"season_weeks": 8, "packs": [], "loose": [], "transfers": []}
     (folder / "plan.json").write_text(json.dumps({**empty, "bars": bars}))
 
-    seconds = accept_all(folder)
+    seconds, _ = accept_all(folder)
     print(f"{seconds:.2f} s for {name}")
     plan = json.loads((folder / "plan.json").read_text())
     assert len(plan["loose" if loose else "transfers"]) > 2000
     assert seconds < 5
+
+
+def check_transfers(name, shelf):
+    """Nothing is delivered. shelf(shop, size) gives its stock, its display and 14 days' sales."""
+    folder = pathlib.Path(name)
+    folder.mkdir()
+    stock, display, sales = [], [], []
+    for number, shop in enumerate(SHOPS):
+        has, shows, sold = zip(*(shelf(number, size) for size in range(len(SIZES))))
+        stock.append([shop, *has])
+        display.append([shop, *shows])
+        sales.append([shop, "2024-01-10", *sold])
+        sales += [[shop, f"2024-01-{day}", *counts([0])] for day in range(11, 24)]
+    write(folder / "delivery.csv", ["pack", "packs"], [])
+    write(folder / "stock.csv", ["shop"], stock)
+    write(folder / "display.csv", ["shop"], display)
+    write(folder / "sales.csv", ["shop", "date"], sales)
+
+    seconds, words = accept_all(folder)
+    print(f"{seconds:.2f} s for {name}")
+    assert seconds < 5
+    return words
 
 
 check("top-ups", stock=range(1, 10), display=[1])
@@ -70,3 +97,6 @@ check("large-delivery", stock=range(10), display=[1], packs=2000, loose=3000)
 
 cut_off = [{"from": shop, "to": SHOPS[0]} for shop in SHOPS[1:]]
 check("bars", stock=[0, 2, 6, 12], display=[1, 2, 3], bars=cut_off)
+
+drawn = check_transfers("one-size-each", lambda shop, size: (100 if size == shop % 12 else 0, 2, 4))
+assert "Planned 15573 changes." in drawn and "5500 parcels, minimum 1" in drawn, drawn
