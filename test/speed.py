@@ -100,3 +100,17 @@ check("bars", stock=[0, 2, 6, 12], display=[1, 2, 3], bars=cut_off)
 
 drawn = check_transfers("one-size-each", lambda shop, size: (100 if size == shop % 12 else 0, 2, 4))
 assert "Planned 15573 changes." in drawn and "5500 parcels, minimum 1" in drawn, drawn
+
+
+def uneven(one_in, most_on_the_rest):
+    """One shelf in so many holds enough for the others, which are all running low."""
+    def shelf(_shop, _size):
+        is_full = random.randrange(one_in) == 0
+        stock = random.randint(*((5 * one_in, 9 * one_in) if is_full else (0, most_on_the_rest)))
+        return stock, 2, random.randint(3, 8)
+    return shelf
+
+
+for one_in in [3, 8, 20, 150]:
+    for most in [0, 2]:
+        check_transfers(f"one-in-{one_in}-and-up-to-{most}", uneven(one_in, most))
