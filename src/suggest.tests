@@ -309,20 +309,23 @@ fn random_chain(edit rng: random.Rng, shops: Size, most: Count = 2) -> Chain {
   chain_with(branches, packs, draw(edit rng, [0, 0, most]))
 }
 
-test "each suggested transfer is the one that a plain model picks" (seed: u64) {
-  var rng = random.new(seed)
-  var current = Plan.new(random_chain(edit rng, 7))
-  settings = Settings { weeks: 1 + rng.below(4), minimum_parcel: 1 + rng.below(5) }
-
-  // These are typed by hand, so some are refused.
-  for _ in 0..rng.below(60) {
-    (from, to) = (rng.below(7), rng.below(7))
+// These are typed by hand, so some are refused.
+fn add_bars_and_transfers(edit current: Plan, edit rng: random.Rng, tries: Size) {
+  for _ in 0..tries {
+    (from, to) = (rng.below(current.chain.shops.size), rng.below(current.chain.shops.size))
     if from == to { continue }
     transfer = Transfer { from, to, size: rng.below(3), pieces: 1 + rng.below(3) }
     current.apply(
       if rng.below(4) == 0 { :send(transfer) } else { :bar(transfer.route()) }
     ) catch _ {}
   }
+}
+
+test "each suggested transfer is the one that a plain model picks" (seed: u64) {
+  var rng = random.new(seed)
+  var current = Plan.new(random_chain(edit rng, 7))
+  settings = Settings { weeks: 1 + rng.below(4), minimum_parcel: 1 + rng.below(5) }
+  add_bars_and_transfers(edit current, edit rng, rng.below(60))
 
   loop {
     for shops in [every_shop(current), [rng.below(7)]] {
@@ -345,6 +348,22 @@ test "A plans just what a would, time after time" (seed: u64) {
   var state = App { plan: Plan.new(facts), settings: usual }
   state.act(:accept_all)
   expect state.plan == after_all_suggestions(facts)
+}
+
+test "A plans just what a would with bars, parcels, a minimum and packs to spare" (seed: u64) {
+  var rng = random.new(seed)
+  var facts = random_chain(edit rng, 25)
+
+  // A shop may come to want one of these once it has sent a top-up.
+  facts.items[0].delivered = rng.below(2) * 500
+  settings = Settings { weeks: 1 + rng.below(3), minimum_parcel: 1 + rng.below(4) }
+  var state = App { plan: Plan.new(facts), settings }
+  add_bars_and_transfers(edit state.plan, edit rng, rng.below(600))
+
+  var one_by_one = copy state
+  while one_by_one.notice is not some(:refused(_)) { one_by_one.act(:accept(:any_shop)) }
+  state.act(:accept_all)
+  expect state.plan == one_by_one.plan
 }
 
 test "A gives a sender the pack that its transfer has made room for" {
