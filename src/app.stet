@@ -300,15 +300,11 @@ fn App.accept_all(edit self) {
   claim terminates
 
   var accepted = List<Change>(), count = 0
-  var best = Shortlist.new(@plan, @settings.weeks)
+  var best = Shortlist.new(@plan, @settings)
   loop {
     decreases @plan.unmoved()
 
-    changes: List<Change> = match best.next(@plan) {
-      some(change) => [change]
-      none => suggest.from_shops(@plan, @settings, @shops(:any_shop))
-    }
-
+    changes = best.next(@plan)
     if changes.is_empty() { break }
     @apply_suggestion(changes)
     best.update(@plan, changes[0])

@@ -5,7 +5,7 @@ import ./needs { Level, Need, Weeks, lacking }
 import ./plan { Change, Plan, Route, Transfer }
 import ./sales { Count }
 import ./settings { Settings }
-import ./supply { can_send_by, has_sender, no_top_up_helps, sendable, surplus }
+import ./supply { Supply, can_send_by, has_sender, no_top_up_helps, sendable, surplus }
 
 // Returns the most useful step for any of `shops`, which is empty if nothing would help them. It's
 // one change, or a top-up's change for each of its sizes.
@@ -105,7 +105,7 @@ pub fn from_shops(current: Plan, settings: Settings, shops: [Size]) -> List<Chan
   }
 
   if best_for_display(current, settings.weeks, shops) is some(transfer) { return [:send(transfer)] }
-  supply.best_top_up(current, settings, shops).map(transfer => Change.send(transfer))
+  Supply.new(current, settings).best_top_up(shops).map(transfer => Change.send(transfer))
 }
 
 pub spec fn is_one_step(changes: [Change]) -> Bool {
@@ -462,7 +462,7 @@ fn best_offer(current: Plan, weeks: Weeks, to: Size, size: Size, level: Level) -
   best
 }
 
-fn best_for_display(current: Plan, weeks: Weeks, shops: [Size]) -> Transfer? {
+pub fn best_for_display(current: Plan, weeks: Weeks, shops: [Size]) -> Transfer? {
   proved require every shop in shops { shop < current.chain.shops.size }
 
   claim if result is some(transfer) { is_sound(current, weeks, shops, transfer) }

@@ -139,26 +139,10 @@ pub fn top_up_total(current: Plan, weeks: Weeks, route: Route) -> Size {
   total
 }
 
-// Returns the best top-up for any of `shops`, which is empty if none is worth sending.
-pub fn best_top_up(current: Plan, settings: Settings, shops: [Size]) -> List<Transfer> {
-  proved require every shop in shops { shop < current.chain.shops.size }
-
-  claim if result.is_empty() { no_top_up_helps(current, settings, shops) }
-  claim if result.first() is some(first) {
-    is_within(current, first.route())
-      and shops.has(first.to)
-      and is_worth_sending(current, settings, first.route())
-      and is_top_up(current, settings.weeks, first.route(), result)
-  }
-
-  supply = Supply.new(current, settings)
-  supply.top_up(supply.best_route(shops) else return [])
-}
-
 // The search for a top-up reads each shelf hundreds of times, so they're all worked out first.
-type Supply {
-  plan: read Plan,
-  settings: Settings,
+pub type Supply {
+  pub readonly plan: read Plan,
+  pub readonly settings: Settings,
   // What each shelf lacks for two weeks, and can send without running low, by size and shop.
   lack: List<List<Size>>,
   extra: List<List<Size>>,
@@ -181,7 +165,7 @@ type Supply {
 
   claim every size in 0..@lack.size { lists_shops_with_any(@senders[size], @extra[size]) }
 
-fn Supply.new(current: Plan, settings: Settings) -> Supply {
+pub fn Supply.new(current: Plan, settings: Settings) -> Supply {
   claim identical(result.plan, current) and result.settings == settings
 
   (sizes, shops) = (current.chain.sizes.size, current.chain.shops.size)
@@ -261,6 +245,32 @@ spec fn Supply.offered(self, route: Route) -> Int {
   if @plan.bars.has(route) { 0 } else { top_up_size(@plan, @settings.weeks, route) }
 }
 
+// Returns the best top-up for any of `shops`, which is empty if none is worth sending.
+pub fn Supply.best_top_up(self, shops: [Size]) -> List<Transfer> {
+  proved require every shop in shops { shop < @plan.chain.shops.size }
+
+  claim if result.is_empty() { no_top_up_helps(@plan, @settings, shops) }
+  claim if result.first() is some(first) {
+    is_within(@plan, first.route())
+      and shops.has(first.to)
+      and is_worth_sending(@plan, @settings, first.route())
+      and is_top_up(@plan, @settings.weeks, first.route(), result)
+  }
+
+  @top_up(@best_route(shops) else return [])
+}
+
+// Says whether the shop's best top-up joins a parcel, and how many pieces it has, whatever the
+// minimum. `senders` are the shops that have a parcel for it.
+pub fn Supply.rank(self, to: Size, senders: [Size]) -> (Bool, Size) {
+  require to < @plan.chain.shops.size and every from in senders { from < @plan.chain.shops.size }
+
+  var joining: Size = 0
+  for from in senders { joining = max(joining, @total(Route { from, to })) }
+  if joining > 0 { return (true, joining) }
+  (false, if @largest([to]) is some(route) { @total(route) } else { 0 })
+}
+
 // A top-up that joins a planned parcel costs nothing more to send, so it comes first, however small
 // it is.
 fn Supply.best_route(self, shops: [Size]) -> Route? {
@@ -288,10 +298,11 @@ fn Supply.joining(self, shops: [Size]) -> List<Route> {
     if shops.has(each.to) and @offered(each.route()) > 0 { result.has(each.route()) }
   }
 
+  is_receiver = List.filled_by(@plan.chain.shops.size, shop => shops.has(shop))
   var routes = List<Route>()
   for transfer in @plan.transfers {
     route = transfer.route()
-    if @total(route) > 0 and shops.has(route.to) { routes.push(route) }
+    if is_receiver[route.to] and @total(route) > 0 { routes.push(route) }
   }
 
   routes

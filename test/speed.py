@@ -1,5 +1,8 @@
 #!/usr/bin/env python3
-"""Checks that A takes the built program, $PROGRAM, under five seconds for 500 shops and 12 sizes."""
+"""Checks that A takes the built program, $PROGRAM, under five seconds for 500 shops and 12 sizes.
+
+Run it by `stet test --thorough --scripts`. Without --thorough, the build is three times as slow.
+"""
 import fcntl
 import json
 import os

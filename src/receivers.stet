@@ -1,0 +1,53 @@
+// Uneven stock takes thousands of top-ups, too many to compare every pair of shops for each. A
+// top-up only lessens what shops lack and can give, so it makes no other top-up better. So this
+// queues the shops by the top-up that each could last have had, and only asks the first again.
+import ./plan { Change, Plan }
+import ./supply { Supply }
+
+// `rank` is what `Supply.rank` last said of the shop.
+data Waiting { shop: Size, rank: (Bool, Size) }
+
+fn comes_first(one: Waiting, other: Waiting) -> Bool {
+  (one.rank, -one.shop) > (other.rank, -other.shop)
+}
+
+pub type Receivers {
+  // `senders[shop]` are those that have a parcel for it.
+  senders: List<List<Size>>,
+  // This is empty when every shop has to be asked.
+  queue: Heap<Waiting> = Heap(),
+}
+
+pub fn Receivers.new(current: Plan) -> Receivers {
+  var senders = List.filled(current.chain.shops.size, List<Size>())
+  for transfer in current.transfers { senders[transfer.to].push_unique(transfer.from) }
+  Receivers { senders }
+}
+
+// Returns the shop whose top-up is best. Displays have to be made up before the first call, since a
+// transfer for a display can make a top-up better.
+pub fn Receivers.best(edit self, offers: Supply) -> Size {
+  if @queue.is_empty() {
+    @queue = Heap.of(List.filled_by(@senders.size, shop => @ask(offers, shop)), comes_first)
+  }
+
+  loop {
+    first = @queue.pop(comes_first) else panic("a chain has a shop")
+    now = @ask(offers, first.shop)
+    @queue.push(now, comes_first)
+    if now == first { return first.shop }
+  }
+}
+
+fn Receivers.ask(self, offers: Supply, shop: Size) -> Waiting {
+  Waiting { shop, rank: offers.rank(shop, @senders[shop]) }
+}
+
+// This has to follow each suggestion that's accepted.
+pub fn Receivers.update(edit self, change: Change) {
+  match change {
+    :send(transfer) => @senders[transfer.to].push_unique(transfer.from)
+    // A pack can free what's on its shop's shelves, and so make any other shop's top-up better.
+    else => @queue.clear()
+  }
+}
