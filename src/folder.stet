@@ -56,6 +56,14 @@ pub fn Folder.load(self, edit own: OwnPlan, keep_plan: Bool) -> (Plan, Settings)
       or file_details.open_regular_file failed io.Error { reason: :missing, .. }
   }
 
+  claim if succeeds {
+    every bytes: List<u8> {
+      if own.has(bytes) and not (old own).has(bytes) {
+        any saved.decode(_, text, _) returned _ { text == bytes }
+      }
+    }
+  }
+
   claim never uses files except [files.read]
 
   facts = read_chain(@path)
@@ -94,6 +102,13 @@ fn read_text(path: Path) -> Text {
 
 // Fails unless the folder still has the name that it was opened by.
 fn Folder.check_name(self) {
+  claim if succeeds {
+    last file_details.metadata_of returned held
+      and last io.stat(@path) returned some(now)
+      and held.device == now.device
+      and held.inode == now.inode
+  }
+
   opened = file_details.metadata_of(@lock.file)
   named = io.stat(@path) else fail Conflict.moved
   if (named.device, named.inode) != (opened.device, opened.inode) { fail Conflict.moved }
@@ -101,6 +116,15 @@ fn Folder.check_name(self) {
 
 // Returns what plan.json holds, if it exists. Fails unless both it and the folder are this copy's.
 pub fn Folder.read_own_plan(self, own: OwnPlan) -> List<u8>? {
+  claim if succeeds { Folder.check_name returned _ }
+  claim if succeeds and result is some(bytes) {
+    own.has(bytes) and last io.File.read_all returned contents and contents == bytes
+  }
+
+  claim if succeeds and result is none {
+    file_details.open_regular_file failed io.Error { reason: :missing, .. }
+  }
+
   @check_name()
   found = try @read_plan()
   if not own.has(found) { fail Conflict.changed }
@@ -110,6 +134,21 @@ pub fn Folder.read_own_plan(self, own: OwnPlan) -> List<u8>? {
 // The lists are written with every save, so that nobody prints ones for an earlier plan. The plan
 // goes first, because the next run makes the lists again from it.
 pub fn Folder.save(self, edit own: OwnPlan, current: Plan, settings: Settings) {
+  // **Its own plan.** It replaces only what this copy has read there, or has tried to write.
+  claim before Snapshot.replace_if_unchanged(expected, _, _, _) {
+    last Folder.read_own_plan returned seen
+      and expected.bytes == seen
+      and if seen is some(bytes) { (old own).has(bytes) }
+  }
+
+  claim every bytes: List<u8> {
+    if own.has(bytes) and not (old own).has(bytes) {
+      any saved.encode returned text { text.bytes == bytes }
+    }
+  }
+
+  // If the plan is left alone, so are the lists.
+  claim before io.save(_, _, _) { Snapshot.replace_if_unchanged returned _ }
   claim if succeeds {
     Snapshot.replace_if_unchanged.calls.size == 1 and Snapshot.replace_if_unchanged never failed
   }

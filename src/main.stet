@@ -55,6 +55,11 @@ fn State.save(edit self, opened: Folder) {
 
 // The folder may have changed since the last save, even if the plan hasn't.
 fn State.save_last(edit self, opened: Folder) {
+  claim if succeeds { @is_saved() and State.save returned _ }
+  claim if succeeds {
+    Folder.save returned _ or Folder.read_own_plan returned some(_)
+  }
+
   if opened.read_own_plan(@own_plan) is none { @on_disk = none }
   @save(opened)
 }
@@ -95,7 +100,7 @@ fn main() -> u8 {
 
   // **No silent loss.** Once the screen has closed, either the plan is saved or main returns 1.
   claim if succeeds and result != 1 {
-    after run_on_screen(_, _) returned _ { State.save returned _ }
+    after run_on_screen(_, _) returned _ { State.save_last returned _ }
   }
 
   options = cli.read<Options>("sizerun") catch e { return cli.report(e) }
