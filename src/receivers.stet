@@ -31,12 +31,14 @@ pub fn Receivers.best(edit self, offers: Supply) -> Size {
     @queue = Heap.of(List.filled_by(@senders.size, shop => @ask(offers, shop)), comes_first)
   }
 
-  loop {
+  for _ in 0..=@senders.size {
     first = @queue.pop(comes_first) else panic("a chain has a shop")
     now = @ask(offers, first.shop)
     @queue.push(now, comes_first)
     if now == first { return first.shop }
   }
+
+  panic("a shop that's asked twice gives the same answer")
 }
 
 fn Receivers.ask(self, offers: Supply, shop: Size) -> Waiting {

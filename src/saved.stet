@@ -146,13 +146,7 @@ pub fn decode(take facts: Chain, bytes: [u8], keep_plan: Bool = false) -> (Plan,
     give(edit current, shops.find(line.shop), item, line.pieces)
   }
 
-  for line in record.bars {
-    (from, to) = (shops.find(line.from), shops.find(line.to))
-    if from == to { fail problem("{line.from} is barred from sending to itself") }
-    current.bar(Route { from, to }) catch _ {
-      fail problem("{line.from} to {line.to} is barred twice")
-    }
-  }
+  add_bars(edit current, shops, record.bars)
 
   for line in record.transfers {
     (from, to) = (shops.find(line.from), shops.find(line.to))
@@ -187,9 +181,36 @@ fn give(edit current: Plan, shop: Size, item: Size, count: Positive) {
   }
 }
 
+fn add_bars(edit current: Plan, shops: Names, lines: [SavedBar]) {
+  proved require shops.are_shops_of(current.chain)
+
+  claim current.chain == (old current).chain
+  claim if succeeds {
+    every line in lines { line.holds_in(current) }
+  }
+
+  for at, line in lines {
+    invariant every done in lines[..at] { done.holds_in(current) }
+
+    (from, to) = (shops.find(line.from), shops.find(line.to))
+    if from == to { fail problem("{line.from} is barred from sending to itself") }
+    current.bar(Route { from, to }) catch _ {
+      fail problem("{line.from} to {line.to} is barred twice")
+    }
+  }
+}
+
 type Names { kind: Text, positions: Map<Text, Size> }
 
+spec fn Names.are_shops_of(self, facts: Chain) -> Bool {
+  every key, at in @positions {
+    at < facts.shops.size and unicode.name_key(facts.shops[at].name) == key
+  }
+}
+
 fn Names.new(kind: Str, names: [Text]) -> Names {
+  claim every key, at in result.positions { at < names.size and unicode.name_key(names[at]) == key }
+
   var positions = Map<Text, Size>()
   for at, name in names { positions[unicode.name_key(name)] = at }
   Names { kind, positions }
