@@ -634,6 +634,7 @@ fn check_plan(text: Str, screen: Str) {
 
 test "a copy saves what's on its screen, or else says so and touches nothing" (events: [Event; 12])
     with scenarios {
+  set_time_limit(120s)
   with_delivery(() => {
     process = start()
     press_and_wait(process, "a")
