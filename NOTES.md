@@ -21,6 +21,8 @@ None.
     leftovers.
 14. One `u` takes back just what one `e` added.
 15. A bar lasts until I take it away.
+16. If I quit and the exit code is 0, the folder that I opened holds the plan that was on the screen.
+17. An open copy never overwrites a plan that it didn't read or write itself.
 
 ## Other rules
 - The season has 8 weeks left at first, and can be set from 1 to 52.
@@ -74,7 +76,7 @@ None.
 - A day that has no row in sales.csv isn't counted, so a day when a shop was shut needs a row of
   zeros. A date after tomorrow (UTC) is refused.
 - Counts in the files are whole numbers from 0 to 1,000,000, and a delivery has at most 10^15 pieces
-  in all. Names are matched without regard to case.
+  in all. Names are matched without regard to case, except for the Turkish i (README.md).
 - Chains have up to about 500 shops. With that many and 12 sizes, `A` takes under five seconds, and
   other keys feel instant. A larger chain isn't refused. `A`'s time grows with the number of
   suggestions, so several hundred thousand packs or loose pieces take longer, and no key stops it.
@@ -99,6 +101,8 @@ None.
 - If picking-lists.txt is a symbolic link, the lists aren't saved, and the screen says so.
 - If plan.json or an input file is a named pipe, the program names it and exits with 1.
 - Only one copy of the program can have a folder open.
+- The folder has its name as long as that leads to it, even through a link. So one that was opened as
+  `.` is still saved after it's renamed.
 - If the last save fails, the plan is printed. The exit code is 1, unless a signal stopped the
   program, which then exits by that signal.
 - Ctrl-C or a signal drops a number that's still being typed. If `A` is still running 5 s after a
