@@ -507,6 +507,31 @@ test "saving resumes when the folder gets its name back" with scenarios {
   })
 }
 
+test "Ctrl-C saves the plan without a number that's still being typed" with scenarios {
+  with_demo(() => {
+    process = start()
+    press(process, "+3", "3_")
+    process.type_text("\x03")
+    expect process.wait_for_exit(1s) == 130
+    expect (read_file("d/picking-lists.txt") else "").starts_with(
+      "From the warehouse to High Street\n  [ ] 1 Small pack,"
+    )
+  })
+}
+
+test "after a signal, a plan that can't be saved is printed, and the signal ends the program"
+    with scenarios {
+  with_demo(() => {
+    process = start()
+    press_and_wait(process, "+")
+    stump: Text = plan_text()[..100]
+    write_file("d/plan.json", stump)
+    process.signal(:term)
+    expect process.wait_for_exit(10s) == 128 + 15
+    expect has_small_packs(process.terminal_output(), 1) and plan_text() == stump
+  })
+}
+
 const plan_changed = "Not saved: something else has changed plan.json. Move it away to save."
 
 // Opens the folder, and counts the packs that its lists then have.

@@ -29,11 +29,12 @@ pub fn small_files() -> Files {
 }
 
 // Over 14 days, Ash sold 2 S, 3 M and 2 L. Birch has only M to spare, and Cedar a little of each.
-pub fn parcel_files(ash: Str = "1,1,1", cedar_sold_m: Int = 0) -> Files {
-  var sales = "shop,date,S,M,L\nAsh,2026-12-10,2,3,2\nBirch,2026-12-10,0,0,0\n"
-    + "Cedar,2026-12-10,0,{cedar_sold_m},0\n"
-  for day in 11..24 {
-    for shop in ["Ash", "Birch", "Cedar"] { sales += "{shop},2026-12-{day},0,0,0\n" }
+pub fn parcel_files(ash: Str = "1,1,1", birch_sold_m: Int = 0, cedar_sold_m: Int = 0) -> Files {
+  var sales = "shop,date,S,M,L\nAsh,2026-12-21,2,3,2\nBirch,2026-12-21,0,{birch_sold_m},0\n"
+    + "Cedar,2026-12-21,0,{cedar_sold_m},0\n"
+  for day in 22..=34 {
+    sold_on = if day <= 31 { "2026-12-{day}" } else { "2027-01-0{day - 31}" }
+    for shop in ["Ash", "Birch", "Cedar"] { sales += "{shop},{sold_on},0,0,0\n" }
   }
 
   Files {
@@ -41,6 +42,22 @@ pub fn parcel_files(ash: Str = "1,1,1", cedar_sold_m: Int = 0) -> Files {
     stock: "shop,S,M,L\nAsh,{ash}\nBirch,1,9,1\nCedar,2,3,2\n",
     display: "shop,S,M,L\nAsh,1,1,1\nBirch,1,1,1\nCedar,1,1,1\n",
     sales,
+  }
+}
+
+const demo = embed "../demo/"
+
+fn demo_file(name: Str) -> Text {
+  file = demo.first_where(each => each.0 == name) else panic("the demo has no {name}")
+  file.1.utf8_lossy()
+}
+
+pub fn demo_files() -> Files {
+  Files {
+    delivery: demo_file("delivery.csv"),
+    stock: demo_file("stock.csv"),
+    display: demo_file("display.csv"),
+    sales: demo_file("sales.csv"),
   }
 }
 

@@ -3,7 +3,9 @@ import extra/tui { Frame }
 import ./picking
 import ./plan { Plan }
 import ./inputs { Files }
-import ./samples { Branch, chain_of, chain_with, parcel_files, small_chain, small_files }
+import ./samples {
+  Branch, chain_of, chain_with, demo_files, parcel_files, small_chain, small_files,
+}
 import ./settings { Settings }
 
 const down = "\x1b[B"
@@ -267,23 +269,10 @@ test "no long name pushes the end of a number off a narrow screen" {
   expect text.contains(" 1111") and text.contains(" 123")
 }
 
-const demo = embed "../demo/"
 const too_short = "Make the window at least 12 rows tall"
 
-fn demo_file(name: Str) -> Text {
-  file = demo.first_where(each => each.0 == name) else panic("the demo has no {name}")
-  file.1.utf8_lossy()
-}
-
 test "a window of 11 rows asks for more, and its keys change nothing" {
-  files = Files {
-    delivery: demo_file("delivery.csv"),
-    stock: demo_file("stock.csv"),
-    display: demo_file("display.csv"),
-    sales: demo_file("sales.csv"),
-  }
-
-  var state = App { plan: Plan.new(chain_of(files)) }, session = ui.Session.new((80, 11))
+  var state = App { plan: Plan.new(chain_of(demo_files())) }, session = ui.Session.new((80, 11))
   session.send_keys("+A")
   expect render(edit session, edit state).text().contains(too_short)
 
@@ -383,6 +372,28 @@ test "a gap is filled by the shop with the largest top-up, which then joins that
   expect parcels_after("", files).suggests("1 M from Cedar to Ash (fills a gap)")
   expect parcels_after("a", files).suggests("1 S, 1 M, 1 L from Cedar to Ash (running low)")
   expect parcels_after("A", files).shows("Planned 3 changes.")
+}
+
+test "the title has the dates of the sales" {
+  expect parcels_after("").screen().lines()[0].contains("Sales 2026-12-21 to 2027-01-03")
+}
+
+test "with no sales yet, a gap is marked, but nothing is left over or suggested" {
+  state = parcels_after("A", Files { ..parcel_files(ash: "1,0,1"), sales: "shop,date,S,M,L\n" })
+  lines = state.screen().lines().map(line => line.words().list().join(" "))
+  expect lines[0].contains("No sales yet")
+  expect [lines[5], lines[7], lines[9]] == ["1 ? 0 ?! 1 ?", "1 ? 9 ? 1 ?", "2 ? 3 ? 2 ?"]
+  expect state.shows("There's nothing to suggest.")
+}
+
+test "the first key hints are left out of a narrow window" {
+  (columns, hints) = each(
+    (80, "u undo   p picking lists   ? help   q quit"),
+    (60, "p picking lists   ? help   q quit"),
+    (30, "q quit"),
+  )
+  expect parcels_after("", demo_files()).screen((columns, 24)).lines()[23].trim()
+    == "0 parcels, minimum 1   {hints}"
 }
 
 test "the screen counts parcels, and not their lines" {
@@ -497,6 +508,15 @@ test "n bars a route and cancels its parcel, as one step" {
   expect parcels_after("{barring}nu").plan == state.plan
 }
 
+test "lifting a bar is undone and redone like any step" {
+  expect parcels_after("r").shows("There's nothing to redo.")
+
+  undone = parcels_after("rjtknnu")
+  expect undone.shows("Undid lifting the bar on Birch to Ash.")
+  expect undone.shows("Birch to Ash: barred")
+  expect parcels_after("rjtknnur").shows("Birch to Ash: nothing")
+}
+
 test "n needs a route, but works in a pack's column" {
   state = app_after(each("n", "tn", "tjtn"))
   expect state.notice is some(:refused(_)) and state.plan == small_app().plan
@@ -564,8 +584,7 @@ test "e sends no more than the receiver lacks for the season" {
 }
 
 test "e adds to what was typed, and leaves the sender its own season" {
-  sales = parcel_files().sales.replace("Birch,2026-12-10,0,0", "Birch,2026-12-10,0,1")
-  (files, keys) = (Files { ..parcel_files(), sales }, birch_to_ash_m + each("2\re", "2e"))
+  (files, keys) = (parcel_files(birch_sold_m: 1), birch_to_ash_m + each("2\re", "2e"))
   state = parcels_after(keys, files)
   expect state.shows("Planned 3 M from Birch to Ash.") and state.shows("Birch to Ash: 5 M")
   expect state.screen().lines()[7].contains(" 4 8.0 ")
@@ -629,6 +648,35 @@ test "a refused e is no step of undo, and leaves what can be redone" {
   expect parcels_after("ejteknejjeu").plan == parcels_after("").plan
   expect parcels_after("ejteknejjeuu").shows("There's nothing to undo.")
   expect parcels_after("ejteknejjeuer").shows("Redid barring Birch to Ash.")
+}
+
+test "while sending, x cancels every sender's pieces in the cell, as one step" {
+  keys = "{birch_to_ash_m}1\rtjjtkkex"
+  state = parcels_after(keys)
+  expect state.shows("Canceled 2 transfers.")
+  expect state.shows("Cedar to Ash: 1 S, 1 L") and state.shows(" 1 parcel,")
+
+  undone = parcels_after("{keys}u")
+  expect undone.shows("Undid 2 changes.") and undone.shows(" 2 parcels,")
+}
+
+test "what e sent stays if the sender's pack is taken back" {
+  usual = parcel_files(birch_sold_m: 2)
+  files = Files {
+    ..usual,
+    delivery: "pack,packs,S,M,L\nCore,1,0,7,0",
+    stock: usual.stock.replace("1,9,1", "1,8,1"),
+  }
+
+  expect parcels_after("j=", files).plan.given[0] == [0, 1, 0]
+  expect parcels_after("j==", files).shows("The warehouse has no Core packs left.")
+  sent = parcels_after("j==tke", files)
+  expect sent.shows("Planned 7 M from Birch to Ash.")
+
+  state = parcels_after("j==tketj-", files)
+  expect state.plan.given[0] == [0, 0, 0] and state.plan.transfers == sent.plan.transfers
+  expect state.screen().lines()[7].contains(" 1 1.0-")
+  expect parcels_after("j==tketj-u", files).shows("Undid 1 Core pack back from Birch.")
 }
 
 test "e does nothing if the number that it enters is refused" {
