@@ -1,23 +1,18 @@
 #!/usr/bin/env python3
 """Checks that the built program, $PROGRAM, refuses a named pipe, and doesn't wait for a writer."""
 import os
-import pathlib
-import shutil
 import subprocess
-import tempfile
 
-DEMO = pathlib.Path(__file__).parent.parent / "demo"
+from driver import PROGRAM, copy_demo
 
 
 def check_refused(name, make):
-    folder = pathlib.Path(tempfile.mkdtemp(dir="."))
-    for file in DEMO.glob("*.csv"):
-        if file.name != name:
-            shutil.copy(file, folder)
+    folder = copy_demo()
+    (folder / name).unlink(missing_ok=True)
     make(folder / name)
     before = sorted(folder.iterdir())
 
-    ended = subprocess.run([os.environ["PROGRAM"], folder], stdin=subprocess.DEVNULL,
+    ended = subprocess.run([PROGRAM, folder], stdin=subprocess.DEVNULL,
                            capture_output=True, text=True, timeout=10)
     assert ended.returncode == 1 and name in ended.stderr, ended
     assert sorted(folder.iterdir()) == before and (folder / name).is_fifo()
