@@ -11,6 +11,8 @@ pub data Route { from: Size, to: Size }
 
 pub fn Transfer.route(self) -> Route { Route { from: @from, to: @to } }
 
+type Positive = Size where it > 0
+
 pub type Plan {
   pub readonly chain: Frozen<Chain>,
   // `given[item][shop]` is how many of that pack or loose piece go to that shop.
@@ -20,6 +22,8 @@ pub type Plan {
   // `stock[size][shop]` is how many pieces the shop has once the plan has been carried out.
   pub readonly stock: List<List<Size>>,
   pub readonly transfers: List<Transfer>,
+  // `senders[shop]` has each shop that has a parcel for it, and how many transfers are in that.
+  pub readonly senders: List<Map<Size, Positive>>,
   // The routes that nothing may go by.
   pub readonly bars: Set<Route>,
   // `sent[size][shop]` is the total of the shop's transfers to others.
@@ -33,6 +37,13 @@ pub type Plan {
   claim every transfer in @transfers { is_within(transfer, @chain) }
   claim every size in 0..@chain.sizes.size {
     every shop in 0..@chain.shops.size { @sent[size][shop] == pieces_sent(@transfers, shop, size) }
+  }
+
+  claim @senders.size == @chain.shops.size
+  claim every to in 0..@senders.size {
+    every from: Size {
+      (@senders[to].get(from) else 0) == transfers_by(@transfers, from, to)
+    }
   }
 
   // **Whole packs.** Each pack or loose piece that was delivered is in the warehouse or goes to one
@@ -101,6 +112,10 @@ spec fn pieces_received(transfers: [Transfer], shop: Int, size: Int) -> Int {
   transfers.sum(each => if each.to == shop and each.size == size { each.pieces } else { 0 })
 }
 
+spec fn transfers_by(transfers: [Transfer], from: Int, to: Int) -> Int {
+  transfers.count(each => each.from == from and each.to == to)
+}
+
 // What a shop has on its shelves once its transfers have left, and before anything arrives.
 pub spec fn Plan.kept(self, shop: Int, size: Int) -> Int {
   opening(@chain, shop, size) - pieces_sent(@transfers, shop, size)
@@ -141,7 +156,8 @@ pub fn Plan.new(take facts: Chain) -> Plan {
   })
 
   sent = List.filled(facts.sizes.size, List<Size>.filled(facts.shops.size, 0))
-  Plan { chain: Frozen.of(facts), given, left, stock, transfers: [], bars: Set(), sent }
+  senders = List.filled(facts.shops.size, Map<Size, Positive>())
+  Plan { chain: Frozen.of(facts), given, left, stock, transfers: [], senders, bars: Set(), sent }
 }
 
 // Gives a shop more of an item from the warehouse, or takes some back if `count` is negative.
@@ -232,17 +248,7 @@ pub fn Plan.parcel(self, route: Route) -> List<Transfer> {
   @transfers.filter(each => each.route() == route)
 }
 
-pub fn Plan.parcel_count(self) -> Size { Set.of(@transfers.map(each => each.route())).size }
-
-// Says of each shop whether it has a parcel planned for `to`.
-pub fn Plan.senders_to(self, to: Size) -> List<Bool> {
-  var is_sender = List.filled(@chain.shops.size, false)
-  for transfer in @transfers {
-    if transfer.to == to { is_sender[transfer.from] = true }
-  }
-
-  is_sender
-}
+pub fn Plan.parcel_count(self) -> Size { @senders.sum(each => each.size) }
 
 // The pieces have left the sender's shelf for the receiver's, and every other shelf is as it was.
 pub spec fn has_moved(before: Plan, transfer: Transfer, after: Plan) -> Bool {
@@ -271,6 +277,7 @@ pub fn Plan.send(edit self, transfer: Transfer) {
   if transfer.pieces > @spare(transfer.from, transfer.size) { fail Refusal.below_display }
 
   @transfers.push(transfer)
+  count_transfer(edit @senders[transfer.to], transfer.from, 1)
   @sent[transfer.size][transfer.from] += transfer.pieces
   @stock[transfer.size][transfer.from] -= transfer.pieces
   @stock[transfer.size][transfer.to] += transfer.pieces
@@ -298,9 +305,16 @@ pub fn Plan.cancel(edit self, transfer: Transfer) {
   at = @transfers.find_last_where(each => each == transfer) else fail Refusal.not_planned
 
   @transfers.remove(at)
+  count_transfer(edit @senders[transfer.to], transfer.from, -1)
   @sent[transfer.size][transfer.from] -= transfer.pieces
   @stock[transfer.size][transfer.from] += transfer.pieces
   @stock[transfer.size][transfer.to] -= transfer.pieces
+}
+
+// A shop is no longer a sender once its last transfer has been canceled.
+fn count_transfer(edit senders: Map<Size, Positive>, from: Size, change: Int) {
+  count = (senders.get(from) else 0) + change
+  if count == 0 { senders.swap_remove(from) } else { senders[from] = count }
 }
 
 // The route's parcel has to be canceled first.

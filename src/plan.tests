@@ -62,6 +62,15 @@ test "canceling one of two equal transfers leaves the other, and the rest in the
   expect current.stock[1] == [6, 6, 0]
 }
 
+test "a shop is a sender until the last transfer of its parcel is canceled" {
+  var current = Plan.new(small_chain())
+  for pieces in [1, 2] { current.send(mediums_to_leeds(pieces)) }
+  current.cancel(mediums_to_leeds(1))
+  expect current.senders.map(each => each.keys()) == [[york], [], []]
+  current.cancel(mediums_to_leeds(2))
+  expect current.parcel_count() == 0
+}
+
 test "a bar stops transfers in its own direction, until it's lifted" {
   var current = Plan.new(small_chain())
   route = Route { from: york, to: leeds }

@@ -1,7 +1,7 @@
 // Uneven stock takes thousands of top-ups, too many to compare every pair of shops for each. A
 // top-up only lessens what shops lack and can give, so it makes no other top-up better. So this
 // queues the shops by the top-up that each could last have had, and only asks the first again.
-import ./plan { Change, Plan }
+import ./plan { Change }
 import ./supply { Supply }
 
 // `rank` is what `Supply.rank` last said of the shop.
@@ -12,28 +12,23 @@ fn comes_first(one: Waiting, other: Waiting) -> Bool {
 }
 
 pub type Receivers {
-  // `senders[shop]` are those that have a parcel for it.
-  senders: List<List<Size>>,
   // This is empty when every shop has to be asked.
   queue: Heap<Waiting> = Heap(),
 }
 
-pub fn Receivers.new(current: Plan) -> Receivers {
-  var senders = List.filled(current.chain.shops.size, List<Size>())
-  for transfer in current.transfers { senders[transfer.to].push_unique(transfer.from) }
-  Receivers { senders }
-}
+pub fn Receivers.new() -> Receivers { Receivers {} }
 
 // Returns the shop whose top-up is best. Displays have to be made up before the first call, since a
 // transfer for a display can make a top-up better.
 pub fn Receivers.best(edit self, offers: Supply) -> Size {
+  shops = offers.plan.chain.shops.size
   if @queue.is_empty() {
-    @queue = Heap.of(List.filled_by(@senders.size, shop => @ask(offers, shop)), comes_first)
+    @queue = Heap.of(List.filled_by(shops, shop => ask(offers, shop)), comes_first)
   }
 
-  for _ in 0..=@senders.size {
+  for _ in 0..=shops {
     first = @queue.pop(comes_first) else panic("a chain has a shop")
-    now = @ask(offers, first.shop)
+    now = ask(offers, first.shop)
     @queue.push(now, comes_first)
     if now == first { return first.shop }
   }
@@ -41,15 +36,10 @@ pub fn Receivers.best(edit self, offers: Supply) -> Size {
   panic("a shop that's asked twice gives the same answer")
 }
 
-fn Receivers.ask(self, offers: Supply, shop: Size) -> Waiting {
-  Waiting { shop, rank: offers.rank(shop, @senders[shop]) }
-}
+fn ask(offers: Supply, shop: Size) -> Waiting { Waiting { shop, rank: offers.rank(shop) } }
 
 // This has to follow each suggestion that's accepted.
 pub fn Receivers.update(edit self, change: Change) {
-  match change {
-    :send(transfer) => @senders[transfer.to].push_unique(transfer.from)
-    // A pack can free what's on its shop's shelves, and so make any other shop's top-up better.
-    else => @queue.clear()
-  }
+  // A pack can free what's on its shop's shelves, and so make any other shop's top-up better.
+  if change is not :send(_) { @queue.clear() }
 }

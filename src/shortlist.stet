@@ -23,7 +23,7 @@ pub type Shortlist {
 pub fn Shortlist.new(current: Plan, settings: Settings) -> Shortlist {
   groups = current.chain.shops.size.ceil_div(group_size)
   best = List.filled_by(groups, group => best_in(current, settings.weeks, group))
-  Shortlist { settings, best, receivers: Receivers.new(current) }
+  Shortlist { settings, best, receivers: Receivers.new() }
 }
 
 fn best_in(current: Plan, weeks: Weeks, group: Size) -> Change? {

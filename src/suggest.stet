@@ -448,14 +448,13 @@ fn best_offer(current: Plan, weeks: Weeks, to: Size, size: Size, level: Level) -
     }
   }
 
-  has_parcel = current.senders_to(to)
   var best: Offer? = none, best_rank = (false, 0, 0)
   for from in 0..current.chain.shops.size {
     pieces = surplus(current, weeks, from, size, level)
     if pieces == 0 or current.bars.has(Route { from, to }) { continue }
     left_over = -needs.need(current, weeks, from, size).shortfall(:season)
     top_up = supply.top_up_total(current, weeks, Route { from, to })
-    rank = (has_parcel[from], Int(top_up), left_over)
+    rank = (current.senders[to].has(from), Int(top_up), left_over)
     if best is none or rank > best_rank { (best, best_rank) = (Offer { from, pieces }, rank) }
   }
 

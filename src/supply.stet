@@ -147,11 +147,11 @@ pub type Supply {
   lack: List<List<Size>>,
   extra: List<List<Size>>,
   // The shops that have any extra, by size.
-  senders: List<List<Size>>,
+  holders: List<List<Size>>,
 }
   claim @lack.size == @plan.chain.sizes.size
     and @extra.size == @lack.size
-    and @senders.size == @lack.size
+    and @holders.size == @lack.size
   claim every size in 0..@lack.size {
     @lack[size].size == @plan.chain.shops.size and @extra[size].size == @plan.chain.shops.size
   }
@@ -163,7 +163,7 @@ pub type Supply {
     }
   }
 
-  claim every size in 0..@lack.size { lists_shops_with_any(@senders[size], @extra[size]) }
+  claim every size in 0..@lack.size { lists_shops_with_any(@holders[size], @extra[size]) }
 
 pub fn Supply.new(current: Plan, settings: Settings) -> Supply {
   claim identical(result.plan, current) and result.settings == settings
@@ -177,7 +177,7 @@ pub fn Supply.new(current: Plan, settings: Settings) -> Supply {
     List.filled_by(shops, shop => surplus(current, settings.weeks, shop, size, :safe))
   })
 
-  Supply { plan: current, settings, lack, extra, senders: extra.map(row => shops_with_any(row)) }
+  Supply { plan: current, settings, lack, extra, holders: extra.map(row => shops_with_any(row)) }
 }
 
 spec fn lists_shops_with_any(shops: [Size], counts: [Size]) -> Bool {
@@ -261,12 +261,12 @@ pub fn Supply.best_top_up(self, shops: [Size]) -> List<Transfer> {
 }
 
 // Says whether the shop's best top-up joins a parcel, and how many pieces it has, whatever the
-// minimum. `senders` are the shops that have a parcel for it.
-pub fn Supply.rank(self, to: Size, senders: [Size]) -> (Bool, Size) {
-  require to < @plan.chain.shops.size and every from in senders { from < @plan.chain.shops.size }
+// minimum.
+pub fn Supply.rank(self, to: Size) -> (Bool, Size) {
+  require to < @plan.chain.shops.size
 
   var joining: Size = 0
-  for from in senders { joining = max(joining, @total(Route { from, to })) }
+  for from, _ in @plan.senders[to] { joining = max(joining, @total(Route { from, to })) }
   if joining > 0 { return (true, joining) }
   (false, if @largest([to]) is some(route) { @total(route) } else { 0 })
 }
@@ -288,7 +288,7 @@ fn Supply.best_route(self, shops: [Size]) -> Route? {
   @best_of(routes, @settings.minimum_parcel)
 }
 
-// The routes of the parcels for `shops` that a top-up could join. Some are repeated.
+// The routes of the parcels for `shops` that a top-up could join.
 fn Supply.joining(self, shops: [Size]) -> List<Route> {
   claim every route in result {
     is_within(@plan, route) and shops.has(route.to) and @plan.has_parcel(route)
@@ -298,11 +298,11 @@ fn Supply.joining(self, shops: [Size]) -> List<Route> {
     if shops.has(each.to) and @offered(each.route()) > 0 { result.has(each.route()) }
   }
 
-  is_receiver = List.filled_by(@plan.chain.shops.size, shop => shops.has(shop))
   var routes = List<Route>()
-  for transfer in @plan.transfers {
-    route = transfer.route()
-    if is_receiver[route.to] and @total(route) > 0 { routes.push(route) }
+  for to in shops {
+    for from, _ in @plan.senders[to] {
+      if @total(Route { from, to }) > 0 { routes.push(Route { from, to }) }
+    }
   }
 
   routes
@@ -357,21 +357,21 @@ fn Supply.totals_to(self, to: Size) -> List<Int> {
     }
 
     lack = @lack[size][to]
-    if lack > 0 { add_size(edit totals, lack, @extra[size], @senders[size]) }
+    if lack > 0 { add_size(edit totals, lack, @extra[size], @holders[size]) }
   }
 
   totals
 }
 
-fn add_size(edit totals: List<Int>, lack: Size, extra: [Size], senders: [Size]) {
-  proved require totals.size == extra.size and lists_shops_with_any(senders, extra)
+fn add_size(edit totals: List<Int>, lack: Size, extra: [Size], holders: [Size]) {
+  proved require totals.size == extra.size and lists_shops_with_any(holders, extra)
 
   claim totals.size == extra.size
   claim every shop in 0..extra.size { totals[shop] == (old totals)[shop] + min(lack, extra[shop]) }
 
-  for at, from in senders {
+  for at, from in holders {
     invariant every shop in 0..extra.size {
-      totals[shop] == (old totals)[shop] + senders[..at].count_of(shop) * min(lack, extra[shop])
+      totals[shop] == (old totals)[shop] + holders[..at].count_of(shop) * min(lack, extra[shop])
     }
 
     totals[from] += min(lack, extra[from])
