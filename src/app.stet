@@ -269,7 +269,7 @@ fn App.give(edit self, count: Int) {
 
 fn App.shops(self, scope: Scope) -> List<Size> {
   match scope {
-    :any_shop => List.filled_by(@plan.chain.shops.size, shop => shop)
+    :any_shop => @plan.chain.every_shop()
     :this_shop => [@shop]
   }
 }

@@ -29,6 +29,8 @@ pub data Chain {
     and items.all(item => item.mix.size == sizes.size)
     and shops.all(shop => shop.shelves.size == sizes.size)
 
+pub fn Chain.every_shop(self) -> List<Size> { List.filled_by(@shops.size, shop => shop) }
+
 pub fn Chain.pack_kinds(self) -> Size { @items.size - @sizes.size }
 
 pub fn Chain.loose_item(self, size: Size) -> Size { @pack_kinds() + size }

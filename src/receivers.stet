@@ -2,11 +2,12 @@
 // top-up only lessens what shops lack and can give, so it makes no other top-up better. So this
 // queues the shops by the top-up that each could last have had, and only asks the first again.
 import ./plan { Change }
-import ./supply { Supply }
+import ./supply { Rank, Supply }
 
-// `rank` is what `Supply.rank` last said of the shop.
-data Waiting { shop: Size, rank: (Bool, Size) }
+// `rank` is what `Supply.leader` last said of the shop.
+data Waiting { shop: Size, rank: Rank }
 
+// Ties go to the earlier shop, as they do in `Supply.leader`.
 fn comes_first(one: Waiting, other: Waiting) -> Bool {
   (one.rank, -one.shop) > (other.rank, -other.shop)
 }
@@ -36,7 +37,9 @@ pub fn Receivers.best(edit self, offers: Supply) -> Size {
   panic("a shop that's asked twice gives the same answer")
 }
 
-fn ask(offers: Supply, shop: Size) -> Waiting { Waiting { shop, rank: offers.rank(shop) } }
+fn ask(offers: Supply, shop: Size) -> Waiting {
+  Waiting { shop, rank: offers.leader([shop])?.rank else Rank {} }
+}
 
 // This has to follow each suggestion that's accepted.
 pub fn Receivers.update(edit self, change: Change) {

@@ -260,19 +260,49 @@ pub fn Supply.best_top_up(self, shops: [Size]) -> List<Transfer> {
   @top_up(@best_route(shops) else return [])
 }
 
-// Says whether the shop's best top-up joins a parcel, and how many pieces it has, whatever the
-// minimum.
-pub fn Supply.rank(self, to: Size) -> (Bool, Size) {
-  require to < @plan.chain.shops.size
+// What decides between top-ups for different shops. The greater rank wins, so one that joins a
+// planned parcel comes first, however small it is, since it costs nothing more to send.
+pub data Rank { joins_parcel: Bool = false, pieces: Size = 0 }
 
-  var joining: Size = 0
-  for from, _ in @plan.senders[to] { joining = max(joining, @total(Route { from, to })) }
-  if joining > 0 { return (true, joining) }
-  (false, if @largest([to]) is some(route) { @total(route) } else { 0 })
+pub Rank is Ordered
+
+// A top-up whose rank is as great as any.
+pub data Leader { route: Route, rank: Rank }
+
+spec fn Supply.has_rank(self, route: Route, rank: Rank) -> Bool {
+  rank.joins_parcel == @plan.has_parcel(route) and rank.pieces == @offered(route)
 }
 
-// A top-up that joins a planned parcel costs nothing more to send, so it comes first, however small
-// it is.
+spec fn Supply.outranks(self, route: Route, rank: Rank) -> Bool {
+  if @plan.has_parcel(route) == rank.joins_parcel { return @offered(route) > rank.pieces }
+  @plan.has_parcel(route) and @offered(route) > 0
+}
+
+// Finds the first of `shops` that could have a top-up of the greatest rank, whatever the minimum.
+// `a` asks this about every shop at once, and `A` asks about each and compares their ranks. The two
+// only agree as long as this goes by nothing but `Rank`.
+pub fn Supply.leader(self, shops: [Size]) -> Leader? {
+  require every shop in shops { shop < @plan.chain.shops.size }
+
+  claim if result is some(Leader { route, rank }) {
+    is_within(@plan, route) and shops.has(route.to) and @has_rank(route, rank) and rank.pieces > 0
+  }
+
+  claim every to in shops {
+    every from in 0..@plan.chain.shops.size {
+      not @outranks(Route { from, to }, result?.rank else Rank {})
+    }
+  }
+
+  if @largest_joining(shops) is some(route) {
+    return Leader { route, rank: Rank { joins_parcel: true, pieces: @total(route) } }
+  }
+
+  route = try @largest(shops)
+  Leader { route, rank: Rank { pieces: @total(route) } }
+}
+
+// Chooses the receiver first, and then its sender.
 fn Supply.best_route(self, shops: [Size]) -> Route? {
   proved require every shop in shops { shop < @plan.chain.shops.size }
 
@@ -281,39 +311,62 @@ fn Supply.best_route(self, shops: [Size]) -> Route? {
     is_within(@plan, route) and shops.has(route.to) and is_worth_sending(@plan, @settings, route)
   }
 
-  if @best_of(@joining(shops), 1) is some(route) { return route }
-  largest = try @largest(shops)
-  routes = List.filled_by(@plan.chain.shops.size, from => Route { from, to: largest.to })
-  prove routes[largest.from] == largest
-  @best_of(routes, @settings.minimum_parcel)
+  Leader { route, rank } = try @leader(shops)
+  prove if rank.joins_parcel { @plan.senders[route.to].has(route.from) }
+  prove @plan.chain.every_shop()[route.from] == route.from
+  if rank.joins_parcel {
+    return @best_sender(route.to, @plan.senders[route.to].keys(), rank.pieces)
+  }
+
+  if rank.pieces < @settings.minimum_parcel { return none }
+  @best_sender(route.to, @plan.chain.every_shop(), rank.pieces)
 }
 
-// The routes of the parcels for `shops` that a top-up could join.
-fn Supply.joining(self, shops: [Size]) -> List<Route> {
-  claim every route in result {
-    is_within(@plan, route) and shops.has(route.to) and @plan.has_parcel(route)
+// Returns the first route that has a parcel, and whose top-up is as large as any other such
+// route's.
+fn Supply.largest_joining(self, shops: [Size]) -> Route? {
+  proved require every shop in shops { shop < @plan.chain.shops.size }
+
+  claim if result is some(route) {
+    is_within(@plan, route)
+      and shops.has(route.to)
+      and @plan.has_parcel(route)
+      and @offered(route) > 0
   }
 
-  claim every each in @plan.transfers {
-    if shops.has(each.to) and @offered(each.route()) > 0 { result.has(each.route()) }
-  }
-
-  var routes = List<Route>()
-  for to in shops {
-    for from, _ in @plan.senders[to] {
-      if @total(Route { from, to }) > 0 { routes.push(Route { from, to }) }
+  claim every to in shops {
+    every from in 0..@plan.chain.shops.size {
+      if @plan.has_parcel(Route { from, to }) {
+        @offered(Route { from, to }) <= if result is some(route) { @offered(route) } else { 0 }
+      }
     }
   }
 
-  routes
+  var best: Route? = none, most = 0
+  for at, to in shops {
+    for from, _ in @plan.senders[to] {
+      invariant most >= 0 and most == if best is some(route) { @offered(route) } else { 0 }
+      invariant every done in shops[..at] {
+        every other, _ in @plan.senders[done] { @offered(Route { from: other, to: done }) <= most }
+      }
+
+      total = @total(Route { from, to })
+      if total > most { (best, most) = (Route { from, to }, total) }
+    }
+  }
+
+  best
 }
 
 // Returns the first route whose top-up is as large as any. There's one for every pair of shops,
-// which is too many for `best_of` to rank.
+// which is too many to call `total` for.
 fn Supply.largest(self, shops: [Size]) -> Route? {
   proved require every shop in shops { shop < @plan.chain.shops.size }
 
-  claim if result is some(route) { is_within(@plan, route) and shops.has(route.to) }
+  claim if result is some(route) {
+    is_within(@plan, route) and shops.has(route.to) and @offered(route) > 0
+  }
+
   claim every to in shops {
     every from in 0..@plan.chain.shops.size {
       @offered(Route { from, to }) <= if result is some(route) { @offered(route) } else { 0 }
@@ -378,27 +431,30 @@ fn add_size(edit totals: List<Int>, lack: Size, extra: [Size], holders: [Size]) 
   }
 }
 
-// Ranks the top-ups of at least `minimum` pieces.
-fn Supply.best_of(self, routes: [Route], minimum: Size) -> Route? {
-  proved require minimum > 0 and every route in routes { is_within(@plan, route) }
+// Of the `senders` whose top-up has that many pieces, this prefers the one with the most beyond the
+// season's need in the sizes sent, and then the earlier one.
+fn Supply.best_sender(self, to: Size, senders: [Size], pieces: Size) -> Route? {
+  proved require pieces > 0 and every from in senders { is_within(@plan, Route { from, to }) }
 
-  claim if result is some(route) { routes.has(route) and @offered(route) >= minimum }
-  claim if result is none {
-    every route in routes { @offered(route) < minimum }
+  claim if result is some(route) {
+    route.to == to and senders.has(route.from) and @offered(route) == pieces
   }
 
-  var best: Route? = none, best_rank = (0, 0, 0, 0)
-  for route in routes {
-    invariant best is not none or best_rank.0 == 0
+  claim if result is none {
+    every from in senders { @offered(Route { from, to }) != pieces }
+  }
 
-    total = @total(route)
-    if total < minimum or total < best_rank.0 or @plan.bars.has(route) { continue }
+  var best: Route? = none, best_score = (0, 0)
+  for from in senders {
+    route = Route { from, to }
+    if @total(route) != pieces or @plan.bars.has(route) { continue }
     left_over = @top_up(route).sum(each => {
-      -needs.need(@plan, @settings.weeks, route.from, each.size).shortfall(:season)
+      -needs.need(@plan, @settings.weeks, from, each.size).shortfall(:season)
     })
 
-    rank = (Int(total), -route.to, left_over, -route.from)
-    if best is none or rank > best_rank { (best, best_rank) = (route, rank) }
+    if best is none or (left_over, -from) > best_score {
+      (best, best_score) = (route, (left_over, -from))
+    }
   }
 
   best
