@@ -7,6 +7,7 @@ import ./plan { Change, Plan, Route, Transfer }
 import ./settings { MinimumParcel, Settings }
 import ./shortlist { Shortlist }
 import ./suggest
+import ./suggestion { Suggestion }
 import ./wording
 
 // This is enough for any count in a file.
@@ -274,7 +275,7 @@ fn App.shops(self, scope: Scope) -> List<Size> {
   }
 }
 
-pub fn App.suggestion(self, scope: Scope) -> List<Change> {
+pub fn App.suggestion(self, scope: Scope) -> Suggestion? {
   suggest.next(@plan, @settings, @shops(scope))
 }
 
@@ -282,17 +283,12 @@ pub fn App.suggestion(self, scope: Scope) -> List<Change> {
 fn App.accept(edit self, scope: Scope) {
   claim before App.apply(state, change) { state.plan.allows(change) }
 
-  changes = @suggestion(scope)
-  if changes.is_empty() { return @refuse(nothing_to_suggest) }
-  @apply_suggestion(changes)
+  found = @suggestion(scope) else return @refuse(nothing_to_suggest)
+  changes = @apply_suggestion(found)
   summary = wording.changes(@plan.chain, changes)
   @notice = :done("Planned {summary}.")
   @remember(changes, summary)
-  (@shop, @item) = match changes[0] {
-    :give(shop, item, _) => (shop, item)
-    :send(transfer) | :cancel(transfer) => (transfer.to, @plan.chain.loose_item(transfer.size))
-    :bar(_) | :lift(_) => panic("bars are never suggested")
-  }
+  (@shop, @item) = found.cell(@plan.chain)
 }
 
 fn App.accept_all(edit self) {
@@ -304,11 +300,9 @@ fn App.accept_all(edit self) {
   loop {
     decreases @plan.unmoved()
 
-    changes = best.next(@plan)
-    if changes.is_empty() { break }
-    @apply_suggestion(changes)
-    best.update(@plan, changes[0])
-    accepted.append(changes)
+    found = best.next(@plan) else break
+    accepted.append(@apply_suggestion(found))
+    best.update(@plan, found)
     count += 1
   }
 
@@ -318,21 +312,22 @@ fn App.accept_all(edit self) {
   @remember(accepted, summary)
 }
 
-fn App.apply_suggestion(edit self, changes: [Change]) {
-  proved require suggest.is_one_step(changes)
-  proved require every change in changes {
-    @plan.allows(change) and change is :give(_, _, 1) | :send(_)
-  }
+// Returns the changes that it made.
+fn App.apply_suggestion(edit self, found: Suggestion) -> List<Change> {
+  proved require found.fits(@plan)
 
   claim before App.apply(state, change) { state.plan.allows(change) }
-  claim @plan.unmoved() <= (old self).plan.unmoved() - changes.size
+  claim @plan.unmoved() < (old self).plan.unmoved()
 
+  changes = found.changes()
   for at, change in changes {
     invariant every later in at..changes.size { @plan.allows(changes[later]) }
     invariant @plan.unmoved() <= (old self).plan.unmoved() - at
 
     @apply(change)
   }
+
+  changes
 }
 
 pub fn App.transfers_at_cursor(self) -> List<Transfer> {

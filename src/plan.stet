@@ -11,6 +11,15 @@ pub data Route { from: Size, to: Size }
 
 pub fn Transfer.route(self) -> Route { Route { from: @from, to: @to } }
 
+// They go by one route and differ in size, so none affects another.
+pub spec fn is_one_parcel(transfers: [Transfer]) -> Bool {
+  every at, each in transfers {
+    every earlier in 0..at {
+      transfers[earlier].route() == each.route() and transfers[earlier].size < each.size
+    }
+  }
+}
+
 type Positive = Size where it > 0
 
 pub type Plan {

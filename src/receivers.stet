@@ -1,7 +1,7 @@
 // Uneven stock takes thousands of top-ups, too many to compare every pair of shops for each. A
 // top-up only lessens what shops lack and can give, so it makes no other top-up better. So this
 // queues the shops by the top-up that each could last have had, and only asks the first again.
-import ./plan { Change }
+import ./suggestion { Suggestion }
 import ./supply { Rank, Supply }
 
 // `rank` is what `Supply.leader` last said of the shop.
@@ -42,7 +42,7 @@ fn ask(offers: Supply, shop: Size) -> Waiting {
 }
 
 // This has to follow each suggestion that's accepted.
-pub fn Receivers.update(edit self, change: Change) {
+pub fn Receivers.update(edit self, accepted: Suggestion) {
   // A pack can free what's on its shop's shelves, and so make any other shop's top-up better.
-  if change is not :send(_) { @queue.clear() }
+  if accepted is :pick(_) { @queue.clear() }
 }

@@ -2,135 +2,133 @@
 // loose pieces fill in around them. Transfers come last, for the gaps that the delivery can't fill.
 // Ties go to the earlier shop, and then to the earlier column.
 import ./needs { Level, Need, Weeks, lacking }
-import ./plan { Change, Plan, Route, Transfer }
+import ./plan { Plan, Route, Transfer }
 import ./sales { Count }
 import ./settings { Settings }
+import ./suggestion { Pick, Suggestion }
 import ./supply { Supply, can_send_by, has_sender, no_top_up_helps, sendable, surplus }
 
-// Returns the most useful step for any of `shops`, which is empty if nothing would help them. It's
-// one change, or a top-up's change for each of its sizes.
-pub fn next(current: Plan, settings: Settings, shops: [Size]) -> List<Change> {
+// Returns the most useful step for any of `shops`, or none if nothing would help them.
+pub fn next(current: Plan, settings: Settings, shops: [Size]) -> Suggestion? {
   require every shop in shops { shop < current.chain.shops.size }
 
   // **In stock.** The plan won't refuse it, so a pack or a loose piece is in the warehouse.
-  claim every change in result { current.allows(change) }
+  // **One parcel.** Several transfers go by one route and differ in size, so none affects another.
+  claim if result is some(found) { found.fits(current) }
 
   // **Needed.** It goes to one of `shops`, and that shop needs it.
-  claim every change in result { is_useful(current, settings.weeks, shops, change) }
+  claim if result is some(:pick(pick)) { is_useful_pick(current, settings.weeks, shops, pick) }
+  claim every transfer in transfers_in(result) {
+    is_useful_transfer(current, settings.weeks, shops, transfer)
+  }
 
   // **Full display.** The sender keeps its minimum display and its middle sizes, even if nothing
   // that it's waiting for ever arrives.
-  claim every change in result {
-    if change is :send(transfer) { is_safe(current, transfer) }
-  }
+  claim every transfer in transfers_in(result) { is_safe(current, transfer) }
 
   // **Enough to sell.** The sender isn't left running low just to top another shop up, or while
   // some other shop that isn't barred could send a piece without running low.
-  claim every change in result {
-    if change is :send(transfer) {
-      spares_sender(current, settings.weeks, transfer)
-        and runs_low_last(current, settings.weeks, transfer)
-    }
+  claim every transfer in transfers_in(result) {
+    spares_sender(current, settings.weeks, transfer)
+      and runs_low_last(current, settings.weeks, transfer)
   }
 
   // **Gaps first.** No loose piece or transfer gives a shop its second piece of a middle size while
   // another of `shops` has none. A transfer may, if only barred senders could fill that gap.
-  claim every change in result { puts_gaps_first(current, shops, change) }
+  claim if result is some(:pick(pick)) { passes_no_gap(current, shops, pick) }
+  claim every transfer in transfers_in(result) { passes_no_open_gap(current, shops, transfer) }
 
   // **Most urgent first.** Loose pieces go to shelves below their display, then to those that are
   // running low, and only then to the season's needs.
-  claim every change in result {
-    puts_short_first(current, shops, change, 0)
-      and puts_short_first(current, shops, change, min(settings.weeks, 2))
+  claim if result is some(:pick(pick)) {
+    puts_short_first(current, shops, pick, 0)
+      and puts_short_first(current, shops, pick, min(settings.weeks, 2))
   }
 
   // **Nobody left low.** A shelf that isn't running low gets no loose piece while one of `shops` is
   // running low in that size.
-  claim every change in result { passes_no_low_shelf(current, settings.weeks, shops, change) }
-
-  // **One parcel.** Several changes go by one route and differ in size, so none affects another.
-  claim is_one_step(result)
+  claim if result is some(:pick(pick)) { passes_no_low_shelf(current, settings.weeks, shops, pick) }
 
   // **Whole top-ups.** A transfer makes up a display, or is part of a whole top-up.
   // **No small parcels.** Only a display starts a parcel that's below the minimum.
-  claim is_whole_parcel(current, settings, result)
+  claim if result is some(found) { is_whole_parcel(current, settings, found) }
 
   // **Nothing missed.** It only gives up when no pack, loose piece or transfer would help.
-  claim if result.is_empty() { no_item_helps(current, settings.weeks, shops) }
-  claim if result.is_empty() { no_transfer_helps(current, shops, 0) }
-  claim if result.is_empty() { no_top_up_helps(current, settings, shops) }
-  claim if result.is_empty() and settings.minimum_parcel == 1 {
+  claim if result is none { no_item_helps(current, settings.weeks, shops) }
+  claim if result is none { no_transfer_helps(current, shops, 0) }
+  claim if result is none { no_top_up_helps(current, settings, shops) }
+  claim if result is none and settings.minimum_parcel == 1 {
     no_transfer_helps(current, shops, min(settings.weeks, 2))
   }
 
-  if from_warehouse(current, settings.weeks, shops) is some(change) { return [change] }
+  if from_warehouse(current, settings.weeks, shops) is some(pick) { return :pick(pick) }
   proof any_piece_is_a_top_up(current, settings, shops)
   from_shops(current, settings, shops)
 }
 
-pub fn from_warehouse(current: Plan, weeks: Weeks, shops: [Size]) -> Change? {
+pub fn from_warehouse(current: Plan, weeks: Weeks, shops: [Size]) -> Pick? {
   require every shop in shops { shop < current.chain.shops.size }
 
-  claim if result is some(change) {
-    change is :give(_, _, _) and current.allows(change) and is_useful(current, weeks, shops, change)
+  claim if result is some(pick) {
+    current.allows(:give(pick.shop, pick.item, 1)) and is_useful_pick(current, weeks, shops, pick)
   }
 
-  claim if result is some(change) { puts_gaps_first(current, shops, change) }
-  claim if result is some(change) {
-    puts_short_first(current, shops, change, 0)
-      and puts_short_first(current, shops, change, min(weeks, 2))
+  claim if result is some(pick) { passes_no_gap(current, shops, pick) }
+  claim if result is some(pick) {
+    puts_short_first(current, shops, pick, 0)
+      and puts_short_first(current, shops, pick, min(weeks, 2))
   }
 
   claim if result is none { no_item_helps(current, weeks, shops) }
 
-  if best_pack(current, weeks, shops) is some(change) { return change }
+  if best_pack(current, weeks, shops) is some(pick) { return pick }
   for level in Level.all {
-    if best_loose(current, weeks, shops, level) is some(change) { return change }
+    if best_loose(current, weeks, shops, level) is some(pick) { return pick }
   }
 
   none
 }
 
 // A transfer costs a parcel, so it only makes up a display or the next two weeks.
-pub fn from_shops(current: Plan, settings: Settings, shops: [Size]) -> List<Change> {
+fn from_shops(current: Plan, settings: Settings, shops: [Size]) -> Suggestion? {
   require every shop in shops { shop < current.chain.shops.size }
 
-  claim is_one_step(result) and is_whole_parcel(current, settings, result)
-  claim every change in result {
-    change is :send(transfer) and is_sound(current, settings.weeks, shops, transfer)
+  claim if result is some(found) {
+    found is not :pick(_) and found.fits(current) and is_whole_parcel(current, settings, found)
   }
 
-  claim if result.is_empty() {
+  claim every transfer in transfers_in(result) {
+    is_sound(current, settings.weeks, shops, transfer)
+  }
+
+  claim if result is none {
     no_transfer_helps(current, shops, 0) and no_top_up_helps(current, settings, shops)
   }
 
-  if best_for_display(current, settings.weeks, shops) is some(transfer) { return [:send(transfer)] }
-  Supply.new(current, settings).best_top_up(shops).map(transfer => Change.send(transfer))
-}
-
-pub spec fn is_one_step(changes: [Change]) -> Bool {
-  every at in 0..changes.size {
-    every earlier in 0..at {
-      changes[earlier] is :send(one)
-        and changes[at] is :send(other)
-        and one.route() == other.route()
-        and one.size < other.size
-    }
+  if best_for_display(current, settings.weeks, shops) is some(transfer) {
+    return :display(transfer)
   }
+
+  :top_up(try Supply.new(current, settings).best_top_up(shops))
 }
 
-spec fn is_whole_parcel(current: Plan, settings: Settings, changes: [Change]) -> Bool {
-  some(:send(first)) = changes.first() else return true
-  if changes.size == 1 and first.pieces <= lacking(current, first.to, first.size, 0) { return true }
-  pieces = changes.sum(change => if change is :send(transfer) { transfer.pieces } else { 0 })
-  pieces == supply.top_up_size(current, settings.weeks, first.route())
-    and (pieces >= settings.minimum_parcel or current.has_parcel(first.route()))
+spec fn transfers_in(found: Suggestion?) -> [Transfer] {
+  if found is some(step) { step.transfers() } else { [] }
+}
+
+spec fn is_whole_parcel(current: Plan, settings: Settings, found: Suggestion) -> Bool {
+  match found {
+    :pick(_) => true
+    :display(transfer) => transfer.pieces <= lacking(current, transfer.to, transfer.size, 0)
+    :top_up(top_up) => supply.is_top_up(current, settings.weeks, top_up.route, top_up.transfers)
+      and supply.is_worth_sending(current, settings, top_up.route)
+  }
 }
 
 // All that `next` claims of each transfer.
 spec fn is_sound(current: Plan, weeks: Int, shops: [Size], transfer: Transfer) -> Bool {
   current.allows(:send(transfer))
-    and is_useful(current, weeks, shops, :send(transfer))
+    and is_useful_transfer(current, weeks, shops, transfer)
     and is_safe(current, transfer)
     and spares_sender(current, weeks, transfer)
     and runs_low_last(current, weeks, transfer)
@@ -165,20 +163,10 @@ spec fn runs_low_last(current: Plan, weeks: Int, transfer: Transfer) -> Bool {
     }
 }
 
-spec fn puts_gaps_first(current: Plan, shops: [Size], change: Change) -> Bool {
-  match change {
-    :give(shop, item, count) => {
-      loose_size = item - (current.chain.items.size - current.chain.sizes.size)
-      passes_no_gap(current, shops, shop, loose_size, count)
-    }
-    :send(transfer) => passes_no_open_gap(current, shops, transfer)
-    :cancel(_) | :bar(_) | :lift(_) => true
-  }
-}
-
-spec fn passes_no_gap(current: Plan, shops: [Size], to: Int, size: Int, pieces: Int) -> Bool {
+spec fn passes_no_gap(current: Plan, shops: [Size], pick: Pick) -> Bool {
+  size = pick.item - (current.chain.items.size - current.chain.sizes.size)
   every other in shops {
-    if other != to and is_gap(current, other, size) { current.stock[size][to] + pieces == 1 }
+    if other != pick.shop and is_gap(current, other, size) { current.stock[size][pick.shop] == 0 }
   }
 }
 
@@ -197,27 +185,25 @@ spec fn is_gap(current: Plan, shop: Int, size: Int) -> Bool {
 
 // A loose piece goes to a shelf that's short of its display or that many weeks of sales, unless the
 // warehouse has none for any such shelf.
-spec fn puts_short_first(current: Plan, shops: [Size], change: Change, weeks: Int) -> Bool {
-  :give(to, item, _) = change else return true
-  size = item - (current.chain.items.size - current.chain.sizes.size)
-  size < 0 or lacking(current, to, size, weeks) > 0 or no_loose_helps(current, shops, weeks)
+spec fn puts_short_first(current: Plan, shops: [Size], pick: Pick, weeks: Int) -> Bool {
+  size = pick.item - (current.chain.items.size - current.chain.sizes.size)
+  size < 0 or lacking(current, pick.shop, size, weeks) > 0 or no_loose_helps(current, shops, weeks)
 }
 
-spec fn passes_no_low_shelf(current: Plan, weeks: Int, shops: [Size], change: Change) -> Bool {
-  :give(to, item, _) = change else return true
-  size = item - (current.chain.items.size - current.chain.sizes.size)
+spec fn passes_no_low_shelf(current: Plan, weeks: Int, shops: [Size], pick: Pick) -> Bool {
+  size = pick.item - (current.chain.items.size - current.chain.sizes.size)
   size < 0
-    or lacking(current, to, size, min(weeks, 2)) > 0
+    or lacking(current, pick.shop, size, min(weeks, 2)) > 0
     or every other in shops { lacking(current, other, size, min(weeks, 2)) <= 0 }
 }
 
-spec fn is_useful(current: Plan, weeks: Int, shops: [Size], change: Change) -> Bool {
-  match change {
-    :give(shop, item, count) => shops.has(shop) and count == 1 and wants(current, weeks, shop, item)
-    :send(transfer) => shops.has(transfer.to)
-      and transfer.pieces <= lacking(current, transfer.to, transfer.size, min(weeks, 2))
-    :cancel(_) | :bar(_) | :lift(_) => false
-  }
+spec fn is_useful_pick(current: Plan, weeks: Int, shops: [Size], pick: Pick) -> Bool {
+  shops.has(pick.shop) and wants(current, weeks, pick.shop, pick.item)
+}
+
+spec fn is_useful_transfer(current: Plan, weeks: Int, shops: [Size], transfer: Transfer) -> Bool {
+  shops.has(transfer.to)
+    and transfer.pieces <= lacking(current, transfer.to, transfer.size, min(weeks, 2))
 }
 
 // The shop lacks that loose piece for the season, or more than half of the pieces in that pack.
@@ -319,11 +305,11 @@ pub fn fit(current: Plan, weeks: Weeks, shop: Size, item: Size) -> Fit {
 }
 
 // A pack is only useful to a shop that needs most of what's in it.
-fn best_pack(current: Plan, weeks: Weeks, shops: [Size]) -> Change? {
+fn best_pack(current: Plan, weeks: Weeks, shops: [Size]) -> Pick? {
   proved require every shop in shops { shop < current.chain.shops.size }
 
-  claim if result is some(change) {
-    change is :give(_, _, _) and current.allows(change) and is_useful(current, weeks, shops, change)
+  claim if result is some(pick) {
+    current.allows(:give(pick.shop, pick.item, 1)) and is_useful_pick(current, weeks, shops, pick)
   }
 
   claim if result is none {
@@ -334,14 +320,14 @@ fn best_pack(current: Plan, weeks: Weeks, shops: [Size]) -> Change? {
     }
   }
 
-  var best: Change? = none, best_rank = (0, 0)
+  var best: Pick? = none, best_rank = (0, 0)
   for shop in shops {
     for item in 0..current.chain.pack_kinds() {
       if current.left[item] == 0 { continue }
       suits = fit(current, weeks, shop, item)
       rank = (Int(suits.gaps_filled), suits.score)
       if suits.needed > suits.unneeded and (best is none or rank > best_rank) {
-        (best, best_rank) = (:give(shop, item, 1), rank)
+        (best, best_rank) = (Pick { shop, item }, rank)
       }
     }
   }
@@ -411,14 +397,14 @@ fn neediest(
 }
 
 // Loose pieces go one at a time, so that the first shop doesn't get them all.
-fn best_loose(current: Plan, weeks: Weeks, shops: [Size], level: Level) -> Change? {
+fn best_loose(current: Plan, weeks: Weeks, shops: [Size], level: Level) -> Pick? {
   proved require every shop in shops { shop < current.chain.shops.size }
 
-  claim if result is some(change) {
-    change is :give(_, _, _) and current.allows(change) and is_useful(current, weeks, shops, change)
+  claim if result is some(pick) {
+    current.allows(:give(pick.shop, pick.item, 1)) and is_useful_pick(current, weeks, shops, pick)
   }
 
-  claim if result is some(change) { puts_gaps_first(current, shops, change) }
+  claim if result is some(pick) { passes_no_gap(current, shops, pick) }
   claim if result is none { no_loose_helps(current, shops, level.weeks_covered(weeks)) }
 
   facts = current.chain
@@ -427,7 +413,7 @@ fn best_loose(current: Plan, weeks: Weeks, shops: [Size], level: Level) -> Chang
   })
 
   (shop, size) = try neediest(current, weeks, shops, level, in_warehouse)
-  :give(shop, facts.loose_item(size), 1)
+  Pick { shop, item: facts.loose_item(size) }
 }
 
 data Offer { from: Size, pieces: Size }

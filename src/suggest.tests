@@ -1,6 +1,7 @@
 import random
 import ./app { App }
 import ./chain { Chain }
+import ./plan { Change }
 import ./sales { Count }
 import ./inputs { Files }
 import ./model { Model }
@@ -10,19 +11,20 @@ import ./wording
 const season = 8
 const usual = Settings { weeks: season }
 
-fn every_shop(current: Plan) -> List<Size> {
-  List.filled_by(current.chain.shops.size, shop => shop)
+fn next_changes(current: Plan, settings: Settings, shops: [Size]) -> List<Change> {
+  found = next(current, settings, shops) else return []
+  found.changes()
 }
 
 fn first_suggestion(facts: Chain) -> List<Change> {
   current = Plan.new(facts)
-  next(current, usual, every_shop(current))
+  next_changes(current, usual, current.chain.every_shop())
 }
 
 fn after_all_suggestions(facts: Chain) -> Plan {
   var current = Plan.new(facts)
   loop {
-    changes = next(current, usual, every_shop(current))
+    changes = next_changes(current, usual, current.chain.every_shop())
     if changes.is_empty() { return current }
     for change in changes { current.apply(change) }
   }
@@ -99,8 +101,8 @@ test "a loose piece goes to a shelf that's running low before one that lacks mor
   }
 
   current = Plan.new(chain_of(files))
-  expect wording.suggestion(current, 3, next(current, Settings { weeks: 3 }, every_shop(current)))
-    == "1 loose M to Birch (running low)"
+  found = next(current, Settings { weeks: 3 }, [0, 1]) else panic("there's a loose piece")
+  expect wording.suggestion(current, 3, found) == "1 loose M to Birch (running low)"
 }
 
 test "a loose piece goes to a missing middle size first, and then to the emptiest shelf" {
@@ -115,8 +117,8 @@ test "a loose piece goes to a missing middle size first, and then to the empties
 test "ties go to the earlier shop, unless another is asked about" {
   current =
     Plan.new(chain_with([Branch { stock: [1; 3] }, Branch { stock: [1; 3] }], [([1, 1, 1], 1)]))
-  expect next(current, usual, [0, 1]) == [:give(0, 0, 1)]
-  expect next(current, usual, [1]) == [:give(1, 0, 1)]
+  expect next_changes(current, usual, [0, 1]) == [:give(0, 0, 1)]
+  expect next_changes(current, usual, [1]) == [:give(1, 0, 1)]
 }
 
 fn mediums(from: Size, to: Size, pieces: Size) -> Transfer {
@@ -178,9 +180,9 @@ test "taking back a sender's pack doesn't leave it without a middle size" {
   sender = Branch { stock: [2, 3, 2], display: [0; 3], weekly: [0; 3] }
   var current = Plan.new(chain_with([needy, sender], [([0, 1, 0], 1)]))
   current.give(1, 0, 1)
-  expect next(current, usual, [0]) == [:send(mediums(1, 0, 2))]
+  expect next_changes(current, usual, [0]) == [:send(mediums(1, 0, 2))]
   current.send(mediums(1, 0, 2))
-  expect next(current, usual, [0]) == []
+  expect next_changes(current, usual, [0]) == []
 
   current.give(1, 0, -1)
   expect current.stock[1] == [2, 1]
@@ -277,14 +279,14 @@ test "a display is made up by a shop that has a parcel on the way, unless that w
   ]
   var current = Plan.new(chain_with(branches))
   current.send(Transfer { from: 1, to: 0, size: 0, pieces: 1 })
-  expect next(current, usual, [0]) == [:send(mediums(sender, 0, 1))]
+  expect next_changes(current, usual, [0]) == [:send(mediums(sender, 0, 1))]
 }
 
 test "a gap that only a barred sender could fill holds up no other transfer" {
   empty = Branch { stock: [2, 0, 2], display: [1, 3, 1] }
   var current = Plan.new(chain_with([empty, empty, Branch { stock: [2, 12, 2] }]))
   current.bar(Route { from: 2, to: 0 })
-  expect next(current, usual, every_shop(current)) == [:send(mediums(2, 1, 3))]
+  expect next_changes(current, usual, current.chain.every_shop()) == [:send(mediums(2, 1, 3))]
 }
 
 fn draw(edit rng: random.Rng, choices: [Count]) -> [Count; 3] {
@@ -328,14 +330,14 @@ test "each suggested transfer is the one that a plain model picks" (seed: u64) {
   add_bars_and_transfers(edit current, edit rng, rng.below(60))
 
   loop {
-    for shops in [every_shop(current), [rng.below(7)]] {
-      changes = next(current, settings, shops)
+    for shops in [current.chain.every_shop(), [rng.below(7)]] {
+      changes = next_changes(current, settings, shops)
       if changes is [:give(_, _, _)] { continue }
       plain = Model { current, season: settings.weeks, minimum: settings.minimum_parcel }
       expect changes == plain.next(shops).map(each => Change.send(each))
     }
 
-    changes = next(current, settings, every_shop(current))
+    changes = next_changes(current, settings, current.chain.every_shop())
     if changes.is_empty() { break }
     for change in changes { current.apply(change) }
   }

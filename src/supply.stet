@@ -4,6 +4,9 @@ import ./needs { Level, Weeks, lacking }
 import ./plan { Plan, Route, Transfer }
 import ./settings { Settings }
 
+// It has a transfer for each size in it, from the smallest to the largest.
+pub data TopUp { route: Route, transfers: List<Transfer> }
+
 // What's left of today's stock, beyond the minimum display and the last piece of a middle size.
 pub spec fn sendable(current: Plan, shop: Int, size: Int) -> Int {
   for_range = if 0 < size < current.chain.sizes.size - 1 { 1 } else { 0 }
@@ -245,19 +248,20 @@ spec fn Supply.offered(self, route: Route) -> Int {
   if @plan.bars.has(route) { 0 } else { top_up_size(@plan, @settings.weeks, route) }
 }
 
-// Returns the best top-up for any of `shops`, which is empty if none is worth sending.
-pub fn Supply.best_top_up(self, shops: [Size]) -> List<Transfer> {
+// Returns the best top-up for any of `shops`, if one is worth sending.
+pub fn Supply.best_top_up(self, shops: [Size]) -> TopUp? {
   proved require every shop in shops { shop < @plan.chain.shops.size }
 
-  claim if result.is_empty() { no_top_up_helps(@plan, @settings, shops) }
-  claim if result.first() is some(first) {
-    is_within(@plan, first.route())
-      and shops.has(first.to)
-      and is_worth_sending(@plan, @settings, first.route())
-      and is_top_up(@plan, @settings.weeks, first.route(), result)
+  claim if result is none { no_top_up_helps(@plan, @settings, shops) }
+  claim if result is some(TopUp { route, transfers }) {
+    is_within(@plan, route)
+      and shops.has(route.to)
+      and is_worth_sending(@plan, @settings, route)
+      and is_top_up(@plan, @settings.weeks, route, transfers)
   }
 
-  @top_up(@best_route(shops) else return [])
+  route = try @best_route(shops)
+  TopUp { route, transfers: @top_up(route) }
 }
 
 // What decides between top-ups for different shops. The greater rank wins, so one that joins a

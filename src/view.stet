@@ -134,16 +134,17 @@ fn action_for(key: Key) -> Action? {
 }
 
 fn suggestion_line(state: App, scope: Scope, key: Str, title: Str, edit room: Room) {
-  changes = state.suggestion(scope)
-  proposal = match changes {
-    [] => Run { text: "nothing to suggest", style: muted }
-    else => Run { text: wording.suggestion(state.plan, state.settings.weeks, changes) }
+  found = state.suggestion(scope)
+  proposal = match found {
+    none => Run { text: "nothing to suggest", style: muted }
+    some(step) => Run { text: wording.suggestion(state.plan, state.settings.weeks, step) }
   }
 
+  has_many_sizes = found is some(:top_up(top_up)) and top_up.transfers.size > 1
   key_run = Run { text: " {key} ", style: Style { color: :green, bold: true } }
   title_run = Run { text: "{title}:".pad_end(11), style: Style { bold: true } }
   runs: List<Run> = [key_run, title_run, proposal]
-  ui.styled_text(runs, wraps: changes.size > 1 and room.reserve(runs))
+  ui.styled_text(runs, wraps: has_many_sizes and room.reserve(runs))
 }
 
 // A parcel of many sizes can be too long for one row. This takes the further rows that it needs, or

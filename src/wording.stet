@@ -4,6 +4,7 @@ import ./needs { Weeks }
 import ./plan { Change, Plan, Route, Transfer }
 import ./sales { Rate }
 import ./suggest
+import ./suggestion { Suggestion }
 
 // Returns what's in a pack, as in "1 S, 2 M".
 pub fn mix(facts: Chain, item: Size) -> Text {
@@ -100,17 +101,14 @@ pub fn parcel(current: Plan, way: Route) -> Text {
 }
 
 // Says what a suggestion is, and why it would help.
-pub fn suggestion(current: Plan, weeks: Weeks, steps: [Change]) -> Text {
-  reason = match steps[0] {
-    :give(shop, item, _) => match current.chain.loose_size(item) {
-      some(size) => shelf_reason(current, weeks, shop, size)
-      none => pack_reason(current, weeks, shop, item)
-    }
-    :send(transfer) | :cancel(transfer) => shelf_reason(current, weeks, transfer.to, transfer.size)
-    :bar(_) | :lift(_) => panic("bars are never suggested")
+pub fn suggestion(current: Plan, weeks: Weeks, found: Suggestion) -> Text {
+  (shop, item) = found.cell(current.chain)
+  reason = match current.chain.loose_size(item) {
+    some(size) => shelf_reason(current, weeks, shop, size)
+    none => pack_reason(current, weeks, shop, item)
   }
 
-  "{changes(current.chain, steps)} ({reason})"
+  "{changes(current.chain, found.changes())} ({reason})"
 }
 
 fn pack_reason(current: Plan, weeks: Weeks, shop: Size, item: Size) -> Text {
