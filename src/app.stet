@@ -5,7 +5,7 @@ import ./needs { Weeks, lacking }
 import ./picking
 import ./plan { Change, Plan, Route, Transfer }
 import ./settings { MinimumParcel, Settings }
-import ./shortlist { Shortlist }
+import ./shortcuts { Shortcuts }
 import ./suggest
 import ./suggestion { Suggestion }
 import ./wording
@@ -296,13 +296,13 @@ fn App.accept_all(edit self) {
   claim terminates
 
   var accepted = List<Change>(), count = 0
-  var best = Shortlist.new(@plan, @settings)
+  var search = Shortcuts.new(@plan, @settings)
   loop {
     decreases @plan.unmoved()
 
-    found = best.next(@plan) else break
+    found = search.next(@plan) else break
     accepted.append(@apply_suggestion(found))
-    best.update(@plan, found)
+    search.update(@plan, found)
     count += 1
   }
 

@@ -1,7 +1,6 @@
-// Uneven stock takes thousands of top-ups, too many to compare every pair of shops for each. A
-// top-up only lessens what shops lack and can give, so it makes no other top-up better. So this
-// queues the shops by the top-up that each could last have had, and only asks the first again.
-import ./suggestion { Suggestion }
+// The shop that `A` asks about a top-up. A top-up only lessens what shops lack and can give, so it
+// makes no other top-up better. So this queues the shops by the top-up that each could last have
+// had, and only asks the first again.
 import ./supply { Rank, Supply }
 
 // `rank` is what `Supply.leader` last said of the shop.
@@ -13,14 +12,14 @@ fn comes_first(one: Waiting, other: Waiting) -> Bool {
 }
 
 pub type Receivers {
-  // This is empty when every shop has to be asked.
+  // This is empty until the first call of `best`, which asks every shop.
   queue: Heap<Waiting> = Heap(),
 }
 
 pub fn Receivers.new() -> Receivers { Receivers {} }
 
-// Returns the shop whose top-up is best. Displays have to be made up before the first call, since a
-// transfer for a display can make a top-up better.
+// Returns the shop whose top-up is best. Only top-ups may be planned between one call and the next,
+// since a pick or a transfer for a display can make a top-up better.
 pub fn Receivers.best(edit self, offers: Supply) -> Size {
   shops = offers.plan.chain.shops.size
   if @queue.is_empty() {
@@ -39,10 +38,4 @@ pub fn Receivers.best(edit self, offers: Supply) -> Size {
 
 fn ask(offers: Supply, shop: Size) -> Waiting {
   Waiting { shop, rank: offers.leader([shop])?.rank else Rank {} }
-}
-
-// This has to follow each suggestion that's accepted.
-pub fn Receivers.update(edit self, accepted: Suggestion) {
-  // A pack can free what's on its shop's shelves, and so make any other shop's top-up better.
-  if accepted is :pick(_) { @queue.clear() }
 }

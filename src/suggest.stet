@@ -1,12 +1,14 @@
-// Proposes the next useful change. Packs come first, since they're the hardest to place, and then
-// loose pieces fill in around them. Transfers come last, for the gaps that the delivery can't fill.
-// Ties go to the earlier shop, and then to the earlier column.
+// Proposes the next useful step. Ties go to the earlier shop, and then to the earlier column.
 import ./needs { Level, Need, Weeks, lacking }
 import ./plan { Plan, Route, Transfer }
 import ./sales { Count }
 import ./settings { Settings }
 import ./suggestion { Pick, Suggestion }
 import ./supply { Supply, can_send_by, has_sender, no_top_up_helps, sendable, surplus }
+
+// The order in which suggestions are looked for, by both `next` and `A`'s shortcuts. A transfer
+// costs a parcel, so it's only for what the delivery can't fill of a display or the next two weeks.
+pub type Stage = warehouse | displays | top_ups
 
 // Returns the most useful step for any of `shops`, or none if nothing would help them.
 pub fn next(current: Plan, settings: Settings, shops: [Size]) -> Suggestion? {
@@ -61,11 +63,35 @@ pub fn next(current: Plan, settings: Settings, shops: [Size]) -> Suggestion? {
     no_transfer_helps(current, shops, min(settings.weeks, 2))
   }
 
-  if from_warehouse(current, settings.weeks, shops) is some(pick) { return :pick(pick) }
   proof any_piece_is_a_top_up(current, settings, shops)
-  from_shops(current, settings, shops)
+  for stage in Stage.all {
+    if best_at(stage, current, settings, shops) is some(found) { return found }
+  }
+
+  none
 }
 
+// Returns the best step of one stage, whatever the earlier stages could do.
+pub fn best_at(stage: Stage, current: Plan, settings: Settings, shops: [Size]) -> Suggestion? {
+  require every shop in shops { shop < current.chain.shops.size }
+
+  claim if result is some(found) {
+    found.fits(current) and is_whole_parcel(current, settings, found)
+  }
+
+  // A top-up could pass over a gap, if displays didn't come first.
+  claim if stage is not :top_ups or no_transfer_helps(current, shops, 0) {
+    every transfer in transfers_in(result) { is_sound(current, settings.weeks, shops, transfer) }
+  }
+
+  match stage {
+    :warehouse => :pick(try from_warehouse(current, settings.weeks, shops))
+    :displays => :display(try best_for_display(current, settings.weeks, shops))
+    :top_ups => :top_up(try Supply.new(current, settings).best_top_up(shops))
+  }
+}
+
+// Packs come first, since they're the hardest to place, and then loose pieces fill in around them.
 pub fn from_warehouse(current: Plan, weeks: Weeks, shops: [Size]) -> Pick? {
   require every shop in shops { shop < current.chain.shops.size }
 
@@ -87,29 +113,6 @@ pub fn from_warehouse(current: Plan, weeks: Weeks, shops: [Size]) -> Pick? {
   }
 
   none
-}
-
-// A transfer costs a parcel, so it only makes up a display or the next two weeks.
-fn from_shops(current: Plan, settings: Settings, shops: [Size]) -> Suggestion? {
-  require every shop in shops { shop < current.chain.shops.size }
-
-  claim if result is some(found) {
-    found is not :pick(_) and found.fits(current) and is_whole_parcel(current, settings, found)
-  }
-
-  claim every transfer in transfers_in(result) {
-    is_sound(current, settings.weeks, shops, transfer)
-  }
-
-  claim if result is none {
-    no_transfer_helps(current, shops, 0) and no_top_up_helps(current, settings, shops)
-  }
-
-  if best_for_display(current, settings.weeks, shops) is some(transfer) {
-    return :display(transfer)
-  }
-
-  :top_up(try Supply.new(current, settings).best_top_up(shops))
 }
 
 spec fn transfers_in(found: Suggestion?) -> [Transfer] {
@@ -447,7 +450,7 @@ fn best_offer(current: Plan, weeks: Weeks, to: Size, size: Size, level: Level) -
   best
 }
 
-pub fn best_for_display(current: Plan, weeks: Weeks, shops: [Size]) -> Transfer? {
+fn best_for_display(current: Plan, weeks: Weeks, shops: [Size]) -> Transfer? {
   proved require every shop in shops { shop < current.chain.shops.size }
 
   claim if result is some(transfer) { is_sound(current, weeks, shops, transfer) }
