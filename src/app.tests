@@ -1,10 +1,9 @@
 // Random sessions, checked by someone who has only the input files' numbers and the printed lists.
 import random
-import extra/term_ui as ui
 import ./picker
 import ./samples { Figures, Store, chain_of, random_figures, small_chain, small_figures }
 import ./saved
-import ./view
+import ./screens { new_app, screen_of }
 
 // These are few and small, so that they often meet in the same cell.
 table Press | action: Action {
@@ -31,7 +30,7 @@ table Press | action: Action {
 }
 
 fn after(presses: [Press]) -> App {
-  var state = App { plan: Plan.new(small_chain()) }
+  var state = new_app()
   for press in presses { state.act(press.action) }
   state.act(:enter)
   state
@@ -47,18 +46,13 @@ test "carrying out the picking lists gives the plan's stock" (presses: List<Pres
   }
 }
 
-fn screen_of(edit state: App, size: (Int, Int)) -> Text {
-  var session = ui.Session.new(size)
-  session.render((edit provider) => with ui.View = edit provider { view.show(edit state) }).text()
-}
-
 // Checks every number of packs and pieces in the grid, on a screen that has room for them all, and
 // on a small one that has to scroll.
-fn check_grid(figures: Figures, edit state: App) {
+fn check_grid(figures: Figures, state: App) {
   moved = picker.carry_out(figures, picking.lists(state.plan))
-  expect picker.read_grid(figures, screen_of(edit state, (120, 30))) == moved
+  expect picker.read_grid(figures, screen_of(state, (120, 30))) == moved
 
-  scrolled = picker.read_grid(figures, screen_of(edit state, (40, 14)))
+  scrolled = picker.read_grid(figures, screen_of(state, (40, 14)))
   for (row, column), cell in scrolled.by_place { expect cell == moved.at(row, column) }
   facts = state.plan.chain
   expect scrolled.by_place.has((facts.shops[state.shop].name, facts.items[state.item].name))
@@ -66,12 +60,12 @@ fn check_grid(figures: Figures, edit state: App) {
 
 test "the picking lists move exactly what the grid draws" (seed: u64, presses: List<Press>) {
   figures = random_figures(seed)
-  var state = App { plan: Plan.new(chain_of(figures.files())) }
+  var state = new_app(figures.files())
   for press in presses { state.act(press.action) }
   state.act(:enter)
-  check_grid(figures, edit state)
+  check_grid(figures, state)
   state.act(:accept_all)
-  check_grid(figures, edit state)
+  check_grid(figures, state)
 }
 
 // What README.md and NOTES.md say that a shelf shows. `Store` has one day of sales.
@@ -108,7 +102,7 @@ test "each shelf's weeks and mark follow from the files and the printed lists" (
   var state = App { plan: Plan.new(chain_of(figures.files())), settings: Settings { weeks } }
   for press in presses { state.act(press.action) }
   moved = picker.carry_out(figures, picking.lists(state.plan))
-  screen = screen_of(edit state, (120, 30)).replace("│", " ")
+  screen = screen_of(state, (120, 30)).replace("│", " ")
   for at, shop in figures.shops {
     shelves = List.filled_by(figures.sizes.size, size => {
       stock = moved.at(shop.name, figures.sizes[size]).stock else panic("every size has a stock")
@@ -120,10 +114,10 @@ test "each shelf's weeks and mark follow from the files and the printed lists" (
 }
 
 test "the grid draws the difference when a shop both sends and receives a size" {
-  var state = App { plan: Plan.new(small_chain()) }
+  var state = new_app()
   state.plan.send(Transfer { from: 1, to: 0, size: 2, pieces: each(1, 2) })
   state.plan.send(Transfer { from: 0, to: 2, size: 2, pieces: 1 })
-  check_grid(small_figures, edit state)
+  check_grid(small_figures, state)
 }
 
 test "any plan reads back as it was saved" (presses: List<Press>) {
@@ -173,7 +167,7 @@ fn press_alongside(edit state: App, edit plans: List<Snapshot>, edit at: Size, p
 }
 
 test "undo and redo agree with a list of copies of the plan" (seed: u64, presses: List<Press>) {
-  var state = App { plan: Plan.new(chain_of(random_figures(seed).files())) }
+  var state = new_app(random_figures(seed).files())
   var plans: List<Snapshot> = [snapshot(state)], at: Size = 0
 
   // Each session starts with something to cancel, and ends by going all the way back and forward.
@@ -198,7 +192,7 @@ test "sessions that steer parcels can be undone, picked and saved" (seed: u64) {
     press_alongside(edit state, edit plans, edit at, Press.all[rng.below(Press.all.size)])
   }
 
-  check_grid(figures, edit state)
+  check_grid(figures, state)
   lists = picking.lists(state.plan)
   for route in state.plan.bars {
     (sender, receiver) = (figures.shops[route.from].name, figures.shops[route.to].name)
@@ -220,7 +214,7 @@ test "e leaves no sender short and no receiver over, and u takes back just that"
   presses: List<Press>,
 ) {
   figures = random_figures(seed)
-  var state = App { plan: Plan.new(chain_of(figures.files())) }, rng = random.new(seed)
+  var state = new_app(figures.files()), rng = random.new(seed)
   for press in presses { state.act(press.action) }
   state.act(:enter)
   for _ in 0..10 {
@@ -244,7 +238,7 @@ test "e leaves no sender short and no receiver over, and u takes back just that"
     state.act(:redo)
   }
 
-  check_grid(figures, edit state)
+  check_grid(figures, state)
 }
 
 test "any chain's plan reads back as it was saved" (seed: u64, presses: List<Press>) {
@@ -311,7 +305,7 @@ test "a saved plan is refused just when a count of one of its shops has changed"
   presses: List<Press>,
 ) {
   figures = random_figures(seed)
-  var state = App { plan: Plan.new(chain_of(figures.files())) }
+  var state = new_app(figures.files())
   for press in presses { state.act(press.action) }
   text = saved.encode(state.plan, state.settings)
 

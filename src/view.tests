@@ -1,43 +1,12 @@
-// A Session runs the view with no terminal.
-import extra/tui { Frame }
+import ./inputs { Files }
 import ./picking
 import ./plan { Plan }
-import ./inputs { Files }
-import ./samples {
-  Branch, chain_of, chain_with, demo_files, parcel_files, small_chain, small_files,
+import ./samples { Branch, chain_of, chain_with, demo_files, parcel_files, small_files }
+import ./screens {
+  Window, after, backspace, core_after, delete, down, end, escape, new_app, parcels_after, right,
+  screen_after, screen_of,
 }
 import ./settings { Settings }
-
-const down = "\x1b[B"
-const right = "\x1b[C"
-const delete = "\x1b[3~"
-const escape = "\x1b"
-const backspace = "\x7f"
-const end = "\x1b[F"
-
-fn small_app() -> App { App { plan: Plan.new(small_chain()) } }
-
-fn render(edit session: ui.Session, edit state: App) -> Frame {
-  session.render((edit provider) => with ui.View = edit provider { show(edit state) })
-}
-
-fn frame_after(keys: Str, size: (Int, Int) = (80, 24)) -> Frame {
-  var state = small_app(), session = ui.Session.new(size)
-  session.send_keys(keys, uses_alt: false)
-  render(edit session, edit state)
-}
-
-fn app_after(keys: Str) -> App {
-  var state = small_app(), session = ui.Session.new((80, 24))
-  session.send_keys(keys, uses_alt: false)
-  _ = render(edit session, edit state)
-  state
-}
-
-// Returns how many Core packs each shop is given.
-fn core_after(keys: Str) -> List<Size> { app_after(keys).plan.given[0] }
-
-fn screen_after(keys: Str, size: (Int, Int) = (80, 24)) -> Text { frame_after(keys, size).text() }
 
 test "the grid shows each shop's stock and how long it lasts" {
   expect screen_after("").lines()[1..10].map(line => line.trim_end()).join("\n") == """
@@ -54,7 +23,8 @@ test "the grid shows each shop's stock and how long it lasts" {
 }
 
 test "missing middle sizes and likely leftovers change color" {
-  runs = frame_after("").runs().flat_map(row => copy row)
+  var window = Window.new(new_app())
+  runs = window.press("").runs().flat_map(row => copy row)
   expect runs.any(run => run.text == " 0 0.0!" and run.style.color == :red)
   expect runs.any(run => run.text == "12 12w+" and run.style.color == :cyan)
   expect runs.any(run => run.text == " 1 1.0-" and run.style.color == :yellow)
@@ -83,7 +53,7 @@ test "each key moves the cursor its own way, and others leave it" {
     ("\x1b[6~", 2, 2),  // Page Down
     ("z", 1, 2),
   )
-  state = app_after("jll{key}")
+  state = after("jll{key}").state
   expect state.shop == shop and state.item == item
 }
 
@@ -101,7 +71,7 @@ test "a small screen scrolls to the cursor" {
 }
 
 test "a screen of any size can be drawn" (columns: u8, rows: u8, moves: Bool) {
-  _ = frame_after(if moves { "{down}{end}" } else { "" }, (Int(columns), Int(rows)))
+  _ = screen_after(if moves { "{down}{end}" } else { "" }, (Int(columns), Int(rows)))
 }
 
 test "a typed number replaces the cell's, at Enter or when the cursor leaves" {
@@ -124,7 +94,7 @@ test "plus, minus and Delete change a cell" {
 }
 
 test "asking for more than the warehouse has changes nothing, and the cursor stays" {
-  state = app_after("2{down}2{down}")
+  state = after("2{down}2{down}").state
   expect state.plan.given[0] == [2, 0, 0] and state.shop == 1
   expect state.notice == :refused("The warehouse has only 1 Core pack left.")
   expect screen_after("lll+").contains("The warehouse has no loose M, and packs stay sealed.")
@@ -143,8 +113,8 @@ test "undo and redo go through the changes, until a new one is made" {
 test "a takes the next suggestion, and s takes the one for the cursor's shop" {
   expect screen_after("jj").contains("Next:      1 Core pack to Leeds (fills 1 gap, 4 of 4 needed)")
   expect screen_after("j").contains("This shop: nothing to suggest")
-  expect core_after("jja") == [1, 0, 0] and app_after("jja").shop == 0
-  expect app_after("jjs").plan.given[2] == [0, 0, 1]
+  expect core_after("jja") == [1, 0, 0] and after("jja").state.shop == 0
+  expect after("jjs").plan().given[2] == [0, 0, 1]
   expect screen_after("js").contains("There's nothing to suggest.")
 }
 
@@ -157,14 +127,13 @@ test "a suggested loose piece says why it's needed" {
   )
   branch = Branch { stock: [9, stock, 9], display: [2; 3], weekly: [1, 3, 1] }
   current = Plan.new(chain_with([branch], loose: [0, 1, 0]))
-  var state = App { plan: current }, session = ui.Session.new((80, 24))
-  expect render(edit session, edit state).text().contains("1 loose M to Shop 0 ({reason})")
+  expect screen_of(App { plan: current }).contains("1 loose M to Shop 0 ({reason})")
 }
 
 test "A takes every suggestion, and one undo takes them all back" {
   expect screen_after("A").contains("Next:      nothing to suggest")
-  expect app_after("Au").plan == small_app().plan
-  expect app_after("AAur").plan == app_after("A").plan
+  expect after("Au").plan() == new_app().plan
+  expect after("AAur").plan() == after("A").plan()
 }
 
 test "a transfer shows at both ends, and x cancels it from either" {
@@ -172,8 +141,8 @@ test "a transfer shows at both ends, and x cancels it from either" {
   planned = "j3l1kssss"
   expect screen_after(planned).contains("· ←2") and screen_after(planned).contains("· →2")
   expect screen_after("{planned}j").contains("x cancels 2 M from York to Leeds")
-  expect app_after(planned + each("x", "jx")).plan.transfers.is_empty()
-  expect app_after("{planned}xu").plan == app_after(planned).plan
+  expect after(planned + each("x", "jx")).plan().transfers.is_empty()
+  expect after("{planned}xu").plan() == after(planned).plan()
   expect screen_after("x").contains("There's no transfer in this cell.")
 }
 
@@ -187,17 +156,16 @@ test "p shows the picking lists, with a number that was still being typed" {
 test "the help fits the screen, and the grid's keys do nothing while it's open" {
   expect help_lines.all(line => screen_after("?").contains(line))
   expect core_after("?+a{escape}+") == [1, 0, 0]
-  expect app_after("?q").is_finished
+  expect after("?q").state.is_finished
 }
 
 test "the largest counts are shown in full" {
   most = 1_000_000
   branch = Branch { stock: [1_000_000; 3], weekly: [1_000_000; 3] }
   facts = chain_with([branch], [([1_000_000; 3], 1_000_000)])
-  var state = App { plan: Plan.new(facts), settings: Settings { weeks: 52 } }
-  var session = ui.Session.new((120, 24))
-  session.send_keys("a{most}\r")
-  expect render(edit session, edit state).text().contains(" 1000001000000 >99+")
+  state = App { plan: Plan.new(facts), settings: Settings { weeks: 52 } }
+  var window = Window.new(state, (120, 24))
+  expect window.press("a{most}\r").text().contains(" 1000001000000 >99+")
 }
 
 test "any delivery that's accepted can all go to the slowest seller, and be drawn and listed" {
@@ -219,15 +187,13 @@ test "any delivery that's accepted can all go to the slowest seller, and be draw
   var state = App { plan: Plan.new(facts), settings: Settings { weeks: 52 }, item: kinds }
   for item in 0..kinds { state.plan.give(0, item, 1_000_000) }
   stock = kinds * 1_000_000_000_000 + 1_000_000
-  expect grid_text(state, (80, 24)).contains(" {stock} >99+")
+  expect above_legend(screen_of(state)).contains(" {stock} >99+")
   expect picking.lists(state.plan).ends_with(" {stock}\n")
 }
 
 test "one narrow column of packs has room for its title" {
   delivery = "pack,packs,S,M,L\nA,1,1,1,1"
-  var state = App { plan: Plan.new(chain_of(Files { ..small_files(), delivery })) }
-  var session = ui.Session.new((80, 24))
-  expect render(edit session, edit state).text().contains("Packs│")
+  expect screen_of(new_app(Files { ..small_files(), delivery })).contains("Packs│")
 }
 
 fn renamed(files: Files, name: Str, new_name: Str) -> Files {
@@ -240,44 +206,39 @@ fn renamed(files: Files, name: Str, new_name: Str) -> Files {
 }
 
 // Leaves out the lines below the grid, which name shops and packs too.
-fn grid_text(state: App, size: (Int, Int)) -> Text {
-  var shown = copy state, session = ui.Session.new(size)
-  render(edit session, edit shown).text().cut_text("─").0
-}
+fn above_legend(screen: Str) -> Text { screen.cut_text("─").0 }
 
 test "shops whose long names begin alike can be told apart" {
   upper = renamed(small_files(), "Leeds", "Manchester Trafford Centre Upper Mall")
   files = renamed(upper, "York", "Manchester Trafford Centre Lower Mall")
-  text = grid_text(App { plan: Plan.new(chain_of(files)) }, (each(80, 200), 24))
+  text = above_legend(screen_of(new_app(files), (each(80, 200), 24)))
   expect text.contains("Upper Mall") and text.contains("Lower Mall")
 }
 
 test "a window that's wide enough shows any shop's, pack's or size's name whole" (length: u8) {
   name = "Name" + "x".repeat(length)
   files = renamed(small_files(), each("York", "Core", "M"), name)
-  state = App { plan: Plan.new(chain_of(files)) }
-  expect grid_text(state, (max(4 * name.size, 80), 24)).contains(name)
+  expect above_legend(screen_of(new_app(files), (max(4 * name.size, 80), 24))).contains(name)
 }
 
 test "no long name pushes the end of a number off a narrow screen" {
   delivery = "pack,packs,S,M,L\nCore,1234,1,1,1\nloose,,0,1234,0"
   (name, item) = each(("Core", Size(0)), ("M", 2), ("Leeds", 0))
   files = renamed(Files { ..small_files(), delivery }, name, "Winter jacket assortment A")
-  var state = App { plan: Plan.new(chain_of(files)), item }
+  var state = App { ..new_app(files), item }
   state.plan.give(0, item, 123)
-  text = grid_text(state, (each(28, 20, 24, 32, 40), 14))
+  text = above_legend(screen_of(state, (each(28, 20, 24, 32, 40), 14)))
   expect text.contains(" 1111") and text.contains(" 123")
 }
 
 const too_short = "Make the window at least 12 rows tall"
 
 test "a window of 11 rows asks for more, and its keys change nothing" {
-  var state = App { plan: Plan.new(chain_of(demo_files())) }, session = ui.Session.new((80, 11))
-  session.send_keys("+A")
-  expect render(edit session, edit state).text().contains(too_short)
+  var window = Window.new(new_app(demo_files()), (80, 11))
+  expect window.press("+A").text().contains(too_short)
 
-  session.resize((80, 12))
-  text = render(edit session, edit state).text()
+  window.session.resize((80, 12))
+  text = window.press("").text()
   expect text.lines()[3..6].map(line => line.words().list().join(" ")) == [
     "Warehouse 5 9 5 │ 2 2 0 0 2 1",
     "High Street · · · │ · · · · · ·",
@@ -297,53 +258,30 @@ test "a window of any height shows both lines of the cursor's shop, or asks for 
 test "a short window ignores other keys, and enlarging it brings back what was there" {
   // These leave a notice, a number that's being typed, lists that are scrolled and the help.
   keys = each("Aju", "j2", "Ap{down}{down}", "Ap{end}", "?{down}")
-  var state = small_app(), session = ui.Session.new((80, 12))
-  session.send_keys(keys)
-  (screen, before) = (render(edit session, edit state), copy state)
+  var window = Window.new(new_app(), (80, 12))
+  screen = window.press(keys)
+  before = copy window.state
 
-  session.resize((80, each(0..12)))
+  window.session.resize((80, each(0..12)))
   for byte in 1..128 {
     key = Char(u8(byte))
-    if key is not 'q' | '\x03' { session.send_keys("{key}", uses_alt: false) }
+    if key is not 'q' | '\x03' { window.session.send_keys("{key}", uses_alt: false) }
   }
 
-  session.send_keys("{down}{right}{delete}{end}")
-  _ = render(edit session, edit state)
-  expect state == before and not session.has_quit()
+  _ = window.press("{down}{right}{delete}{end}")
+  expect window.state == before and not window.session.has_quit()
 
-  session.resize((80, 12))
-  expect render(edit session, edit state).runs() == screen.runs()
+  window.session.resize((80, 12))
+  expect window.press("").runs() == screen.runs()
 }
 
 test "q quits a short window, and enters a number that was being typed if it can" {
   (typed, given) = each(("", 0), ("p", 0), ("2", 2), ("9", 0))
-  var state = small_app(), session = ui.Session.new((80, 24))
-  session.send_keys(typed)
-  _ = render(edit session, edit state)
-  session.resize((80, each(0..12)))
-  session.send_keys("q")
-  _ = render(edit session, edit state)
-  expect session.has_quit() and state.plan.given[0][0] == given
+  var window = after(typed)
+  window.session.resize((80, each(0..12)))
+  _ = window.press("q")
+  expect window.session.has_quit() and window.plan().given[0][0] == given
 }
-
-fn parcels_after(keys: Str, files: Files = parcel_files()) -> App {
-  var state = App { plan: Plan.new(chain_of(files)) }, session = ui.Session.new((80, 24))
-  session.send_keys(keys, uses_alt: false)
-  _ = render(edit session, edit state)
-  state
-}
-
-fn App.screen(self, size: (Int, Int) = (80, 24)) -> Text {
-  var shown = copy self, session = ui.Session.new(size)
-  render(edit session, edit shown).text()
-}
-
-// It's on an ordinary screen, and on the smallest.
-fn App.shows(self, text: Str) -> Bool {
-  @screen().contains(text) and @screen((80, 12)).contains(text)
-}
-
-fn App.suggests(self, text: Str) -> Bool { @shows("Next:      {text}") }
 
 const cedars_top_up = "1 S, 2 M, 1 L from Cedar to Ash (running low)"
 
@@ -351,15 +289,15 @@ test "a top-up is suggested, accepted and undone as one" {
   expect parcels_after("").suggests(cedars_top_up)
 
   key = each("a", "s", "A")
-  state = parcels_after(key)
-  expect state.shows("Planned 1 S, 2 M, 1 L from Cedar to Ash.")
-  expect state.plan.stock.map(row => row[0]) == [2, 3, 2] and state.suggests("nothing to suggest")
-  expect picking.lists(state.plan).starts_with(
+  window = parcels_after(key)
+  expect window.shows("Planned 1 S, 2 M, 1 L from Cedar to Ash.")
+  expect window.stock_of(0) == [2, 3, 2] and window.suggests("nothing to suggest")
+  expect picking.lists(window.plan()).starts_with(
     "Transfer from Cedar to Ash\n  [ ] 1 of size S\n  [ ] 2 of size M\n  [ ] 1 of size L\n\nStaying"
   )
 
   undone = parcels_after("{key}u")
-  expect undone.plan == parcels_after("").plan
+  expect undone.plan() == parcels_after("").plan()
   expect undone.shows("Undid 1 S, 2 M, 1 L from Cedar to Ash.")
 }
 
@@ -369,9 +307,9 @@ test "s only suggests a top-up that the cursor's shop receives" {
 
 test "a gap is filled by the shop with the largest top-up, which then joins that parcel" {
   files = parcel_files(ash: "1,0,1")
-  expect parcels_after("", files).suggests("1 M from Cedar to Ash (fills a gap)")
-  expect parcels_after("a", files).suggests("1 S, 1 M, 1 L from Cedar to Ash (running low)")
-  expect parcels_after("A", files).shows("Planned 3 changes.")
+  expect after("", files).suggests("1 M from Cedar to Ash (fills a gap)")
+  expect after("a", files).suggests("1 S, 1 M, 1 L from Cedar to Ash (running low)")
+  expect after("A", files).shows("Planned 3 changes.")
 }
 
 test "the title has the dates of the sales" {
@@ -379,11 +317,11 @@ test "the title has the dates of the sales" {
 }
 
 test "with no sales yet, a gap is marked, but nothing is left over or suggested" {
-  state = parcels_after("A", Files { ..parcel_files(ash: "1,0,1"), sales: "shop,date,S,M,L\n" })
-  lines = state.screen().lines().map(line => line.words().list().join(" "))
+  window = after("A", Files { ..parcel_files(ash: "1,0,1"), sales: "shop,date,S,M,L\n" })
+  lines = window.screen().lines().map(line => line.words().list().join(" "))
   expect lines[0].contains("No sales yet")
   expect [lines[5], lines[7], lines[9]] == ["1 ? 0 ?! 1 ?", "1 ? 9 ? 1 ?", "2 ? 3 ? 2 ?"]
-  expect state.shows("There's nothing to suggest.")
+  expect window.shows("There's nothing to suggest.")
 }
 
 test "the first key hints are left out of a narrow window" {
@@ -392,40 +330,40 @@ test "the first key hints are left out of a narrow window" {
     (60, "p picking lists   ? help   q quit"),
     (30, "q quit"),
   )
-  expect parcels_after("", demo_files()).screen((columns, 24)).lines()[23].trim()
+  expect after("", demo_files()).screen((columns, 24)).lines()[23].trim()
     == "0 parcels, minimum 1   {hints}"
 }
 
 test "the screen counts parcels, and not their lines" {
   expect parcels_after("").shows(" 0 parcels, minimum 1 ")
   expect parcels_after("a").shows(" 1 parcel, minimum 1 ")
-  expect parcels_after("A]]", parcel_files(ash: "1,0,1")).shows(" 2 parcels, minimum 3 ")
+  expect after("A]]", parcel_files(ash: "1,0,1")).shows(" 2 parcels, minimum 3 ")
 }
 
 test "the parcels stay on the screen when a save has failed" {
   reason = "x".repeat(68)
-  state = App { ..parcels_after("a"), save_failure: reason }
-  expect state.shows("1 parcel, minimum 1") and state.shows("Not saved: {reason}")
+  window = Window.new(App { ..parcels_after("a").state, save_failure: reason })
+  expect window.shows("1 parcel, minimum 1") and window.shows("Not saved: {reason}")
 }
 
 test "a top-up below the minimum doesn't start a parcel" {
   expect parcels_after("]]]").suggests(cedars_top_up)
-  state = parcels_after("]]]]asA")
-  expect state.suggests("nothing to suggest") and state.shows("0 parcels, minimum 5")
+  window = parcels_after("]]]]asA")
+  expect window.suggests("nothing to suggest") and window.shows("0 parcels, minimum 5")
 }
 
 test "the minimum holds up neither a display nor a top-up that joins a parcel" {
   (files, up, back) = (parcel_files(ash: "1,0,1"), "]".repeat(20), "[".repeat(20))
-  expect parcels_after(up, files).shows("minimum 20")
-  expect parcels_after(up, files).suggests("1 M from Cedar to Ash (fills a gap)")
-  expect parcels_after("{up}a", files).suggests("1 S, 1 M, 1 L from Cedar to Ash (running low)")
-  expect parcels_after("{up}aa", files).suggests("nothing to suggest")
-  expect parcels_after("{up}aa{back}", files).shows("minimum 1 ")
-  expect parcels_after("{up}aa{back}", files).suggests("1 M from Birch to Ash (running low)")
+  expect after(up, files).shows("minimum 20")
+  expect after(up, files).suggests("1 M from Cedar to Ash (fills a gap)")
+  expect after("{up}a", files).suggests("1 S, 1 M, 1 L from Cedar to Ash (running low)")
+  expect after("{up}aa", files).suggests("nothing to suggest")
+  expect after("{up}aa{back}", files).shows("minimum 1 ")
+  expect after("{up}aa{back}", files).suggests("1 M from Birch to Ash (running low)")
 }
 
 test "the minimum leaves planned transfers alone, and isn't undone" {
-  expect parcels_after("a]]]]").plan == parcels_after("a").plan
+  expect parcels_after("a]]]]").plan() == parcels_after("a").plan()
   expect parcels_after("a]]]]u").shows("0 parcels, minimum 5")
   expect parcels_after("au]]]]r").shows("1 parcel, minimum 5")
 }
@@ -448,7 +386,7 @@ test "a typed transfer may take the sender down to its display, and no further" 
   one = "{birch_to_ash_m}9\r1\r"
   expect parcels_after(one).shows("Birch to Ash: 1 M")
   expect parcels_after(one).suggests("1 M from Birch to Ash (running low)")
-  expect parcels_after("{one}8\r").plan.stock[1] == [9, 1, 3]
+  expect parcels_after("{one}8\r").plan().stock[1] == [9, 1, 3]
   expect parcels_after("{one}8\r+").shows(only_eight)
   expect parcels_after("{one}8\r+-").shows("Birch to Ash: 7 M")
   expect parcels_after("{one}8\r+-u").shows("Undid canceling 1 M from Birch to Ash.")
@@ -457,13 +395,13 @@ test "a typed transfer may take the sender down to its display, and no further" 
 
 test "a typed number counts suggested pieces, and leaves other sizes and routes alone" {
   files = parcel_files(ash: "1,0,1")
-  state = parcels_after("Ajjtkkl-", files)
-  expect state.shows("Cedar to Ash: 1 S, 1 M, 1 L") and state.plan.stock[1] == [2, 8, 2]
-  expect parcels_after("Ajjtkkl3\r", files).shows("Cedar can spare only 2 M")
-  expect parcels_after("Ajtjl8\r", files).shows("Birch can spare only 7 M")
+  window = after("Ajjtkkl-", files)
+  expect window.shows("Cedar to Ash: 1 S, 1 M, 1 L") and window.plan().stock[1] == [2, 8, 2]
+  expect after("Ajjtkkl3\r", files).shows("Cedar can spare only 2 M")
+  expect after("Ajtjl8\r", files).shows("Birch can spare only 7 M")
 
   // Typing what's there isn't a step.
-  expect parcels_after("Ajjtkkl2\ru", files).shows("0 parcels")
+  expect after("Ajjtkkl2\ru", files).shows("0 parcels")
 }
 
 test "needs, unknown rates, last middle pieces and the minimum don't limit a typed transfer" {
@@ -473,18 +411,18 @@ test "needs, unknown rates, last middle pieces and the minimum don't limit a typ
     sales: "shop,date,S,M,L",
   }
 
-  expect parcels_after("]]]tjl+", files).plan.stock[1] == [0, 10, 3]
+  expect after("]]]tjl+", files).plan().stock[1] == [0, 10, 3]
 }
 
 test "a shop can't send what it's only about to get" {
   files = Files { ..parcel_files(), delivery: "pack,packs,S,M,L\nloose,,5,0,0" }
-  expect parcels_after("j5tk+", files).shows("Birch can spare only 0 S")
-  state = parcels_after("j5tk+tj-", files)
-  expect state.plan.left[0] == 1 and state.plan.transfers == []
+  expect after("j5tk+", files).shows("Birch can spare only 0 S")
+  window = after("j5tk+tj-", files)
+  expect window.plan().left[0] == 1 and window.plan().transfers == []
 }
 
 test "while sending, typing is refused in a pack's cell and on the sender's row" {
-  state = app_after(each("+jtk", "+t", "ll+t") + each("1", "0", "+", "-", delete))
+  state = after(each("+jtk", "+t", "ll+t") + each("1", "0", "+", "-", delete)).state
   expect state.notice is some(:refused(_)) and state.typed == "" and state.past.size == 1
 }
 
@@ -494,18 +432,18 @@ test "a route can't carry less than nothing" {
 
 test "n bars a route and cancels its parcel, as one step" {
   barring = "Ajjtkkn"
-  state = parcels_after(barring)
-  expect state.shows("Cedar to Ash: barred") and state.shows("0 parcels")
-  expect state.suggests("2 M from Birch to Ash (running low)")
+  window = parcels_after(barring)
+  expect window.shows("Cedar to Ash: barred") and window.shows("0 parcels")
+  expect window.suggests("2 M from Birch to Ash (running low)")
   expect parcels_after("{barring}ttjj").shows("Ash to Cedar: nothing")
 
-  typed = parcels_after(barring + each("+", "-", "1", delete))
-  expect typed.notice is some(:refused(_)) and typed.plan == state.plan
+  typed = parcels_after(barring + each("+", "-", "1", delete)).state
+  expect typed.notice is some(:refused(_)) and typed.plan == window.plan()
 
   expect parcels_after("{barring}u").shows("Cedar to Ash: 1 S, 2 M, 1 L")
-  expect parcels_after("{barring}ur").plan == state.plan
+  expect parcels_after("{barring}ur").plan() == window.plan()
   expect parcels_after("{barring}n").shows("Cedar to Ash: nothing")
-  expect parcels_after("{barring}nu").plan == state.plan
+  expect parcels_after("{barring}nu").plan() == window.plan()
 }
 
 test "lifting a bar is undone and redone like any step" {
@@ -518,21 +456,21 @@ test "lifting a bar is undone and redone like any step" {
 }
 
 test "n needs a route, but works in a pack's column" {
-  state = app_after(each("n", "tn", "tjtn"))
-  expect state.notice is some(:refused(_)) and state.plan == small_app().plan
-  expect app_after("tjn").shows("Leeds to York: barred")
+  state = after(each("n", "tn", "tjtn")).state
+  expect state.notice is some(:refused(_)) and state.plan == new_app().plan
+  expect after("tjn").shows("Leeds to York: barred")
 }
 
 test "with the usual sender barred, another is left running low to fill a gap" {
   files = parcel_files(ash: "1,0,1", cedar_sold_m: 3)
-  expect parcels_after("", files).suggests("1 M from Birch to Ash (fills a gap)")
-  expect parcels_after("jtkn", files).suggests("1 M from Cedar to Ash (fills a gap)")
+  expect after("", files).suggests("1 M from Birch to Ash (fills a gap)")
+  expect after("jtkn", files).suggests("1 M from Cedar to Ash (fills a gap)")
 }
 
 test "a gap stays if every sender is barred, and other shops are still topped up" {
   files = parcel_files(ash: "1,0,1", cedar_sold_m: 5)
-  expect parcels_after("jtkntjjtkkn", files).suggests("2 M from Birch to Cedar (running low)")
-  expect parcels_after("jtkntjjtkknA", files).plan.stock[1] == [0, 7, 5]
+  expect after("jtkntjjtkkn", files).suggests("2 M from Birch to Cedar (running low)")
+  expect after("jtkntjjtkknA", files).plan().stock[1] == [0, 7, 5]
 }
 
 fn twelve_sizes() -> Files {
@@ -548,12 +486,12 @@ fn twelve_sizes() -> Files {
 
 test "a parcel of many sizes is shown whole, but never in place of the cursor's shop" {
   files = twelve_sizes()
-  (suggested, sending) = (parcels_after("", files), parcels_after("jta", files))
+  (suggested, sending) = (after("", files), after("jta", files))
   expect suggested.screen().count("8 EU56 from Birch to Ash (running low)") == 2
   expect sending.screen().cut_text("EU34: 1 today").0.contains("8 EU56")
 
-  (state, shelf) = each((suggested, "1 0.1-"), (sending, "9 1.2-"))
-  text = state.screen((80, each(12..16)))
+  (window, shelf) = each((suggested, "1 0.1-"), (sending, "9 1.2-"))
+  text = window.screen((80, each(12..16)))
   expect text.lines()[4].starts_with(" Ash") and text.lines()[5].contains(shelf)
   expect text.contains("This shop:") and text.contains("minimum 1")
 }
@@ -562,22 +500,20 @@ const send_birchs = "jtke"
 const send_cedars = "jjtkke"
 const not_arrived = "Birch's leftovers for Ash haven't arrived yet."
 
-fn App.stock_of(self, shop: Size) -> List<Size> { @plan.stock.map(row => row[shop]) }
-
 test "e sends a shop's leftovers in every size, as one step" {
-  state = parcels_after(send_cedars)
-  expect state.shows("Planned 1 S, 2 M, 1 L from Cedar to Ash.")
-  expect state.shows("1 parcel, minimum 1")
-  expect state.stock_of(0) == [2, 3, 2] and state.stock_of(2) == [1, 1, 1]
+  window = parcels_after(send_cedars)
+  expect window.shows("Planned 1 S, 2 M, 1 L from Cedar to Ash.")
+  expect window.shows("1 parcel, minimum 1")
+  expect window.stock_of(0) == [2, 3, 2] and window.stock_of(2) == [1, 1, 1]
   expect parcels_after("{send_cedars}e").shows("Cedar has no leftovers to send to Ash.")
   expect parcels_after("{send_cedars}eu").shows("Cedar to Ash: nothing")
-  expect parcels_after("{send_cedars}eur").plan == state.plan
+  expect parcels_after("{send_cedars}eur").plan() == window.plan()
 }
 
 test "e sends no more than the receiver lacks for the season" {
-  state = parcels_after("<<<<{send_birchs}")
-  expect state.shows("Planned 5 M from Birch to Ash.")
-  expect state.screen().lines()[7].contains(" 4   ∞+")
+  window = parcels_after("<<<<{send_birchs}")
+  expect window.shows("Planned 5 M from Birch to Ash.")
+  expect window.screen().lines()[7].contains(" 4   ∞+")
 
   longer = parcels_after("<<<<{send_birchs}>e")
   expect longer.shows("Planned 2 M from Birch to Ash.") and longer.shows("Birch to Ash: 7 M")
@@ -585,13 +521,13 @@ test "e sends no more than the receiver lacks for the season" {
 
 test "e adds to what was typed, and leaves the sender its own season" {
   (files, keys) = (parcel_files(birch_sold_m: 1), birch_to_ash_m + each("2\re", "2e"))
-  state = parcels_after(keys, files)
-  expect state.shows("Planned 3 M from Birch to Ash.") and state.shows("Birch to Ash: 5 M")
-  expect state.screen().lines()[7].contains(" 4 8.0 ")
-  expect picking.lists(state.plan)
+  window = after(keys, files)
+  expect window.shows("Planned 3 M from Birch to Ash.") and window.shows("Birch to Ash: 5 M")
+  expect window.screen().lines()[7].contains(" 4 8.0 ")
+  expect picking.lists(window.plan())
     .starts_with("Transfer from Birch to Ash\n  [ ] 5 of size M\n\nStaying")
-  expect parcels_after("{keys}u", files).shows("Birch to Ash: 2 M")
-  expect parcels_after("{keys}4\r", files).shows("Birch to Ash: 4 M")
+  expect after("{keys}u", files).shows("Birch to Ash: 2 M")
+  expect after("{keys}4\r", files).shows("Birch to Ash: 4 M")
 }
 
 fn with_m_out(files: Files, shop: Str) -> Files {
@@ -604,9 +540,9 @@ fn with_m_out(files: Files, shop: Str) -> Files {
 }
 
 test "where sales are unknown, e takes nothing, and brings only the display" {
-  expect parcels_after(send_cedars, with_m_out(parcel_files(), "Cedar"))
+  expect after(send_cedars, with_m_out(parcel_files(), "Cedar"))
     .shows("Planned 1 S, 1 L from Cedar to Ash.")
-  expect parcels_after(send_birchs, with_m_out(parcel_files(ash: "1,0,1"), "Ash"))
+  expect after(send_birchs, with_m_out(parcel_files(ash: "1,0,1"), "Ash"))
     .shows("Planned 1 M from Birch to Ash.")
 }
 
@@ -615,23 +551,23 @@ fn with_two_packs() -> Files {
 }
 
 test "e counts the receiver's packs, works in their column and leaves the cursor there" {
-  state = parcels_after("2{send_birchs}", with_two_packs())
-  expect state.shows("Planned 5 M from Birch to Ash.") and state.stock_of(0) == [3, 12, 3]
-  expect state.shop == 0 and state.item == 0 and state.sender == 1
+  window = after("2{send_birchs}", with_two_packs())
+  expect window.shows("Planned 5 M from Birch to Ash.") and window.stock_of(0) == [3, 12, 3]
+  expect window.state.shop == 0 and window.state.item == 0 and window.state.sender == 1
 }
 
 test "e doesn't pass on part of the sender's packs" {
-  state = parcels_after("j2tke", with_two_packs())
-  expect state.shows("Planned 8 M from Birch to Ash.") and state.stock_of(1) == [3, 7, 3]
-  expect parcels_after("j2tkee", with_two_packs()).shows(not_arrived)
+  window = after("j2tke", with_two_packs())
+  expect window.shows("Planned 8 M from Birch to Ash.") and window.stock_of(1) == [3, 7, 3]
+  expect after("j2tkee", with_two_packs()).shows(not_arrived)
 }
 
 test "e says so if the leftovers that this shop lacks are still on their way to the sender" {
   files = Files { ..with_two_packs(), stock: parcel_files().stock.replace("1,9,1", "1,3,1") }
-  expect parcels_after("j2tke", files).shows("Planned 2 M from Birch to Ash.")
-  expect parcels_after("j2tkee", files).shows(not_arrived)
-  expect parcels_after("j2tkeejje", files).shows("Birch has no leftovers to send to Cedar.")
-  expect parcels_after("j2tkeejjeu", files).plan == parcels_after("j2t", files).plan
+  expect after("j2tke", files).shows("Planned 2 M from Birch to Ash.")
+  expect after("j2tkee", files).shows(not_arrived)
+  expect after("j2tkeejje", files).shows("Birch has no leftovers to send to Cedar.")
+  expect after("j2tkeejjeu", files).plan() == after("j2t", files).plan()
 }
 
 test "e says why it's refused" {
@@ -645,16 +581,16 @@ test "e says why it's refused" {
 }
 
 test "a refused e is no step of undo, and leaves what can be redone" {
-  expect parcels_after("ejteknejjeu").plan == parcels_after("").plan
+  expect parcels_after("ejteknejjeu").plan() == parcels_after("").plan()
   expect parcels_after("ejteknejjeuu").shows("There's nothing to undo.")
   expect parcels_after("ejteknejjeuer").shows("Redid barring Birch to Ash.")
 }
 
 test "while sending, x cancels every sender's pieces in the cell, as one step" {
   keys = "{birch_to_ash_m}1\rtjjtkkex"
-  state = parcels_after(keys)
-  expect state.shows("Canceled 2 transfers.")
-  expect state.shows("Cedar to Ash: 1 S, 1 L") and state.shows(" 1 parcel,")
+  window = parcels_after(keys)
+  expect window.shows("Canceled 2 transfers.")
+  expect window.shows("Cedar to Ash: 1 S, 1 L") and window.shows(" 1 parcel,")
 
   undone = parcels_after("{keys}u")
   expect undone.shows("Undid 2 changes.") and undone.shows(" 2 parcels,")
@@ -668,28 +604,28 @@ test "what e sent stays if the sender's pack is taken back" {
     stock: usual.stock.replace("1,9,1", "1,8,1"),
   }
 
-  expect parcels_after("j=", files).plan.given[0] == [0, 1, 0]
-  expect parcels_after("j==", files).shows("The warehouse has no Core packs left.")
-  sent = parcels_after("j==tke", files)
+  expect after("j=", files).plan().given[0] == [0, 1, 0]
+  expect after("j==", files).shows("The warehouse has no Core packs left.")
+  sent = after("j==tke", files)
   expect sent.shows("Planned 7 M from Birch to Ash.")
 
-  state = parcels_after("j==tketj-", files)
-  expect state.plan.given[0] == [0, 0, 0] and state.plan.transfers == sent.plan.transfers
-  expect state.screen().lines()[7].contains(" 1 1.0-")
-  expect parcels_after("j==tketj-u", files).shows("Undid 1 Core pack back from Birch.")
+  window = after("j==tketj-", files)
+  expect window.plan().given[0] == [0, 0, 0] and window.plan().transfers == sent.plan().transfers
+  expect window.screen().lines()[7].contains(" 1 1.0-")
+  expect after("j==tketj-u", files).shows("Undid 1 Core pack back from Birch.")
 }
 
 test "e does nothing if the number that it enters is refused" {
-  state = parcels_after("{birch_to_ash_m}9e")
-  expect state.shows(only_eight) and state.shows("Birch to Ash: nothing")
+  window = parcels_after("{birch_to_ash_m}9e")
+  expect window.shows(only_eight) and window.shows("Birch to Ash: nothing")
 }
 
 test "all that e added is shown, but never in place of the cursor's shop" {
-  state = parcels_after(send_birchs, twelve_sizes())
+  window = after(send_birchs, twelve_sizes())
   added = List.filled_by(12, at => "8 EU{34 + 2 * at}").join(", ")
-  expect state.screen().words().list().join(" ").contains("Planned {added} from Birch to Ash.")
+  expect window.screen().words().list().join(" ").contains("Planned {added} from Birch to Ash.")
 
-  text = state.screen((80, each(12..16)))
+  text = window.screen((80, each(12..16)))
   expect text.lines()[4].starts_with(" Ash") and text.lines()[5].contains("9 1.2-")
   expect text.contains("Planned 8 EU34") and text.contains("minimum 1")
 }
