@@ -45,6 +45,18 @@ pub fn parcel_files(ash: Str = "1,1,1", birch_sold_m: Int = 0, cedar_sold_m: Int
   }
 }
 
+// Ash is low in each of twelve sizes, and Birch has 8 of each to spare.
+pub fn twelve_sizes() -> Files {
+  sizes = List.filled_by(12, at => ",EU{34 + 2 * at}").join("")
+  (zeros, ones, nines) = (",0".repeat(12), ",1".repeat(12), ",9".repeat(12))
+  Files {
+    delivery: "pack,packs{sizes}",
+    stock: "shop{sizes}\nAsh{ones}\nBirch{nines}",
+    display: "shop{sizes}\nAsh{ones}\nBirch{ones}",
+    sales: "shop,date{sizes}\nAsh,2026-12-01{ones}\nBirch,2026-12-01{zeros}",
+  }
+}
+
 const demo = embed "../demo/"
 
 fn demo_file(name: Str) -> Text {

@@ -14,6 +14,10 @@ pub const escape = "\x1b"
 pub const backspace = "\x7f"
 pub const end = "\x1b[F"
 
+// In `parcel_files`, these keys start sending from Birch, and go to Ash's M.
+pub const birch_to_ash_m = "jtkl"
+pub const only_eight = "Birch can spare only 8 M"
+
 // The session has what the App doesn't: the window's size, and how far a page has been scrolled.
 pub data Window { state: App, session: ui.Session }
 
