@@ -1,14 +1,29 @@
+// What the screen shows. allocating.tests, parcels.tests and sending_leftovers.tests try the keys.
 import ./inputs { Files }
 import ./picking
 import ./plan { Plan }
-import ./samples {
-  Branch, chain_of, chain_with, demo_files, parcel_files, small_files, twelve_sizes,
-}
+import ./samples { Branch, chain_of, chain_with, demo_files, parcel_files, small_files }
 import ./screens {
-  Window, after, backspace, birch_to_ash_m, only_eight, core_after, delete, down, end, escape,
-  new_app, parcels_after, right, screen_after, screen_of,
+  Window, after, core_after, delete, down, end, escape, new_app, parcels_after, right, screen_after,
+  screen_of,
 }
 import ./settings { Settings }
+
+const too_short = "Make the window at least 12 rows tall"
+
+// Leaves out the lines below the grid, which name shops and packs too.
+fn above_legend(screen: Str) -> Text { screen.cut_text("─").0 }
+
+fn renamed(files: Files, name: Str, new_name: Str) -> Files {
+  Files {
+    delivery: files.delivery.replace(name, new_name),
+    stock: files.stock.replace(name, new_name),
+    display: files.display.replace(name, new_name),
+    sales: files.sales.replace(name, new_name),
+  }
+}
+
+// The grid
 
 test "the grid shows each shop's stock and how long it lasts" {
   expect screen_after("").lines()[1..10].map(line => line.trim_end()).join("\n") == """
@@ -32,123 +47,17 @@ test "missing middle sizes and likely leftovers change color" {
   expect runs.any(run => run.text == " 1 1.0-" and run.style.color == :yellow)
 }
 
-test "the cell under the cursor is explained" {
-  expect screen_after("").contains("Each Core pack holds 1 S, 2 M, 1 L.")
-  expect screen_after(right.repeat(3))
-    .contains("M: 0 today, display 2. Sells 2.0 a week (7 days in stock). Season needs 16.")
-  expect screen_after(right.repeat(3) + down.repeat(9)).contains("its sales are unknown")
+test "with no sales yet, a gap is marked, but nothing is left over or suggested" {
+  window = after("A", Files { ..parcel_files(ash: "1,0,1"), sales: "shop,date,S,M,L\n" })
+  lines = window.screen().lines().map(line => line.words().list().join(" "))
+  expect lines[0].contains("No sales yet")
+  expect [lines[5], lines[7], lines[9]] == ["1 ? 0 ?! 1 ?", "1 ? 9 ? 1 ?", "2 ? 3 ? 2 ?"]
+  expect window.shows("There's nothing to suggest.")
 }
 
-test "a weekly rate is rounded to the nearest tenth" {
-  sales = "shop,date,S,M,L\nLeeds,2026-12-01,2,0,0\nLeeds,2026-12-02,0,0,0\nLeeds,2026-12-03,0,0,0"
-  current = Plan.new(chain_of(Files { ..small_files(), sales }))
-  expect wording.cell(current, 8, 0, 2).contains("Sells 4.7 a week (3 days in stock).")
-}
-
-test "each key moves the cursor its own way, and others leave it" {
-  (key, shop, item) = each(
-    ("h", 1, 1),
-    ("k", 0, 2),
-    ("\t", 1, 3),
-    ("\x1b[H", 1, 0),   // Home
-    ("\x1b[5~", 0, 2),  // Page Up
-    ("\x1b[6~", 2, 2),  // Page Down
-    ("z", 1, 2),
-  )
-  state = after("jll{key}").state
-  expect state.shop == shop and state.item == item
-}
-
-test "the season is from 1 to 52 weeks, and decides what's left over" {
-  expect screen_after(">>>>").contains("12 12w ")
-  expect screen_after("<".repeat(9)).contains(" 1 week of season")
-  expect screen_after(">".repeat(60)).contains(" 52 weeks of season")
-}
-
-test "a small screen scrolls to the cursor" {
-  // These are the grid's lines. The suggestions below them name other shops and packs.
-  text = screen_after("{down}{down}{end}", (32, 12)).lines()[1..6].join("\n")
-  expect text.contains("Bath") and text.contains("3/3") and text.contains("‹")
-  expect not text.contains("Leeds") and not text.contains("Core")
-}
-
-test "a screen of any size can be drawn" (columns: u8, rows: u8, moves: Bool) {
-  _ = screen_after(if moves { "{down}{end}" } else { "" }, (Int(columns), Int(rows)))
-}
-
-test "a typed number replaces the cell's, at Enter or when the cursor leaves" {
-  expect core_after("2") == [0, 0, 0] and screen_after("2").contains("2_")
-  expect core_after("2\r") == [2, 0, 0]
-  expect core_after("2\r1{down}2q") == [1, 2, 0]
-  expect screen_after("2\r").contains("5 5.0   4 2.0   4 4.0")
-}
-
-test "Backspace and Esc take back what's being typed" {
-  expect core_after("12{backspace}\r") == [1, 0, 0]
-  expect core_after("1\r2{escape}\r") == [1, 0, 0]
-  expect core_after("1\r2{backspace}{backspace}\r") == [1, 0, 0]
-}
-
-test "plus, minus and Delete change a cell" {
-  expect core_after("+++-") == [2, 0, 0]
-  expect core_after("++{delete}") == [0, 0, 0]
-  expect screen_after("-").contains("Leeds has none to give back.")
-}
-
-test "asking for more than the warehouse has changes nothing, and the cursor stays" {
-  state = after("2{down}2{down}").state
-  expect state.plan.given[0] == [2, 0, 0] and state.shop == 1
-  expect state.notice == :refused("The warehouse has only 1 Core pack left.")
-  expect screen_after("lll+").contains("The warehouse has no loose M, and packs stay sealed.")
-  expect core_after("9".repeat(30) + "\r") == [0, 0, 0]
-}
-
-test "undo and redo go through the changes, until a new one is made" {
-  expect core_after("2{down}+u") == [2, 0, 0]
-  expect core_after("2{down}+uuu") == [0, 0, 0]
-  expect core_after("2{down}+uurrr") == [2, 1, 0]
-  expect core_after("++u{down}+r") == [1, 1, 0]
-  expect core_after("2\r2\ru") == [0, 0, 0]
-  expect screen_after("2\ru").contains("Undid 2 Core packs to Leeds.")
-}
-
-test "a takes the next suggestion, and s takes the one for the cursor's shop" {
-  expect screen_after("jj").contains("Next:      1 Core pack to Leeds (fills 1 gap, 4 of 4 needed)")
-  expect screen_after("j").contains("This shop: nothing to suggest")
-  expect core_after("jja") == [1, 0, 0] and after("jja").state.shop == 0
-  expect after("jjs").plan().given[2] == [0, 0, 1]
-  expect screen_after("js").contains("There's nothing to suggest.")
-}
-
-test "a suggested loose piece says why it's needed" {
-  (stock, reason) = each(
-    (0, "fills a gap"),
-    (1, "below its display"),
-    (5, "running low"),
-    (6, "needed this season"),
-  )
-  branch = Branch { stock: [9, stock, 9], display: [2; 3], weekly: [1, 3, 1] }
-  current = Plan.new(chain_with([branch], loose: [0, 1, 0]))
-  expect screen_of(App { plan: current }).contains("1 loose M to Shop 0 ({reason})")
-}
-
-test "A takes every suggestion, and one undo takes them all back" {
-  expect screen_after("A").contains("Next:      nothing to suggest")
-  expect after("Au").plan() == new_app().plan
-  expect after("AAur").plan() == after("A").plan()
-}
-
-test "p shows the picking lists, with a number that was still being typed" {
-  expect screen_after("2p").contains("[ ] 2 Core packs, sealed")
-  expect screen_after("2p{escape}+p").contains("[ ] 3 Core packs, sealed")
-  expect not screen_after("Ap", (80, 12)).contains("Total after")
-    and screen_after("Ap{end}", (80, 12)).contains("Total after")
-}
-
-test "the help fits the screen, and the grid's keys do nothing while it's open" {
-  expect help_lines.all(line => screen_after("?").contains(line))
-  expect core_after("?+a{escape}+") == [1, 0, 0]
-  expect after("?q").state.is_finished
+test "one narrow column of packs has room for its title" {
+  delivery = "pack,packs,S,M,L\nA,1,1,1,1"
+  expect screen_of(new_app(Files { ..small_files(), delivery })).contains("Packs│")
 }
 
 test "the largest counts are shown in full" {
@@ -183,22 +92,7 @@ test "any delivery that's accepted can all go to the slowest seller, and be draw
   expect picking.lists(state.plan).ends_with(" {stock}\n")
 }
 
-test "one narrow column of packs has room for its title" {
-  delivery = "pack,packs,S,M,L\nA,1,1,1,1"
-  expect screen_of(new_app(Files { ..small_files(), delivery })).contains("Packs│")
-}
-
-fn renamed(files: Files, name: Str, new_name: Str) -> Files {
-  Files {
-    delivery: files.delivery.replace(name, new_name),
-    stock: files.stock.replace(name, new_name),
-    display: files.display.replace(name, new_name),
-    sales: files.sales.replace(name, new_name),
-  }
-}
-
-// Leaves out the lines below the grid, which name shops and packs too.
-fn above_legend(screen: Str) -> Text { screen.cut_text("─").0 }
+// Long names
 
 test "shops whose long names begin alike can be told apart" {
   upper = renamed(small_files(), "Leeds", "Manchester Trafford Centre Upper Mall")
@@ -223,7 +117,74 @@ test "no long name pushes the end of a number off a narrow screen" {
   expect text.contains(" 1111") and text.contains(" 123")
 }
 
-const too_short = "Make the window at least 12 rows tall"
+// The lines around the grid
+
+test "the title has the dates of the sales" {
+  expect parcels_after("").screen().lines()[0].contains("Sales 2026-12-21 to 2027-01-03")
+}
+
+test "the cell under the cursor is explained" {
+  expect screen_after("").contains("Each Core pack holds 1 S, 2 M, 1 L.")
+  expect screen_after(right.repeat(3))
+    .contains("M: 0 today, display 2. Sells 2.0 a week (7 days in stock). Season needs 16.")
+  expect screen_after(right.repeat(3) + down.repeat(9)).contains("its sales are unknown")
+}
+
+test "a weekly rate is rounded to the nearest tenth" {
+  sales = "shop,date,S,M,L\nLeeds,2026-12-01,2,0,0\nLeeds,2026-12-02,0,0,0\nLeeds,2026-12-03,0,0,0"
+  current = Plan.new(chain_of(Files { ..small_files(), sales }))
+  expect wording.cell(current, 8, 0, 2).contains("Sells 4.7 a week (3 days in stock).")
+}
+
+test "the screen counts parcels, and not their lines" {
+  expect parcels_after("").shows(" 0 parcels, minimum 1 ")
+  expect parcels_after("a").shows(" 1 parcel, minimum 1 ")
+  expect after("A]]", parcel_files(ash: "1,0,1")).shows(" 2 parcels, minimum 3 ")
+}
+
+test "the parcels stay on the screen when a save has failed" {
+  reason = "x".repeat(68)
+  window = Window.new(App { ..parcels_after("a").state, save_failure: reason })
+  expect window.shows("1 parcel, minimum 1") and window.shows("Not saved: {reason}")
+}
+
+test "the first key hints are left out of a narrow window" {
+  (columns, hints) = each(
+    (80, "u undo   p picking lists   ? help   q quit"),
+    (60, "p picking lists   ? help   q quit"),
+    (30, "q quit"),
+  )
+  expect after("", demo_files()).screen((columns, 24)).lines()[23].trim()
+    == "0 parcels, minimum 1   {hints}"
+}
+
+// The lists and the help
+
+test "p shows the picking lists, with a number that was still being typed" {
+  expect screen_after("2p").contains("[ ] 2 Core packs, sealed")
+  expect screen_after("2p{escape}+p").contains("[ ] 3 Core packs, sealed")
+  expect not screen_after("Ap", (80, 12)).contains("Total after")
+    and screen_after("Ap{end}", (80, 12)).contains("Total after")
+}
+
+test "the help fits the screen, and the grid's keys do nothing while it's open" {
+  expect help_lines.all(line => screen_after("?").contains(line))
+  expect core_after("?+a{escape}+") == [1, 0, 0]
+  expect after("?q").state.is_finished
+}
+
+// Small windows
+
+test "a small screen scrolls to the cursor" {
+  // These are the grid's lines. The suggestions below them name other shops and packs.
+  text = screen_after("{down}{down}{end}", (32, 12)).lines()[1..6].join("\n")
+  expect text.contains("Bath") and text.contains("3/3") and text.contains("‹")
+  expect not text.contains("Leeds") and not text.contains("Core")
+}
+
+test "a screen of any size can be drawn" (columns: u8, rows: u8, moves: Bool) {
+  _ = screen_after(if moves { "{down}{end}" } else { "" }, (Int(columns), Int(rows)))
+}
 
 test "a window of 11 rows asks for more, and its keys change nothing" {
   var window = Window.new(new_app(demo_files()), (80, 11))
@@ -273,38 +234,4 @@ test "q quits a short window, and enters a number that was being typed if it can
   window.session.resize((80, each(0..12)))
   _ = window.press("q")
   expect window.session.has_quit() and window.plan().given[0][0] == given
-}
-
-test "the title has the dates of the sales" {
-  expect parcels_after("").screen().lines()[0].contains("Sales 2026-12-21 to 2027-01-03")
-}
-
-test "with no sales yet, a gap is marked, but nothing is left over or suggested" {
-  window = after("A", Files { ..parcel_files(ash: "1,0,1"), sales: "shop,date,S,M,L\n" })
-  lines = window.screen().lines().map(line => line.words().list().join(" "))
-  expect lines[0].contains("No sales yet")
-  expect [lines[5], lines[7], lines[9]] == ["1 ? 0 ?! 1 ?", "1 ? 9 ? 1 ?", "2 ? 3 ? 2 ?"]
-  expect window.shows("There's nothing to suggest.")
-}
-
-test "the first key hints are left out of a narrow window" {
-  (columns, hints) = each(
-    (80, "u undo   p picking lists   ? help   q quit"),
-    (60, "p picking lists   ? help   q quit"),
-    (30, "q quit"),
-  )
-  expect after("", demo_files()).screen((columns, 24)).lines()[23].trim()
-    == "0 parcels, minimum 1   {hints}"
-}
-
-test "the screen counts parcels, and not their lines" {
-  expect parcels_after("").shows(" 0 parcels, minimum 1 ")
-  expect parcels_after("a").shows(" 1 parcel, minimum 1 ")
-  expect after("A]]", parcel_files(ash: "1,0,1")).shows(" 2 parcels, minimum 3 ")
-}
-
-test "the parcels stay on the screen when a save has failed" {
-  reason = "x".repeat(68)
-  window = Window.new(App { ..parcels_after("a").state, save_failure: reason })
-  expect window.shows("1 parcel, minimum 1") and window.shows("Not saved: {reason}")
 }
