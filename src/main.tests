@@ -1,14 +1,16 @@
 // These tests run the real main on a simulated machine.
-import tasks
-import extra/tui
 import server/scenarios {
-  CommandResult, HostProcess, becomes_true, run_command, start_command, write_file, read_file,
-  main_host,
+  CommandResult, HostProcess, run_command, start_command, write_file, read_file, main_host,
 }
 import ./inputs { Files }
+import ./machine {
+  every_file, lists_text, open_and_quit, plan_text, press, press_and_wait, quit, quit_unsaved,
+  refusal, rename, saved_plan, screen_of, start, two_core_packs, wait_for_save, without_spaces,
+  write_delivery,
+}
 import ./picker
 import ./picking
-import ./samples { parcel_files, small_chain, small_figures, small_files }
+import ./samples { demo_files, parcel_files, small_chain, small_figures, small_files }
 
 fn with_delivery(inputs: Files = small_files(), scene: fn()) {
   files: [(Str, [u8])] = [
@@ -18,24 +20,6 @@ fn with_delivery(inputs: Files = small_files(), scene: fn()) {
     ("d/sales.csv", inputs.sales),
   ]
   scenarios.run(main, autostart: false, files: files, scene)
-}
-
-fn screen_of(process: HostProcess) -> Text {
-  var pane = tui.Pane.new(80, 24, 0)
-  _ = pane.push(process.terminal_output().bytes)
-  pane.frame(0).text()
-}
-
-// Types the keys, and waits for the screen to show the text.
-fn press(process: HostProcess, keys: Str, expected: Str) {
-  process.type_text(keys)
-  expect becomes_true(1s, () => screen_of(process).contains(expected))
-}
-
-fn start(arguments: Str = "d") -> HostProcess {
-  process = start_command(arguments, has_terminal: true)
-  press(process, "", "Warehouse")
-  process
 }
 
 test "q quits, and Ctrl-C isn't a success" with scenarios {
@@ -65,14 +49,6 @@ test "it says so if there's no terminal" with scenarios {
   })
 }
 
-const two_core_packs = `"packs":[{"shop":"Leeds","pack":"Core","count":2}]`
-
-fn without_spaces(text: Str) -> Text { text.words().list().join("") }
-
-fn plan_text() -> Text { read_file("d/plan.json") else "no file" }
-
-fn saved_plan() -> Text { without_spaces(plan_text()) }
-
 test "the plan is kept however the program is asked to stop, and the next run carries on"
     with scenarios {
   way = each("q", "\x03", "term", "hup")
@@ -95,10 +71,11 @@ test "the plan is kept however the program is asked to stop, and the next run ca
 test "a new length of season is saved, even if nothing else has changed" with scenarios {
   with_delivery(() => {
     process = start()
-    _ = tasks.sleep(1s)
+    wait_for_save()
     expect saved_plan().contains(`"season_weeks":8`)
-    process.type_text(">q")
-    expect process.wait_for_exit(1s) == 0 and saved_plan().contains(`"season_weeks":9`)
+    process.type_text(">")
+    quit(process)
+    expect saved_plan().contains(`"season_weeks":9`)
   })
 }
 
@@ -106,7 +83,7 @@ test "a change survives a power cut a moment later" with scenarios {
   with_delivery(() => {
     process = start()
     press(process, "++", "5 5.0")
-    _ = tasks.sleep(1s)
+    wait_for_save()
     main_host().power_loss()
     expect saved_plan().contains(two_core_packs)
   })
@@ -117,8 +94,9 @@ test "a second copy is kept out until the first ends" with scenarios {
     first = start()
     expect run_command("d")
       == CommandResult { exit_code: 1, stderr: "sizerun: plan.json: another sizerun has it open\n" }
-    first.type_text("++q")
-    expect first.wait_for_exit(1s) == 0 and screen_of(start()).contains("5 5.0")
+    first.type_text("++")
+    quit(first)
+    expect screen_of(start()).contains("5 5.0")
   })
 }
 
@@ -134,9 +112,7 @@ test "a plan that no longer fits, or that the disk won't give, is left alone wit
     with scenarios {
   is_denied = each(true, false)
   with_delivery(() => {
-    first = start()
-    first.type_text("++q")
-    expect first.wait_for_exit(1s) == 0
+    open_and_quit("++")
     before = [read_file("d/plan.json"), read_file("d/picking-lists.txt")]
 
     if is_denied {
@@ -167,34 +143,24 @@ test "a plan that can't be saved is printed at the end" with scenarios {
   with_delivery(() => {
     process = start()
     main_host().edit_disk(disk => disk.free_bytes = 0)
-    process.type_text("++q")
-    expect process.wait_for_exit(1s) == 1
-      and without_spaces(process.terminal_output()).contains(two_core_packs)
+    process.type_text("++")
+    expect without_spaces(quit_unsaved(process)).contains(two_core_packs)
   })
 }
 
 test "the picking lists follow the plan, and input files that changed between runs" with scenarios {
   with_delivery(() => {
-    first = start()
-    first.type_text("++q")
-    expect first.wait_for_exit(1s) == 0
-    expect (read_file("d/picking-lists.txt") else "").contains(
-      "2 Core packs, sealed (each has 1 S, 2 M"
-    )
+    open_and_quit("++")
+    expect lists_text().contains("2 Core packs, sealed (each has 1 S, 2 M")
 
     write_file("d/delivery.csv", "pack,packs,S,M,L\nCore,3,1,5,1\n")
-    second = start()
-    second.type_text("q")
-    expect second.wait_for_exit(1s) == 0
-    expect (read_file("d/picking-lists.txt") else "").contains(
-      "2 Core packs, sealed (each has 1 S, 5 M"
-    )
+    open_and_quit()
+    expect lists_text().contains("2 Core packs, sealed (each has 1 S, 5 M")
   })
 }
 
 fn check_printed_lists(process: HostProcess) {
-  lists = read_file("d/picking-lists.txt") else "no file"
-  expect picker.carry_out(small_figures, lists)
+  expect picker.carry_out(small_figures, lists_text())
     == picker.read_grid(small_figures, screen_of(process))
 }
 
@@ -203,8 +169,7 @@ test "the saved lists move what's on the screen, and the input files stay as the
   with_delivery(() => {
     process = start()
     for keys in ["j3l1k", "A", "u", "ssss", "x", "u"] {
-      process.type_text(keys)
-      _ = tasks.sleep(1s)
+      press_and_wait(process, keys)
       check_printed_lists(process)
     }
 
@@ -217,9 +182,7 @@ test "the saved lists move what's on the screen, and the input files stay as the
 test "whatever fails during a save, the next run has the old plan or the new, and lists to match"
     with scenarios {
   with_delivery(() => {
-    first = start()
-    first.type_text("+q")
-    expect first.wait_for_exit(1s) == 0
+    open_and_quit("+")
 
     second = start()
     exit_code = simulate(() => {
@@ -229,7 +192,7 @@ test "whatever fails during a save, the next run has the old plan or the new, an
 
     main_host().power_loss()
     third = start()
-    _ = tasks.sleep(1s)
+    wait_for_save()
     packs = picker.read_grid(small_figures, screen_of(third)).at("Leeds", "Core").given
     expect packs == 2 or (packs == 1 and exit_code != 0)
     check_printed_lists(third)
@@ -246,17 +209,10 @@ const three_shops = Files {
 const pack_and_transfer = `"packs":[{"shop":"Ash","pack":"Core","count":1}],"loose":[],`
   + `"transfers":[{"from":"Birch","to":"Ash","size":"M","pieces":1}]`
 
-fn quit(process: HostProcess) {
-  process.type_text("q")
-  expect process.wait_for_exit(1s) == 0
-}
-
 // The scene starts once the pack has been planned for Ash, and 1 M from Birch to Ash.
 fn with_plan(scene: fn()) {
   with_delivery(three_shops, () => {
-    process = start()
-    process.type_text("A")
-    quit(process)
+    open_and_quit("A")
     expect saved_plan().contains(pack_and_transfer)
     scene()
   })
@@ -264,21 +220,6 @@ fn with_plan(scene: fn()) {
 
 fn write_stock(ash: Str = "0,0,0", birch: Str = "1,4,1") {
   write_file("d/stock.csv", "shop,S,M,L\nAsh,{ash}\nBirch,{birch}\nCedar,1,1,1\n")
-}
-
-fn every_file() -> Map<Text, List<u8>> {
-  var files = Map<Text, List<u8>>()
-  main_host().edit_disk(disk => files = disk.files)
-  files
-}
-
-// Expects the start to be refused with no file changed, and returns the message.
-fn refusal(arguments: Str = "d") -> Text {
-  before = every_file()
-  process = start_command(arguments, has_terminal: true)
-  expect process.wait_for_exit(1s) == 1
-  expect every_file() == before and not process.terminal_output().contains("Warehouse")
-  process.stderr()
 }
 
 test "a plan isn't counted again once its goods have moved" with scenarios {
@@ -298,7 +239,7 @@ test "other shops' stock, the order of rows, the case of names and new sales don
     write_file("d/stock.csv", "shop,S,M,L\nCedar,1,2,1\nASH,0,0,0\nBirch,1,4,1\n")
     new_day = ["Ash", "Birch", "Cedar"].map(shop => "{shop},2027-01-04,0,0,0\n").join("")
     write_file("d/sales.csv", three_shops.sales + new_day)
-    quit(start())
+    open_and_quit()
     expect saved_plan().contains(pack_and_transfer.replace("Ash", "ASH"))
   })
 }
@@ -307,7 +248,7 @@ test "a plan that remembers no stock opens, and remembers from then on" with sce
   with_delivery(three_shops, () => {
     write_file("d/plan.json", `{"season_weeks":8,` + pack_and_transfer + "}")
     write_stock(birch: "2,4,1")
-    quit(start())
+    open_and_quit()
     write_stock(birch: "3,4,1")
     expect refusal().contains("Birch's S was 2 and is now 3")
   })
@@ -324,7 +265,7 @@ test "--keep-plan opens a plan on corrected stock, which is then remembered" wit
     quit(process)
     expect saved_plan().contains(pack_and_transfer)
 
-    quit(start())
+    open_and_quit()
     write_stock(birch: "1,4,1")
     expect refusal().contains("Birch's S was 2 and is now 1")
   })
@@ -363,7 +304,7 @@ test "however a folder is written, it has the same plan, lists and lock" with sc
     expect run_command("d").stderr.contains("another sizerun has it open")
     quit(process)
     expect saved_plan().contains(`"season_weeks":9,` + two_core_packs)
-    expect (read_file("d/picking-lists.txt") else "").contains("2 Core packs, sealed")
+    expect lists_text().contains("2 Core packs, sealed")
   })
 }
 
@@ -382,7 +323,7 @@ test "q and Ctrl-C still work in a short window, and Ctrl-Z doesn't" with scenar
 test "a new minimum parcel is saved, even if nothing else has changed" with scenarios {
   with_delivery(parcel_files(), () => {
     process = start()
-    _ = tasks.sleep(1s)
+    wait_for_save()
     press(process, "]]]]", "nothing to suggest")
     quit(process)
     press(start(), "", "0 parcels, minimum 5")
@@ -408,9 +349,7 @@ test "a plan from before parcels opens with minimum 1, and can be changed by han
 test "a bar is saved without its shops' stock, and a transfer on it refuses the start"
     with scenarios {
   with_delivery(parcel_files(), () => {
-    first = start()
-    first.type_text("Ajjtkknur")
-    quit(first)
+    open_and_quit("Ajjtkknur")
 
     write_file("d/stock.csv", parcel_files().stock.replace("2,3,2", "2,4,2"))
     second = start()
@@ -438,35 +377,6 @@ test "leftovers go whatever the minimum, and are saved and canceled like any tra
   })
 }
 
-const demo = embed "../demo/"
-
-fn copy_demo() {
-  for (name, contents) in demo { write_file("d/{name}", contents) }
-}
-
-fn with_demo(scene: fn()) {
-  scenarios.run(main, autostart: false, () => {
-    copy_demo()
-    scene()
-  })
-}
-
-// Types the keys, and leaves time for a save.
-fn press_and_wait(process: HostProcess, keys: Str) {
-  process.type_text(keys)
-  _ = tasks.sleep(1s)
-}
-
-fn rename(from: Path, to: Path) { main_host().run_function(() => io.rename(from, to)) }
-
-// Expects the last save to fail, and returns the plan that's printed instead.
-fn quit_unsaved(process: HostProcess) -> Text {
-  process.type_text("q")
-  expect process.wait_for_exit(1s) == 1
-  output = process.terminal_output()
-  output[output.find_or_end('{')..output.find_last('}').map(at => at + 1) else output.size]
-}
-
 fn has_small_packs(text: Str, count: Int) -> Bool {
   without_spaces(text)
     .contains(`"packs":[{"shop":"HighStreet","pack":"Small","count":` + "{count}}]")
@@ -475,16 +385,12 @@ fn has_small_packs(text: Str, count: Int) -> Bool {
 test "a copy that's left open writes nothing in the folder that takes its folder's name"
     with scenarios {
   is_planned = each(true, false)
-  with_demo(() => {
+  with_delivery(demo_files(), () => {
     first = start()
     press_and_wait(first, "+")
     rename("d", "old")
-    copy_demo()
-    if is_planned {
-      second = start()
-      second.type_text("A")
-      quit(second)
-    }
+    write_delivery(demo_files())
+    if is_planned { open_and_quit("A") }
 
     before = every_file()
     press(first, "+", "Not saved: the folder has been moved or replaced")
@@ -494,7 +400,7 @@ test "a copy that's left open writes nothing in the folder that takes its folder
 }
 
 test "saving resumes when the folder gets its name back" with scenarios {
-  with_demo(() => {
+  with_delivery(demo_files(), () => {
     process = start()
     press_and_wait(process, "+")
     rename("d", "old")
@@ -503,25 +409,23 @@ test "saving resumes when the folder gets its name back" with scenarios {
     press(process, "", "q quit")
     quit(process)
     expect has_small_packs(saved_plan(), 2)
-    expect (read_file("d/picking-lists.txt") else "").contains("2 Small packs")
+    expect lists_text().contains("2 Small packs")
   })
 }
 
 test "Ctrl-C saves the plan without a number that's still being typed" with scenarios {
-  with_demo(() => {
+  with_delivery(demo_files(), () => {
     process = start()
     press(process, "+3", "3_")
     process.type_text("\x03")
     expect process.wait_for_exit(1s) == 130
-    expect (read_file("d/picking-lists.txt") else "").starts_with(
-      "From the warehouse to High Street\n  [ ] 1 Small pack,"
-    )
+    expect lists_text().starts_with("From the warehouse to High Street\n  [ ] 1 Small pack,")
   })
 }
 
 test "after a signal, a plan that can't be saved is printed, and the signal ends the program"
     with scenarios {
-  with_demo(() => {
+  with_delivery(demo_files(), () => {
     process = start()
     press_and_wait(process, "+")
     stump: Text = plan_text()[..100]
@@ -536,15 +440,15 @@ const plan_changed = "Not saved: something else has changed plan.json. Move it a
 
 // Opens the folder, and counts the packs that its lists then have.
 fn packs_on_opening() -> Int {
-  quit(start())
-  lines = (read_file("d/picking-lists.txt") else "").lines()
+  open_and_quit()
+  lines = lists_text().lines()
   lines.filter(line => line.contains("sealed")).sum(line => line.words().get(2)?.to_int() else 0)
 }
 
 test "quitting keeps the plan, though plan.json was cut short or removed after the last save"
     with scenarios {
   is_cut = each(true, false)
-  with_demo(() => {
+  with_delivery(demo_files(), () => {
     process = start()
     press_and_wait(process, "A")
     if is_cut {
@@ -564,14 +468,12 @@ test "quitting keeps the plan, though plan.json was cut short or removed after t
 
 test "a backup that's put back is left alone, and saving resumes if it's removed" with scenarios {
   is_removed = each(false, true)
-  with_demo(() => {
-    first = start()
-    first.type_text("A")
-    quit(first)
+  with_delivery(demo_files(), () => {
+    open_and_quit("A")
     rename("d/plan.json", "backup")
 
     process = start()
-    press_and_wait(process, "")
+    wait_for_save()
     rename("backup", "d/plan.json")
     before = every_file()
     press(process, "+", plan_changed)
@@ -587,7 +489,7 @@ test "a backup that's put back is left alone, and saving resumes if it's removed
 }
 
 test "a new plan.json with the same bytes doesn't stop a save" with scenarios {
-  with_demo(() => {
+  with_delivery(demo_files(), () => {
     process = start()
     press_and_wait(process, "+")
     write_file("same", plan_text())
@@ -642,10 +544,8 @@ fn Watcher.bring_about(edit self, event: Event) -> Str {
   }
 
   if event is :next_delivery {
-    copy_demo()
-    second = start()
-    second.type_text("a")
-    quit(second)
+    write_delivery(demo_files())
+    open_and_quit("a")
   }
 
   ""
@@ -716,9 +616,7 @@ test "a bar refuses the start until its shop has its name again" with scenarios 
   with_delivery(parcel_files(), () => {
     files = Files { ..parcel_files(), stock: parcel_files().stock.replace("1,9,1", "1,1,1") }
     write_shops(files, "Cedar", name)
-    first = start()
-    first.type_text("jjtkkn")
-    quit(first)
+    open_and_quit("jjtkkn")
 
     write_shops(files, "Cedar", other)
     for arguments in ["d", "--keep-plan d"] {
