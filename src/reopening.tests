@@ -2,8 +2,8 @@
 import server/scenarios { main_host, read_file, start_command, write_file }
 import ./inputs { Files }
 import ./machine {
-  every_file, lists_text, open_and_quit, press, quit, refusal, saved_plan, screen_of, start,
-  without_spaces,
+  every_file, lists_text, open_and_quit, plan_text, press, quit, refusal, saved_plan, screen_of,
+  start, without_spaces,
 }
 import ./main { with_delivery }
 import ./samples { parcel_files }
@@ -52,7 +52,7 @@ test "a plan that no longer fits, or that the disk won't give, is left alone wit
   is_denied = each(true, false)
   with_delivery(() => {
     open_and_quit("++")
-    before = [read_file("d/plan.json"), read_file("d/picking-lists.txt")]
+    before = [plan_text(), lists_text()]
 
     if is_denied {
       main_host().edit_disk(disk => disk.denied = ["d/plan.json"])
@@ -63,7 +63,7 @@ test "a plan that no longer fits, or that the disk won't give, is left alone wit
     second = start_command("d", has_terminal: true)
     expect second.wait_for_exit(1s) == 1
     main_host().edit_disk(disk => disk.denied = [])
-    expect [read_file("d/plan.json"), read_file("d/picking-lists.txt")] == before
+    expect [plan_text(), lists_text()] == before
   })
 }
 
