@@ -1,7 +1,7 @@
 // The keys that move the cursor and give out the delivery.
 import ./app { App }
 import ./plan { Plan }
-import ./samples { Branch, chain_with }
+import ./samples { SampleShop, chain_with }
 import ./screens {
   after, backspace, core_after, delete, down, escape, new_app, screen_after, screen_of,
 }
@@ -81,8 +81,8 @@ test "a suggested loose piece says why it's needed" {
     (5, "running low"),
     (6, "needed this season"),
   )
-  branch = Branch { stock: [9, stock, 9], display: [2; 3], weekly: [1, 3, 1] }
-  current = Plan.new(chain_with([branch], loose: [0, 1, 0]))
+  shop = SampleShop { stock: [9, stock, 9], display: [2; 3], weekly: [1, 3, 1] }
+  current = Plan.new(chain_with([shop], loose: [0, 1, 0]))
   expect screen_of(App { plan: current }).contains("1 loose M to Shop 0 ({reason})")
 }
 

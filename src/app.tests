@@ -1,7 +1,7 @@
 // Random sessions, checked by someone who has only the input files' numbers and the printed lists.
 import random
 import ./picker
-import ./samples { Figures, Store, chain_of, random_figures, small_chain, small_figures }
+import ./samples { Figures, ShopFigures, chain_of, random_figures, small_chain, small_figures }
 import ./saved
 import ./screens { new_app, screen_of }
 
@@ -68,8 +68,8 @@ test "the picking lists move exactly what the grid draws" (seed: u64, presses: L
   check_grid(figures, state)
 }
 
-// What README.md and NOTES.md say that a shelf shows. `Store` has one day of sales.
-fn shelf_text(shop: Store, size: Size, stock: Int, season: Int) -> Text {
+// What README.md and NOTES.md say that a shelf shows. `ShopFigures` has one day of sales.
+fn shelf_text(shop: ShopFigures, size: Size, stock: Int, season: Int) -> Text {
   is_middle = size != 0 and size != shop.stock.size - 1
   weekly = shop.sold[size].map(sold => 7 * sold)
   mark = if is_middle and stock == 0 {
@@ -204,7 +204,7 @@ test "sessions that steer parcels can be undone, picked and saved" (seed: u64) {
   for _ in 0..plans.size { press_alongside(edit state, edit plans, edit at, :undo) }
 }
 
-fn season_need(shop: Store, size: Size, weeks: Int) -> Int {
+fn season_need(shop: ShopFigures, size: Size, weeks: Int) -> Int {
   is_middle = size != 0 and size != shop.stock.size - 1
   max(max(shop.display[size], Int(is_middle)), 7 * weeks * (shop.sold[size] else 0))
 }

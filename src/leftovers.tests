@@ -1,9 +1,9 @@
 import random
 import ./model { Model }
-import ./samples { Branch, chain_of, chain_with, random_figures }
+import ./samples { SampleShop, chain_of, chain_with, random_figures }
 
 // It lacks 7 of each size for the season.
-const short = Branch { stock: [1; 3] }
+const short = SampleShop { stock: [1; 3] }
 
 // Returns the sizes and pieces that the second shop would send to the first.
 fn sent(current: Plan) -> List<(Size, Size)> {
@@ -11,18 +11,18 @@ fn sent(current: Plan) -> List<(Size, Size)> {
 }
 
 test "each size has the lesser of the sender's leftovers and what the receiver lacks" {
-  expect sent(Plan.new(chain_with([short, Branch { stock: [10, 8, 30] }]))) == [(0, 2), (2, 7)]
+  expect sent(Plan.new(chain_with([short, SampleShop { stock: [10, 8, 30] }]))) == [(0, 2), (2, 7)]
 }
 
 test "a pack on its way frees what's on the sender's shelves, but isn't passed on" {
-  var current = Plan.new(chain_with([short, Branch { stock: [1, 4, 8] }], [([20, 20, 2], 1)]))
+  var current = Plan.new(chain_with([short, SampleShop { stock: [1, 4, 8] }], [([20, 20, 2], 1)]))
   expect sent(current) == []
   current.give(1, 0, 1)
   expect sent(current) == [(1, 3), (2, 2)]
 }
 
 test "with no minimum display, the last middle piece goes only if another is on its way" {
-  sender = Branch { stock: [1; 3], display: [0; 3], weekly: [0; 3] }
+  sender = SampleShop { stock: [1; 3], display: [0; 3], weekly: [0; 3] }
   var current = Plan.new(chain_with([short, sender], loose: [0, 1, 0]))
   expect sent(current) == [(0, 1), (2, 1)]
   current.give(1, 1, 1)

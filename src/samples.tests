@@ -78,11 +78,15 @@ pub fn chain_of(files: Files) -> Chain { inputs.read_chain(files, date("2027-01-
 pub fn small_chain() -> Chain { chain_of(small_files()) }
 
 // One shop's sizes S, M and L. `weekly` is what it sells in a week, or none if that's unknown.
-pub data Branch { stock: [Count; 3], display: [Count; 3] = [1; 3], weekly: [Count?; 3] = [1; 3] }
+pub data SampleShop {
+  stock: [Count; 3],
+  display: [Count; 3] = [1; 3],
+  weekly: [Count?; 3] = [1; 3],
+}
 
 // Each pack is a mix and how many were delivered.
 pub fn chain_with(
-  branches: [Branch],
+  samples: [SampleShop],
   packs: [([Count; 3], Count)] = [],
   loose: [Count; 3] = [0; 3],
 ) -> Chain {
@@ -96,12 +100,12 @@ pub fn chain_with(
     items.push(Item { name, mix, delivered: loose[size] })
   }
 
-  shops = List.filled_by(branches.size, at => {
-    branch = branches[at]
+  shops = List.filled_by(samples.size, at => {
+    sample = samples[at]
     shelves = List.filled_by(3, size => Shelf {
-      stock: branch.stock[size],
-      minimum_display: branch.display[size],
-      rate: branch.weekly[size].map(sold => Rate { sold, days: 7 }),
+      stock: sample.stock[size],
+      minimum_display: sample.display[size],
+      rate: sample.weekly[size].map(sold => Rate { sold, days: 7 }),
     })
 
     Shop { name: "Shop {at}", shelves }
@@ -112,11 +116,17 @@ pub fn chain_with(
 
 // The numbers in a folder's files, for tests that check the program from outside. Each list of
 // numbers has one for each size.
-pub data Figures { sizes: List<Text>, packs: List<Pack>, loose: List<Int>, shops: List<Store> }
+pub data Figures {
+  sizes: List<Text>,
+  packs: List<Pack>,
+  loose: List<Int>,
+  shops: List<ShopFigures>,
+}
+
 pub data Pack { name: Text, delivered: Int, mix: List<Int> }
 
 // `sold` is for one day, and is none if the size was out of stock.
-pub data Store { name: Text, stock: List<Int>, display: List<Int>, sold: List<Int?> }
+pub data ShopFigures { name: Text, stock: List<Int>, display: List<Int>, sold: List<Int?> }
 
 // The delivery, stock and displays of `small_files`, without its sales.
 pub const small_figures = Figures {
@@ -127,9 +137,9 @@ pub const small_figures = Figures {
   ],
   loose: [2, 0, 1],
   shops: [
-    Store { name: "Leeds", stock: [3, 0, 2], display: [1, 2, 1], sold: [none, none, none] },
-    Store { name: "York", stock: [1, 12, 5], display: [1, 2, 1], sold: [none, none, none] },
-    Store { name: "Bath", stock: [1, 0, 1], display: [1, 1, 1], sold: [none, none, none] },
+    ShopFigures { name: "Leeds", stock: [3, 0, 2], display: [1, 2, 1], sold: [none, none, none] },
+    ShopFigures { name: "York", stock: [1, 12, 5], display: [1, 2, 1], sold: [none, none, none] },
+    ShopFigures { name: "Bath", stock: [1, 0, 1], display: [1, 1, 1], sold: [none, none, none] },
   ],
 }
 
@@ -142,7 +152,7 @@ const shop_names: List<Text> = ["Leeds", "York", "St Ives", "Köln", "東京", "
 pub fn random_figures(seed: u64) -> Figures {
   var rng = random.new(seed)
   sizes = copy size_names[..1 + rng.below(5)]
-  var packs = List<Pack>(), shops = List<Store>()
+  var packs = List<Pack>(), shops = List<ShopFigures>()
   for name in pack_names[..rng.below(4)] {
     var mix = draw(edit rng, sizes.size, [0, 1, 2, 3])
     mix[rng.below(sizes.size)] += 1
@@ -150,7 +160,7 @@ pub fn random_figures(seed: u64) -> Figures {
   }
 
   for name in shop_names[..1 + rng.below(6)] {
-    shops.push(Store {
+    shops.push(ShopFigures {
       name,
       stock: draw(edit rng, sizes.size, [0, 0, 1, 2, 5, 16, 120]),
       display: draw(edit rng, sizes.size, [0, 1, 1, 3]),

@@ -5,7 +5,7 @@ import ./plan { Change }
 import ./sales { Count }
 import ./inputs { Files }
 import ./model { Model }
-import ./samples { Branch, chain_of, chain_with }
+import ./samples { SampleShop, chain_of, chain_with }
 import ./wording
 
 const season = 8
@@ -31,17 +31,17 @@ fn after_all_suggestions(facts: Chain) -> Plan {
 }
 
 test "each shop gets the pack that matches what it sells" {
-  branches = [
-    Branch { stock: [2; 3], weekly: [0, 1, 2] },
-    Branch { stock: [2; 3], weekly: [2, 1, 0] },
+  shops = [
+    SampleShop { stock: [2; 3], weekly: [0, 1, 2] },
+    SampleShop { stock: [2; 3], weekly: [2, 1, 0] },
   ]
-  done = after_all_suggestions(chain_with(branches, [([3, 1, 0], 2), ([0, 1, 3], 2)]))
+  done = after_all_suggestions(chain_with(shops, [([3, 1, 0], 2), ([0, 1, 3], 2)]))
   expect done.given[..2] == [[0, 2], [2, 0]]
 }
 
 test "a pack that fills a missing middle size comes before a better fit" {
-  branches = [Branch { stock: [1; 3], weekly: [9; 3] }, Branch { stock: [8, 0, 1] }]
-  expect first_suggestion(chain_with(branches, [([1, 2, 1], 1)])) == [:give(1, 0, 1)]
+  shops = [SampleShop { stock: [1; 3], weekly: [9; 3] }, SampleShop { stock: [8, 0, 1] }]
+  expect first_suggestion(chain_with(shops, [([1, 2, 1], 1)])) == [:give(1, 0, 1)]
 }
 
 test "the pack that fills the most missing middle sizes wins" {
@@ -57,34 +57,34 @@ test "the pack that fills the most missing middle sizes wins" {
 }
 
 test "a pack isn't suggested unless most of it is needed" {
-  expect first_suggestion(chain_with([Branch { stock: [8, 0, 8] }], [([1, 2, 1], 1)])) == []
-  expect first_suggestion(chain_with([Branch { stock: [8, 0, 7] }], [([1, 2, 1], 1)]))
+  expect first_suggestion(chain_with([SampleShop { stock: [8, 0, 8] }], [([1, 2, 1], 1)])) == []
+  expect first_suggestion(chain_with([SampleShop { stock: [8, 0, 7] }], [([1, 2, 1], 1)]))
     == [:give(0, 0, 1)]
 }
 
 test "a short delivery is shared in proportion to sales" {
-  branches = [Branch { stock: [1; 3], weekly: [3; 3] }, Branch { stock: [1; 3] }]
-  expect after_all_suggestions(chain_with(branches, [([1, 1, 1], 10)])).given[0] == [8, 2]
+  shops = [SampleShop { stock: [1; 3], weekly: [3; 3] }, SampleShop { stock: [1; 3] }]
+  expect after_all_suggestions(chain_with(shops, [([1, 1, 1], 10)])).given[0] == [8, 2]
 }
 
 test "a pack's score counts each piece by how empty the shelf is" {
-  current = Plan.new(chain_with([Branch { stock: [7, 0, 9] }], [([2, 2, 0], 1)]))
+  current = Plan.new(chain_with([SampleShop { stock: [7, 0, 9] }], [([2, 2, 0], 1)]))
   expect fit(current, season, 0, 0)
     == Fit { gaps_filled: 1, needed: 3, unneeded: 1, score: 125 - 1000 + 1000 + 875 }
 }
 
 test "loose pieces fill displays first, and stop at the season's need" {
-  branches = [
-    Branch { stock: [1; 3], weekly: [9; 3] },
-    Branch { stock: [2, 1, 1], display: [3, 1, 1], weekly: [0; 3] },
+  shops = [
+    SampleShop { stock: [1; 3], weekly: [9; 3] },
+    SampleShop { stock: [2, 1, 1], display: [3, 1, 1], weekly: [0; 3] },
   ]
-  expect first_suggestion(chain_with(branches, loose: [1, 0, 0])) == [:give(1, 0, 1)]
-  expect after_all_suggestions(chain_with(branches, loose: [100, 0, 0])).stock[0] == [72, 3]
+  expect first_suggestion(chain_with(shops, loose: [1, 0, 0])) == [:give(1, 0, 1)]
+  expect after_all_suggestions(chain_with(shops, loose: [100, 0, 0])).stock[0] == [72, 3]
 }
 
 test "loose pieces make up two weeks everywhere before any shop gets more" {
-  branches = [Branch { stock: [2, 9, 9] }, Branch { stock: [1, 9, 9] }]
-  expect after_all_suggestions(chain_with(branches, loose: [3, 0, 0])).stock[0] == [3, 3]
+  shops = [SampleShop { stock: [2, 9, 9] }, SampleShop { stock: [1, 9, 9] }]
+  expect after_all_suggestions(chain_with(shops, loose: [3, 0, 0])).stock[0] == [3, 3]
 }
 
 test "a loose piece goes to a shelf that's running low before one that lacks more of its season" {
@@ -106,17 +106,18 @@ test "a loose piece goes to a shelf that's running low before one that lacks mor
 }
 
 test "a loose piece goes to a missing middle size first, and then to the emptiest shelf" {
-  gap = [Branch { stock: [0, 0, 9] }]
+  gap = [SampleShop { stock: [0, 0, 9] }]
   expect first_suggestion(chain_with(gap, loose: [1, 1, 0])) == [:give(0, 1, 1)]
 
   // The first shop lacks more pieces, but has half of what it needs, and the second a quarter.
-  branches = [Branch { stock: [36, 9, 9], weekly: [9, 1, 1] }, Branch { stock: [2, 9, 9] }]
-  expect first_suggestion(chain_with(branches, loose: [1, 0, 0])) == [:give(1, 0, 1)]
+  shops = [SampleShop { stock: [36, 9, 9], weekly: [9, 1, 1] }, SampleShop { stock: [2, 9, 9] }]
+  expect first_suggestion(chain_with(shops, loose: [1, 0, 0])) == [:give(1, 0, 1)]
 }
 
 test "ties go to the earlier shop, unless another is asked about" {
-  current =
-    Plan.new(chain_with([Branch { stock: [1; 3] }, Branch { stock: [1; 3] }], [([1, 1, 1], 1)]))
+  current = Plan.new(
+    chain_with([SampleShop { stock: [1; 3] }, SampleShop { stock: [1; 3] }], [([1, 1, 1], 1)])
+  )
   expect next_changes(current, usual, [0, 1]) == [:give(0, 0, 1)]
   expect next_changes(current, usual, [1]) == [:give(1, 0, 1)]
 }
@@ -126,58 +127,57 @@ fn mediums(from: Size, to: Size, pieces: Size) -> Transfer {
 }
 
 test "a gap is filled from the shop with the most left over" {
-  branches = [
-    Branch { stock: [2, 0, 2] },
-    Branch { stock: [2, 30, 2], weekly: [1, 9, 1] },
-    Branch { stock: [2, 12, 2] },
+  shops = [
+    SampleShop { stock: [2, 0, 2] },
+    SampleShop { stock: [2, 30, 2], weekly: [1, 9, 1] },
+    SampleShop { stock: [2, 12, 2] },
   ]
-  expect after_all_suggestions(chain_with(branches)).transfers
-    == [mediums(2, 0, 1), mediums(2, 0, 1)]
+  expect after_all_suggestions(chain_with(shops)).transfers == [mediums(2, 0, 1), mediums(2, 0, 1)]
 }
 
 test "a sender that has two weeks to spare comes before one that would have more left over" {
-  branches = [
-    Branch { stock: [2, 0, 2] },
-    Branch { stock: [2, 2, 2] },
-    Branch { stock: [2, 20, 2], weekly: [1, 9, 1] },
+  shops = [
+    SampleShop { stock: [2, 0, 2] },
+    SampleShop { stock: [2, 2, 2] },
+    SampleShop { stock: [2, 20, 2], weekly: [1, 9, 1] },
   ]
-  expect first_suggestion(chain_with(branches)) == [:send(mediums(2, 0, 1))]
+  expect first_suggestion(chain_with(shops)) == [:send(mediums(2, 0, 1))]
 }
 
 test "ties for a loose piece, or for either end of a transfer, go to the earlier shop" {
-  (empty, full) = (Branch { stock: [2, 0, 2] }, Branch { stock: [2, 12, 2] })
-  branches = [empty, empty, full, full]
-  expect first_suggestion(chain_with(branches, loose: [0, 1, 0])) == [:give(0, 1, 1)]
-  expect first_suggestion(chain_with(branches)) == [:send(mediums(2, 0, 1))]
+  (empty, full) = (SampleShop { stock: [2, 0, 2] }, SampleShop { stock: [2, 12, 2] })
+  shops = [empty, empty, full, full]
+  expect first_suggestion(chain_with(shops, loose: [0, 1, 0])) == [:give(0, 1, 1)]
+  expect first_suggestion(chain_with(shops)) == [:send(mediums(2, 0, 1))]
 }
 
 test "the warehouse's loose pieces are used before a transfer" {
-  branches = [Branch { stock: [2, 0, 2] }, Branch { stock: [2, 12, 2] }]
-  expect first_suggestion(chain_with(branches, loose: [0, 1, 0])) == [:give(0, 1, 1)]
+  shops = [SampleShop { stock: [2, 0, 2] }, SampleShop { stock: [2, 12, 2] }]
+  expect first_suggestion(chain_with(shops, loose: [0, 1, 0])) == [:give(0, 1, 1)]
 }
 
 test "a sender keeps its minimum display, however great the need" {
-  needy = Branch { stock: [2, 0, 2], display: [1, 9, 1] }
-  sender = Branch { stock: [2, 5, 2], display: [1, 3, 1], weekly: [0; 3] }
+  needy = SampleShop { stock: [2, 0, 2], display: [1, 9, 1] }
+  sender = SampleShop { stock: [2, 5, 2], display: [1, 3, 1], weekly: [0; 3] }
   expect after_all_suggestions(chain_with([needy, sender])).stock[1] == [2, 3]
 }
 
 test "a sender keeps its last piece of a middle size, even with no minimum display" {
-  sender = Branch { stock: [2, 1, 2], display: [0; 3], weekly: [0; 3] }
-  expect first_suggestion(chain_with([Branch { stock: [2, 0, 2] }, sender])) == []
+  sender = SampleShop { stock: [2, 1, 2], display: [0; 3], weekly: [0; 3] }
+  expect first_suggestion(chain_with([SampleShop { stock: [2, 0, 2] }, sender])) == []
 }
 
 test "a shop with a pack coming isn't told to send the only piece that it has of a middle size" {
   (stock, weekly) = each((Count(0), Count(0)), (1, 1))
-  other = Branch { stock: [1, stock, 1], weekly: [0, weekly, 0] }
-  waiting = Branch { stock: [0, 1, 0], display: [1, 0, 1] }
+  other = SampleShop { stock: [1, stock, 1], weekly: [0, weekly, 0] }
+  waiting = SampleShop { stock: [0, 1, 0], display: [1, 0, 1] }
   done = after_all_suggestions(chain_with([other, waiting], [([2, 2, 2], 1)]))
   expect done.given[0] == [0, 1] and done.transfers == []
 }
 
 test "taking back a sender's pack doesn't leave it without a middle size" {
-  needy = Branch { stock: [2, 0, 2], display: [1, 5, 1] }
-  sender = Branch { stock: [2, 3, 2], display: [0; 3], weekly: [0; 3] }
+  needy = SampleShop { stock: [2, 0, 2], display: [1, 5, 1] }
+  sender = SampleShop { stock: [2, 3, 2], display: [0; 3], weekly: [0; 3] }
   var current = Plan.new(chain_with([needy, sender], [([0, 1, 0], 1)]))
   current.give(1, 0, 1)
   expect next_changes(current, usual, [0]) == [:send(mediums(1, 0, 2))]
@@ -189,56 +189,56 @@ test "taking back a sender's pack doesn't leave it without a middle size" {
 }
 
 test "a shop that's running low gives to fill a display, but not to top another up" {
-  branches = [Branch { stock: [2, 0, 2] }, Branch { stock: [2, 5, 2], weekly: [1, 4, 1] }]
-  expect after_all_suggestions(chain_with(branches)).stock[1] == [1, 4]
+  shops = [SampleShop { stock: [2, 0, 2] }, SampleShop { stock: [2, 5, 2], weekly: [1, 4, 1] }]
+  expect after_all_suggestions(chain_with(shops)).stock[1] == [1, 4]
 }
 
 test "a sender isn't left running low while another shop has plenty" {
-  var branches = [
-    Branch { stock: [2, 0, 2], display: [1, 2, 1] },
-    Branch { stock: [2, 3, 2] },
-    Branch { stock: [2, 30, 2], weekly: [1, 5, 1] },
+  var shops = [
+    SampleShop { stock: [2, 0, 2], display: [1, 2, 1] },
+    SampleShop { stock: [2, 3, 2] },
+    SampleShop { stock: [2, 30, 2], weekly: [1, 5, 1] },
   ]
-  expect after_all_suggestions(chain_with(branches)).transfers == [mediums(2, 0, 2)]
+  expect after_all_suggestions(chain_with(shops)).transfers == [mediums(2, 0, 2)]
 
   // With a top-up that's as large, the second shop is asked first.
-  branches[0].stock[0] = 1
-  branches[1].stock[0] = 3
-  expect after_all_suggestions(chain_with(branches)).transfers_at(0, 1)
+  shops[0].stock[0] = 1
+  shops[1].stock[0] = 3
+  expect after_all_suggestions(chain_with(shops)).transfers_at(0, 1)
     == [mediums(1, 0, 1), mediums(2, 0, 1)]
 }
 
 test "every gap is filled before any shop is topped up" {
-  branches = [
-    Branch { stock: [2, 0, 2], weekly: [1, 9, 1] },
-    Branch { stock: [2, 0, 2] },
-    Branch { stock: [2, 4, 2], weekly: [0; 3] },
+  shops = [
+    SampleShop { stock: [2, 0, 2], weekly: [1, 9, 1] },
+    SampleShop { stock: [2, 0, 2] },
+    SampleShop { stock: [2, 4, 2], weekly: [0; 3] },
   ]
-  expect after_all_suggestions(chain_with(branches)).stock[1] == [2, 1, 1]
+  expect after_all_suggestions(chain_with(shops)).stock[1] == [2, 1, 1]
 }
 
 test "every gap is filled before any shop's display is made up" {
-  branches = [
-    Branch { stock: [2, 0, 2], display: [1, 3, 1] },
-    Branch { stock: [2, 0, 2] },
-    Branch { stock: [2, 0, 2] },
-    Branch { stock: [2, 4, 2], weekly: [0; 3] },
+  shops = [
+    SampleShop { stock: [2, 0, 2], display: [1, 3, 1] },
+    SampleShop { stock: [2, 0, 2] },
+    SampleShop { stock: [2, 0, 2] },
+    SampleShop { stock: [2, 4, 2], weekly: [0; 3] },
   ]
-  expect after_all_suggestions(chain_with(branches)).stock[1] == [1, 1, 1, 1]
+  expect after_all_suggestions(chain_with(shops)).stock[1] == [1, 1, 1, 1]
 }
 
 test "a size whose sales are unknown isn't sent away" {
-  sender = Branch { stock: [2, 12, 2], weekly: [1, none, 1] }
-  expect first_suggestion(chain_with([Branch { stock: [2, 0, 2] }, sender])) == []
+  sender = SampleShop { stock: [2, 12, 2], weekly: [1, none, 1] }
+  expect first_suggestion(chain_with([SampleShop { stock: [2, 0, 2] }, sender])) == []
 }
 
 type Few = Int where 0 <= it <= 6
-data SmallBranch { stock: [Few; 3], display: [Few; 3], weekly: [Few?; 3] }
+data DrawnShop { stock: [Few; 3], display: [Few; 3], weekly: [Few?; 3] }
 
 fn widened(counts: [Few; 3]) -> [Count; 3] { [counts[0], counts[1], counts[2]] }
 
-fn SmallBranch.branch(self) -> Branch {
-  Branch {
+fn DrawnShop.sample(self) -> SampleShop {
+  SampleShop {
     stock: [@stock[0] * 2, @stock[1] * 2, @stock[2] * 2],
     display: widened(@display),
     weekly: [@weekly[0], @weekly[1], @weekly[2]],
@@ -246,12 +246,12 @@ fn SmallBranch.branch(self) -> Branch {
 }
 
 test "the suggestions come to an end, harm no shelf, and leave no gap that could be filled" (
-  shops: [SmallBranch; 4],
+  shops: [DrawnShop; 4],
   packs: [([Few; 3], Few); 2],
   loose: [Few; 3],
 ) {
   mixes = packs.map(((mix, count)) => (widened(mix), Count(count)))
-  facts = chain_with(shops.map(shop => shop.branch()), mixes, widened(loose))
+  facts = chain_with(shops.map(shop => shop.sample()), mixes, widened(loose))
   done = after_all_suggestions(facts)
   for size in 0..3 {
     for shop in 0..4 {
@@ -272,19 +272,19 @@ test "the suggestions come to an end, harm no shelf, and leave no gap that could
 
 test "a display is made up by a shop that has a parcel on the way, unless that would run low" {
   (stock, sender) = each((Count(3), Size(1)), (2, 2))
-  branches = [
-    Branch { stock: [1, 0, 1] },
-    Branch { stock: [3, stock, 2] },
-    Branch { stock: [9; 3] },
+  shops = [
+    SampleShop { stock: [1, 0, 1] },
+    SampleShop { stock: [3, stock, 2] },
+    SampleShop { stock: [9; 3] },
   ]
-  var current = Plan.new(chain_with(branches))
+  var current = Plan.new(chain_with(shops))
   current.send(Transfer { from: 1, to: 0, size: 0, pieces: 1 })
   expect next_changes(current, usual, [0]) == [:send(mediums(sender, 0, 1))]
 }
 
 test "a gap that only a barred sender could fill holds up no other transfer" {
-  empty = Branch { stock: [2, 0, 2], display: [1, 3, 1] }
-  var current = Plan.new(chain_with([empty, empty, Branch { stock: [2, 12, 2] }]))
+  empty = SampleShop { stock: [2, 0, 2], display: [1, 3, 1] }
+  var current = Plan.new(chain_with([empty, empty, SampleShop { stock: [2, 12, 2] }]))
   current.bar(Route { from: 2, to: 0 })
   expect next_changes(current, usual, current.chain.every_shop()) == [:send(mediums(2, 1, 3))]
 }
@@ -296,19 +296,19 @@ fn draw(edit rng: random.Rng, choices: [Count]) -> [Count; 3] {
 }
 
 // The numbers are few and small, so that there are many ties.
-fn random_chain(edit rng: random.Rng, shops: Size, most: Count = 2) -> Chain {
-  branches = List.filled_by(shops, _ => {
+fn random_chain(edit rng: random.Rng, count: Size, most: Count = 2) -> Chain {
+  shops = List.filled_by(count, _ => {
     var weekly: [Count?; 3] = [none; 3]
     for size, sold in draw(edit rng, [0, 1, 1, 2, 3]) {
       if rng.below(12) > 0 { weekly[size] = sold }
     }
 
     stock = draw(edit rng, [0, 0, 1, 2, 3, 5, 7, 12])
-    Branch { stock, display: draw(edit rng, [0, 1, 1, 3]), weekly }
+    SampleShop { stock, display: draw(edit rng, [0, 1, 1, 3]), weekly }
   })
 
   packs: List<([Count; 3], Count)> = [([1, 2, 1], rng.below(3)), ([9, 9, 9], rng.below(most + 1))]
-  chain_with(branches, packs, draw(edit rng, [0, 0, most]))
+  chain_with(shops, packs, draw(edit rng, [0, 0, most]))
 }
 
 // These are typed by hand, so some are refused.
@@ -369,10 +369,10 @@ test "A plans just what a would with bars, parcels, a minimum and packs to spare
 }
 
 test "A gives a sender the pack that its transfer has made room for" {
-  var branches = List.filled(45, Branch { stock: [1; 3], weekly: [0; 3] })
-  branches[0] = Branch { stock: [1, 9, 9] }
-  branches[44] = Branch { stock: [8, 7, 9] }
-  var state = App { plan: Plan.new(chain_with(branches, [([1, 1, 1], 1)])), settings: usual }
+  var shops = List.filled(45, SampleShop { stock: [1; 3], weekly: [0; 3] })
+  shops[0] = SampleShop { stock: [1, 9, 9] }
+  shops[44] = SampleShop { stock: [8, 7, 9] }
+  var state = App { plan: Plan.new(chain_with(shops, [([1, 1, 1], 1)])), settings: usual }
   state.act(:accept_all)
   expect state.plan.transfers.size == 1 and state.plan.given[0][44] == 1
 }

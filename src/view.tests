@@ -2,7 +2,7 @@
 import ./inputs { Files }
 import ./picking
 import ./plan { Plan }
-import ./samples { Branch, chain_of, chain_with, demo_files, parcel_files, small_files }
+import ./samples { SampleShop, chain_of, chain_with, demo_files, parcel_files, small_files }
 import ./screens {
   Window, after, core_after, delete, down, end, escape, new_app, parcels_after, right, screen_after,
   screen_of,
@@ -62,8 +62,8 @@ test "one narrow column of packs has room for its title" {
 
 test "the largest counts are shown in full" {
   most = 1_000_000
-  branch = Branch { stock: [1_000_000; 3], weekly: [1_000_000; 3] }
-  facts = chain_with([branch], [([1_000_000; 3], 1_000_000)])
+  shop = SampleShop { stock: [1_000_000; 3], weekly: [1_000_000; 3] }
+  facts = chain_with([shop], [([1_000_000; 3], 1_000_000)])
   state = App { plan: Plan.new(facts), settings: Settings { weeks: 52 } }
   var window = Window.new(state, (120, 24))
   expect window.press("a{most}\r").text().contains(" 1000001000000 >99+")
