@@ -13,10 +13,6 @@ import ./wording
 // This is enough for any count in a file.
 const max_digits = 7
 
-const nothing_to_suggest = "There's nothing to suggest."
-const no_receiver = "Move to the shop that should get the parcel."
-const route_barred = "Nothing can go by this route until n lifts its bar."
-
 // The answer to the last key. `added` lists pieces that no other line has shown, so it may wrap.
 pub type Notice = done(Text) | added(Text) | refused(Text)
 
@@ -139,9 +135,9 @@ pub fn App.route(self) -> Route? {
 // Says why the cursor's cell takes no number, if it doesn't.
 fn App.typing_refusal(self) -> Text? {
   if @sender is none { return none }
-  route = @route() else return no_receiver
-  if @plan.bars.has(route) { return route_barred }
-  if @plan.chain.loose_size(@item) is none { return "Shops can't send packs. Move to a size." }
+  route = @route() else return wording.no_receiver
+  if @plan.bars.has(route) { return wording.route_barred }
+  if @plan.chain.loose_size(@item) is none { return wording.packs_stay }
   none
 }
 
@@ -166,17 +162,13 @@ fn App.set_number(edit self, count: Int) {
 fn App.send(edit self, route: Route, pieces: Int) {
   Route { from, to } = route
   size = @plan.chain.loose_size(@item) else panic("a pack's cell was refused")
-  (sender, size_name) = (@plan.chain.shops[from].name, @plan.chain.sizes[size])
   planned = @number()
   most = planned + @plan.spare(from, size)
   if pieces > most {
-    return @refuse("{sender} can spare only {most} {size_name}.")
+    return @refuse(wording.spares_only(@plan.chain, from, size, most))
   }
 
-  if pieces < 0 {
-    return @refuse("{sender} sends no {size_name} to this shop.")
-  }
-
+  if pieces < 0 { return @refuse(wording.sends_none(@plan.chain, from, size)) }
   if pieces == planned { return }
 
   var changes = @transfers_on_route().map(transfer => Change.cancel(transfer))
@@ -219,12 +211,9 @@ fn App.send_leftovers(edit self) {
     }
   }
 
-  if @sender is none {
-    return @refuse("To send leftovers, press t on their sender, and e on their receiver.")
-  }
-
-  route = @route() else return @refuse(no_receiver)
-  if @plan.bars.has(route) { return @refuse(route_barred) }
+  if @sender is none { return @refuse(wording.how_to_send_leftovers) }
+  route = @route() else return @refuse(wording.no_receiver)
+  if @plan.bars.has(route) { return @refuse(wording.route_barred) }
   if not leftovers.are_wanted(@plan, @settings.weeks, route) {
     return @refuse(wording.no_leftovers(@plan.chain, route))
   }
@@ -245,9 +234,7 @@ fn App.send_leftovers(edit self) {
     @apply(change)
   }
 
-  summary = wording.changes(@plan.chain, changes)
-  @notice = :added("Planned {summary}.")
-  @remember(changes, summary)
+  @announce(changes, may_wrap: true)
 }
 
 // Changes the cursor's cell by `count`.
@@ -257,7 +244,7 @@ fn App.give(edit self, count: Int) {
     message = if count > 0 {
       wording.shortage(@plan, @item)
     } else {
-      "{@plan.chain.shops[@shop].name} has none to give back."
+      wording.none_to_give_back(@plan.chain, @shop)
     }
 
     @notice = :refused(message)
@@ -283,11 +270,9 @@ pub fn App.suggestion(self, scope: Scope) -> Suggestion? {
 fn App.accept(edit self, scope: Scope) {
   claim before App.apply(state, change) { state.plan.allows(change) }
 
-  found = @suggestion(scope) else return @refuse(nothing_to_suggest)
+  found = @suggestion(scope) else return @refuse(wording.nothing_to_suggest)
   changes = @apply_suggestion(found)
-  summary = wording.changes(@plan.chain, changes)
-  @notice = :done("Planned {summary}.")
-  @remember(changes, summary)
+  @announce(changes)
   (@shop, @item) = found.cell(@plan.chain)
 }
 
@@ -306,10 +291,8 @@ fn App.accept_all(edit self) {
     count += 1
   }
 
-  if count == 0 { return @refuse(nothing_to_suggest) }
-  summary = wording.changes(@plan.chain, accepted, count)
-  @notice = :done("Planned {summary}.")
-  @remember(accepted, summary)
+  if count == 0 { return @refuse(wording.nothing_to_suggest) }
+  @announce(accepted, count)
 }
 
 // Returns the changes that it made.
@@ -337,19 +320,26 @@ pub fn App.transfers_at_cursor(self) -> List<Transfer> {
 
 fn App.cancel_transfers(edit self) {
   changes = @transfers_at_cursor().map(transfer => Change.cancel(transfer))
-  if changes.is_empty() { return @refuse("There's no transfer in this cell.") }
+  if changes.is_empty() { return @refuse(wording.no_transfer) }
   for change in changes { @apply(change) }
-  @notice = :done("Canceled {changes.size.with_noun("transfer", "transfers")}.")
+  @notice = :done(wording.canceled(changes.size))
   @remember(changes, wording.changes(@plan.chain, changes, changes.size))
 }
 
 fn App.toggle_bar(edit self) {
-  route =
-    @route() else return @refuse("To bar a route, press t on its sender, and n on its receiver.")
+  route = @route() else return @refuse(wording.how_to_bar)
   last: Change = if @plan.bars.has(route) { :lift(route) } else { :bar(route) }
   changes = @plan.parcel(route).map(transfer => Change.cancel(transfer)) + [last]
   for change in changes { @apply(change) }
   @remember(changes, wording.change(@plan.chain, last))
+}
+
+// Says what has just been planned, which the user sees as `count` changes, and makes it one step.
+fn App.announce(edit self, take changes: List<Change>, count: Int = 1, may_wrap: Bool = false) {
+  summary = wording.changes(@plan.chain, changes, count)
+  message = wording.planned(summary)
+  @notice = if may_wrap { :added(message) } else { :done(message) }
+  @remember(changes, summary)
 }
 
 fn App.remember(edit self, take changes: List<Change>, take summary: Text) {
@@ -358,16 +348,16 @@ fn App.remember(edit self, take changes: List<Change>, take summary: Text) {
 }
 
 fn App.undo(edit self) {
-  step = @past.pop() else return @refuse("There's nothing to undo.")
+  step = @past.pop() else return @refuse(wording.nothing_to_undo)
   for change in reverse step.changes { @apply(change.opposite()) }
-  @notice = :done("Undid {step.summary}.")
+  @notice = :done(wording.undid(step.summary))
   @undone.push(step)
 }
 
 fn App.redo(edit self) {
-  step = @undone.pop() else return @refuse("There's nothing to redo.")
+  step = @undone.pop() else return @refuse(wording.nothing_to_redo)
   for change in step.changes { @apply(change) }
-  @notice = :done("Redid {step.summary}.")
+  @notice = :done(wording.redid(step.summary))
   @past.push(step)
 }
 

@@ -1,4 +1,5 @@
-// Describes packs, sizes and moves in the allocator's words.
+// Describes packs, sizes and moves in the allocator's words, and has every message that answers a
+// key.
 import ./chain { Chain }
 import ./needs { Weeks }
 import ./plan { Change, Plan, Route, Transfer }
@@ -35,26 +36,6 @@ pub fn items(facts: Chain, item: Size, count: Size) -> Text {
   } else {
     "{count} loose {name}"
   }
-}
-
-// Says why no more of an item can be given.
-pub fn shortage(current: Plan, item: Size) -> Text {
-  (facts, left) = (current.chain, current.left[item])
-  name = facts.items[item].name
-  if left > 0 {
-    return "The warehouse has only {items(facts, item, left)} left."
-  }
-
-  if facts.loose_size(item) is none { return "The warehouse has no {name} packs left." }
-  "The warehouse has no loose {name}, and packs stay sealed."
-}
-
-pub fn no_leftovers(facts: Chain, way: Route) -> Text {
-  "{facts.shops[way.from].name} has no leftovers to send to {facts.shops[way.to].name}."
-}
-
-pub fn not_arrived(facts: Chain, way: Route) -> Text {
-  "{facts.shops[way.from].name}'s leftovers for {facts.shops[way.to].name} haven't arrived yet."
 }
 
 // The user sees `steps` as `count` changes, since a whole top-up counts as one.
@@ -146,4 +127,57 @@ pub fn cell(current: Plan, weeks: Weeks, shop: Size, item: Size) -> Text {
 fn weekly(rate: Rate) -> Text {
   tenths = (rate.sold * 70 + rate.days / 2) / rate.days
   "{tenths / 10}.{tenths % 10}"
+}
+
+// The answers to keys that worked
+
+pub fn planned(summary: Str) -> Text { "Planned {summary}." }
+pub fn undid(summary: Str) -> Text { "Undid {summary}." }
+pub fn redid(summary: Str) -> Text { "Redid {summary}." }
+pub fn canceled(count: Size) -> Text { "Canceled {count.with_noun("transfer", "transfers")}." }
+
+// The answers to keys that were refused
+
+pub const nothing_to_suggest = "There's nothing to suggest."
+pub const nothing_to_undo = "There's nothing to undo."
+pub const nothing_to_redo = "There's nothing to redo."
+pub const no_transfer = "There's no transfer in this cell."
+pub const no_receiver = "Move to the shop that should get the parcel."
+pub const route_barred = "Nothing can go by this route until n lifts its bar."
+pub const packs_stay = "Shops can't send packs. Move to a size."
+pub const how_to_bar = "To bar a route, press t on its sender, and n on its receiver."
+
+pub const how_to_send_leftovers =
+  "To send leftovers, press t on their sender, and e on their receiver."
+
+pub fn none_to_give_back(facts: Chain, shop: Size) -> Text {
+  "{facts.shops[shop].name} has none to give back."
+}
+
+pub fn spares_only(facts: Chain, shop: Size, size: Size, most: Int) -> Text {
+  "{facts.shops[shop].name} can spare only {most} {facts.sizes[size]}."
+}
+
+pub fn sends_none(facts: Chain, shop: Size, size: Size) -> Text {
+  "{facts.shops[shop].name} sends no {facts.sizes[size]} to this shop."
+}
+
+// Says why no more of an item can be given.
+pub fn shortage(current: Plan, item: Size) -> Text {
+  (facts, left) = (current.chain, current.left[item])
+  name = facts.items[item].name
+  if left > 0 {
+    return "The warehouse has only {items(facts, item, left)} left."
+  }
+
+  if facts.loose_size(item) is none { return "The warehouse has no {name} packs left." }
+  "The warehouse has no loose {name}, and packs stay sealed."
+}
+
+pub fn no_leftovers(facts: Chain, way: Route) -> Text {
+  "{facts.shops[way.from].name} has no leftovers to send to {facts.shops[way.to].name}."
+}
+
+pub fn not_arrived(facts: Chain, way: Route) -> Text {
+  "{facts.shops[way.from].name}'s leftovers for {facts.shops[way.to].name} haven't arrived yet."
 }
