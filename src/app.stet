@@ -1,5 +1,7 @@
 // The state of the interface, and what the user can do to it. It knows nothing of the screen or of
 // files.
+part typing
+
 import ./leftovers
 import ./needs { Weeks, lacking }
 import ./picking
@@ -9,9 +11,6 @@ import ./shortcuts { Shortcuts }
 import ./suggest
 import ./suggestion { Suggestion }
 import ./wording
-
-// This is enough for any count in a file.
-const max_digits = 7
 
 // The answer to the last key. `added` lists pieces that no other line has shown, so it may wrap.
 pub type Notice = done(Text) | added(Text) | refused(Text)
@@ -115,69 +114,10 @@ fn App.move_cursor(edit self, rows: Int, columns: Int) {
   @item = (@item + columns).clamp(0, @plan.chain.items.size - 1)
 }
 
-fn App.type_digit(edit self, digit: Char) {
-  if @typing_refusal() is some(reason) { return @refuse(reason) }
-  if @typed.size < max_digits { @typed.push_char(digit) }
-}
-
-fn App.enter_number(edit self) {
-  if @typed.is_empty() { return }
-  count = replace(edit @typed, "").to_int() else panic("only a few digits can be typed")
-  @set_number(count)
-}
-
 // The route from the sender to the cursor's shop. There's none on the sender's own row.
 pub fn App.route(self) -> Route? {
   from = try @sender
   if from == @shop { none } else { Route { from, to: @shop } }
-}
-
-// Says why the cursor's cell takes no number, if it doesn't.
-fn App.typing_refusal(self) -> Text? {
-  if @sender is none { return none }
-  route = @route() else return wording.no_receiver
-  if @plan.bars.has(route) { return wording.route_barred }
-  if @plan.chain.loose_size(@item) is none { return wording.packs_stay }
-  none
-}
-
-// The transfers of the cursor's size that go by the route.
-fn App.transfers_on_route(self) -> List<Transfer> {
-  route = @route() else return []
-  @plan.parcel(route).filter(each => @plan.chain.loose_item(each.size) == @item)
-}
-
-// The number that typing in the cursor's cell replaces.
-fn App.number(self) -> Int {
-  if @sender is none { return @plan.given[@item][@shop] }
-  @transfers_on_route().sum(each => each.pieces)
-}
-
-fn App.set_number(edit self, count: Int) {
-  if @typing_refusal() is some(reason) { return @refuse(reason) }
-  if @route() is some(route) { @send(route, count) } else { @give(count - @number()) }
-}
-
-// Makes `pieces` the total of the cursor's size that goes by the route, as one transfer.
-fn App.send(edit self, route: Route, pieces: Int) {
-  Route { from, to } = route
-  size = @plan.chain.loose_size(@item) else panic("a pack's cell was refused")
-  planned = @number()
-  most = planned + @plan.spare(from, size)
-  if pieces > most {
-    return @refuse(wording.spares_only(@plan.chain, from, size, most))
-  }
-
-  if pieces < 0 { return @refuse(wording.sends_none(@plan.chain, from, size)) }
-  if pieces == planned { return }
-
-  var changes = @transfers_on_route().map(transfer => Change.cancel(transfer))
-  if pieces > 0 { changes.push(:send(Transfer { from, to, size, pieces })) }
-  for change in changes { @apply(change) }
-
-  difference = Transfer { from, to, size, pieces: (pieces - planned).abs() }
-  effect: Change = if pieces > planned { :send(difference) } else { :cancel(difference) }
-  @remember(changes, wording.change(@plan.chain, effect))
 }
 
 // No shelf that lost pieces is short for the season, and none that gained any has more than that.
@@ -235,24 +175,6 @@ fn App.send_leftovers(edit self) {
   }
 
   @announce(changes, may_wrap: true)
-}
-
-// Changes the cursor's cell by `count`.
-fn App.give(edit self, count: Int) {
-  if count == 0 { return }
-  @plan.give(@shop, @item, count) catch _ {
-    message = if count > 0 {
-      wording.shortage(@plan, @item)
-    } else {
-      wording.none_to_give_back(@plan.chain, @shop)
-    }
-
-    @notice = :refused(message)
-    return
-  }
-
-  change = Change.give(@shop, @item, count)
-  @remember([change], wording.change(@plan.chain, change))
 }
 
 fn App.shops(self, scope: Scope) -> List<Size> {
@@ -321,17 +243,20 @@ pub fn App.transfers_at_cursor(self) -> List<Transfer> {
 fn App.cancel_transfers(edit self) {
   changes = @transfers_at_cursor().map(transfer => Change.cancel(transfer))
   if changes.is_empty() { return @refuse(wording.no_transfer) }
-  for change in changes { @apply(change) }
+  @make_step(changes, wording.changes(@plan.chain, changes, changes.size))
   @notice = :done(wording.canceled(changes.size))
-  @remember(changes, wording.changes(@plan.chain, changes, changes.size))
 }
 
 fn App.toggle_bar(edit self) {
   route = @route() else return @refuse(wording.how_to_bar)
   last: Change = if @plan.bars.has(route) { :lift(route) } else { :bar(route) }
   changes = @plan.parcel(route).map(transfer => Change.cancel(transfer)) + [last]
+  @make_step(changes, wording.change(@plan.chain, last))
+}
+
+fn App.make_step(edit self, changes: [Change], summary: Str) {
   for change in changes { @apply(change) }
-  @remember(changes, wording.change(@plan.chain, last))
+  @remember(changes, summary)
 }
 
 // Says what has just been planned, which the user sees as `count` changes, and makes it one step.
