@@ -3,9 +3,9 @@
 part typing
 
 import ./leftovers
-import ./needs { Weeks, lacking }
+import ./needs { Weeks }
 import ./picking
-import ./plan { Change, Plan, Route, Transfer }
+import ./plan { Change, Plan, Route, Transfer, has_only_moved, is_one_parcel }
 import ./settings { MinimumParcel, Settings }
 import ./shortcuts { Shortcuts }
 import ./suggest
@@ -120,61 +120,32 @@ pub fn App.route(self) -> Route? {
   if from == @shop { none } else { Route { from, to: @shop } }
 }
 
-// No shelf that lost pieces is short for the season, and none that gained any has more than that.
-spec fn suits_season(before: Plan, after: Plan, weeks: Int) -> Bool {
-  after.chain == before.chain and every size in 0..before.chain.sizes.size {
-    every shop in 0..before.chain.shops.size {
-      gain = after.stock[size][shop] - before.stock[size][shop]
-      lack = lacking(after, shop, size, weeks)
-      (if gain < 0 { lack <= 0 }) and (if gain > 0 { lack >= 0 })
-    }
-  }
-}
-
 fn App.send_leftovers(edit self) {
   claim before App.apply(state, change) { state.plan.allows(change) }
-  claim suits_season(old @plan, @plan, @settings.weeks)
+  claim leftovers.suits_season(old @plan, @plan, @settings.weeks)
   claim if @notice is some(:refused(_)) { identical(self, App { ..old self, notice: @notice }) }
 
-  // **Agrees with the grid.** It never denies leftovers that the receiver lacks.
-  claim before wording.no_leftovers(facts, route) {
-    every size in 0..facts.sizes.size {
-      not leftovers.is_wanted(old @plan, (old @settings).weeks, route, size)
-    }
+  // **Agrees with the grid.** Neither reason for sending nothing contradicts the stock.
+  claim before wording.no_leftovers(_, route) {
+    leftovers.none_wanted(old @plan, (old @settings).weeks, route)
   }
 
-  // It only says that they haven't arrived if that size is on its way to the sender.
-  claim before wording.not_arrived(facts, route) {
-    any size in 0..facts.sizes.size {
-      leftovers.is_wanted(old @plan, (old @settings).weeks, route, size)
-        and (old @plan).stock[size][route.from] > (old @plan).kept(route.from, size)
-    }
+  claim before wording.not_arrived(_, route) {
+    leftovers.is_awaited(old @plan, (old @settings).weeks, route)
   }
 
   if @sender is none { return @refuse(wording.how_to_send_leftovers) }
   route = @route() else return @refuse(wording.no_receiver)
   if @plan.bars.has(route) { return @refuse(wording.route_barred) }
-  if not leftovers.are_wanted(@plan, @settings.weeks, route) {
+  if not leftovers.any_pieces_wanted(@plan, @settings.weeks, route) {
     return @refuse(wording.no_leftovers(@plan.chain, route))
   }
 
   transfers = leftovers.transfers(@plan, @settings.weeks, route)
   if transfers.is_empty() { return @refuse(wording.not_arrived(@plan.chain, route)) }
 
-  changes = transfers.map(transfer => Change.send(transfer))
-  for at, change in changes {
-    invariant @settings == old @settings and suits_season(old @plan, @plan, @settings.weeks)
-    invariant every later in at..changes.size { @plan.allows(changes[later]) }
-    invariant every later in at..changes.size {
-      each = transfers[later]
-      each.pieces <= -lacking(@plan, route.from, each.size, @settings.weeks)
-        and each.pieces <= lacking(@plan, route.to, each.size, @settings.weeks)
-    }
-
-    @apply(change)
-  }
-
-  @announce(changes, may_wrap: true)
+  @send_parcel(transfers)
+  @announce(transfers.map(transfer => Change.send(transfer)), may_wrap: true)
 }
 
 fn App.shops(self, scope: Scope) -> List<Size> {
@@ -193,8 +164,8 @@ fn App.accept(edit self, scope: Scope) {
   claim before App.apply(state, change) { state.plan.allows(change) }
 
   found = @suggestion(scope) else return @refuse(wording.nothing_to_suggest)
-  changes = @apply_suggestion(found)
-  @announce(changes)
+  @apply_suggestion(found)
+  @announce(found.changes())
   (@shop, @item) = found.cell(@plan.chain)
 }
 
@@ -208,7 +179,8 @@ fn App.accept_all(edit self) {
     decreases @plan.unmoved()
 
     found = search.next(@plan) else break
-    accepted.append(@apply_suggestion(found))
+    @apply_suggestion(found)
+    accepted.append(found.changes())
     search.update(@plan, found)
     count += 1
   }
@@ -217,22 +189,34 @@ fn App.accept_all(edit self) {
   @announce(accepted, count)
 }
 
-// Returns the changes that it made.
-fn App.apply_suggestion(edit self, found: Suggestion) -> List<Change> {
+fn App.apply_suggestion(edit self, found: Suggestion) {
   proved require found.fits(@plan)
 
   claim before App.apply(state, change) { state.plan.allows(change) }
   claim @plan.unmoved() < (old self).plan.unmoved()
 
-  changes = found.changes()
-  for at, change in changes {
-    invariant every later in at..changes.size { @plan.allows(changes[later]) }
-    invariant @plan.unmoved() <= (old self).plan.unmoved() - at
-
-    @apply(change)
+  match found {
+    :pick(pick) => @apply(:give(pick.shop, pick.item, 1))
+    :display(transfer) => @apply(:send(transfer))
+    :top_up(top_up) => @send_parcel(top_up.transfers)
   }
+}
 
-  changes
+fn App.send_parcel(edit self, transfers: [Transfer]) {
+  proved require is_one_parcel(transfers)
+  proved require every transfer in transfers { @plan.allows(:send(transfer)) }
+
+  claim before App.apply(state, change) { state.plan.allows(change) }
+  claim @plan.unmoved() <= (old self).plan.unmoved() - transfers.size
+  claim has_only_moved(old @plan, transfers, @plan)
+
+  for at, transfer in transfers {
+    invariant every later in at..transfers.size { @plan.allows(:send(transfers[later])) }
+    invariant @plan.unmoved() <= (old self).plan.unmoved() - at
+    invariant has_only_moved(old @plan, transfers[..at], @plan)
+
+    @apply(:send(transfer))
+  }
 }
 
 pub fn App.transfers_at_cursor(self) -> List<Transfer> {

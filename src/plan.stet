@@ -271,6 +271,20 @@ pub spec fn has_moved(before: Plan, transfer: Transfer, after: Plan) -> Bool {
   }
 }
 
+// Any shelf whose stock has changed has gained or lost just what one of the transfers moves.
+pub spec fn has_only_moved(before: Plan, transfers: [Transfer], after: Plan) -> Bool {
+  after.chain == before.chain and every size in 0..before.chain.sizes.size {
+    every shop in 0..before.chain.shops.size {
+      gain = after.stock[size][shop] - before.stock[size][shop]
+      gain == 0 or any each in transfers {
+        each.size == size
+          and ((shop == each.to and gain == each.pieces)
+            or (shop == each.from and gain == -each.pieces))
+      }
+    }
+  }
+}
+
 pub fn Plan.send(edit self, transfer: Transfer) {
   require is_within(transfer, @chain)
 
