@@ -8,10 +8,8 @@ import screen_io { ScreenIo }
 import terminal
 import extra/term_ui as ui
 import ./app { App }
-import ./folder { Folder, OwnPlan }
-import ./plan { Plan }
+import ./folder { Folder }
 import ./saved
-import ./settings { Settings }
 import ./view
 
 // Divides a delivery among shops. FOLDER has delivery.csv, stock.csv, display.csv and sales.csv.
@@ -31,55 +29,38 @@ fn Options.path(self) -> Path {
 const time_to_stop = 5s
 const save_interval = 250ms
 
-// `on_disk` is what this run last saved. Every run saves at least once, since the input files may
-// have changed since the picking lists were written.
-type State { app: App, own_plan: OwnPlan, on_disk: Frozen<(Plan, Settings)>? = none }
+type State { app: App, folder: Folder }
 
-fn State.is_saved(self) -> Bool {
-  @on_disk is some(last) and last.value.0 == @app.plan and last.value.1 == @app.settings
-}
+fn State.is_saved(self) -> Bool { @folder.has_saved(@app.plan, @app.settings) }
 
-fn State.save(edit self, opened: Folder) {
-  claim if succeeds { @is_saved() } else { @on_disk is none }
-  claim if succeeds and not (old self).is_saved() {
-    Folder.save(_, _, @app.plan, @app.settings) returned _
+// Work goes on after a failure, and the save is tried again.
+fn State.autosave(edit self) {
+  if not @is_saved() and ui.every("save", save_interval) {
+    @app.save_failure = none
+    @folder.save(@app.plan, @app.settings) catch e { @app.save_failure = "{e}" }
   }
-
-  if @is_saved() { return }
-
-  // A save that fails may still have replaced the file.
-  @on_disk = none
-  opened.save(edit @own_plan, @app.plan, @app.settings)
-  @on_disk = Frozen.of((@app.plan, @app.settings))
 }
 
 // The folder may have changed since the last save, even if the plan hasn't.
-fn State.save_last(edit self, opened: Folder) {
-  claim if succeeds { @is_saved() and State.save returned _ }
+fn State.save_last(edit self) {
+  claim if succeeds { @is_saved() }
   claim if succeeds {
-    Folder.save returned _ or Folder.read_own_plan returned some(_)
+    Folder.save(_, @app.plan, @app.settings) returned _
+      or ((old self).is_saved() and Folder.read_own_plan returned some(_))
   }
 
-  if opened.read_own_plan(@own_plan) is none { @on_disk = none }
-  @save(opened)
-}
-
-// Work goes on after a failure, and the save is tried again.
-fn autosave(opened: Folder, edit state: State) {
-  if not state.is_saved() and ui.every("save", save_interval) {
-    state.app.save_failure = none
-    state.save(opened) catch e { state.app.save_failure = "{e}" }
-  }
+  is_missing = @folder.read_own_plan() is none
+  if is_missing or not @is_saved() { @folder.save(@app.plan, @app.settings) }
 }
 
 // Takes over the terminal, runs the view until it ends, and then puts the terminal back.
-fn run_on_screen(opened: Folder, edit state: State) -> ui.Ending {
+fn run_on_screen(edit state: State) -> ui.Ending {
   (ending, received) = terminal.full_screen(time_to_stop, screen => with ScreenIo = screen.io() {
     // Esc discards a number, so it has to arrive by itself even if the next key follows at once.
     options = ui.Options { uses_mouse: false, uses_alt: false }
     ui.run(edit state, options, (edit draft, edit provider) => with ui.View = edit provider {
       view.show(edit draft.app)
-      autosave(opened, edit draft)
+      draft.autosave()
     })
   })
 
@@ -90,7 +71,7 @@ fn run_on_screen(opened: Folder, edit state: State) -> ui.Ending {
 
 fn main() -> u8 {
   // **No overwriting.** Nothing is written until the folder is locked and its plan has been read.
-  claim before Folder.save(_, _, _, _) { folder.lock returned _ and Folder.load returned _ }
+  claim before Folder.save(_, _, _) { folder.lock returned _ and Folder.load returned _ }
   claim never uses files except [folder.lock, Folder.load, Folder.read_own_plan, Folder.save]
 
   // **Only if asked.** The saved plan's stock is checked unless the user gave --keep-plan.
@@ -100,22 +81,21 @@ fn main() -> u8 {
 
   // **No silent loss.** Once the screen has closed, either the plan is saved or main returns 1.
   claim if succeeds and result != 1 {
-    after run_on_screen(_, _) returned _ { State.save_last returned _ }
+    after run_on_screen(_) returned _ { State.save_last returned _ }
   }
 
   options = cli.read<Options>("sizerun") catch e { return cli.report(e) }
-  opened = folder.lock(options.path()) catch e { return io.report(1, "sizerun: {e}") }
-  var own_plan = OwnPlan.new()
-  (current, settings) = opened.load(edit own_plan, options.keep_plan) catch e {
+  var (_lock, opened) = folder.lock(options.path()) catch e { return io.report(1, "sizerun: {e}") }
+  (current, settings) = opened.load(options.keep_plan) catch e {
     return io.report(1, "sizerun: {e}")
   }
 
-  var state = State { app: App { plan: current, settings }, own_plan }
-  ending = run_on_screen(opened, edit state) catch e {
+  var state = State { app: App { plan: current, settings }, folder: opened }
+  ending = run_on_screen(edit state) catch e {
     return io.report(1, "sizerun: can't use the terminal: {e}")
   }
 
-  state.save_last(opened) catch e {
+  state.save_last() catch e {
     Console.print(saved.encode(state.app.plan, state.app.settings))
     return io.report(1, "sizerun: can't save, so the text for plan.json is printed above: {e}")
   }
