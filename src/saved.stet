@@ -132,6 +132,29 @@ pub fn decode(take facts: Chain, bytes: [u8], keep_plan: Bool = false) -> (Plan,
   // This comes first, since goods that have moved may be why the plan no longer fits.
   if not keep_plan { check_stock(facts, record) }
 
+  settings = Settings { weeks: record.season_weeks, minimum_parcel: record.minimum_parcel }
+  (replay(facts, record), settings)
+}
+
+fn check_stock(facts: Chain, record: Saved) {
+  claim if succeeds { record.has_same_stock(facts) }
+
+  // A shop may have been taken out of the plan by hand.
+  in_plan = record.shop_keys()
+  earlier = record.stock.filter(each => in_plan.has(unicode.name_key(each.shop)))
+  Difference { shop, size, was, now } = stocktake.first_difference(facts, earlier) else return
+  message = "{shop}'s {size} was {was} and is now {now}. Use --keep-plan if the goods haven't "
+    + "moved yet. Otherwise bring delivery.csv up to date and remove plan.json."
+  fail Problem { file: "stock.csv", message }
+}
+
+// Makes the saved moves again, on a plan that starts with none.
+fn replay(take facts: Chain, record: Saved) -> Plan {
+  claim if succeeds { result.chain.value == facts }
+  claim if succeeds {
+    every line in record.bars { line.holds_in(result) }
+  }
+
   shops = Names.new("shop", facts.shops.map(shop => shop.name))
   packs = Names.new("pack", facts.items[..facts.pack_kinds()].map(item => item.name))
   sizes = Names.new("size", facts.sizes)
@@ -146,32 +169,11 @@ pub fn decode(take facts: Chain, bytes: [u8], keep_plan: Bool = false) -> (Plan,
     give(edit current, shops.find(line.shop), item, line.pieces)
   }
 
+  // Bars go first, so that a transfer on a barred route is the line that's refused, and named.
+  // Otherwise the bar would be refused for having a parcel, and be reported as a repeat.
   add_bars(edit current, shops, record.bars)
-
-  for line in record.transfers {
-    (from, to) = (shops.find(line.from), shops.find(line.to))
-    if from == to { fail problem("{line.from} sends to itself") }
-    transfer = Transfer { from, to, size: sizes.find(line.size), pieces: line.pieces }
-    current.send(transfer) catch refusal {
-      journey = wording.journey(current.chain, transfer)
-      if refusal is :barred { fail problem("{journey} is on a barred route") }
-      fail problem("{journey} would take the sender below its minimum display")
-    }
-  }
-
-  (current, Settings { weeks: record.season_weeks, minimum_parcel: record.minimum_parcel })
-}
-
-fn check_stock(facts: Chain, record: Saved) {
-  claim if succeeds { record.has_same_stock(facts) }
-
-  // A shop may have been taken out of the plan by hand.
-  in_plan = record.shop_keys()
-  earlier = record.stock.filter(each => in_plan.has(unicode.name_key(each.shop)))
-  Difference { shop, size, was, now } = stocktake.first_difference(facts, earlier) else return
-  message = "{shop}'s {size} was {was} and is now {now}. Use --keep-plan if the goods haven't "
-    + "moved yet. Otherwise bring delivery.csv up to date and remove plan.json."
-  fail Problem { file: "stock.csv", message }
+  for line in record.transfers { add_transfer(edit current, shops, sizes, line) }
+  current
 }
 
 fn give(edit current: Plan, shop: Size, item: Size, count: Positive) {
@@ -200,6 +202,18 @@ fn add_bars(edit current: Plan, shops: Names, lines: [SavedBar]) {
   }
 }
 
+fn add_transfer(edit current: Plan, shops: Names, sizes: Names, line: SavedTransfer) {
+  (from, to) = (shops.find(line.from), shops.find(line.to))
+  if from == to { fail problem("{line.from} sends to itself") }
+  transfer = Transfer { from, to, size: sizes.find(line.size), pieces: line.pieces }
+  current.send(transfer) catch refusal {
+    journey = wording.journey(current.chain, transfer)
+    if refusal is :barred { fail problem("{journey} is on a barred route") }
+    fail problem("{journey} would take the sender below its minimum display")
+  }
+}
+
+// Finds the shops, packs or sizes that plan.json names, whatever their case.
 type Names { kind: Text, positions: Map<Text, Size> }
 
 spec fn Names.are_shops_of(self, facts: Chain) -> Bool {
