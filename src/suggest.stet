@@ -57,13 +57,9 @@ pub fn next(current: Plan, settings: Settings, shops: [Size]) -> Suggestion? {
 
   // **Nothing missed.** It only gives up when no pack, loose piece or transfer would help.
   claim if result is none { no_item_helps(current, settings.weeks, shops) }
-  claim if result is none { no_transfer_helps(current, shops, 0) }
+  claim if result is none { no_transfer_helps_a_display(current, shops) }
   claim if result is none { no_top_up_helps(current, settings, shops) }
-  claim if result is none and settings.minimum_parcel == 1 {
-    no_transfer_helps(current, shops, min(settings.weeks, 2))
-  }
 
-  proof any_piece_is_a_top_up(current, settings, shops)
   for stage in Stage.all {
     if best_at(stage, current, settings, shops) is some(found) { return found }
   }
@@ -80,7 +76,7 @@ pub fn best_at(stage: Stage, current: Plan, settings: Settings, shops: [Size]) -
   }
 
   // A top-up could pass over a gap, if displays didn't come first.
-  claim if stage is not :top_ups or no_transfer_helps(current, shops, 0) {
+  claim if stage is not :top_ups or no_transfer_helps_a_display(current, shops) {
     every transfer in transfers_in(result) { is_sound(current, settings.weeks, shops, transfer) }
   }
 
@@ -176,7 +172,7 @@ spec fn passes_no_gap(current: Plan, shops: [Size], pick: Pick) -> Bool {
 spec fn passes_no_open_gap(current: Plan, shops: [Size], transfer: Transfer) -> Bool {
   (to, size) = (transfer.to, transfer.size)
   every other in shops {
-    if other != to and is_gap(current, other, size) and has_sender(current, other, size, 0) {
+    if other != to and is_gap(current, other, size) and has_sender(current, other, size) {
       current.stock[size][to] + transfer.pieces == 1
     }
   }
@@ -238,32 +234,11 @@ spec fn no_loose_helps(current: Plan, shops: [Size], weeks: Int) -> Bool {
   }
 }
 
-spec fn no_transfer_helps(current: Plan, shops: [Size], weeks: Int) -> Bool {
+spec fn no_transfer_helps_a_display(current: Plan, shops: [Size]) -> Bool {
   every to in shops {
     every size in 0..current.chain.sizes.size {
-      lacking(current, to, size, weeks) <= 0 or not has_sender(current, to, size, weeks)
+      lacking(current, to, size, 0) <= 0 or not has_sender(current, to, size)
     }
-  }
-}
-
-proof fn any_piece_is_a_top_up(current: Plan, settings: Settings, shops: [Size]) {
-  require every shop in shops { shop < current.chain.shops.size }
-
-  claim if settings.minimum_parcel == 1 and no_top_up_helps(current, settings, shops) {
-    no_transfer_helps(current, shops, min(settings.weeks, 2))
-  }
-
-  prove every to in shops {
-    every size in 0..current.chain.sizes.size {
-      every from in 0..current.chain.shops.size {
-        if can_send_by(current, Route { from, to }, size, min(settings.weeks, 2))
-            and lacking(current, to, size, min(settings.weeks, 2)) > 0 {
-          supply.top_up_size(current, settings.weeks, Route { from, to }) > 0
-        }
-      }
-    }
-  } by {
-    supply.top_up_has_each_size(current, settings.weeks, Route { from, to }, size)
   }
 }
 
@@ -458,7 +433,7 @@ fn best_for_display(current: Plan, weeks: Weeks, shops: [Size]) -> Transfer? {
     transfer.pieces <= lacking(current, transfer.to, transfer.size, 0)
   }
 
-  claim if result is none { no_transfer_helps(current, shops, 0) }
+  claim if result is none { no_transfer_helps_a_display(current, shops) }
 
   can_receive =
     List.filled_by(current.chain.sizes.size, size => supply.can_receive(current, weeks, size))

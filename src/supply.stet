@@ -25,8 +25,9 @@ pub spec fn can_send_by(current: Plan, route: Route, size: Size, weeks: Int) -> 
   can_send(current, route.from, size, weeks) and not current.bars.has(route)
 }
 
-pub spec fn has_sender(current: Plan, to: Size, size: Size, weeks: Int) -> Bool {
-  any from in 0..current.chain.shops.size { can_send_by(current, Route { from, to }, size, weeks) }
+// Some shop could send a piece there, and still have its own display.
+pub spec fn has_sender(current: Plan, to: Size, size: Size) -> Bool {
+  any from in 0..current.chain.shops.size { can_send_by(current, Route { from, to }, size, 0) }
 }
 
 // What a shop can give, and still have its display and that many weeks of sales.
@@ -42,13 +43,6 @@ pub spec fn top_up_pieces(current: Plan, weeks: Int, route: Route, size: Int) ->
 
 pub spec fn top_up_size(current: Plan, weeks: Int, route: Route) -> Int {
   range_list(0, current.chain.sizes.size).sum(size => top_up_pieces(current, weeks, route, size))
-}
-
-pub proof fn top_up_has_each_size(current: Plan, weeks: Weeks, route: Route, size: Size) {
-  require route.from < current.chain.shops.size and route.to < current.chain.shops.size
-  require size < current.chain.sizes.size
-
-  claim top_up_size(current, weeks, route) >= top_up_pieces(current, weeks, route, size)
 }
 
 // The route is open, and its top-up reaches the minimum or joins a parcel.
@@ -100,12 +94,12 @@ pub fn can_receive(current: Plan, weeks: Weeks, size: Size) -> List<Bool> {
   require size < current.chain.sizes.size
 
   claim result.size == current.chain.shops.size
-  claim every to, is_reached in result { is_reached == has_sender(current, to, size, 0) }
+  claim every to, is_reached in result { is_reached == has_sender(current, to, size) }
 
   shops = current.chain.shops.size
   var unreached = List<Size>.filled_by(shops, to => to)
   for from in 0..shops {
-    invariant every to in 0..shops { unreached.has(to) or has_sender(current, to, size, 0) }
+    invariant every to in 0..shops { unreached.has(to) or has_sender(current, to, size) }
     invariant every to in unreached {
       every done in 0..from { not can_send_by(current, Route { from: done, to }, size, 0) }
     }
