@@ -39,10 +39,13 @@ pub spec fn lacking(current: Plan, shop: Int, size: Int, weeks: Int) -> Int {
   max(max(shelf.minimum_display, for_range), for_sales) - current.stock[size][shop]
 }
 
+// The weeks of sales below which a shelf is running low. The season's last week needs only one.
+pub spec fn two_weeks(season: Int) -> Int { min(season, 2) }
+
 pub spec fn Level.weeks_covered(self, season: Int) -> Int {
   match self {
     :display => 0
-    :safe => min(season, 2)
+    :safe => two_weeks(season)
     :season => season
   }
 }
@@ -52,7 +55,7 @@ pub fn need(current: Plan, weeks: Weeks, shop: Size, size: Size) -> Need {
   claim result.is_middle == is_middle_size(current, size)
   claim result.has_rate == (current.chain.shops[shop].shelves[size].rate is not none)
   claim result.display - result.stock == lacking(current, shop, size, 0)
-  claim result.safe - result.stock == lacking(current, shop, size, min(weeks, 2))
+  claim result.safe - result.stock == lacking(current, shop, size, two_weeks(weeks))
   claim result.season - result.stock == lacking(current, shop, size, weeks)
   claim result.display <= result.safe <= result.season
 

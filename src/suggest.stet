@@ -1,5 +1,7 @@
 // Proposes the next useful step. Ties go to the earlier shop, and then to the earlier column.
-import ./needs { Level, Need, Weeks, lacking }
+part suggest_spec
+
+import ./needs { Level, Need, Weeks, lacking, two_weeks }
 import ./plan { Plan, Route, Transfer }
 import ./sales { Count }
 import ./settings { Settings }
@@ -44,7 +46,7 @@ pub fn next(current: Plan, settings: Settings, shops: [Size]) -> Suggestion? {
   // running low, and only then to the season's needs.
   claim if result is some(:pick(pick)) {
     puts_short_first(current, shops, pick, 0)
-      and puts_short_first(current, shops, pick, min(settings.weeks, 2))
+      and puts_short_first(current, shops, pick, two_weeks(settings.weeks))
   }
 
   // **Nobody left low.** A shelf that isn't running low gets no loose piece while one of `shops` is
@@ -98,7 +100,7 @@ pub fn from_warehouse(current: Plan, weeks: Weeks, shops: [Size]) -> Pick? {
   claim if result is some(pick) { passes_no_gap(current, shops, pick) }
   claim if result is some(pick) {
     puts_short_first(current, shops, pick, 0)
-      and puts_short_first(current, shops, pick, min(weeks, 2))
+      and puts_short_first(current, shops, pick, two_weeks(weeks))
   }
 
   claim if result is none { no_item_helps(current, weeks, shops) }
@@ -111,135 +113,35 @@ pub fn from_warehouse(current: Plan, weeks: Weeks, shops: [Size]) -> Pick? {
   none
 }
 
-spec fn transfers_in(found: Suggestion?) -> [Transfer] {
-  if found is some(step) { step.transfers() } else { [] }
-}
+// A pack is only useful to a shop that needs most of what's in it.
+fn best_pack(current: Plan, weeks: Weeks, shops: [Size]) -> Pick? {
+  proved require every shop in shops { shop < current.chain.shops.size }
 
-spec fn is_whole_parcel(current: Plan, settings: Settings, found: Suggestion) -> Bool {
-  match found {
-    :pick(_) => true
-    :display(transfer) => transfer.pieces <= lacking(current, transfer.to, transfer.size, 0)
-    :top_up(top_up) => supply.is_top_up(current, settings.weeks, top_up.route, top_up.transfers)
-      and supply.is_worth_sending(current, settings, top_up.route)
+  claim if result is some(pick) {
+    current.allows(:give(pick.shop, pick.item, 1)) and is_useful_pick(current, weeks, shops, pick)
   }
-}
 
-// All that `next` claims of each transfer.
-spec fn is_sound(current: Plan, weeks: Int, shops: [Size], transfer: Transfer) -> Bool {
-  current.allows(:send(transfer))
-    and is_useful_transfer(current, weeks, shops, transfer)
-    and is_safe(current, transfer)
-    and spares_sender(current, weeks, transfer)
-    and runs_low_last(current, weeks, transfer)
-    and passes_no_open_gap(current, shops, transfer)
-}
-
-spec fn is_safe(current: Plan, transfer: Transfer) -> Bool {
-  shelf = current.chain.shops[transfer.from].shelves[transfer.size]
-  remaining = current.kept(transfer.from, transfer.size) - transfer.pieces
-  is_middle = 0 < transfer.size < current.chain.sizes.size - 1
-  remaining >= shelf.minimum_display and (remaining > 0 or not is_middle)
-}
-
-// A shop whose sales are unknown sends nothing, and one is only left running low to make up
-// another's display.
-spec fn spares_sender(current: Plan, weeks: Int, transfer: Transfer) -> Bool {
-  current.chain.shops[transfer.from].shelves[transfer.size].rate is not none
-    and (lacking(current, transfer.from, transfer.size, min(weeks, 2)) + transfer.pieces <= 0
-      or transfer.pieces <= lacking(current, transfer.to, transfer.size, 0))
-}
-
-spec fn runs_low_last(current: Plan, weeks: Int, transfer: Transfer) -> Bool {
-  lacking(current, transfer.from, transfer.size, min(weeks, 2)) + transfer.pieces <= 0
-    or every other in 0..current.chain.shops.size {
-      other == transfer.from
-        or not can_send_by(
-          current,
-          Route { from: other, to: transfer.to },
-          transfer.size,
-          min(weeks, 2),
-        )
-    }
-}
-
-spec fn passes_no_gap(current: Plan, shops: [Size], pick: Pick) -> Bool {
-  size = pick.item - (current.chain.items.size - current.chain.sizes.size)
-  every other in shops {
-    if other != pick.shop and is_gap(current, other, size) { current.stock[size][pick.shop] == 0 }
-  }
-}
-
-spec fn passes_no_open_gap(current: Plan, shops: [Size], transfer: Transfer) -> Bool {
-  (to, size) = (transfer.to, transfer.size)
-  every other in shops {
-    if other != to and is_gap(current, other, size) and has_sender(current, other, size) {
-      current.stock[size][to] + transfer.pieces == 1
+  claim if result is none {
+    every shop in shops {
+      every item in 0..current.chain.pack_kinds() {
+        current.left[item] == 0 or not wants(current, weeks, shop, item)
+      }
     }
   }
-}
 
-spec fn is_gap(current: Plan, shop: Int, size: Int) -> Bool {
-  0 < size < current.chain.sizes.size - 1 and current.stock[size][shop] == 0
-}
-
-// A loose piece goes to a shelf that's short of its display or that many weeks of sales, unless the
-// warehouse has none for any such shelf.
-spec fn puts_short_first(current: Plan, shops: [Size], pick: Pick, weeks: Int) -> Bool {
-  size = pick.item - (current.chain.items.size - current.chain.sizes.size)
-  size < 0 or lacking(current, pick.shop, size, weeks) > 0 or no_loose_helps(current, shops, weeks)
-}
-
-spec fn passes_no_low_shelf(current: Plan, weeks: Int, shops: [Size], pick: Pick) -> Bool {
-  size = pick.item - (current.chain.items.size - current.chain.sizes.size)
-  size < 0
-    or lacking(current, pick.shop, size, min(weeks, 2)) > 0
-    or every other in shops { lacking(current, other, size, min(weeks, 2)) <= 0 }
-}
-
-spec fn is_useful_pick(current: Plan, weeks: Int, shops: [Size], pick: Pick) -> Bool {
-  shops.has(pick.shop) and wants(current, weeks, pick.shop, pick.item)
-}
-
-spec fn is_useful_transfer(current: Plan, weeks: Int, shops: [Size], transfer: Transfer) -> Bool {
-  shops.has(transfer.to)
-    and transfer.pieces <= lacking(current, transfer.to, transfer.size, min(weeks, 2))
-}
-
-// The shop lacks that loose piece for the season, or more than half of the pieces in that pack.
-spec fn wants(current: Plan, weeks: Int, shop: Int, item: Int) -> Bool {
-  loose_size = item - (current.chain.items.size - current.chain.sizes.size)
-  if loose_size >= 0 { return lacking(current, shop, loose_size, weeks) > 0 }
-  mix = current.chain.items[item].mix
-  2 * pieces_needed(current, weeks, shop, mix) > mix.sum()
-}
-
-spec fn pieces_needed(current: Plan, weeks: Int, shop: Int, mix: [Count]) -> Int {
-  range_list(0, mix.size).sum(size => min(mix[size], max(lacking(current, shop, size, weeks), 0)))
-}
-
-spec fn no_item_helps(current: Plan, weeks: Int, shops: [Size]) -> Bool {
-  every shop in shops {
-    every item in 0..current.chain.items.size {
-      current.left[item] == 0 or not wants(current, weeks, shop, item)
+  var best: Pick? = none, best_rank = (0, 0)
+  for shop in shops {
+    for item in 0..current.chain.pack_kinds() {
+      if current.left[item] == 0 { continue }
+      suits = fit(current, weeks, shop, item)
+      rank = (Int(suits.gaps_filled), suits.score)
+      if suits.needed > suits.unneeded and (best is none or rank > best_rank) {
+        (best, best_rank) = (Pick { shop, item }, rank)
+      }
     }
   }
-}
 
-spec fn no_loose_helps(current: Plan, shops: [Size], weeks: Int) -> Bool {
-  packs = current.chain.items.size - current.chain.sizes.size
-  every shop in shops {
-    every item in packs..current.chain.items.size {
-      current.left[item] == 0 or lacking(current, shop, item - packs, weeks) <= 0
-    }
-  }
-}
-
-spec fn no_transfer_helps_a_display(current: Plan, shops: [Size]) -> Bool {
-  every to in shops {
-    every size in 0..current.chain.sizes.size {
-      lacking(current, to, size, 0) <= 0 or not has_sender(current, to, size)
-    }
-  }
+  best
 }
 
 // How well one more of a pack would suit a shop.
@@ -282,32 +184,83 @@ pub fn fit(current: Plan, weeks: Weeks, shop: Size, item: Size) -> Fit {
   total
 }
 
-// A pack is only useful to a shop that needs most of what's in it.
-fn best_pack(current: Plan, weeks: Weeks, shops: [Size]) -> Pick? {
+// Loose pieces go one at a time, so that the first shop doesn't get them all.
+fn best_loose(current: Plan, weeks: Weeks, shops: [Size], level: Level) -> Pick? {
   proved require every shop in shops { shop < current.chain.shops.size }
 
   claim if result is some(pick) {
     current.allows(:give(pick.shop, pick.item, 1)) and is_useful_pick(current, weeks, shops, pick)
   }
 
+  claim if result is some(pick) { passes_no_gap(current, shops, pick) }
+  claim if result is none { no_loose_helps(current, shops, level.weeks_covered(weeks)) }
+
+  facts = current.chain
+  in_warehouse = List.filled_by(facts.sizes.size, size => {
+    List.filled(facts.shops.size, current.left[facts.loose_item(size)] > 0)
+  })
+
+  (shop, size) = try neediest(current, weeks, shops, level, in_warehouse)
+  Pick { shop, item: facts.loose_item(size) }
+}
+
+fn best_for_display(current: Plan, weeks: Weeks, shops: [Size]) -> Transfer? {
+  proved require every shop in shops { shop < current.chain.shops.size }
+
+  claim if result is some(transfer) { is_sound(current, weeks, shops, transfer) }
+  claim if result is some(transfer) {
+    transfer.pieces <= lacking(current, transfer.to, transfer.size, 0)
+  }
+
+  claim if result is none { no_transfer_helps_a_display(current, shops) }
+
+  can_receive =
+    List.filled_by(current.chain.sizes.size, size => supply.can_receive(current, weeks, size))
+  (to, size) = try neediest(current, weeks, shops, :display, can_receive)
+
+  // Every shop gives what it has beyond two weeks before any is left running low.
+  offer = best_offer(current, weeks, to, size, :safe)
+    else best_offer(current, weeks, to, size, :display)
+    else panic("only shelves that have a sender were considered")
+
+  // A second piece might be the one that would fill another shop's gap.
+  is_missing_elsewhere = shops.any(shop => {
+    shop != to
+      and can_receive[size][shop]
+      and needs.need(current, weeks, shop, size).status() is :missing
+  })
+
+  shortfall = needs.need(current, weeks, to, size).shortfall(:display)
+  wanted = if is_missing_elsewhere { 1 } else { shortfall }
+  Transfer { from: offer.from, to, size, pieces: min(wanted, offer.pieces) }
+}
+
+data Offer { from: Size, pieces: Size }
+
+// Of the shops that have a surplus, it prefers one that has a parcel for `to` already, then the
+// largest top-up, and then the one that would have the most left over.
+fn best_offer(current: Plan, weeks: Weeks, to: Size, size: Size, level: Level) -> Offer? {
+  claim if result is some(offer) {
+    offer.from < current.chain.shops.size
+      and can_send_by(current, Route { from: offer.from, to }, size, level.weeks_covered(weeks))
+      and offer.pieces <= sendable(current, offer.from, size)
+      and lacking(current, offer.from, size, level.weeks_covered(weeks)) + offer.pieces <= 0
+  }
+
   claim if result is none {
-    every shop in shops {
-      every item in 0..current.chain.pack_kinds() {
-        current.left[item] == 0 or not wants(current, weeks, shop, item)
-      }
+    every from in 0..current.chain.shops.size {
+      not can_send_by(current, Route { from, to }, size, level.weeks_covered(weeks))
     }
   }
 
-  var best: Pick? = none, best_rank = (0, 0)
-  for shop in shops {
-    for item in 0..current.chain.pack_kinds() {
-      if current.left[item] == 0 { continue }
-      suits = fit(current, weeks, shop, item)
-      rank = (Int(suits.gaps_filled), suits.score)
-      if suits.needed > suits.unneeded and (best is none or rank > best_rank) {
-        (best, best_rank) = (Pick { shop, item }, rank)
-      }
-    }
+  var best: Offer? = none, best_rank = (false, 0, 0)
+  for from in 0..current.chain.shops.size {
+    pieces = surplus(current, weeks, from, size, level)
+    if pieces == 0 or current.bars.has(Route { from, to }) { continue }
+    left_over = -needs.need(current, weeks, from, size).shortfall(:season)
+    top_up = supply.top_up_total(current, weeks, Route { from, to })
+    rank = (current.senders[to].has(from), Int(top_up), left_over)
+    if best is none or rank > best_rank { (best, best_rank) = (Offer { from, pieces }, rank) }
   }
 
   best
@@ -316,10 +269,6 @@ fn best_pack(current: Plan, weeks: Weeks, shops: [Size]) -> Pick? {
 // A missing middle size comes first, and then the emptiest shelf for what it sells.
 fn urgency(need: Need) -> (Bool, Int) {
   (need.status() is :missing, need.shortfall(:season) * full_score / need.season)
-}
-
-spec fn has_no_gap(current: Plan, shop: Int, is_available: [List<Bool>]) -> Bool {
-  every size, can_supply in is_available { not can_supply[shop] or not is_gap(current, shop, size) }
 }
 
 // Finds the most urgent shelf that's below `level`, among those where `is_available[size][shop]`.
@@ -372,86 +321,4 @@ fn neediest(
   }
 
   best
-}
-
-// Loose pieces go one at a time, so that the first shop doesn't get them all.
-fn best_loose(current: Plan, weeks: Weeks, shops: [Size], level: Level) -> Pick? {
-  proved require every shop in shops { shop < current.chain.shops.size }
-
-  claim if result is some(pick) {
-    current.allows(:give(pick.shop, pick.item, 1)) and is_useful_pick(current, weeks, shops, pick)
-  }
-
-  claim if result is some(pick) { passes_no_gap(current, shops, pick) }
-  claim if result is none { no_loose_helps(current, shops, level.weeks_covered(weeks)) }
-
-  facts = current.chain
-  in_warehouse = List.filled_by(facts.sizes.size, size => {
-    List.filled(facts.shops.size, current.left[facts.loose_item(size)] > 0)
-  })
-
-  (shop, size) = try neediest(current, weeks, shops, level, in_warehouse)
-  Pick { shop, item: facts.loose_item(size) }
-}
-
-data Offer { from: Size, pieces: Size }
-
-// Of the shops that have a surplus, it prefers one that has a parcel for `to` already, then the
-// largest top-up, and then the one that would have the most left over.
-fn best_offer(current: Plan, weeks: Weeks, to: Size, size: Size, level: Level) -> Offer? {
-  claim if result is some(offer) {
-    offer.from < current.chain.shops.size
-      and can_send_by(current, Route { from: offer.from, to }, size, level.weeks_covered(weeks))
-      and offer.pieces <= sendable(current, offer.from, size)
-      and lacking(current, offer.from, size, level.weeks_covered(weeks)) + offer.pieces <= 0
-  }
-
-  claim if result is none {
-    every from in 0..current.chain.shops.size {
-      not can_send_by(current, Route { from, to }, size, level.weeks_covered(weeks))
-    }
-  }
-
-  var best: Offer? = none, best_rank = (false, 0, 0)
-  for from in 0..current.chain.shops.size {
-    pieces = surplus(current, weeks, from, size, level)
-    if pieces == 0 or current.bars.has(Route { from, to }) { continue }
-    left_over = -needs.need(current, weeks, from, size).shortfall(:season)
-    top_up = supply.top_up_total(current, weeks, Route { from, to })
-    rank = (current.senders[to].has(from), Int(top_up), left_over)
-    if best is none or rank > best_rank { (best, best_rank) = (Offer { from, pieces }, rank) }
-  }
-
-  best
-}
-
-fn best_for_display(current: Plan, weeks: Weeks, shops: [Size]) -> Transfer? {
-  proved require every shop in shops { shop < current.chain.shops.size }
-
-  claim if result is some(transfer) { is_sound(current, weeks, shops, transfer) }
-  claim if result is some(transfer) {
-    transfer.pieces <= lacking(current, transfer.to, transfer.size, 0)
-  }
-
-  claim if result is none { no_transfer_helps_a_display(current, shops) }
-
-  can_receive =
-    List.filled_by(current.chain.sizes.size, size => supply.can_receive(current, weeks, size))
-  (to, size) = try neediest(current, weeks, shops, :display, can_receive)
-
-  // Every shop gives what it has beyond two weeks before any is left running low.
-  offer = best_offer(current, weeks, to, size, :safe)
-    else best_offer(current, weeks, to, size, :display)
-    else panic("only shelves that have a sender were considered")
-
-  // A second piece might be the one that would fill another shop's gap.
-  is_missing_elsewhere = shops.any(shop => {
-    shop != to
-      and can_receive[size][shop]
-      and needs.need(current, weeks, shop, size).status() is :missing
-  })
-
-  shortfall = needs.need(current, weeks, to, size).shortfall(:display)
-  wanted = if is_missing_elsewhere { 1 } else { shortfall }
-  Transfer { from: offer.from, to, size, pieces: min(wanted, offer.pieces) }
 }

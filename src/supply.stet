@@ -1,6 +1,6 @@
 // What the shops could send one another, and which top-up is best. A top-up has, in each size, the
 // lesser of what the receiver lacks for two weeks and what the sender has beyond its own two weeks.
-import ./needs { Level, Weeks, lacking }
+import ./needs { Level, Weeks, lacking, two_weeks }
 import ./plan { Plan, Route, Transfer }
 import ./settings { Settings }
 
@@ -37,8 +37,8 @@ spec fn givable(current: Plan, shop: Int, size: Int, weeks: Int) -> Int {
 }
 
 pub spec fn top_up_pieces(current: Plan, weeks: Int, route: Route, size: Int) -> Int {
-  wanted = max(lacking(current, route.to, size, min(weeks, 2)), 0)
-  min(wanted, givable(current, route.from, size, min(weeks, 2)))
+  wanted = max(lacking(current, route.to, size, two_weeks(weeks)), 0)
+  min(wanted, givable(current, route.from, size, two_weeks(weeks)))
 }
 
 pub spec fn top_up_size(current: Plan, weeks: Int, route: Route) -> Int {
@@ -155,8 +155,8 @@ pub type Supply {
 
   claim every size in 0..@lack.size {
     every shop in 0..@plan.chain.shops.size {
-      @lack[size][shop] == max(lacking(@plan, shop, size, min(@settings.weeks, 2)), 0)
-        and @extra[size][shop] == givable(@plan, shop, size, min(@settings.weeks, 2))
+      @lack[size][shop] == max(lacking(@plan, shop, size, two_weeks(@settings.weeks)), 0)
+        and @extra[size][shop] == givable(@plan, shop, size, two_weeks(@settings.weeks))
     }
   }
 
