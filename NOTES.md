@@ -72,8 +72,6 @@ These are the ones that neither SPEC.md nor README.md gives.
   being typed is refused. Enlarging the window brings everything back as it was.
 
 ### Input
-- A day that has no row in sales.csv isn't counted, so a day when a shop was shut needs a row of
-  zeros.
 - A date after tomorrow (UTC) is refused.
 - Counts in the files are whole numbers from 0 to 1,000,000, and a delivery has at most 10^15 pieces
   in all.
