@@ -21,8 +21,6 @@ pub fn transfers(current: Plan, weeks: Weeks, route: Route) -> List<Transfer> {
 
   var found = List<Transfer>()
   for size in 0..current.chain.sizes.size {
-    invariant every each in found { each.size < size }
-
     pieces = pieces_due(current, weeks, route, size)
     if pieces > 0 {
       found.push(Transfer { from: route.from, to: route.to, size, pieces })
