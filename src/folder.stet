@@ -173,13 +173,14 @@ pub fn Folder.save(edit self, current: Plan, settings: Settings) {
 
   // If any step fails, the files may not match any plan, so the next save mustn't be skipped.
   @on_disk.source = none
-  @write_plan(Frozen.of(saved.encode(current, settings).into_bytes()))
+  @write_plan(current, settings)
   @write_lists(picking.lists(current))
   @on_disk.source = Frozen.of((current, settings))
 }
 
-fn Folder.write_plan(edit self, encoded: Frozen<List<u8>>) {
+fn Folder.write_plan(edit self, current: Plan, settings: Settings) {
   found = Snapshot { bytes: @read_own_plan() }
+  encoded = Frozen.of(saved.encode(current, settings).into_bytes())
 
   // If the write fails, the file has either what was found, which may be an earlier try, or
   // `encoded`.
